@@ -1,0 +1,63 @@
+// The spots that a formation marks on the field, before anyone is sent to them.
+import ./field { Point }
+
+// `spots` has a list for each group. No spot is marked twice, in one group or in two.
+pub type Floor { pub readonly spots: List<List<Point>> }
+  claim has_no_repeats(@spots)
+
+spec fn has_no_repeats(groups: [List<Point>]) -> Bool {
+  every a in 0..groups.size {
+    all_differ(groups[a])
+      and every b in 0..groups.size { a == b or are_apart(groups[a], groups[b]) }
+  }
+}
+
+pub spec fn all_differ(points: [Point]) -> Bool {
+  every a in 0..points.size {
+    every b in 0..points.size { a == b or points[a] != points[b] }
+  }
+}
+
+spec fn are_apart(these: [Point], those: [Point]) -> Bool {
+  every point in these { not those.has(point) }
+}
+
+// A spot that's already taken is moved to the right until it's free. No formation is known to need
+// that, but it means that none of their trigonometry has to be trusted to keep two marchers apart.
+pub fn Floor.new(wanted: [List<Point>]) -> Floor {
+  claim result.spots.size == wanted.size
+  claim every group in 0..wanted.size { result.spots[group].size == wanted[group].size }
+
+  var taken = Set<Point>(), spots = List<List<Point>>()
+  for done, group in wanted {
+    invariant spots.size == done and every i in 0..done { spots[i].size == wanted[i].size }
+    invariant every i in 0..done {
+      every spot in spots[i] { taken.has(spot) }
+    }
+
+    invariant has_no_repeats(spots)
+
+    spots.push(mark(group, edit taken))
+  }
+
+  Floor { spots }
+}
+
+fn mark(wanted: [Point], edit taken: Set<Point>) -> List<Point> {
+  claim result.size == wanted.size and all_differ(result)
+  claim every spot in result { taken.has(spot) and not (old taken).has(spot) }
+  claim every spot in old taken { taken.has(spot) }
+
+  var marked = List<Point>()
+  for point in wanted {
+    invariant every spot in marked { taken.has(spot) and not (old taken).has(spot) }
+    invariant every spot in old taken { taken.has(spot) }
+
+    var spot = point
+    while taken.has(spot) { spot.x += 1 }
+    taken.add(spot)
+    marked.push(spot)
+  }
+
+  marked
+}
