@@ -8,7 +8,9 @@ pub const mils_per_inch = 1000
 const mils_per_yard = 36 * mils_per_inch
 
 // x runs from the left goal line, and y from the sideline that's nearest the audience.
-pub data Point { x: Int, y: Int }
+pub type X = Int where 0 <= it <= width
+pub type Y = Int where 0 <= it <= depth
+pub data Point { x: X, y: Y }
 
 pub const center = Point { x: width / 2, y: depth / 2 }
 

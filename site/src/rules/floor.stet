@@ -54,7 +54,7 @@ fn mark(wanted: [Point], edit taken: Set<Point>) -> List<Point> {
     invariant every spot in old taken { taken.has(spot) }
 
     var spot = point
-    while taken.has(spot) { spot.x += 1 }
+    while taken.has(spot) { spot.x = (spot.x + 1) % field.width }
     taken.add(spot)
     marked.push(spot)
   }
