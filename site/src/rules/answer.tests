@@ -1,0 +1,36 @@
+fn labels(cells: [Text]) -> List<Text> { read_all(cells).map(answer => answer.label()) }
+
+test "case and spacing don't split an answer, and its commonest spelling is kept" {
+  expect labels(["dog", "Dog", "Ice  cream", "Dog", "ice cream"])
+    == ["Dog", "Dog", "Ice  cream", "Dog", "Ice  cream"]
+  expect labels(["7", "7.0", "7,5", "7.50"]) == ["7", "7", "7,5", "7,5"]
+}
+
+test "someone who writes the blanks' label hasn't left a blank" {
+  expect read_all(["(blank)", ""]) == [:given("(blank)"), :blank]
+}
+
+test "twelve different numbers keep their own groups, and thirteen go into ranges" {
+  numbers = List.filled_by(13, i => "{i + 1}")
+  expect labels(numbers[..12]) == numbers[..12]
+  expect labels(numbers)[..4] == ["0 to 1", "2 to 3", "2 to 3", "4 to 5"]
+}
+
+test "a number on a boundary starts the next range, and words and blanks stay out" {
+  heights = List.filled_by(13, i => "1.{50 + 2 * i}") + ["1.6", "1.599", "tall", ""]
+  expect labels(heights)[13..] == ["1.6 to under 1.65", "1.55 to under 1.6", "tall", "(blank)"]
+}
+
+test "each number is inside the range that's named for it" (extra: List<i16>) {
+  numbers = List.filled_by(13, i => i) + extra.map(number => Int(number))
+  for i, label in labels(numbers.map(number => "{number}")) {
+    [low, high] =
+      label.split_text(" to ").list().filter_map(it => it.to_int()) else panic("not a range")
+    expect low <= numbers[i] <= high
+  }
+}
+
+test "any cells can be read" (cells: List<Text>) {
+  expect read_all(cells + ["9223372036854.775807", "-9223372036854", "1e400", "NaN"]).size
+    == cells.size + 4
+}
