@@ -1,0 +1,43 @@
+// One question of a survey, and who gave which answer to it.
+import ./answer { Answer }
+import ./answer_order
+
+// `answers` has each different answer once, in the order that a chart shows them. The other two
+// lists have an item for each respondent: what they wrote, and which of `answers` that is.
+pub type Question {
+  pub readonly title: Text,
+  pub readonly answers: List<Answer>,
+  pub readonly cells: List<Text>,
+  pub readonly picks: List<Size>,
+}
+  claim @picks.size == @cells.size
+  claim every pick in @picks { pick < @answers.size }
+  claim every later in 0..@answers.size {
+    every earlier in 0..later { @answers[earlier] != @answers[later] }
+  }
+  // The blank answer is for everyone who wrote nothing, and for nobody else.
+  claim every i in 0..@picks.size { (@answers[@picks[i]] is :blank) == @cells[i].is_empty() }
+
+pub fn Question.new(title: Str, cells: [Text]) -> Question {
+  claim result.cells == cells
+
+  given = answer.read_all(cells)
+  var answers = List<Answer>(), picks = List<Size>()
+  for each in answer_order.arrange(given) { _ = position_in(edit answers, each) }
+  for each in given { picks.push(position_in(edit answers, each)) }
+  Question { title, answers, cells, picks }
+}
+
+// Adds the answer at the end, unless it's there already.
+fn position_in(edit answers: List<Answer>, wanted: Answer) -> Size {
+  if answers.find(wanted) is some(position) { return position }
+  answers.push(wanted)
+  answers.size - 1
+}
+
+pub fn Question.answer_of(self, respondent: Size) -> Answer { @answers[@picks[respondent]] }
+
+// How many respondents gave each of `answers`.
+pub fn Question.counts(self) -> List<Size> {
+  List.filled_by(@answers.size, position => @picks.count(pick => pick == position))
+}

@@ -1,0 +1,24 @@
+fn tally(cells: [Text]) -> Text {
+  question = Question("Any", cells)
+  counts = question.counts()
+  List.filled_by(counts.size, i => "{question.answers[i].label()}={counts[i]}").join(" ")
+}
+
+test "the most popular answer is first, a tie keeps its order, and blanks are last" {
+  expect tally(["", "", "", "Fish", "Cat", "Dog", "dog"]) == "Dog=2 Fish=1 Cat=1 (blank)=3"
+}
+
+test "a familiar scale keeps its own order, with stray answers after it" {
+  expect tally(["Huh", "Always", "Always", "never", "Often"]) == "never=1 Often=1 Always=2 Huh=1"
+  expect tally(["May", "Tom", "Tom", "Ann"]) == "Tom=2 May=1 Ann=1"
+}
+
+test "numbers go by their value and not their spelling" {
+  expect tally(["10+", "lots", "3-4", "3-4", "-2", "9"]) == "-2=1 3-4=2 9=1 10+=1 lots=1"
+}
+
+test "each respondent keeps their own answer" (cells: List<Text>) {
+  question = Question("Any", cells)
+  expect List.filled_by(cells.size, i => question.answer_of(i)) == answer.read_all(cells)
+  expect question.counts().all(count => count > 0)
+}
