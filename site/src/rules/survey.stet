@@ -1,0 +1,87 @@
+// A survey: its respondents, and the questions that the band can chart.
+import unicode
+import ./question { Question }
+import ./sheets
+
+// More answers than this, not counting blanks, would leave no room on the field for their signs.
+pub const most_answers = 16
+
+// A respondent is known by their position in `names`. `notes` says what was made of odd input.
+pub type Survey {
+  pub readonly names: List<Text>,
+  pub readonly questions: List<Question>,
+  pub readonly notes: List<Text>,
+}
+  claim @names.size > 0 and @questions.size > 0
+  claim every question in @questions { question.picks.size == @names.size }
+
+pub fn read(text: Str) -> Survey { from_sheets(sheets.read(text)) }
+
+fn from_sheets(pasted: sheets.Sheets) -> Survey {
+  // Each answer sheet is exactly one respondent.
+  claim if succeeds { result.names.size == pasted.rows.size }
+
+  name_column = pasted.headings.find_where(heading => kind_of(simplified(heading)) == :name)
+  var questions = List<Question>(), notes = List<Text>()
+  for column, heading in pasted.headings {
+    invariant every kept in questions { kept.picks.size == pasted.rows.size }
+
+    if column == name_column { continue }
+    question = Question(heading, pasted.column(column))
+    match reason_to_leave_out(question) {
+      some(reason) => notes.push("“{heading}” is left out, since {reason}.")
+      none => questions.push(question)
+    }
+  }
+
+  if questions.is_empty() { fail sheets.Problem.no_questions(notes) }
+  empty_rows = pasted.rows.count(row => row.all(cell => cell.is_empty()))
+  if empty_rows > 0 {
+    notes.push(
+      "{empty_rows.with_noun("empty row", "empty rows")} will march as blank. Delete any that isn't a person."
+    )
+  }
+
+  written: List<Text> = if name_column is some(column) {
+    pasted.column(column)
+  } else {
+    List.filled(pasted.rows.size, "")
+  }
+
+  Survey { names: tell_apart(written), questions, notes }
+}
+
+type ColumnKind = name | personal | question
+
+table kind_of(heading: Str) -> ColumnKind {
+  "name" or "names" or "first name" or "full name" or "nickname" => :name
+  "student" or "student name" or "pupil" or "respondent" => :name
+  "timestamp" or "email" or "e-mail" or "email address" or "last name" or "surname" => :personal
+  else => :question
+}
+
+// "What's your name?" becomes "name".
+fn simplified(heading: Str) -> Text {
+  var text = unicode.lower(heading).replace("’", "'")
+  for filler in ["what is ", "what's ", "your ", "?", ":"] { text = text.replace(filler, "") }
+  text.trim()
+}
+
+fn reason_to_leave_out(question: Question) -> Text? {
+  different = question.answers.count(answer => answer != :blank)
+  if kind_of(simplified(question.title)) != :question { return "it isn't a question" }
+  if different == 0 { return "nobody answered it" }
+  if different > most_answers {
+    return "it has {different} different answers, and the field has room for {most_answers}"
+  }
+
+  none
+}
+
+// A name that's missing or shared gets the number of its sheet.
+fn tell_apart(names: [Text]) -> List<Text> {
+  List.filled_by(names.size, i => {
+    if names[i].is_empty() { return "Marcher {i + 1}" }
+    if names.count(name => name == names[i]) > 1 { "{names[i]} (sheet {i + 1})" } else { names[i] }
+  })
+}

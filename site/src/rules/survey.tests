@@ -1,0 +1,85 @@
+import csv
+
+fn titles(text: Str) -> List<Text> { read(text).questions.map(question => question.title) }
+fn first_cells(text: Str) -> List<Text> { read(text).questions[0].cells }
+
+test "tabs, commas and semicolons all separate cells" {
+  for text in [
+    "Name\tPet\nAl\tDog, big\n",
+    "\u{feff}Name,Pet\r\nAl, \"Dog, big\"\r\n",
+    "\nName;Pet\rAl;Dog, big",
+  ] {
+    expect read(text).names == ["Al"] and first_cells(text) == ["Dog, big"]
+  }
+}
+
+test "an empty cell before a quoted one keeps its place" {
+  expect read("A\tB\tC\nx\t\t\"y\"\n\t\"z\"\t").questions.map(it => it.cells.join("|"))
+    == ["x|", "|z", "y|"]
+}
+
+test "a single column keeps its commas, and its empty lines are blanks" {
+  expect titles("Cats, dogs or fish?\nCats\nFish") == ["Cats, dogs or fish?"]
+  expect first_cells("Pet\nDog, cat\n\nFish\n") == ["Dog, cat", "", "Fish"]
+}
+
+test "short rows and rows of empty cells are people, and empty lines aren't" {
+  survey = read("Pet,Lunch\nDog,Soup\n\nCat\n,\nDog,Soup,,\n\n")
+  expect survey.questions[1].cells == ["Soup", "", "", "Soup"]
+  expect survey.notes == ["1 empty row will march as blank. Delete any that isn't a person."]
+}
+
+test "people with the same name, or none, are told apart" {
+  expect read("Pet,What’s your name?\nDog,Sam\nDog,\nDog,Sam\nCat,Jo").names
+    == ["Sam (sheet 1)", "Marcher 2", "Sam (sheet 3)", "Jo"]
+  expect titles("Name a color,Pet's name\nRed,Rex") == ["Name a color", "Pet's name"]
+}
+
+test "columns that can't be charted are left out, with the reason" {
+  rows = List.filled_by(17, i => "a@example.com,idea {i},,team {i % 16}")
+  survey = read("Email Address,Ideas,,Team\n{rows.join("\n")}")
+  expect survey.questions.map(question => question.title) == ["Team"]
+  expect survey.notes == [
+    "“Email Address” is left out, since it isn't a question.",
+    "“Ideas” is left out, since it has 17 different answers, and the field has room for 16.",
+    "“Column 3” is left out, since nobody answered it.",
+  ]
+}
+
+test "text that isn't a survey is refused" {
+  expect read("") fails sheets.Problem.no_sheets
+  expect read("Pet,Lunch\n") fails sheets.Problem.no_sheets
+  expect read("Name\nAl") fails sheets.Problem.no_questions(_)
+  expect read("Name,Pet\nAl,Dog\nJo,Dog,big") fails sheets.Problem.extra_cells(3)
+  expect read("Name,Pet\nAl,\"Dog\nJo,Cat") fails sheets.Problem.bad_quotes(2)
+  expect read("Pet\n{"Dog\n".repeat(601)}") fails sheets.Problem.too_many_sheets
+  expect read("Pet\n{"Dog\n".repeat(600)}").names.size == 600
+}
+
+table Cell  | text: Str {
+  empty     | ""
+  plain     | "Dog"
+  comma     | "a, b"
+  semicolon | "a;b"
+  quote     | "12\" sub"
+  two_lines | "a\nb"
+}
+
+test "every row that's written is read back as one respondent" (
+  rows: List<(Cell, Cell)>,
+  has_tabs: Bool,
+) {
+  var writer = csv.Writer.for_programs(if has_tabs { '\t' } else { ',' })
+  writer.write_row(["First", "Second"])
+  writer.write_row(["x", "y"])
+  for (first, second) in rows { writer.write_row([first.text, second.text]) }
+
+  survey = read(writer.take_text())
+  expect survey.questions[0].cells[1..].join("|") == rows.map(row => row.0.text).join("|")
+  expect survey.questions[1].cells[1..].join("|") == rows.map(row => row.1.text).join("|")
+}
+
+test "any text is read or refused without a panic" (text: Text) {
+  _ = read("A,B\n{text}") catch _ { return }
+  _ = read(text) catch _ { return }
+}
