@@ -1,0 +1,54 @@
+// The charts that the band can form. A question is known by its position in the survey.
+import ../formations/bars
+import ../formations/layout { Layout }
+import ../formations/parade
+import ./grouping { Grouping, Label }
+import ./survey { Survey }
+
+pub type Chart = opening | bars(question: Size)
+
+pub fn Chart.questions(self) -> List<Size> {
+  match self {
+    :opening => []
+    :bars(question) => [question]
+  }
+}
+
+pub fn Chart.title(self, asked: Survey) -> Text {
+  match self {
+    :opening => "The band takes the field"
+    :bars(question) => asked.questions[question].title
+  }
+}
+
+// What a respondent answered to this chart's questions.
+pub fn Chart.label_for(self, asked: Survey, respondent: Size) -> Label {
+  match self {
+    :opening => :everyone
+    :bars(question) => :one(asked.questions[question].answer_of(respondent))
+  }
+}
+
+pub fn Chart.grouping(self, asked: Survey) -> Grouping {
+  claim result.group_of.size == asked.names.size
+  claim every i in 0..asked.names.size { result.labels[result.group_of[i]] == @label_for(asked, i) }
+
+  match self {
+    :opening => Grouping.together(asked.names.size)
+    :bars(question) => Grouping.by_answer(asked.questions[question])
+  }
+}
+
+pub fn Chart.lay_out(self, counts: [Size]) -> Layout {
+  claim result.fits(counts)
+
+  match self {
+    :opening => parade.block(only(counts))
+    :bars(_) => bars.lay_out(counts)
+  }
+}
+
+fn only(counts: [Size]) -> Size {
+  [count] = counts else panic("the whole band is one group")
+  count
+}
