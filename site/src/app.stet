@@ -1,5 +1,11 @@
+import ./director
 import ./views/stage { Stage }
 
 view Page() {
-  <main class="dark"><Stage/></main>
+  <main class="dark">
+    <Stage/>
+    for i, question in director.asked.questions key i {
+      <button on.click={director.form(:bars(i))}>{question.title}</button>
+    }
+  </main>
 }

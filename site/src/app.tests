@@ -1,4 +1,4 @@
-import test_tabs { css, open_tab }
+import test_tabs { BrowserTab, TestColor, css, open_tab, wait }
 
 with test_tabs
 
@@ -8,4 +8,19 @@ test "the stadium has a night sky and green grass" {
   sky = tab.color_at(css("#stadium"), stage.width * 0.52, 2.0)
   grass = tab.color_at(css("#stadium"), stage.width * 0.52, stage.height * 0.6)
   expect sky.b > sky.g and grass.g > grass.b
+}
+
+// The color of the band's canvas at a point of the camera's picture, which is 1600 by 900.
+fn paint_at(tab: BrowserTab, x: F64, y: F64) -> TestColor {
+  scale = tab.bounding_box(css("#band")).width / 1600.0
+  tab.color_at(css("#band"), x * scale, y * scale)
+}
+
+test "choosing a question paints its first bar in red" {
+  tab = open_tab("/")
+  expect paint_at(tab, 240.0, 740.0).a == 0
+  tab.click("Which pet is the best?")
+  wait(4s)
+  bar = paint_at(tab, 240.0, 740.0)
+  expect bar.r > bar.g + 40
 }

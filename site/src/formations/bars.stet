@@ -32,13 +32,9 @@ pub fn lay_out(counts: [Size]) -> Layout {
 fn bar(count: Size, foot: Place, grid: Grid) -> Plot {
   claim result.spots.size == count
 
-  (full_ranks, extra) = (count / grid.files, count % grid.files)
-  var corners: List<(Int, Int)> = [
-    (0, 0),
-    (grid.files, 0),
-    (grid.files, full_ranks),
-    (extra, full_ranks),
-  ]
+  files = min(grid.files, max(count, 1))
+  (full_ranks, extra) = (count / files, count % files)
+  var corners: List<(Int, Int)> = [(0, 0), (files, 0), (files, full_ranks), (extra, full_ranks)]
   if extra > 0 {
     corners.extend([(extra, full_ranks + 1), (0, full_ranks + 1)])
   }

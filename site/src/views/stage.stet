@@ -1,5 +1,7 @@
 // The stadium, and all that's shown on it.
 import browser
+import ../director
+import ../drawing/band
 import ../drawing/shapes
 import ../drawing/stadium
 
@@ -23,7 +25,22 @@ pub view Stage() {
     stadium.paint(shapes.fresh_pen(canvas) else return)
   }
 
+  task paint_band {
+    restart on @canvas_width, director.elapsed, director.walk
+
+    await next_draw()
+    pen = shapes.fresh_pen(document.element("canvas#band")) else return
+    band.paint(pen, director.walk, director.elapsed)
+  }
+
   <div class="stage">
     <canvas id="stadium" width={@canvas_width} height={@canvas_height} aria-hidden="true"></canvas>
+    <canvas
+      id="band"
+      width={@canvas_width}
+      height={@canvas_height}
+      role="img"
+      aria-label="The band"
+    ></canvas>
   </div>
 }

@@ -1,0 +1,45 @@
+// The band at one moment of a march, and the paint under its feet.
+import browser
+import math { pi }
+import ../formations/layout
+import ../rules/march { March }
+import ./camera
+import ./colors
+import ./marcher { Figure }
+import ./shapes { Pen }
+
+pub fn paint(pen: Pen, walk: March, elapsed: F64) {
+  uniforms = colors.for_groups(walk.scene.grouping.labels)
+  for group, plot in walk.scene.layout.plots {
+    paint_plot(pen, plot, uniforms[group].css(), walk.progress(elapsed))
+  }
+
+  // Those at the back are drawn first, so that nearer marchers cover them.
+  for figure in figures(walk, elapsed).sorted_by(figure => figure.y) {
+    marcher.paint(pen, figure, uniforms[walk.scene.grouping.group_of[figure.marcher]].css())
+  }
+}
+
+fn figures(walk: March, elapsed: F64) -> List<Figure> {
+  List.filled_by(walk.scene.ends.size, who => figure_of(walk, who, elapsed))
+}
+
+// Marchers are drawn as large as their formation has room for.
+pub fn figure_of(walk: March, who: Size, elapsed: F64) -> Figure {
+  spot = camera.project(walk.place_of(who, elapsed))
+  height = 1.12 * walk.spacing(elapsed) * spot.scale
+  stride = if elapsed < walk.seconds { (pi * elapsed / march.seconds_per_beat).sin() } else { 0.0 }
+  Figure { marcher: who, x: spot.x, y: spot.y, height, stride }
+}
+
+fn paint_plot(pen: Pen, plot: layout.Plot, color: Str, progress: F64) {
+  if plot.outline.is_empty() { return }
+  strength = min(3.0 * progress, 1.0)
+  pen.global_alpha = 0.55 * strength
+  shapes.fill_ground(pen, "#101a2b", plot.outline)
+  pen.global_alpha = 0.34 * strength
+  shapes.fill_ground(pen, color, plot.outline)
+  pen.global_alpha = 0.9 * strength
+  shapes.line_on_ground(pen, color, 2.0, plot.outline + plot.outline[..1])
+  pen.global_alpha = 1
+}

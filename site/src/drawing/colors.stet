@@ -1,0 +1,30 @@
+// The colors of the uniforms.
+import ../rules/answer { Answer }
+import ../rules/grouping { Label }
+
+pub type Color = band | blank | nth(Size)
+
+const for_answers: List<Literal> = [
+  "#ff6b5e", "#ffcf40", "#55bfff", "#c495ff", "#5eead4", "#ff9d42", "#ff8fcb", "#c3e84f",
+  "#8295ff", "#f5e9cf", "#d19a6c", "#ee66ee", "#b9e6ff", "#66d96e", "#ffc4b8", "#bdb04a",
+]
+
+pub fn Color.css(self) -> Literal {
+  match self {
+    :band => "#e5384f"
+    :blank => "#a6adb8"
+    :nth(position) => for_answers[position]
+  }
+}
+
+// A color for each group.
+pub fn for_groups(labels: [Label]) -> List<Color> {
+  List.filled_by(labels.size, i => match labels[i] {
+    :everyone => Color.band
+    :one(only) => for_answer(only, i)
+  })
+}
+
+pub fn for_answer(given: Answer, position: Size) -> Color {
+  if given is :blank { :blank } else { :nth(position) }
+}
