@@ -24,3 +24,13 @@ test "choosing a question paints its first bar in red" {
   bar = paint_at(tab, 240.0, 740.0)
   expect bar.r > bar.g + 40
 }
+
+test "the signs give each answer's count and share, with blanks last" {
+  tab = open_tab("/")
+  tab.click("Which pet is the best?")
+  expect tab.texts(css(".scoreboard")) == ["Which pet is the best?"]
+  expect tab.texts(css(".sign")) == [
+    "Dog 23 · 32%", "Cat 20 · 28%", "Axolotl 12 · 17%", "Rabbit 8 · 11%", "Goldfish 7 · 10%",
+    "(blank) 2 · 3%",
+  ]
+}

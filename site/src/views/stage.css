@@ -11,3 +11,34 @@
 }
 
 canvas { position: absolute; inset: 0; width: 100%; height: 100%; }
+
+.scoreboard {
+  position: absolute;
+  top: 2.5%;
+  left: 50%;
+  translate: -50%;
+  display: grid;
+  place-content: center;
+  width: max-content;
+  min-width: 46%;
+  max-width: 80%;
+  min-height: 14%;
+  margin: 0;
+  padding: 0.5cqw 3cqw;
+  border: 0.35cqw dotted #ffd873;
+  border-radius: 1cqw;
+  background: #0a0e24;
+  box-shadow: 0 0 0 0.5cqw #0a0e24, 0 0 4cqw 0.5cqw #ffd87340;
+  color: #fff3cf;
+  font-size: 3cqw;
+  line-height: 1.15;
+  text-align: center;
+}
+
+.scoreboard span {
+  display: -webkit-box;
+  -webkit-box-orient: vertical;
+  -webkit-line-clamp: 2;
+  overflow: hidden;
+  overflow-wrap: anywhere;
+}

@@ -1,5 +1,6 @@
 // The stadium, and all that's shown on it.
 import browser
+import ./field_signs { FieldSigns }
 import ../director
 import ../drawing/band
 import ../drawing/shapes
@@ -42,5 +43,9 @@ pub view Stage() {
       role="img"
       aria-label="The band"
     ></canvas>
+    <h2 class="scoreboard" aria-live="polite">
+      <span>{director.walk.scene.chart.title(director.asked)}</span>
+    </h2>
+    <FieldSigns/>
   </div>
 }

@@ -1,0 +1,41 @@
+// The signs that name each group. They're elements over the canvas, so that their text can wrap and
+// a screen reader can read them.
+import ../director
+import ../drawing/camera
+import ../drawing/signs { Sign }
+
+live shown = signs.for_scene(director.walk.scene, director.asked)
+
+live is_crowded =
+  director.walk.scene.chart.questions().any(i => director.asked.questions[i].answers.size > 9)
+
+pub view FieldSigns() {
+  <ul
+    class="signs"
+    class.crowded={@is_crowded}
+    aria-label="Results"
+    key={director.walk.scene.chart}
+  >
+    for i, sign in @shown key i { <FieldSign sign={sign}/> }
+  </ul>
+}
+
+view FieldSign(sign: Sign) {
+  live pixel = camera.project(sign.post.at)
+
+  <li
+    class="sign hangs-{sign.post.side.name}"
+    class.cell={sign.post.subject is :group(_)}
+    style.left="{100.0 * @pixel.x / camera.width}%"
+    style.top="{100.0 * @pixel.y / camera.height}%"
+    style.max-width="{96.0 * sign.post.width * @pixel.scale / camera.width}%"
+    style.background-color={sign.color?.css()}
+  >
+    if sign.post.subject is :group(_) {
+      <span class="sr-only">"{sign.label} "</span> <b>{sign.count}</b>
+    } else {
+      <span class="answer">"{sign.label} "</span>
+      <span class="figures"><b>{sign.count}</b> " · {sign.percent}"</span>
+    }
+  </li>
+}
