@@ -2,22 +2,23 @@
 import ../formations/bars
 import ../formations/layout { Layout }
 import ../formations/parade
+import ../formations/ring
 import ./grouping { Grouping, Label }
 import ./survey { Survey }
 
-pub type Chart = opening | bars(question: Size)
+pub type Chart = opening | bars(question: Size) | ring(question: Size)
 
 pub fn Chart.questions(self) -> List<Size> {
   match self {
     :opening => []
-    :bars(question) => [question]
+    :bars(question) | :ring(question) => [question]
   }
 }
 
 pub fn Chart.title(self, asked: Survey) -> Text {
   match self {
     :opening => "The band takes the field"
-    :bars(question) => asked.questions[question].title
+    :bars(question) | :ring(question) => asked.questions[question].title
   }
 }
 
@@ -25,7 +26,7 @@ pub fn Chart.title(self, asked: Survey) -> Text {
 pub fn Chart.label_for(self, asked: Survey, respondent: Size) -> Label {
   match self {
     :opening => :everyone
-    :bars(question) => :one(asked.questions[question].answer_of(respondent))
+    :bars(question) | :ring(question) => :one(asked.questions[question].answer_of(respondent))
   }
 }
 
@@ -35,7 +36,7 @@ pub fn Chart.grouping(self, asked: Survey) -> Grouping {
 
   match self {
     :opening => Grouping.together(asked.names.size)
-    :bars(question) => Grouping.by_answer(asked.questions[question])
+    :bars(question) | :ring(question) => Grouping.by_answer(asked.questions[question])
   }
 }
 
@@ -45,6 +46,7 @@ pub fn Chart.lay_out(self, counts: [Size]) -> Layout {
   match self {
     :opening => parade.block(only(counts))
     :bars(_) => bars.lay_out(counts)
+    :ring(_) => ring.lay_out(counts)
   }
 }
 

@@ -1,0 +1,101 @@
+// One ring, with a slice for each answer. The slices go clockwise from the far side.
+import math { tau }
+import ../rules/field
+import ./layout { Layout, Place, Plot, Post, Side }
+
+const middle = Place { x: F64(field.center.x), y: 930.0 }
+const largest_radius = 890.0
+const smallest_hole = 330.0
+const sign_margin = 130.0
+const signs_depth = 1800.0
+
+// The marchers stand in circular lanes, around a hole whose radius is `hole`.
+data Ring { lanes: Int, spacing: F64, hole: F64 }
+
+fn Ring.radius(self) -> F64 { @hole + F64(@lanes) * @spacing }
+
+pub fn lay_out(counts: [Size]) -> Layout {
+  claim result.fits(counts)
+
+  total = counts.sum()
+  ring = Ring.fitting(total)
+  Layout {
+    plots: List.filled_by(counts.size, i => ring.slice(counts[..i].sum(), counts[i], total)),
+    posts: posts(counts, ring, :right) + posts(counts, ring, :left).reversed(),
+    spacing: ring.spacing,
+  }
+}
+
+// The thinnest of the rings that give the band the most room.
+fn Ring.fitting(total: Int) -> Ring {
+  var best = Ring { lanes: 1, spacing: 0.0, hole: smallest_hole }
+  for lanes in 1..=total {
+    // This is the radius of the hole, in spacings, at which the inside lane is just full.
+    needed = F64(total.ceil_div(lanes)) / tau - 0.5
+    room =
+      min(largest_radius / (needed + F64(lanes)), (largest_radius - smallest_hole) / F64(lanes))
+    spacing = min(layout.widest_spacing, room)
+    if spacing > best.spacing {
+      best = Ring { lanes, spacing, hole: max(smallest_hole, needed * spacing) }
+    }
+  }
+
+  best
+}
+
+// Each marcher has an equal share of the turn, so a slice's angle is true to its count.
+fn Ring.slice(self, first: Int, count: Size, total: Int) -> Plot {
+  claim result.spots.size == count
+
+  steps = 120 * count / total + 1
+  turns = List.filled_by(steps + 1, i => (F64(first) + F64(count * i) / F64(steps)) / F64(total))
+  Plot {
+    spots: List.filled_by(count, i => @spot(first + i, total).nearest_point()),
+    outline: turns.map(turn => around(turn, @radius()))
+      + turns.reversed().map(turn => around(turn, @hole)),
+  }
+}
+
+// The spots run outward along slanted spokes. Spokes that are one short are spread evenly.
+fn Ring.spot(self, position: Int, total: Int) -> Place {
+  spokes = total.ceil_div(@lanes)
+  spoke = position * spokes / total
+  lane = position - (spoke * total).ceil_div(spokes)
+  around((F64(position) + 0.5) / F64(total), @hole + (F64(lane) + 0.5) * @spacing)
+}
+
+fn around(turn: F64, radius: F64) -> Place {
+  Place { x: middle.x + radius * (tau * turn).sin(), y: middle.y + radius * (tau * turn).cos() }
+}
+
+// The posts on one side of the ring, from back to front, each as near its slice as there's room
+// for.
+fn posts(counts: [Size], ring: Ring, side: Side) -> List<Post> {
+  turns = List.filled_by(
+    counts.size,
+    i => (F64(counts[..i].sum()) + F64(counts[i]) / 2.0) / F64(counts.sum()),
+  )
+  var answers =
+    List.filled_by(counts.size, i => i).filter(i => (turns[i] <= 0.5) == (side == :right))
+  if side == :left { answers.reverse() }
+  reach = ring.radius() + sign_margin
+  depths = spread(answers.map(i => around(turns[i], ring.radius()).y))
+  List.filled_by(answers.size, i => {
+    out = max(reach * reach - (depths[i] - middle.y).powi(2), sign_margin * sign_margin).sqrt()
+    x = if side == :right { middle.x + out } else { middle.x - out }
+    Post {
+      subject: :answer(answers[i]),
+      at: Place { x, y: depths[i] },
+      side,
+      width: middle.x + 60.0 - out,
+    }
+  })
+}
+
+// Pushes signs apart, first toward the audience and then back from the near sideline.
+fn spread(take depths: List<F64>) -> List<F64> {
+  gap = min(240.0, signs_depth / F64(depths.size))
+  for i in 1..depths.size { depths[i] = min(depths[i], depths[i - 1] - gap) }
+  for i in reverse 0..depths.size { depths[i] = max(depths[i], gap * F64(depths.size - 1 - i)) }
+  depths
+}
