@@ -34,3 +34,9 @@ test "the signs give each answer's count and share, with blanks last" {
     "(blank) 2 · 3%",
   ]
 }
+
+test "a crossed table counts each pair of answers" {
+  tab = open_tab("/")
+  tab.click("Table 4")
+  expect tab.texts(css(".cell b")).join(" ") == "12 7 5 3 2 0 3 9 3 2 4 2 6 4 4 3 1 0 2 0 0 0 0 0"
+}

@@ -17,12 +17,20 @@ pub fn Color.css(self) -> Literal {
   }
 }
 
-// A color for each group.
+// A color for each group. In a crossed table, it's the color of the row.
 pub fn for_groups(labels: [Label]) -> List<Color> {
-  List.filled_by(labels.size, i => match labels[i] {
-    :everyone => Color.band
-    :one(only) => for_answer(only, i)
-  })
+  var rows = Map<Answer, Size>(), found = List<Color>()
+  for label in labels {
+    match label {
+      :everyone => found.push(:band)
+      :one(row) | :both(row, _) => {
+        next = rows.size
+        found.push(for_answer(row, rows.get_or_insert(row, next)))
+      }
+    }
+  }
+
+  found
 }
 
 pub fn for_answer(given: Answer, position: Size) -> Color {

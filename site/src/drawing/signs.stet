@@ -1,4 +1,5 @@
 // What the signs on the field say.
+import ./camera
 import ./colors { Color }
 import ../formations/layout { Post }
 import ../rules/question { Question }
@@ -6,6 +7,13 @@ import ../rules/scene { Scene }
 import ../rules/survey { Survey }
 
 pub data Sign { post: Post, label: Text, count: Size, percent: Text, color: Color? }
+
+// How wide a sign may be, in the picture's units.
+pub fn Sign.room(self) -> F64 {
+  pixel = camera.project(@post.at)
+  if @post.width is some(inches) { return inches * pixel.scale }
+  if @post.side == :left { pixel.x } else { camera.width - pixel.x }
+}
 
 pub fn for_scene(shown: Scene, asked: Survey) -> List<Sign> {
   questions = shown.chart.questions()

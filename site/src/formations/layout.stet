@@ -26,7 +26,8 @@ pub type Subject = answer(Size) | crossed_answer(Size) | group(Size)
 // Which way a sign hangs from its post.
 pub type Side = below | far_below | left | right
 
-pub data Post { subject: Subject, at: Place, side: Side, width: F64 }
+// A sign with no `width` may reach the edge of the picture.
+pub data Post { subject: Subject, at: Place, side: Side, width: F64? = none }
 
 pub data Layout { plots: List<Plot>, posts: List<Post>, spacing: F64 }
 

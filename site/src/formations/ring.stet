@@ -83,12 +83,7 @@ fn posts(counts: [Size], ring: Ring, side: Side) -> List<Post> {
   List.filled_by(answers.size, i => {
     out = max(reach * reach - (depths[i] - middle.y).powi(2), sign_margin * sign_margin).sqrt()
     x = if side == :right { middle.x + out } else { middle.x - out }
-    Post {
-      subject: :answer(answers[i]),
-      at: Place { x, y: depths[i] },
-      side,
-      width: middle.x + 60.0 - out,
-    }
+    Post { subject: :answer(answers[i]), at: Place { x, y: depths[i] }, side }
   })
 }
 

@@ -3,15 +3,21 @@ import ../formations/bars
 import ../formations/layout { Layout }
 import ../formations/parade
 import ../formations/ring
+import ../formations/crossed
 import ./grouping { Grouping, Label }
 import ./survey { Survey }
 
-pub type Chart = opening | bars(question: Size) | ring(question: Size)
+pub type Chart =
+  | opening
+  | bars(question: Size)
+  | ring(question: Size)
+  | crossed(rows: Size, columns: Size)
 
 pub fn Chart.questions(self) -> List<Size> {
   match self {
     :opening => []
     :bars(question) | :ring(question) => [question]
+    :crossed(rows, columns) => [rows, columns]
   }
 }
 
@@ -19,6 +25,7 @@ pub fn Chart.title(self, asked: Survey) -> Text {
   match self {
     :opening => "The band takes the field"
     :bars(question) | :ring(question) => asked.questions[question].title
+    :crossed(rows, columns) => "{asked.questions[rows].title} × {asked.questions[columns].title}"
   }
 }
 
@@ -27,6 +34,10 @@ pub fn Chart.label_for(self, asked: Survey, respondent: Size) -> Label {
   match self {
     :opening => :everyone
     :bars(question) | :ring(question) => :one(asked.questions[question].answer_of(respondent))
+    :crossed(rows, columns) => :both(
+      asked.questions[rows].answer_of(respondent),
+      asked.questions[columns].answer_of(respondent),
+    )
   }
 }
 
@@ -37,16 +48,18 @@ pub fn Chart.grouping(self, asked: Survey) -> Grouping {
   match self {
     :opening => Grouping.together(asked.names.size)
     :bars(question) | :ring(question) => Grouping.by_answer(asked.questions[question])
+    :crossed(rows, columns) => Grouping.by_both(asked.questions[rows], asked.questions[columns])
   }
 }
 
-pub fn Chart.lay_out(self, counts: [Size]) -> Layout {
+pub fn Chart.lay_out(self, asked: Survey, counts: [Size]) -> Layout {
   claim result.fits(counts)
 
   match self {
     :opening => parade.block(only(counts))
     :bars(_) => bars.lay_out(counts)
     :ring(_) => ring.lay_out(counts)
+    :crossed(_, columns) => crossed.lay_out(counts, asked.questions[columns].answers.size)
   }
 }
 

@@ -3,12 +3,13 @@ import ./answer { Answer }
 import ./question { Question }
 
 // What a group's members have in common.
-pub type Label = everyone | one(Answer)
+pub type Label = everyone | one(Answer) | both(row: Answer, column: Answer)
 
 pub fn Label.words(self) -> Text {
   match self {
     :everyone => "Everyone"
     :one(only) => only.label()
+    :both(row, column) => "{row.label()} + {column.label()}"
   }
 }
 
@@ -26,6 +27,31 @@ pub fn Grouping.together(band_size: Size) -> Grouping {
 
 pub fn Grouping.by_answer(asked: Question) -> Grouping {
   Grouping { labels: asked.answers.map(each => Label.one(each)), group_of: asked.picks }
+}
+
+// There's a group for every pair of answers, in reading order, even if nobody gave that pair.
+pub fn Grouping.by_both(rows: Question, columns: Question) -> Grouping {
+  require rows.picks.size == columns.picks.size
+  claim result.group_of.size == rows.picks.size
+  claim every i in 0..rows.picks.size {
+    result.labels[result.group_of[i]] == :both(rows.answer_of(i), columns.answer_of(i))
+  }
+
+  (height, width) = (rows.answers.size, columns.answers.size)
+  labels = List.filled_by(
+    height * width,
+    cell => Label.both(rows.answers[cell / width], columns.answers[cell % width]),
+  )
+  group_of =
+    List.filled_by(rows.picks.size, i => cell_at(rows.picks[i], columns.picks[i], height, width))
+  Grouping { labels, group_of }
+}
+
+fn cell_at(row: Size, column: Size, height: Size, width: Size) -> Size {
+  require row < height and column < width
+  claim result < height * width and result / width == row and result % width == column
+
+  row * width + column
 }
 
 pub fn Grouping.counts(self) -> List<Size> {

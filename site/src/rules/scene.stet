@@ -31,7 +31,7 @@ pub fn Scene.new(asked: Survey, chart: Chart, starts: [Point]) -> Scene {
   claim every i in 0..asked.names.size { result.label_of(i) == chart.label_for(asked, i) }
 
   grouping = chart.grouping(asked)
-  layout = chart.lay_out(grouping.counts())
+  layout = chart.lay_out(asked, grouping.counts())
   floor = Floor(layout.plots.map(plot => plot.spots))
   ends = routes.assign(starts, grouping.group_of, floor)
   Scene { chart, grouping, layout, floor, starts, ends }
@@ -39,7 +39,7 @@ pub fn Scene.new(asked: Survey, chart: Chart, starts: [Point]) -> Scene {
 
 // The band standing in its opening block, in the order of the answer sheets.
 pub fn Scene.at_attention(asked: Survey) -> Scene {
-  Scene(asked, :opening, Chart.opening.lay_out([asked.names.size]).plots[0].spots)
+  Scene(asked, :opening, Chart.opening.lay_out(asked, [asked.names.size]).plots[0].spots)
 }
 
 pub fn Scene.label_of(self, marcher: Size) -> Label {

@@ -10,6 +10,7 @@
   animation: appear 0.6s;
 }
 
+.snug { font-size: max(1.45cqw, 7px); }
 .crowded { font-size: 1.1cqw; }
 
 .sign {
@@ -37,13 +38,15 @@
   font-weight: 700;
 }
 
+.cell { padding: 0 0.1em; background: none; box-shadow: none; color: #fff; }
+
 .figures { white-space: nowrap; }
 
 .hangs-below, .hangs-far_below { flex-direction: column; text-align: center; translate: -50% 0.5em; }
 .hangs-far_below { translate: -50% 4.3em; }
 .hangs-left { translate: -100% -50%; }
 .hangs-right { translate: 0 -50%; }
-.crowded :is(.hangs-left, .hangs-right) .answer { -webkit-line-clamp: 1; }
+.snug :is(.hangs-left, .hangs-right) .answer { -webkit-line-clamp: 1; }
 
 /* A sign in the second row hangs from its column by a string. */
 .hangs-far_below::before {

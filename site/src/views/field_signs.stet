@@ -6,13 +6,14 @@ import ../drawing/signs { Sign }
 
 live shown = signs.for_scene(director.walk.scene, director.asked)
 
-live is_crowded =
-  director.walk.scene.chart.questions().any(i => director.asked.questions[i].answers.size > 9)
+live questions = director.walk.scene.chart.questions()
+live most_answers = @questions.map(i => director.asked.questions[i].answers.size).max() else 0
 
 pub view FieldSigns() {
   <ul
     class="signs"
-    class.crowded={@is_crowded}
+    class.snug={@most_answers > 5}
+    class.crowded={@most_answers > 8}
     aria-label="Results"
     key={director.walk.scene.chart}
   >
@@ -28,7 +29,7 @@ view FieldSign(sign: Sign) {
     class.cell={sign.post.subject is :group(_)}
     style.left="{100.0 * @pixel.x / camera.width}%"
     style.top="{100.0 * @pixel.y / camera.height}%"
-    style.max-width="{96.0 * sign.post.width * @pixel.scale / camera.width}%"
+    style.max-width="{96.0 * sign.room() / camera.width}%"
     style.background-color={sign.color?.css()}
   >
     if sign.post.subject is :group(_) {
