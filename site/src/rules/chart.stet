@@ -21,6 +21,15 @@ pub fn Chart.questions(self) -> List<Size> {
   }
 }
 
+// Whether it charts one of this survey's questions, or two different ones.
+pub fn Chart.suits(self, asked: Survey) -> Bool {
+  match self {
+    :opening => false
+    :bars(question) | :ring(question) => question < asked.questions.size
+    :crossed(rows, columns) => rows != columns and max(rows, columns) < asked.questions.size
+  }
+}
+
 pub fn Chart.title(self, asked: Survey) -> Text {
   match self {
     :opening => "The band takes the field"

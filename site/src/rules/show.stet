@@ -1,0 +1,86 @@
+// The running order of a survey's charts, and how far the band has got.
+import ./chart { Chart }
+import ./survey { Survey }
+
+// An act keeps its id while it's changed or moved.
+pub data Act { key id: Int, chart: Chart }
+
+// Cue 0 is the opening, and the acts are numbered from 1.
+pub type Show { pub readonly asked: Survey, pub readonly acts: List<Act>, pub readonly cue: Int }
+  claim 0 <= @cue <= @acts.size
+  claim every act in @acts { act.chart.suits(@asked) }
+
+// Charts that the survey has no questions for are dropped.
+pub fn Show.new(take asked: Survey, charts: [Chart]) -> Show {
+  acts = List
+    .filled_by(charts.size, id => Act { id, chart: charts[id] })
+    .filter(act => act.chart.suits(asked))
+  Show { asked, acts, cue: 0 }
+}
+
+pub fn Show.charts(self) -> List<Chart> { @acts.map(act => act.chart) }
+pub fn Show.last_cue(self) -> Int { @acts.size }
+
+pub fn Show.current_act(self) -> Act? {
+  if 1 <= @cue <= @acts.size { @acts[@cue - 1] } else { none }
+}
+
+pub fn Show.current_chart(self) -> Chart { @current_act()?.chart else :opening }
+
+pub fn Show.go_to(edit self, cue: Int) {
+  if 0 <= cue <= @last_cue() { @cue = cue }
+}
+
+pub fn Show.go_to_act(edit self, id: Int) {
+  if @acts.find_where(act => act.id == id) is some(position) { @cue = position + 1 }
+}
+
+// Adds bars for the question that's been charted least, and goes there.
+pub fn Show.add(edit self) {
+  uses = @acts.flat_map(act => act.chart.questions())
+  var rarest = 0
+  for question in 0..@asked.questions.size {
+    if uses.count(it => it == question) < uses.count(it => it == rarest) { rarest = question }
+  }
+
+  id = (@acts.map(act => act.id).max() else 0) + 1
+  @acts.push(Act { id, chart: :bars(rarest) })
+  @cue = @acts.size
+}
+
+pub fn Show.change_current(edit self, wanted: Chart) {
+  if 1 <= @cue <= @acts.size and wanted.suits(@asked) { @acts[@cue - 1].chart = wanted }
+}
+
+// If it's the current act, the show goes back to the one before.
+pub fn Show.remove(edit self, id: Int) {
+  position = @acts.find_where(act => act.id == id) else return
+  _ = @acts.remove(position)
+  if position < @cue { @cue -= 1 }
+}
+
+pub fn Show.move(edit self, id: Int, to: Size) {
+  from = @acts.find_where(act => act.id == id) else return
+  current = @current_act()
+  moved = @acts.remove(from)
+  @acts.insert(min(to, @acts.size), moved)
+  if current is some(act) { @go_to_act(act.id) }
+}
+
+// A first running order. It has every question, with a ring now and then for variety, and the
+// smallest table that two neighboring questions can make.
+pub fn suggest(asked: Survey) -> List<Chart> {
+  sizes = asked.questions.map(question => question.answers.size)
+  var charts = List.filled_by(sizes.size, i => if i % 2 == 1 and sizes[i] <= 6 {
+    Chart.ring(i)
+  } else {
+    Chart.bars(i)
+  })
+
+  pairs = List.filled_by(sizes.size - 1, i => (i, i + 1)).reversed()
+  if pairs.min_by(((first, second)) => sizes[first] * sizes[second]) is some((rows, columns)) {
+    charts.insert(columns + 1, :crossed(rows, columns))
+  }
+
+  charts
+}
