@@ -1,13 +1,16 @@
-import ./director
+import ./views/chart_editor { ChartEditor }
+import ./views/running_order { RunningOrder }
 import ./views/stage { Stage }
 
 view Page() {
-  <main class="dark">
-    <Stage/>
-    for i, question in director.asked.questions key i {
-      <button on.click={director.form(:bars(i))}>{question.title}</button>
-      <button on.click={director.form(:crossed(i, 0))}>"Table {i + 1}"</button>
-      <button on.click={director.form(:ring(i))}>"Ring {i + 1}"</button>
-    }
-  </main>
+  <div class="page dark">
+    <header class="masthead">
+      <hgroup>
+        <h1>"The Survey Marching Band"</h1>
+        <p>"Every answer sheet is a marcher."</p>
+      </hgroup>
+    </header>
+    <main><Stage/></main>
+    <aside><RunningOrder/> <ChartEditor/></aside>
+  </div>
 }

@@ -1,42 +1,68 @@
-import test_tabs { BrowserTab, TestColor, css, open_tab, wait }
+import test_tabs { css, wait }
+import ./helpers { acts, cells, choose_act, open_page, paint_at, scoreboard, signs }
 
 with test_tabs
 
 test "the stadium has a night sky and green grass" {
-  tab = open_tab("/")
+  tab = open_page()
   stage = tab.bounding_box(css("#stadium"))
   sky = tab.color_at(css("#stadium"), stage.width * 0.52, 2.0)
   grass = tab.color_at(css("#stadium"), stage.width * 0.52, stage.height * 0.6)
   expect sky.b > sky.g and grass.g > grass.b
 }
 
-// The color of the band's canvas at a point of the camera's picture, which is 1600 by 900.
-fn paint_at(tab: BrowserTab, x: F64, y: F64) -> TestColor {
-  scale = tab.bounding_box(css("#band")).width / 1600.0
-  tab.color_at(css("#band"), x * scale, y * scale)
-}
-
-test "choosing a question paints its first bar in red" {
-  tab = open_tab("/")
+test "the band marches into the first chart by itself, and its first bar is red" {
+  tab = open_page()
   expect paint_at(tab, 240.0, 740.0).a == 0
-  tab.click("Which pet is the best?")
   wait(4s)
   bar = paint_at(tab, 240.0, 740.0)
   expect bar.r > bar.g + 40
 }
 
 test "the signs give each answer's count and share, with blanks last" {
-  tab = open_tab("/")
-  tab.click("Which pet is the best?")
-  expect tab.texts(css(".scoreboard")) == ["Which pet is the best?"]
-  expect tab.texts(css(".sign")) == [
-    "Dog 23 · 32%", "Cat 20 · 28%", "Axolotl 12 · 17%", "Rabbit 8 · 11%", "Goldfish 7 · 10%",
-    "(blank) 2 · 3%",
-  ]
+  tab = open_page()
+  expect scoreboard(tab) == "Which pet is the best?"
+  pets = "Dog 23 · 32%, Cat 20 · 28%, Axolotl 12 · 17%, Rabbit 8 · 11%, Goldfish 7 · 10%"
+  expect signs(tab) == "{pets}, (blank) 2 · 3%"
+  tab.click("Ring")
+  expect signs(tab) == "{pets}, (blank) 2 · 3%"
+  tab.type("Question", "Early bird or night owl?")
+  expect signs(tab) == "Night owl 49 · 68%, Early bird 23 · 32%"
+  expect tab.attribute("Ring", "aria-pressed") == "true" and acts(tab)[0] == scoreboard(tab)
 }
 
 test "a crossed table counts each pair of answers" {
-  tab = open_tab("/")
-  tab.click("Table 4")
-  expect tab.texts(css(".cell b")).join(" ") == "12 7 5 3 2 0 3 9 3 2 4 2 6 4 4 3 1 0 2 0 0 0 0 0"
+  tab = open_page()
+  choose_act(tab, 4)
+  tab.click("Crossed table")
+  tab.type("Crossed with", "Which pet is the best?")
+  expect cells(tab) == "12 7 5 3 2 0 3 9 3 2 4 2 6 4 4 3 1 0 2 0 0 0 0 0"
+}
+
+test "crossing a question with itself turns the table around instead" {
+  tab = open_page()
+  choose_act(tab, 5)
+  expect cells(tab) == "26 16 5 2 3 7 13 0"
+  tab.type("Crossed with", "Early bird or night owl?")
+  expect scoreboard(tab) == "Do you eat breakfast? × Early bird or night owl?"
+  expect cells(tab) == "26 3 16 7 5 13 2 0"
+  expect signs(tab)
+    .ends_with("Always 18 · 25%, (blank) 2 · 3%, Night owl 49 · 68%, Early bird 23 · 32%")
+}
+
+test "every chart can be removed, and one added again" {
+  tab = open_page()
+  for title in acts(tab) { tab.click("Remove {title}") }
+  expect tab.is_visible("There are no charts. Add one, and the band will form it.")
+  expect scoreboard(tab) == "The band takes the field" and signs(tab) == ""
+  tab.click("Add a chart")
+  expect acts(tab) == ["Which pet is the best?"] and scoreboard(tab) == acts(tab)[0]
+}
+
+test "a chart can be moved down the show, and stays on the field" {
+  tab = open_page()
+  tab.focus(css(".acts li:nth-of-type(1) button:not(.go):not(.icon)"))
+  for key in ["space", "down", "space"] { tab.press(key) }
+  expect acts(tab)[..2] == ["How do you get to school?", "Which pet is the best?"]
+  expect scoreboard(tab) == "Which pet is the best?"
 }

@@ -13,6 +13,45 @@ pub type Chart =
   | ring(question: Size)
   | crossed(rows: Size, columns: Size)
 
+pub table Shape | label: Str {
+  bars          | "Bars"
+  ring          | "Ring"
+  crossed       | "Crossed table"
+}
+
+pub fn Chart.shape(self) -> Shape? {
+  match self {
+    :opening => none
+    :bars(_) => :bars
+    :ring(_) => :ring
+    :crossed(_, _) => :crossed
+  }
+}
+
+// A new table crosses the chart's question with the next one.
+pub fn Chart.with_shape(self, shape: Shape, asked: Survey) -> Chart {
+  question = @questions().first() else return self
+  if @shape() == shape { return self }
+  match shape {
+    :bars => :bars(question)
+    :ring => :ring(question)
+    :crossed => :crossed(question, (question + 1) % asked.questions.size)
+  }
+}
+
+// Replaces the one at `slot` in `questions()`. If a table has that question already, its rows and
+// columns change places.
+pub fn Chart.with_question(self, slot: Size, question: Size) -> Chart {
+  match self {
+    :opening => self
+    :bars(_) => :bars(question)
+    :ring(_) => :ring(question)
+    :crossed(rows, columns) if slot == 0 =>
+      :crossed(question, if question == columns { rows } else { columns })
+    :crossed(rows, columns) => :crossed(if question == rows { columns } else { rows }, question)
+  }
+}
+
 pub fn Chart.questions(self) -> List<Size> {
   match self {
     :opening => []

@@ -1,0 +1,25 @@
+// Ways to read the page that its tests share.
+import test_tabs { BrowserTab, TestColor, css, open_blank_tab }
+
+// Drawing few frames keeps the tests quick.
+pub fn open_page() -> BrowserTab {
+  tab = open_blank_tab()
+  tab.set_frame_rate(5)
+  tab.visit("/")
+  tab
+}
+
+pub fn scoreboard(tab: BrowserTab) -> Text { tab.texts(css(".scoreboard")).join("") }
+pub fn signs(tab: BrowserTab) -> Text { tab.texts(css(".sign:not(.cell)")).join(", ") }
+pub fn cells(tab: BrowserTab) -> Text { tab.texts(css(".cell b")).join(" ") }
+pub fn acts(tab: BrowserTab) -> List<Text> { tab.texts(css(".act .go")) }
+
+pub fn choose_act(tab: BrowserTab, number: Int) {
+  tab.click(css(".acts li:nth-of-type({number}) .go"))
+}
+
+// The color of the band's canvas at a point of the camera's picture, which is 1600 by 900.
+pub fn paint_at(tab: BrowserTab, x: F64, y: F64) -> TestColor {
+  scale = tab.bounding_box(css("#band")).width / 1600.0
+  tab.color_at(css("#band"), x * scale, y * scale)
+}
