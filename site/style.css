@@ -2,16 +2,16 @@
 
 @palette { color: #ffcf40; gray: cool }
 
-/* It's always a night game. */
+/* It is always a night game, except on paper. */
 :root {
   --gold: #ffd873;
-  --background: #0a0e24;
-  --card: #141a38;
-  --popover: #141a38;
-  --border: #2a3260;
-  --muted: #1e2549;
-  --secondary: #252d58;
-  --accent: #252d58;
+  --background: light-dark(#fff, #0a0e24);
+  --card: light-dark(#fff, #141a38);
+  --popover: light-dark(#fff, #141a38);
+  --border: light-dark(#fff, #2a3260);
+  --muted: light-dark(#fff, #1e2549);
+  --secondary: light-dark(#fff, #252d58);
+  --accent: light-dark(#fff, #252d58);
   --font-heading: Rockwell, "Roboto Slab", Georgia, "DejaVu Serif", serif;
 }
 

@@ -1,16 +1,22 @@
+import widgets/tooltips { Tooltips }
 import ./views/chart_editor { ChartEditor }
+import ./views/controls { Controls }
 import ./views/running_order { RunningOrder }
 import ./views/stage { Stage }
 
 view Page() {
-  <div class="page dark">
+  <div class="page dark" on.keydown={controls.press(event)}>
     <header class="masthead">
       <hgroup>
         <h1>"The Survey Marching Band"</h1>
         <p>"Every answer sheet is a marcher."</p>
       </hgroup>
     </header>
-    <main><Stage/></main>
+    <main>
+      <Stage/>
+      <Controls/>
+    </main>
     <aside><RunningOrder/> <ChartEditor/></aside>
+    <Tooltips/>
   </div>
 }

@@ -7,6 +7,9 @@ import ./rules/survey
 
 const example: Str = embed "example.csv"
 
+// The audience gets this long to read a chart.
+const seconds_to_hold = 4.0
+
 pub var running = example_show()
 pub live asked = @running.asked
 pub var walk = March.standing(Scene.at_attention(@running.asked))
@@ -14,52 +17,94 @@ pub var walk = March.standing(Scene.at_attention(@running.asked))
 // The seconds since the band stepped off.
 pub var elapsed = 0.0
 
+pub var is_playing = false
+pub var prefers_stillness = Window.matches_media("(prefers-reduced-motion: reduce)")
+
 pub live is_marching = @elapsed < @walk.seconds
+live has_held = @elapsed >= @walk.seconds + seconds_to_hold
 
 fn example_show() -> Show {
   sample = survey.read(example) catch _ { panic("the example can be read") }
   Show(sample, show.suggest(sample))
 }
 
-task open_the_show { go_to(1) }
+task open_the_show {
+  go_to(1)
+
+  // Nobody has asked for this first march.
+  if @prefers_stillness { @elapsed = @walk.seconds }
+}
 
 pub fn go_to(cue: Int) {
   @running.go_to(cue)
-  step_off()
+  take_over()
 }
 
 pub fn go_to_act(id: Int) {
   @running.go_to_act(id)
-  step_off()
+  take_over()
 }
 
 pub fn add_act() {
   @running.add()
-  step_off()
+  take_over()
 }
 
 pub fn change_chart(wanted: Chart) {
   @running.change_current(wanted)
-  step_off()
+  take_over()
 }
 
 pub fn remove_act(id: Int) {
   @running.remove(id)
-  step_off()
+  take_over()
 }
 
 pub fn move_act(id: Int, to: Size) { @running.move(id, to) }
 
+pub fn play_or_pause() {
+  @is_playing = not @is_playing
+  if not @is_playing { return }
+  if @running.cue == @running.last_cue() {
+    @running.go_to(0)
+    step_off()
+  } else if not @is_marching {
+    advance()
+  }
+}
+
+task play {
+  run while @is_playing and @has_held
+
+  advance()
+}
+
+fn advance() {
+  @running.go_to(@running.cue + 1)
+  @is_playing = @running.cue < @running.last_cue()
+  step_off()
+}
+
+// Once someone chooses a chart by hand, the show waits there.
+fn take_over() {
+  @is_playing = false
+  step_off()
+}
+
 // The routes are planned from wherever everyone is, even in the middle of another march.
 fn step_off() {
   wanted = @running.current_chart()
-  if wanted == @walk.scene.chart { return }
+  if wanted == @walk.scene.chart {
+    @elapsed = min(@elapsed, @walk.seconds)
+    return
+  }
+
   @walk = March(Scene(@asked, wanted, @walk.points(@elapsed)), @walk.spacing(@elapsed))
   @elapsed = 0.0
 }
 
 task keep_time {
-  run while @is_marching
+  run while not @has_held
 
   var last_frame = await Window.next_frame()
   loop {

@@ -12,6 +12,7 @@ pub type Chart =
   | bars(question: Size)
   | ring(question: Size)
   | crossed(rows: Size, columns: Size)
+  | finale
 
 pub table Shape | label: Str {
   bars          | "Bars"
@@ -21,7 +22,7 @@ pub table Shape | label: Str {
 
 pub fn Chart.shape(self) -> Shape? {
   match self {
-    :opening => none
+    :opening | :finale => none
     :bars(_) => :bars
     :ring(_) => :ring
     :crossed(_, _) => :crossed
@@ -43,7 +44,7 @@ pub fn Chart.with_shape(self, shape: Shape, asked: Survey) -> Chart {
 // columns change places.
 pub fn Chart.with_question(self, slot: Size, question: Size) -> Chart {
   match self {
-    :opening => self
+    :opening | :finale => self
     :bars(_) => :bars(question)
     :ring(_) => :ring(question)
     :crossed(rows, columns) if slot == 0 =>
@@ -54,7 +55,7 @@ pub fn Chart.with_question(self, slot: Size, question: Size) -> Chart {
 
 pub fn Chart.questions(self) -> List<Size> {
   match self {
-    :opening => []
+    :opening | :finale => []
     :bars(question) | :ring(question) => [question]
     :crossed(rows, columns) => [rows, columns]
   }
@@ -63,7 +64,7 @@ pub fn Chart.questions(self) -> List<Size> {
 // Whether it charts one of this survey's questions, or two different ones.
 pub fn Chart.suits(self, asked: Survey) -> Bool {
   match self {
-    :opening => false
+    :opening | :finale => false
     :bars(question) | :ring(question) => question < asked.questions.size
     :crossed(rows, columns) => rows != columns and max(rows, columns) < asked.questions.size
   }
@@ -72,6 +73,7 @@ pub fn Chart.suits(self, asked: Survey) -> Bool {
 pub fn Chart.title(self, asked: Survey) -> Text {
   match self {
     :opening => "The band takes the field"
+    :finale => "Thank you!"
     :bars(question) | :ring(question) => asked.questions[question].title
     :crossed(rows, columns) => "{asked.questions[rows].title} × {asked.questions[columns].title}"
   }
@@ -80,7 +82,7 @@ pub fn Chart.title(self, asked: Survey) -> Text {
 // What a respondent answered to this chart's questions.
 pub fn Chart.label_for(self, asked: Survey, respondent: Size) -> Label {
   match self {
-    :opening => :everyone
+    :opening | :finale => :everyone
     :bars(question) | :ring(question) => :one(asked.questions[question].answer_of(respondent))
     :crossed(rows, columns) => :both(
       asked.questions[rows].answer_of(respondent),
@@ -94,7 +96,7 @@ pub fn Chart.grouping(self, asked: Survey) -> Grouping {
   claim every i in 0..asked.names.size { result.labels[result.group_of[i]] == @label_for(asked, i) }
 
   match self {
-    :opening => Grouping.together(asked.names.size)
+    :opening | :finale => Grouping.together(asked.names.size)
     :bars(question) | :ring(question) => Grouping.by_answer(asked.questions[question])
     :crossed(rows, columns) => Grouping.by_both(asked.questions[rows], asked.questions[columns])
   }
@@ -105,6 +107,7 @@ pub fn Chart.lay_out(self, asked: Survey, counts: [Size]) -> Layout {
 
   match self {
     :opening => parade.block(only(counts))
+    :finale => parade.arcs(only(counts))
     :bars(_) => bars.lay_out(counts)
     :ring(_) => ring.lay_out(counts)
     :crossed(_, columns) => crossed.lay_out(counts, asked.questions[columns].answers.size)

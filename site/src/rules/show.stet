@@ -5,9 +5,9 @@ import ./survey { Survey }
 // An act keeps its id while it's changed or moved.
 pub data Act { key id: Int, chart: Chart }
 
-// Cue 0 is the opening, and the acts are numbered from 1.
+// Cue 0 is the opening, the acts are numbered from 1, and the finale follows them.
 pub type Show { pub readonly asked: Survey, pub readonly acts: List<Act>, pub readonly cue: Int }
-  claim 0 <= @cue <= @acts.size
+  claim 0 <= @cue <= @acts.size + 1
   claim every act in @acts { act.chart.suits(@asked) }
 
 // Charts that the survey has no questions for are dropped.
@@ -19,13 +19,16 @@ pub fn Show.new(take asked: Survey, charts: [Chart]) -> Show {
 }
 
 pub fn Show.charts(self) -> List<Chart> { @acts.map(act => act.chart) }
-pub fn Show.last_cue(self) -> Int { @acts.size }
+pub fn Show.last_cue(self) -> Int { @acts.size + 1 }
 
 pub fn Show.current_act(self) -> Act? {
   if 1 <= @cue <= @acts.size { @acts[@cue - 1] } else { none }
 }
 
-pub fn Show.current_chart(self) -> Chart { @current_act()?.chart else :opening }
+pub fn Show.current_chart(self) -> Chart {
+  if @cue == 0 { return :opening }
+  @current_act()?.chart else :finale
+}
 
 pub fn Show.go_to(edit self, cue: Int) {
   if 0 <= cue <= @last_cue() { @cue = cue }

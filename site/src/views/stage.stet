@@ -3,6 +3,7 @@ import browser
 import ./field_signs { FieldSigns }
 import ../director
 import ../drawing/band
+import ../drawing/confetti
 import ../drawing/shapes
 import ../drawing/stadium
 
@@ -32,6 +33,9 @@ pub view Stage() {
     await next_draw()
     pen = shapes.fresh_pen(document.element("canvas#band")) else return
     band.paint(pen, director.walk, director.elapsed)
+    if director.walk.scene.chart is :finale and not director.prefers_stillness {
+      confetti.paint(pen, director.elapsed - director.walk.seconds)
+    }
   }
 
   <div class="stage">

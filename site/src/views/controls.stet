@@ -1,0 +1,70 @@
+// The buttons and keys that run the show.
+import icons { Icon }
+import widgets/shortcuts { Command }
+import ../director
+
+type Order = play | previous | next
+
+const commands = [
+  Command { id: Order.play, label: "Play or pause", keys: "p" },
+  Command { id: Order.previous, label: "Previous chart", keys: "left" },
+  Command { id: Order.next, label: "Next chart", keys: "right" },
+  // These are what a presenter's remote control sends.
+  Command { id: Order.previous, label: "Previous chart", keys: "pageup" },
+  Command { id: Order.next, label: "Next chart", keys: "pagedown" },
+]
+
+var listener = shortcuts.Listener()
+
+pub fn press(key: KeyEvent) {
+  if @listener.press(key, commands) is some(order) { obey(order) }
+}
+
+fn obey(order: Order) {
+  match order {
+    :play => director.play_or_pause()
+    :previous => director.go_to(director.running.cue - 1)
+    :next => director.go_to(director.running.cue + 1)
+  }
+}
+
+pub view Controls() {
+  live cue = director.running.cue
+
+  <div class="controls">
+    <button
+      class="icon"
+      aria-label="Previous chart"
+      data-tip="Previous chart"
+      data-tip-keys="←"
+      disabled={@cue == 0}
+      on.click={obey(:previous)}
+    >
+      <Icon name={icons.chevron_left}/>
+    </button>
+    <button class="primary play" data-tip="Play or pause" data-tip-keys="P" on.click={obey(:play)}>
+      if director.is_playing {
+        <Icon name={icons.pause}/> "Pause here"
+      } else {
+        <Icon name={icons.play}/> "Play the show"
+      }
+    </button>
+    <button
+      class="icon"
+      aria-label="Next chart"
+      data-tip="Next chart"
+      data-tip-keys="→"
+      disabled={@cue == director.running.last_cue()}
+      on.click={obey(:next)}
+    >
+      <Icon name={icons.chevron_right}/>
+    </button>
+    <span class="cue muted">
+      match director.running.current_chart() {
+        :opening => "Opening"
+        :finale => "Finale"
+        else => "Chart {@cue} of {director.running.acts.size}"
+      }
+    </span>
+  </div>
+}
