@@ -49,6 +49,8 @@
 .panel :is(select, .segmented) { width: 100%; min-width: 0; }
 .panel .segmented button { flex: auto; }
 
+dialog.roomy { width: min(46rem, 100vw - 1rem); max-width: none; }
+
 @media (max-width: 56rem) {
   .page { display: flex; flex-direction: column; padding-inline: 0.5rem; }
   .page > aside { max-height: none; }

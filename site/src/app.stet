@@ -1,4 +1,6 @@
 import widgets/tooltips { Tooltips }
+import ./views/survey_form { SurveyForm }
+import ./director
 import ./views/chart_editor { ChartEditor }
 import ./views/controls { Controls }
 import ./views/running_order { RunningOrder }
@@ -9,8 +11,13 @@ view Page() {
     <header class="masthead">
       <hgroup>
         <h1>"The Survey Marching Band"</h1>
-        <p>"Every answer sheet is a marcher."</p>
+        <p>
+          "Every answer sheet is a marcher. "
+          if director.is_example { "This is a made-up example: " } else { "Your survey: " }
+          "{director.asked.summary()}."
+        </p>
       </hgroup>
+      <SurveyForm/>
     </header>
     <main>
       <Stage/>

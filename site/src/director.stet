@@ -10,6 +10,10 @@ const example: Str = embed "example.csv"
 // The audience gets this long to read a chart.
 const seconds_to_hold = 4.0
 
+// It's empty while the example is showing.
+pub var pasted = ""
+pub live is_example = @pasted.is_empty()
+
 pub var running = example_show()
 pub live asked = @running.asked
 pub var walk = March.standing(Scene.at_attention(@running.asked))
@@ -33,6 +37,18 @@ task open_the_show {
 
   // Nobody has asked for this first march.
   if @prefers_stillness { @elapsed = @walk.seconds }
+}
+
+pub fn load(text: Str) {
+  next = @running.with_survey(survey.read(text))
+  @pasted = text
+  take_the_field(next)
+}
+
+fn take_the_field(take next: Show) {
+  @walk = March.standing(Scene.at_attention(next.asked))
+  @running = next
+  go_to(min(1, @running.acts.size))
 }
 
 pub fn go_to(cue: Int) {

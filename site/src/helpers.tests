@@ -23,3 +23,15 @@ pub fn paint_at(tab: BrowserTab, x: F64, y: F64) -> TestColor {
   scale = tab.bounding_box(css("#band")).width / 1600.0
   tab.color_at(css("#band"), x * scale, y * scale)
 }
+
+pub const fruit_survey =
+  "Name\tFruit\tHand\nAda\tMango\tLeft\nBo\tApple\tRight\nCy\t\tRight\nDi\t mango\tRight\n"
+
+pub fn paste_survey(tab: BrowserTab, text: Str) {
+  tab.click(
+    if tab.is_visible("Edit your survey") { "Edit your survey" } else { "Paste your survey" }
+  )
+  tab.type("Survey results", "")
+  tab.paste("Survey results", text)
+  tab.click("Take the field")
+}

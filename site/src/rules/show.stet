@@ -18,6 +18,13 @@ pub fn Show.new(take asked: Survey, charts: [Chart]) -> Show {
   Show { asked, acts, cue: 0 }
 }
 
+// A survey with the same questions is taken for a correction, and keeps the charts that were
+// chosen.
+pub fn Show.with_survey(self, next: Survey) -> Show {
+  is_correction = next.questions.map(it => it.title) == @asked.questions.map(it => it.title)
+  Show(next, if is_correction { @charts() } else { suggest(next) })
+}
+
 pub fn Show.charts(self) -> List<Chart> { @acts.map(act => act.chart) }
 pub fn Show.last_cue(self) -> Int { @acts.size + 1 }
 

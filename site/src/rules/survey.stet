@@ -17,6 +17,11 @@ pub type Survey {
 
 pub fn read(text: Str) -> Survey { from_sheets(sheets.read(text)) }
 
+pub fn Survey.summary(self) -> Text {
+  marchers = @names.size.with_noun("marcher", "marchers")
+  "{marchers}, {@questions.size.with_noun("question", "questions")}"
+}
+
 fn from_sheets(pasted: sheets.Sheets) -> Survey {
   // Each answer sheet is exactly one respondent.
   claim if succeeds { result.names.size == pasted.rows.size }

@@ -1,0 +1,56 @@
+import test_tabs { css }
+import ./helpers {
+  acts, cells, choose_act, fruit_survey, open_page, paste_survey, scoreboard, signs,
+}
+
+with test_tabs
+
+test "a pasted survey is previewed, and then takes the field" {
+  tab = open_page()
+  tab.click("Play the show")
+  tab.click("Paste your survey")
+  expect tab.is_disabled("Take the field")
+  tab.paste("Survey results", fruit_survey)
+  expect tab.texts(css(".preview strong")) == ["4 marchers, 2 questions"]
+  expect tab.texts(css(".preview li")) == ["Fruit Mango · Apple · (blank)", "Hand Right · Left"]
+  tab.click("Take the field")
+  expect acts(tab) == ["Fruit", "Hand", "Fruit × Hand"] and tab.is_visible("Play the show")
+  expect signs(tab) == "Mango 2 · 50%, Apple 1 · 25%, (blank) 1 · 25%"
+  choose_act(tab, 3)
+  expect cells(tab) == "1 1 1 0 1 0"
+}
+
+test "a mistake is explained, and closing keeps both the show and the draft" {
+  tab = open_page()
+  tab.click("Paste your survey")
+  tab.type("Survey results", "a,p\n1,2,3")
+  expect tab.has_text(css(".preview"), "Line 2 has more answers")
+    and tab.is_disabled("Take the field")
+  tab.press("escape")
+  expect scoreboard(tab) == "Which pet is the best?" and tab.is_visible("Play the show")
+  tab.click("Paste your survey")
+  expect tab.value("Survey results") == "a,p\n1,2,3"
+}
+
+test "correcting an answer keeps the charts that were chosen" {
+  tab = open_page()
+  paste_survey(tab, fruit_survey)
+  tab.click("Remove Hand")
+  paste_survey(tab, fruit_survey.replace("Apple", "Mango"))
+  expect acts(tab) == ["Fruit", "Fruit × Hand"]
+  expect signs(tab) == "Mango 3 · 75%, (blank) 1 · 25%"
+}
+
+test "a file can be opened if it's text, and a lone question can't be crossed" {
+  tab = open_page()
+  tab.add_file("class.xlsx", "application/zip", [0x50, 0x4b, 0xff, 0xfe])
+  tab.add_file("class.csv", "text/csv", "Timestamp,Fruit\n9:00,Fig".bytes)
+  tab.click("Paste your survey")
+  tab.drop_files("Survey results", ["class.xlsx"])
+  expect tab.has_text(css(".preview"), "That file isn't plain text.")
+  tab.drop_files("Survey results", ["class.csv"])
+  expect tab.texts(css(".preview .warning"))
+    == ["“Timestamp” is left out, since it isn't a question."]
+  tab.click("Take the field")
+  expect signs(tab) == "Fig 1 · 100%" and tab.is_disabled("Crossed table")
+}
