@@ -65,4 +65,6 @@ test "a chart can be moved down the show, and stays on the field" {
   for key in ["space", "down", "space"] { tab.press(key) }
   expect acts(tab)[..2] == ["How do you get to school?", "Which pet is the best?"]
   expect scoreboard(tab) == "Which pet is the best?"
+  tab.reload()
+  expect acts(tab)[0] == "How do you get to school?"
 }

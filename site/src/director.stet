@@ -1,20 +1,22 @@
 // The state of the page: the survey, and what the band is doing.
+import storage
 import ./rules/chart { Chart }
 import ./rules/march { March }
+import ./rules/saved { Saved }
 import ./rules/scene { Scene }
 import ./rules/show { Show }
 import ./rules/survey
 
-const example: Str = embed "example.csv"
-
 // The audience gets this long to read a chart.
 const seconds_to_hold = 4.0
+
+live slot = storage.slot("show", Saved {}, on.outside_change: restore())
 
 // It's empty while the example is showing.
 pub var pasted = ""
 pub live is_example = @pasted.is_empty()
 
-pub var running = example_show()
+pub var running = saved.example_show()
 pub live asked = @running.asked
 pub var walk = March.standing(Scene.at_attention(@running.asked))
 
@@ -27,13 +29,8 @@ pub var prefers_stillness = Window.matches_media("(prefers-reduced-motion: reduc
 pub live is_marching = @elapsed < @walk.seconds
 live has_held = @elapsed >= @walk.seconds + seconds_to_hold
 
-fn example_show() -> Show {
-  sample = survey.read(example) catch _ { panic("the example can be read") }
-  Show(sample, show.suggest(sample))
-}
-
 task open_the_show {
-  go_to(1)
+  restore()
 
   // Nobody has asked for this first march.
   if @prefers_stillness { @elapsed = @walk.seconds }
@@ -43,6 +40,22 @@ pub fn load(text: Str) {
   next = @running.with_survey(survey.read(text))
   @pasted = text
   take_the_field(next)
+  save()
+}
+
+pub fn forget_survey() {
+  @slot.set(Saved {})
+  restore()
+}
+
+fn restore() {
+  found = @slot.value.restore()
+  @pasted = if found is none { "" } else { @slot.value.pasted }
+  take_the_field(found else saved.example_show())
+}
+
+fn save() {
+  @slot.set(Saved { pasted: @pasted, charts: @running.charts() })
 }
 
 fn take_the_field(take next: Show) {
@@ -64,19 +77,25 @@ pub fn go_to_act(id: Int) {
 pub fn add_act() {
   @running.add()
   take_over()
+  save()
 }
 
 pub fn change_chart(wanted: Chart) {
   @running.change_current(wanted)
   take_over()
+  save()
 }
 
 pub fn remove_act(id: Int) {
   @running.remove(id)
   take_over()
+  save()
 }
 
-pub fn move_act(id: Int, to: Size) { @running.move(id, to) }
+pub fn move_act(id: Int, to: Size) {
+  @running.move(id, to)
+  save()
+}
 
 pub fn play_or_pause() {
   @is_playing = not @is_playing

@@ -1,4 +1,5 @@
 // The charts that the band can form. A question is known by its position in the survey.
+import json { Json }
 import ../formations/bars
 import ../formations/layout { Layout }
 import ../formations/parade
@@ -13,6 +14,8 @@ pub type Chart =
   | ring(question: Size)
   | crossed(rows: Size, columns: Size)
   | finale
+
+pub Chart is Json
 
 pub table Shape | label: Str {
   bars          | "Bars"

@@ -18,6 +18,12 @@ var is_file_unreadable = false
 
 live reading = read(@draft)
 
+task follow_the_survey {
+  restart on director.pasted
+
+  @draft = director.pasted
+}
+
 fn read(text: Str) -> Reading {
   if text.is_blank() { return :nothing }
   Reading.ready(survey.read(text)) catch problem { Reading.problem(problem.advice()) }
@@ -42,11 +48,30 @@ fn submit() {
   close()
 }
 
+action forget() {
+  skip if running
+
+  detail =
+    "Its answers and charts will be erased from this browser, and the example will come back."
+  if await dialog.confirm(
+    "Forget your survey?",
+    detail: detail,
+    accept: "Forget the survey",
+    is_destructive: true,
+  ) {
+    director.forget_survey()
+  }
+}
+
 pub view SurveyForm() {
   <button on.click={@is_open = true}>
     <Icon name={icons.clipboard_paste}/>
     if director.is_example { "Paste your survey" } else { "Edit your survey" }
   </button>
+  if not director.is_example {
+    <button class="ghost" on.click={forget()}>"Forget it"</button>
+  }
+  <dialog.ConfirmDialog/>
   if @is_open {
     <dialog.Dialog class="roomy" aria-label="Your survey" on.close={close()}>
       <form on.submit={submit()}>

@@ -1,0 +1,19 @@
+// What the browser keeps between visits.
+import json { Json }
+import ./chart { Chart }
+import ./show { Show }
+import ./survey
+
+const example: Str = embed "example.csv"
+
+// With no `pasted` text, the survey is the example. With no `charts`, some are suggested.
+pub data Saved { pasted: Text = "", charts: List<Chart>? = none }
+pub Saved is Json
+
+// It's none if the text can't be read, as when it's been changed outside the page.
+pub fn Saved.restore(self) -> Show? {
+  asked = survey.read(if @pasted.is_empty() { example } else { @pasted }) catch _ { return none }
+  Show(asked, @charts else show.suggest(asked))
+}
+
+pub fn example_show() -> Show { Saved {}.restore() else panic("the example can be read") }

@@ -1,0 +1,43 @@
+import test_tabs
+import ./helpers { acts, fruit_survey, open_page, paste_survey, scoreboard }
+
+with test_tabs
+
+test "the survey and each change to its show are there after a reload" {
+  tab = open_page()
+  paste_survey(tab, fruit_survey)
+  for button in ["Crossed table", "Remove Hand", "Add a chart"] {
+    tab.click(button)
+    before = acts(tab)
+    tab.reload()
+    expect acts(tab) == before
+  }
+
+  expect acts(tab) == ["Fruit × Hand", "Fruit × Hand", "Fruit"]
+  tab.click("Edit your survey")
+  expect tab.value("Survey results") == fruit_survey
+}
+
+test "a forgotten survey is gone from storage and from every tab" {
+  (tab, other) = (open_page(), open_page())
+  paste_survey(tab, fruit_survey)
+  expect scoreboard(other) == "Fruit"
+  tab.click("Forget it")
+  tab.click("Cancel")
+  expect tab.stored(:local, "show")?.contains("Mango") == true
+
+  tab.click("Forget it")
+  tab.click("Forget the survey")
+  expect scoreboard(tab) == "Which pet is the best?" and scoreboard(other) == scoreboard(tab)
+  other.click("Add a chart")
+  expect tab.stored(:local, "show")?.contains("Mango") == false
+  tab.click("Paste your survey")
+  expect tab.value("Survey results") == ""
+}
+
+test "damaged storage falls back to the example" {
+  tab = open_page()
+  tab.store(:local, "show", each("nonsense", `{"pasted":"no rows"}`))
+  tab.reload()
+  expect acts(tab).size == 7 and tab.is_visible("Paste your survey")
+}
