@@ -3,6 +3,7 @@ import ./views/survey_form { SurveyForm }
 import ./director
 import ./views/chart_editor { ChartEditor }
 import ./views/controls { Controls }
+import ./views/plume_panel { PlumePanel }
 import ./views/running_order { RunningOrder }
 import ./views/stage { Stage }
 
@@ -22,6 +23,7 @@ view Page() {
     <main>
       <Stage/>
       <Controls/>
+      <PlumePanel/>
     </main>
     <aside><RunningOrder/> <ChartEditor/></aside>
     <Tooltips/>

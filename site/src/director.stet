@@ -126,7 +126,6 @@ fn take_over() {
   step_off()
 }
 
-// The routes are planned from wherever everyone is, even in the middle of another march.
 fn step_off() {
   wanted = @running.current_chart()
   if wanted == @walk.scene.chart {
@@ -134,7 +133,7 @@ fn step_off() {
     return
   }
 
-  @walk = March(Scene(@asked, wanted, @walk.points(@elapsed)), @walk.spacing(@elapsed))
+  @walk = @walk.then(@asked, wanted, @elapsed)
   @elapsed = 0.0
 }
 

@@ -35,3 +35,14 @@ pub fn paste_survey(tab: BrowserTab, text: Str) {
   tab.paste("Survey results", text)
   tab.click("Take the field")
 }
+
+pub fn point_at_field(tab: BrowserTab, x: F64, y: F64) {
+  scale = tab.bounding_box(css("#band")).width / 1600.0
+  tab.point_at(css("#band"), x * scale, y * scale)
+}
+
+pub fn click_field(tab: BrowserTab, x: F64, y: F64) {
+  point_at_field(tab, x, y)
+  tab.pointer_down()
+  tab.pointer_up()
+}

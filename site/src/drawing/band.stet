@@ -1,6 +1,7 @@
 // The band at one moment of a march, and the paint under its feet.
 import browser
 import math { pi }
+import ./spotlight
 import ../formations/layout
 import ../rules/march { March }
 import ./camera
@@ -8,16 +9,36 @@ import ./colors
 import ./marcher { Figure }
 import ./shapes { Pen }
 
-pub fn paint(pen: Pen, walk: March, elapsed: F64) {
+// A click this near a marcher, in the picture's units, counts however small they are.
+const least_reach = 30.0
+
+pub fn paint(pen: Pen, walk: March, elapsed: F64, plumed: Size?) {
   uniforms = colors.for_groups(walk.scene.grouping.labels)
   for group, plot in walk.scene.layout.plots {
     paint_plot(pen, plot, uniforms[group].css(), walk.progress(elapsed))
+  }
+
+  if plumed is some(who) {
+    spotlight.paint_trail(pen, walk, who, elapsed)
+    spotlight.paint_pool(pen, figure_of(walk, who, elapsed))
   }
 
   // Those at the back are drawn first, so that nearer marchers cover them.
   for figure in figures(walk, elapsed).sorted_by(figure => figure.y) {
     marcher.paint(pen, figure, uniforms[walk.scene.grouping.group_of[figure.marcher]].css())
   }
+
+  if plumed is some(who) { spotlight.paint_plume(pen, figure_of(walk, who, elapsed)) }
+}
+
+// The marcher whose collar is nearest to a point of the picture, if any is near it.
+pub fn marcher_at(walk: March, elapsed: F64, x: F64, y: F64) -> Size? {
+  nearest = try figures(walk, elapsed).min_by(figure => gap(figure, x, y))
+  if gap(nearest, x, y) <= max(0.7 * nearest.height, least_reach) { nearest.marcher } else { none }
+}
+
+fn gap(figure: Figure, x: F64, y: F64) -> F64 {
+  (x - figure.x).hypot(y - (figure.y - 0.66 * figure.height))
 }
 
 fn figures(walk: March, elapsed: F64) -> List<Figure> {

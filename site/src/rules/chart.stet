@@ -94,6 +94,12 @@ pub fn Chart.label_for(self, asked: Survey, respondent: Size) -> Label {
   }
 }
 
+// How many other people are in a respondent's group.
+pub fn Chart.others_like(self, asked: Survey, respondent: Size) -> Int {
+  groups = @grouping(asked)
+  groups.group_of.count(group => group == groups.group_of[respondent]) - 1
+}
+
 pub fn Chart.grouping(self, asked: Survey) -> Grouping {
   claim result.group_of.size == asked.names.size
   claim every i in 0..asked.names.size { result.labels[result.group_of[i]] == @label_for(asked, i) }

@@ -1,27 +1,57 @@
 // A scene as it plays out in time. As in a real drill, everyone steps off together, walks a
 // straight line and halts together, so those with further to go take longer steps.
 import ../formations/layout { Place }
+import ./chart { Chart }
 import ./field { Point }
 import ./scene { Scene }
+import ./survey { Survey }
 
 pub const seconds_per_beat = 0.45
 const mils_per_beat = 300 * field.mils_per_inch
 
-// `first_spacing` is how close the marchers stood before, which sets how large they were drawn.
-pub type March { pub readonly scene: Scene, first_spacing: F64, pub readonly seconds: F64 }
+// A longer trail than this would be a scribble.
+const most_stops = 24
 
-pub fn March.new(take played: Scene, first_spacing: F64) -> March {
+// `first_spacing` is how close the marchers stood before, which sets how large they were drawn.
+// `stops` has where the band set out from on each march since the opening, including this one.
+pub type March {
+  pub readonly scene: Scene,
+  pub readonly seconds: F64,
+  first_spacing: F64,
+  stops: List<List<Point>> = [],
+}
+
+pub fn March.standing(take still: Scene) -> March {
+  March { first_spacing: still.layout.spacing, scene: still, seconds: 0.0 }
+}
+
+// The next march is planned from wherever everyone is, even if this one isn't over.
+pub fn March.then(self, asked: Survey, wanted: Chart, elapsed: F64) -> March {
+  starts = @points(elapsed)
+  var stops: List<List<Point>> = if @scene.chart is :opening { [] } else { @stops }
+  stops.push(starts)
+  if stops.size > most_stops { _ = stops.remove(0) }
+
+  next = Scene(asked, wanted, starts)
+  March {
+    seconds: F64(beats_for(next)) * seconds_per_beat,
+    scene: next,
+    first_spacing: @spacing(elapsed),
+    stops,
+  }
+}
+
+fn beats_for(played: Scene) -> Int {
   var longest = 0
   for marcher, start in played.starts {
     longest = max(longest, field.distance(start, played.ends[marcher]))
   }
 
-  beats = if longest == 0 { 0 } else { longest.ceil_div(mils_per_beat).clamp(4, 8) }
-  March { scene: played, first_spacing, seconds: F64(beats) * seconds_per_beat }
+  if longest == 0 { 0 } else { longest.ceil_div(mils_per_beat).clamp(4, 8) }
 }
 
-pub fn March.standing(take still: Scene) -> March {
-  March { first_spacing: still.layout.spacing, scene: still, seconds: 0.0 }
+pub fn March.stops_of(self, marcher: Size) -> List<Place> {
+  @stops.map(points => Place.of(points[marcher]))
 }
 
 // This goes from 0 to 1.
@@ -39,8 +69,7 @@ pub fn March.spacing(self, elapsed: F64) -> F64 {
   between(@first_spacing, @scene.layout.spacing, @progress(elapsed))
 }
 
-// Where everyone is, for a march that begins now, even if this one isn't over.
-pub fn March.points(self, elapsed: F64) -> List<Point> {
+fn March.points(self, elapsed: F64) -> List<Point> {
   List.filled_by(@scene.ends.size, marcher => @place_of(marcher, elapsed).nearest_point())
 }
 

@@ -42,3 +42,21 @@ canvas { position: absolute; inset: 0; width: 100%; height: 100%; }
   overflow: hidden;
   overflow-wrap: anywhere;
 }
+
+.pointing { cursor: pointer; }
+
+.tag {
+  position: absolute;
+  translate: -50% -115%;
+  padding: 0.1em 0.6em;
+  border-radius: 1em;
+  background: #0a0e24;
+  color: #fff;
+  font-size: max(1.5cqw, 9px);
+  font-weight: 700;
+  line-height: 1.25;
+  white-space: nowrap;
+  pointer-events: none;
+}
+
+.plumed { box-shadow: 0 0 0 0.14em #ff3df0; }

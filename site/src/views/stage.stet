@@ -3,9 +3,12 @@ import browser
 import ./field_signs { FieldSigns }
 import ../director
 import ../drawing/band
+import ../drawing/camera
 import ../drawing/confetti
 import ../drawing/shapes
+import ../drawing/spotlight
 import ../drawing/stadium
+import ../plume
 
 // The stage is never wider than the window, so this many pixels keep it sharp.
 var canvas_width = 1600
@@ -18,7 +21,19 @@ task follow_window_size {
   }
 }
 
+fn in_picture(event: PointerEvent) -> (F64, F64) {
+  (event.x * camera.width / event.width, event.y * camera.width / event.width)
+}
+
+fn marcher_at(point: (F64, F64)?) -> Size? {
+  (x, y) = try point
+  band.marcher_at(director.walk, director.elapsed, x, y)
+}
+
 pub view Stage() {
+  var pointer: (F64, F64)? = none
+  live hovered = marcher_at(@pointer)
+
   task paint_stadium {
     restart on @canvas_width
 
@@ -28,11 +43,11 @@ pub view Stage() {
   }
 
   task paint_band {
-    restart on @canvas_width, director.elapsed, director.walk
+    restart on @canvas_width, director.elapsed, director.walk, plume.wearer
 
     await next_draw()
     pen = shapes.fresh_pen(document.element("canvas#band")) else return
-    band.paint(pen, director.walk, director.elapsed)
+    band.paint(pen, director.walk, director.elapsed, plume.wearer)
     if director.walk.scene.chart is :finale and not director.prefers_stillness {
       confetti.paint(pen, director.elapsed - director.walk.seconds)
     }
@@ -45,11 +60,31 @@ pub view Stage() {
       width={@canvas_width}
       height={@canvas_height}
       role="img"
-      aria-label="The band"
+      aria-label="The band, with a marcher for each person"
+      class.pointing={@hovered is not none}
+      on.pointermove={@pointer = in_picture(event)}
+      on.pointerleave={@pointer = none}
+      on.click={if marcher_at(in_picture(event)) is some(who) { plume.toggle(who) }}
     ></canvas>
     <h2 class="scoreboard" aria-live="polite">
       <span>{director.walk.scene.chart.title(director.asked)}</span>
     </h2>
     <FieldSigns/>
+    if plume.wearer is some(who) { <NameTag who={who} is_plumed={true}/> }
+    if @hovered is some(who) and who != plume.wearer { <NameTag who={who} is_plumed={false}/> }
   </div>
+}
+
+view NameTag(who: Size, is_plumed: Bool) {
+  live figure = band.figure_of(director.walk, who, director.elapsed)
+  live top = @figure.y - @figure.height * (if is_plumed { spotlight.plume_top } else { 1.0 })
+
+  <span
+    class="tag"
+    class.plumed={is_plumed}
+    style.left="{100.0 * @figure.x / camera.width}%"
+    style.top="{100.0 * @top / camera.height}%"
+  >
+    {director.asked.names[who]}
+  </span>
 }

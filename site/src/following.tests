@@ -1,0 +1,68 @@
+import test_tabs { BrowserTab, css, wait }
+import ./helpers {
+  choose_act, click_field, fruit_survey, open_page, paint_at, paste_survey, point_at_field,
+}
+
+with test_tabs
+
+// Bo is alone in the middle bar, at (1800, 270) on the field, and Cy is in the blanks' bar, at
+// (2560, 270). In the picture their feet are 720 down, and they're 74 tall.
+const bo = 800.0
+const cy = 1113.0
+const chest = 686.0
+const above_hat = 625.0
+
+fn fruit_bars() -> BrowserTab {
+  tab = open_page()
+  paste_survey(tab, fruit_survey)
+  wait(4s)
+  tab
+}
+
+test "a click puts the plume on one marcher, moves it to another, and takes it off" {
+  tab = fruit_bars()
+  point_at_field(tab, bo, chest)
+  expect tab.texts(css(".tag")) == ["Bo"] and paint_at(tab, bo, above_hat).a == 0
+  click_field(tab, bo, chest)
+  expect tab.is_visible("Following Bo") and paint_at(tab, bo, above_hat).a == 255
+
+  click_field(tab, cy, chest)
+  expect paint_at(tab, bo, above_hat).a == 0 and paint_at(tab, cy, above_hat).a == 255
+  click_field(tab, 100.0, 300.0)
+  expect tab.texts(css(".tag")) == ["Cy"]
+  click_field(tab, cy, chest)
+  expect tab.is_visible("Follow one person") and paint_at(tab, cy, above_hat).a == 0
+}
+
+test "the story has the person's answer in every chart" {
+  tab = fruit_bars()
+  click_field(tab, cy, chest)
+  expect tab.texts(css(".story button"))
+    == ["(blank) the only one", "Right with 2 others", "(blank) + Right the only one"]
+  tab.click(css(".story button", text: "Right with 2 others"))
+  expect tab.texts(css(".cue")) == ["Chart 2 of 3"]
+}
+
+test "the plume comes back with its wearer, however the marches are interrupted" {
+  tab = fruit_bars()
+  click_field(tab, cy, chest)
+  for number in [3, 2, 1] {
+    choose_act(tab, number)
+    wait(800ms)
+  }
+
+  expect paint_at(tab, cy, above_hat).a < 255
+  wait(4s)
+  expect paint_at(tab, cy, above_hat).a == 255 and tab.texts(css(".tag")) == ["Cy"]
+}
+
+test "the plume stays with its name when rows are removed, and comes off with its own row" {
+  tab = fruit_bars()
+  click_field(tab, cy, chest)
+  paste_survey(tab, "Name,Fruit\nCy,Fig\nDi,Fig")
+  expect tab.is_visible("Following Cy")
+  tab.click("Pick at random")
+  expect tab.is_visible("Following Di")
+  paste_survey(tab, "Name,Fruit\nCy,Fig")
+  expect tab.is_visible("Follow one person")
+}

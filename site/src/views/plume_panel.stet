@@ -1,0 +1,49 @@
+// One person's way through the show.
+import icons { Icon }
+import ../director
+import ../plume
+
+pub view PlumePanel() {
+  <section class="panel">
+    <header>
+      <Icon name={icons.feather}/>
+      if plume.wearer is some(who) {
+        <h2>"Following {director.asked.names[who]}"</h2>
+        <button class="small ghost" on.click={plume.take_off()}>"Take the plume off"</button>
+      } else {
+        <h2>"Follow one person"</h2>
+      }
+      <button class="small" on.click={plume.give_to_someone_else()}>
+        <Icon name={icons.dices}/> "Pick at random"
+      </button>
+    </header>
+    if plume.wearer is some(who) {
+      <Story who={who}/>
+    } else {
+      <p class="muted">
+        "Click any marcher to put a plume on their hat, and see where each answer takes them."
+      </p>
+    }
+  </section>
+}
+
+view Story(who: Size) {
+  <ol class="story">
+    for act in director.running.acts {
+      others = act.chart.others_like(director.asked, who)
+      <li>
+        <button
+          class="plain"
+          aria-current={act.id == director.running.current_act()?.id}
+          data-tip={act.chart.title(director.asked)}
+          on.click={director.go_to_act(act.id)}
+        >
+          <b>"{act.chart.label_for(director.asked, who).words()} "</b>
+          <small>
+            if others == 0 { "the only one" } else { "with {others.with_noun("other", "others")}" }
+          </small>
+        </button>
+      </li>
+    }
+  </ol>
+}
