@@ -49,6 +49,7 @@
 .panel :is(select, .segmented) { width: 100%; min-width: 0; }
 .panel .segmented button { flex: auto; }
 
+dialog.roster { width: min(34rem, 100vw); }
 dialog.roomy { width: min(46rem, 100vw - 1rem); max-width: none; }
 
 @media (max-width: 56rem) {

@@ -66,3 +66,15 @@ test "the plume stays with its name when rows are removed, and comes off with it
   paste_survey(tab, "Name,Fruit\nCy,Fig")
   expect tab.is_visible("Follow one person")
 }
+
+test "the roster finds someone by name, with their group in the chart that's showing" {
+  tab = open_page()
+  choose_act(tab, 5)
+  tab.click("Find by name")
+  tab.type(css("dialog input[type=search]"), "maya")
+  wait(1s)
+  expect tab.texts(css("tbody td")) == ["Maya", "Night owl + Sometimes"]
+  tab.click("Maya")
+  expect tab.is_visible("Following Maya") and tab.count(css("dialog")) == 0
+  expect tab.texts(css(".story [aria-current=true]")) == ["Night owl + Sometimes with 15 others"]
+}

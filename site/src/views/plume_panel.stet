@@ -1,9 +1,12 @@
 // One person's way through the show.
 import icons { Icon }
+import ./roster { Roster }
 import ../director
 import ../plume
 
 pub view PlumePanel() {
+  var is_finding = false
+
   <section class="panel">
     <header>
       <Icon name={icons.feather}/>
@@ -13,6 +16,9 @@ pub view PlumePanel() {
       } else {
         <h2>"Follow one person"</h2>
       }
+      <button class="small" on.click={@is_finding = true}>
+        <Icon name={icons.search}/> "Find by name"
+      </button>
       <button class="small" on.click={plume.give_to_someone_else()}>
         <Icon name={icons.dices}/> "Pick at random"
       </button>
@@ -25,6 +31,7 @@ pub view PlumePanel() {
       </p>
     }
   </section>
+  if @is_finding { <Roster on.close={@is_finding = false}/> }
 }
 
 view Story(who: Size) {
