@@ -3,6 +3,7 @@ import ./views/survey_form { SurveyForm }
 import ./director
 import ./views/chart_editor { ChartEditor }
 import ./views/controls { Controls }
+import ./views/distance_panel { DistancePanel }
 import ./views/plume_panel { PlumePanel }
 import ./views/running_order { RunningOrder }
 import ./views/stage { Stage }
@@ -25,7 +26,7 @@ view Page() {
       <Controls/>
       <PlumePanel/>
     </main>
-    <aside><RunningOrder/> <ChartEditor/></aside>
+    <aside><RunningOrder/> <ChartEditor/> <DistancePanel/></aside>
     <Tooltips/>
   </div>
 }

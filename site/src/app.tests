@@ -68,3 +68,17 @@ test "a chart can be moved down the show, and stays on the field" {
   tab.reload()
   expect acts(tab)[0] == "How do you get to school?"
 }
+
+// The four start at y = 960, with x from 1560 to 2040. Bo walks 694.6 inches and Cy 968.8. Ada and
+// Di walk 742.5 and 1214.9, where in sheet order they'd walk 864.0 and 1131.8.
+test "the distance is that of the routes, which can be drawn" {
+  tab = open_page()
+  helpers.paste_survey(tab, helpers.fruit_survey)
+  expect tab.texts(css(".distance strong")) == ["101 yards", "102 yards"]
+  wait(3s)
+
+  // This is halfway along Cy's route, at (2220, 615) on the field.
+  expect paint_at(tab, 963.8, 602.6).a == 0
+  tab.click("Show routes")
+  expect paint_at(tab, 963.8, 602.6).a > 0
+}

@@ -2,8 +2,9 @@
 import browser
 import math { pi }
 import ./spotlight
-import ../formations/layout
+import ../formations/layout { Place }
 import ../rules/march { March }
+import ../rules/scene { Scene }
 import ./camera
 import ./colors
 import ./marcher { Figure }
@@ -12,12 +13,13 @@ import ./shapes { Pen }
 // A click this near a marcher, in the picture's units, counts however small they are.
 const least_reach = 30.0
 
-pub fn paint(pen: Pen, walk: March, elapsed: F64, plumed: Size?) {
+pub fn paint(pen: Pen, walk: March, elapsed: F64, plumed: Size?, shows_routes: Bool) {
   uniforms = colors.for_groups(walk.scene.grouping.labels)
   for group, plot in walk.scene.layout.plots {
     paint_plot(pen, plot, uniforms[group].css(), walk.progress(elapsed))
   }
 
+  if shows_routes { paint_routes(pen, walk.scene, uniforms) }
   if plumed is some(who) {
     spotlight.paint_trail(pen, walk, who, elapsed)
     spotlight.paint_pool(pen, figure_of(walk, who, elapsed))
@@ -63,4 +65,13 @@ fn paint_plot(pen: Pen, plot: layout.Plot, color: Str, progress: F64) {
   pen.global_alpha = 0.9 * strength
   shapes.line_on_ground(pen, color, 2.0, plot.outline + plot.outline[..1])
   pen.global_alpha = 1
+}
+
+fn paint_routes(pen: Pen, played: Scene, uniforms: [colors.Color]) {
+  for who, start in played.starts {
+    color = uniforms[played.grouping.group_of[who]].css()
+    shapes.line_on_ground(pen, "{color}b0", 1.6, [Place.of(start), Place.of(played.ends[who])])
+    pixel = camera.project(Place.of(start))
+    shapes.oval(pen, color, pixel.x, pixel.y, 5.0, 3.5)
+  }
 }

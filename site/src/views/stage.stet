@@ -1,5 +1,6 @@
 // The stadium, and all that's shown on it.
 import browser
+import ./distance_panel
 import ./field_signs { FieldSigns }
 import ../director
 import ../drawing/band
@@ -43,11 +44,15 @@ pub view Stage() {
   }
 
   task paint_band {
-    restart on @canvas_width, director.elapsed, director.walk, plume.wearer
+    restart on @canvas_width,
+      director.elapsed,
+      director.walk,
+      plume.wearer,
+      distance_panel.shows_routes
 
     await next_draw()
     pen = shapes.fresh_pen(document.element("canvas#band")) else return
-    band.paint(pen, director.walk, director.elapsed, plume.wearer)
+    band.paint(pen, director.walk, director.elapsed, plume.wearer, distance_panel.shows_routes)
     if director.walk.scene.chart is :finale and not director.prefers_stillness {
       confetti.paint(pen, director.elapsed - director.walk.seconds)
     }
@@ -55,12 +60,12 @@ pub view Stage() {
 
   <div class="stage">
     <canvas id="stadium" width={@canvas_width} height={@canvas_height} aria-hidden="true"></canvas>
+    // Without a pointer or a view of the picture, the signs and the roster do this canvas's job.
     <canvas
       id="band"
       width={@canvas_width}
       height={@canvas_height}
-      role="img"
-      aria-label="The band, with a marcher for each person"
+      role="presentation"
       class.pointing={@hovered is not none}
       on.pointermove={@pointer = in_picture(event)}
       on.pointerleave={@pointer = none}
