@@ -46,3 +46,13 @@ test "an arrow key in the list of questions doesn't also leave the chart" {
   tab.press_in("Question", "right")
   expect tab.texts(css(".cue")) == ["Chart 1 of 7"]
 }
+
+test "the drums start off, and can play through a march" {
+  tab = open_page()
+  expect tab.attribute("Drums", "aria-pressed") == "false"
+  tab.click("Drums")
+  wait(4s)
+  expect tab.attribute("Drums", "aria-pressed") == "true"
+  tab.press("d")
+  expect tab.attribute("Drums", "aria-pressed") == "false"
+}

@@ -1,14 +1,16 @@
 // The buttons and keys that run the show.
+import ../drums
 import icons { Icon }
 import widgets/shortcuts { Command }
 import ../director
 
-type Order = play | previous | next
+type Order = play | previous | next | drums
 
 const commands = [
   Command { id: Order.play, label: "Play or pause", keys: "p" },
   Command { id: Order.previous, label: "Previous chart", keys: "left" },
   Command { id: Order.next, label: "Next chart", keys: "right" },
+  Command { id: Order.drums, label: "Drums", keys: "d" },
   // These are what a presenter's remote control sends.
   Command { id: Order.previous, label: "Previous chart", keys: "pageup" },
   Command { id: Order.next, label: "Next chart", keys: "pagedown" },
@@ -25,6 +27,7 @@ fn obey(order: Order) {
     :play => director.play_or_pause()
     :previous => director.go_to(director.running.cue - 1)
     :next => director.go_to(director.running.cue + 1)
+    :drums => drums.toggle()
   }
 }
 
@@ -66,5 +69,6 @@ pub view Controls() {
         else => "Chart {@cue} of {director.running.acts.size}"
       }
     </span>
+    <button class="ghost" aria-pressed={drums.is_on} data-tip="Play drums while marching" data-tip-keys="D" on.click={obey(:drums)}><Icon name={icons.drum}/> "Drums"</button>
   </div>
 }
