@@ -56,3 +56,7 @@ dialog.roomy { width: min(46rem, 100vw - 1rem); max-width: none; }
   .page { display: flex; flex-direction: column; padding-inline: 0.5rem; }
   .page > aside { max-height: none; }
 }
+
+.page.presenting { display: grid; grid-template: 1fr / 1fr; place-items: center; max-width: none; padding: 0; }
+.page.presenting > :is(.masthead, aside), .presenting .panel { display: none; }
+.page.presenting > main { gap: 0.4rem; width: min(100vw, (100dvh - 3.4rem) * 16 / 9); }

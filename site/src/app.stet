@@ -1,6 +1,7 @@
 import widgets/tooltips { Tooltips }
 import ./views/survey_form { SurveyForm }
 import ./director
+import ./presenting
 import ./views/chart_editor { ChartEditor }
 import ./views/controls { Controls }
 import ./views/distance_panel { DistancePanel }
@@ -9,7 +10,7 @@ import ./views/running_order { RunningOrder }
 import ./views/stage { Stage }
 
 view Page() {
-  <div class="page dark" on.keydown={controls.press(event)}>
+  <div class="page dark" class.presenting={presenting.is_on} on.keydown={controls.press(event)}>
     <header class="masthead">
       <hgroup>
         <h1>"The Survey Marching Band"</h1>

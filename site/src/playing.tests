@@ -56,3 +56,14 @@ test "the drums start off, and can play through a march" {
   tab.press("d")
   expect tab.attribute("Drums", "aria-pressed") == "false"
 }
+
+test "presenting gives the window to the stage, until Escape" {
+  tab = open_page()
+  before = tab.bounding_box(css("#band"))
+  tab.click("Present")
+  expect tab.bounding_box(css("#band")).width > before.width and not tab.is_visible("Add a chart")
+  tab.press("right")
+  expect scoreboard(tab) == "How do you get to school?"
+  tab.press("escape")
+  expect tab.is_visible("Add a chart") and tab.is_visible("Present")
+}

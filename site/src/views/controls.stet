@@ -1,16 +1,18 @@
 // The buttons and keys that run the show.
-import ../drums
 import icons { Icon }
 import widgets/shortcuts { Command }
+import ../drums
+import ../presenting
 import ../director
 
-type Order = play | previous | next | drums
+type Order = play | previous | next | drums | present
 
 const commands = [
   Command { id: Order.play, label: "Play or pause", keys: "p" },
   Command { id: Order.previous, label: "Previous chart", keys: "left" },
   Command { id: Order.next, label: "Next chart", keys: "right" },
   Command { id: Order.drums, label: "Drums", keys: "d" },
+  Command { id: Order.present, label: "Present", keys: "f" },
   // These are what a presenter's remote control sends.
   Command { id: Order.previous, label: "Previous chart", keys: "pageup" },
   Command { id: Order.next, label: "Next chart", keys: "pagedown" },
@@ -19,6 +21,7 @@ const commands = [
 var listener = shortcuts.Listener()
 
 pub fn press(key: KeyEvent) {
+  if key.key == "Escape" { presenting.turn(false) }
   if @listener.press(key, commands) is some(order) { obey(order) }
 }
 
@@ -28,6 +31,7 @@ fn obey(order: Order) {
     :previous => director.go_to(director.running.cue - 1)
     :next => director.go_to(director.running.cue + 1)
     :drums => drums.toggle()
+    :present => presenting.turn(not presenting.is_on)
   }
 }
 
@@ -69,6 +73,27 @@ pub view Controls() {
         else => "Chart {@cue} of {director.running.acts.size}"
       }
     </span>
-    <button class="ghost" aria-pressed={drums.is_on} data-tip="Play drums while marching" data-tip-keys="D" on.click={obey(:drums)}><Icon name={icons.drum}/> "Drums"</button>
+    <button
+      class="ghost"
+      aria-pressed={drums.is_on}
+      data-tip="Play drums while marching"
+      data-tip-keys="D"
+      on.click={obey(:drums)}
+    >
+      <Icon name={icons.drum}/> "Drums"
+    </button>
+    // A tooltip that was showing would take the Escape that's meant to stop presenting.
+    <button
+      class="ghost"
+      data-tip={if presenting.is_on { none } else { "Full screen" }}
+      data-tip-keys="F"
+      on.click={obey(:present)}
+    >
+      if presenting.is_on {
+        <Icon name={icons.minimize}/> "Stop presenting"
+      } else {
+        <Icon name={icons.maximize}/> "Present"
+      }
+    </button>
   </div>
 }
