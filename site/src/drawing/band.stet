@@ -25,9 +25,17 @@ pub fn paint(pen: Pen, walk: March, elapsed: F64, plumed: Size?, shows_routes: B
     spotlight.paint_pool(pen, figure_of(walk, who, elapsed))
   }
 
+  // A large band's instruments would be specks, and it's quicker to draw without them.
+  is_detailed = walk.scene.ends.size <= 250
+
   // Those at the back are drawn first, so that nearer marchers cover them.
   for figure in figures(walk, elapsed).sorted_by(figure => figure.y) {
-    marcher.paint(pen, figure, uniforms[walk.scene.grouping.group_of[figure.marcher]].css())
+    marcher.paint(
+      pen,
+      figure,
+      uniforms[walk.scene.grouping.group_of[figure.marcher]].css(),
+      is_detailed,
+    )
   }
 
   if plumed is some(who) { spotlight.paint_plume(pen, figure_of(walk, who, elapsed)) }

@@ -14,7 +14,7 @@ const wood = "#e3b578"
 // to 1, with the right.
 pub data Figure { marcher: Size, x: F64, y: F64, height: F64, stride: F64 }
 
-pub fn paint(pen: Pen, figure: Figure, jacket: Str) {
+pub fn paint(pen: Pen, figure: Figure, jacket: Str, is_detailed: Bool) {
   pen.save()
   pen.translate(figure.x, figure.y)
   pen.scale(figure.height / 100.0, figure.height / 100.0)
@@ -25,7 +25,11 @@ pub fn paint(pen: Pen, figure: Figure, jacket: Str) {
   pen.translate(0, -3.0 * figure.stride.abs())
   pen.rotate(0.04 * figure.stride)
   paint_body(pen, jacket)
-  paint_instrument(pen, figure)
+  if is_detailed {
+    paint_trim(pen)
+    paint_instrument(pen, figure)
+  }
+
   pen.restore()
 }
 
@@ -46,6 +50,9 @@ fn paint_body(pen: Pen, jacket: Str) {
 
   oval(pen, wood, 0.0, -72.0, 9.5, 10.0)
   box(pen, navy, -12.0, -82.0, 24.0, 5.0)
+}
+
+fn paint_trim(pen: Pen) {
   box(pen, navy, -5.0, -74.0, 2.5, 3.0)
   box(pen, navy, 2.5, -74.0, 2.5, 3.0)
   box(pen, white, -2.5, -94.0, 5.0, 6.0)

@@ -15,6 +15,13 @@ import ../plume
 var canvas_width = 1600
 live canvas_height = @canvas_width * 9 / 16
 
+// Only the finale has anything moving after the halt, so this spares the other charts a redraw.
+live moment = if director.walk.scene.chart is :finale {
+  director.elapsed
+} else {
+  min(director.elapsed, director.walk.seconds)
+}
+
 task follow_window_size {
   loop {
     @canvas_width = (F64(Window.size().0) * window.device_pixel_ratio).to_int_clamped(800, 2560)
@@ -44,11 +51,7 @@ pub view Stage() {
   }
 
   task paint_band {
-    restart on @canvas_width,
-      director.elapsed,
-      director.walk,
-      plume.wearer,
-      distance_panel.shows_routes
+    restart on @canvas_width, @moment, director.walk, plume.wearer, distance_panel.shows_routes
 
     await next_draw()
     pen = shapes.fresh_pen(document.element("canvas#band")) else return
