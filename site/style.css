@@ -55,8 +55,14 @@ dialog.roomy { width: min(46rem, 100vw - 1rem); max-width: none; }
 @media (max-width: 56rem) {
   .page { display: flex; flex-direction: column; padding-inline: 0.5rem; }
   .page > aside { max-height: none; }
+  .page:not(.presenting) > main { display: contents; }
+}
+
+/* The focus mustn't end up behind the stage, which is sticky there. */
+@media (max-width: 56rem) and (orientation: portrait) {
+  :root { scroll-padding-top: 60vw; }
 }
 
 .page.presenting { display: grid; grid-template: 1fr / 1fr; place-items: center; max-width: none; padding: 0; }
 .page.presenting > :is(.masthead, aside), .presenting .panel { display: none; }
-.page.presenting > main { gap: 0.4rem; width: min(100vw, (100dvh - 3.4rem) * 16 / 9); }
+.page.presenting > main { --stage-margin: 0rem; gap: 0.4rem; width: min(100vw - 1rem, (100dvh - 3.4rem) * 16 / 9); }

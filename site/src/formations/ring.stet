@@ -89,7 +89,7 @@ fn posts(counts: [Size], ring: Ring, side: Side) -> List<Post> {
 
 // Pushes signs apart, first toward the audience and then back from the near sideline.
 fn spread(take depths: List<F64>) -> List<F64> {
-  gap = min(240.0, signs_depth / F64(depths.size))
+  gap = min(300.0, signs_depth / F64(depths.size))
   for i in 1..depths.size { depths[i] = min(depths[i], depths[i - 1] - gap) }
   for i in reverse 0..depths.size { depths[i] = max(depths[i], gap * F64(depths.size - 1 - i)) }
   depths

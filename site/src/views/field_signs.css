@@ -27,7 +27,7 @@
   box-shadow: 0 0.15em 0.4em #0006;
 }
 
-.crowded .sign { padding-block: 0.08em; }
+.crowded .sign { padding-block: 0; }
 
 .answer {
   display: -webkit-box;

@@ -2,7 +2,8 @@
 .stage {
   position: relative;
   container-type: inline-size;
-  width: 100%;
+  width: min(100%, max((100dvh - var(--stage-margin, 8.5rem)) * 16 / 9, 30rem));
+  margin-inline: auto;
   aspect-ratio: 16 / 9;
   overflow: hidden;
   border-radius: 12px;
@@ -43,6 +44,9 @@ canvas { position: absolute; inset: 0; width: 100%; height: 100%; }
   overflow-wrap: anywhere;
 }
 
+.wordy { font-size: 2cqw; }
+.wordy span { -webkit-line-clamp: 3; }
+
 .pointing { cursor: pointer; }
 
 .tag {
@@ -60,3 +64,8 @@ canvas { position: absolute; inset: 0; width: 100%; height: 100%; }
 }
 
 .plumed { box-shadow: 0 0 0 0.14em #ff3df0; }
+
+/* On a phone, the band stays in sight while the choices scroll under it. */
+@media (max-width: 56rem) and (orientation: portrait) {
+  .stage { position: sticky; top: 0; z-index: 2; }
+}

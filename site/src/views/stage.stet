@@ -40,6 +40,7 @@ fn marcher_at(point: (F64, F64)?) -> Size? {
 
 pub view Stage() {
   var pointer: (F64, F64)? = none
+  live title = director.walk.scene.chart.title(director.asked)
   live hovered = marcher_at(@pointer)
 
   task paint_stadium {
@@ -74,8 +75,8 @@ pub view Stage() {
       on.pointerleave={@pointer = none}
       on.click={if marcher_at(in_picture(event)) is some(who) { plume.toggle(who) }}
     ></canvas>
-    <h2 class="scoreboard" aria-live="polite">
-      <span>{director.walk.scene.chart.title(director.asked)}</span>
+    <h2 class="scoreboard" class.wordy={@title.char_count() > 80} aria-live="polite">
+      <span>{@title}</span>
     </h2>
     <FieldSigns/>
     if plume.wearer is some(who) { <NameTag who={who} is_plumed={true}/> }

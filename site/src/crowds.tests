@@ -1,0 +1,56 @@
+// The page at its limits: the most marchers, the most answers and the smallest screen.
+import json
+import test_tabs { BrowserTab, css, wait }
+import ./helpers { cells, choose_act, open_page }
+
+with test_tabs
+
+// Nearly everyone gives the same answer to the first question, and the last person leaves it all
+// blank.
+fn open_survey(people: Int, answers: Int) -> BrowserTab {
+  rows = List.filled_by(
+    people - 1,
+    i => "Answer {if i < answers { i } else { 0 }} goes on for rather a long time,Club {i % answers}",
+  )
+  tab = open_page()
+  tab.store(:local, "show", `{"pasted":` + json.encode("Lopsided,Even\n{rows.join("\n")}\n,") + "}")
+  tab
+}
+
+fn expect_clear_signs(tab: BrowserTab) {
+  stage = tab.bounding_box(css("#band"))
+  boxes = tab.bounding_boxes(css(".sign:not(.cell), .scoreboard"))
+  for i, box in boxes {
+    expect not boxes[..i].any(other => other.overlaps(box))
+    expect stage.x <= box.x and box.x + box.width <= stage.x + stage.width
+    expect box.y + box.height <= stage.y + stage.height
+  }
+}
+
+test "signs stay on the stage and off each other, however many answers there are" {
+  set_time_limit(3m)
+  tab = open_survey(60, each(4, 7, 8, 16))
+  for shape in ["Bars", "Ring", "Crossed table"] {
+    tab.click(shape)
+    expect_clear_signs(tab)
+  }
+}
+
+test "the largest band is all there in its chart" {
+  set_time_limit(3m)
+  tab = open_survey(600, 2)
+  choose_act(tab, 3)
+  wait(4s)
+  expect cells(tab) == "300 298 0 0 1 0 0 0 1"
+}
+
+test "the page fits a phone" {
+  tab = open_page()
+  tab.resize(390, 800)
+  tab.click("Pick at random")
+  for number in [1, 2, 5, 6] {
+    choose_act(tab, number)
+    expect not tab.overflows_horizontally(css("html"))
+    expect_clear_signs(tab)
+  }
+}
