@@ -71,6 +71,7 @@ test "the roster finds someone by name, with their group in the chart that's sho
   tab = open_page()
   choose_act(tab, 5)
   tab.click("Find by name")
+  expect tab.is_focused(css("dialog input[type=search]"))
   tab.type(css("dialog input[type=search]"), "maya")
   wait(1s)
   expect tab.texts(css("tbody td")) == ["Maya", "Night owl + Sometimes"]

@@ -6,8 +6,10 @@ import ./camera
 import ./marcher { Figure }
 import ./shapes { Pen, oval }
 
-// How far the plume reaches above the feet, as a share of the marcher's height.
-pub const plume_top = 1.56
+// The plume stays large enough to find, however small its wearer is.
+fn plume_scale(figure: Figure) -> F64 { max(figure.height / 100.0, 0.65) }
+
+pub fn plume_height(figure: Figure) -> F64 { 56.0 * plume_scale(figure) }
 
 // The trail so far fades with age, and the rest of the route is dashed.
 pub fn paint_trail(pen: Pen, walk: March, who: Size, elapsed: F64) {
@@ -34,7 +36,7 @@ pub fn paint_pool(pen: Pen, figure: Figure) {
 pub fn paint_plume(pen: Pen, figure: Figure) {
   pen.save()
   pen.translate(figure.x, figure.y - 0.98 * figure.height)
-  pen.scale(figure.height / 100.0, figure.height / 100.0)
+  pen.scale(plume_scale(figure), plume_scale(figure))
   pen.rotate(0.2 * figure.stride - 0.42)
   oval(pen, "#ff3df0", 0.0, -22.0, 8.0, 22.0)
   pen.rotate(0.84)

@@ -7,6 +7,9 @@ const widest_column = 760.0
 const baseline = 190.0
 const longest_bar = 1680.0
 
+// Marchers close up this much to keep the bars long and thin.
+const close_order = 125.0
+
 pub fn lay_out(counts: [Size]) -> Layout {
   claim result.fits(counts)
 
@@ -17,7 +20,7 @@ pub fn lay_out(counts: [Size]) -> Layout {
   })
 
   // All the bars share one grid, or their lengths couldn't be compared.
-  grid = Grid.fitting(counts.max() else 0, 0.8 * column_width, longest_bar)
+  grid = Grid.fitting(counts.max() else 0, 0.8 * column_width, longest_bar, enough: close_order)
   Layout {
     plots: List.filled_by(counts.size, i => bar(counts[i], feet[i], grid)),
     posts: List.filled_by(

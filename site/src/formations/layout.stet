@@ -39,13 +39,14 @@ pub spec fn Layout.fits(self, counts: [Size]) -> Bool {
 // Marchers in ranks, with `files` of them side by side.
 pub data Grid { files: Int, spacing: F64 }
 
-// A grid that fits `count` marchers in a box. It's only made wider if that gives much more room.
-pub fn Grid.fitting(count: Int, width: F64, depth: F64) -> Grid {
+// The narrowest grid that gives `count` marchers `enough` spacing in a box, or else the roomiest.
+pub fn Grid.fitting(count: Int, width: F64, depth: F64, enough: F64 = widest_spacing) -> Grid {
   var best = Grid { files: 1, spacing: 0.0 }
   for files in 1..=max(count, 1) {
     ranks = max(count.ceil_div(files), 1)
     spacing = min(widest_spacing, min(width / F64(files), depth / F64(ranks)))
-    if spacing > 1.18 * best.spacing { best = Grid { files, spacing } }
+    if spacing > best.spacing { best = Grid { files, spacing } }
+    if spacing >= enough { break }
   }
 
   best

@@ -1,6 +1,6 @@
 // Everyone in the band and the group that they're in, to find someone by name.
 import fields
-import extra/data_table { DataTable }
+import extra/data_table
 import widgets/dialog
 import ../director
 import ../plume
@@ -17,9 +17,14 @@ pub view Roster(on.close) {
 
   live columns = [
     data_table.column("name", "Name"),
-    data_table.column("group", "Group", filter: true, cell_class: "wrap"),
+    data_table.column("group", "Group", cell_class: "wrap"),
   ]
   live table = data_table.table(@members, member => "{member.marcher}", @columns)
+
+  task focus_search {
+    await next_draw()
+    Window.focus_match(".roster input", 0)
+  }
 
   fn follow(marcher: Int) {
     plume.give_to(marcher)
@@ -32,7 +37,8 @@ pub view Roster(on.close) {
         <h2>"Who should wear the plume?"</h2>
         <button class="ghost end" on.click={on.close()}>"Close"</button>
       </header>
-      <DataTable table={@table} label="Marchers">
+      <data_table.Search table={@table}/>
+      <data_table.Table table={@table} label="Marchers">
         view cell(member, column) {
           if column == "name" {
             <button class="link" on.click={follow(member.marcher)}>{member.name}</button>
@@ -40,7 +46,8 @@ pub view Roster(on.close) {
             {member.group}
           }
         }
-      </DataTable>
+      </data_table.Table>
+      <data_table.Footer table={@table}/>
     </div>
   </dialog.Sheet>
 }

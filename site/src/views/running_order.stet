@@ -8,18 +8,27 @@ live current_id = director.running.current_act()?.id
 
 fn title_of(listed: Chart) -> Text { listed.title(director.asked) }
 
+// The new chart is last, in a list that may be long enough to scroll.
+action add_and_reveal() {
+  overlap if running
+
+  director.add_act()
+  await next_draw()
+  Window.scroll("acts", 0, 1_000_000)
+}
+
 pub view RunningOrder() {
   <section class="panel order">
     <header>
       <h2>"The show"</h2>
-      <button class="small" on.click={director.add_act()}>
+      <button class="small" on.click={add_and_reveal()}>
         <Icon name={icons.plus}/> "Add a chart"
       </button>
     </header>
     if director.running.acts.is_empty() {
       <p class="muted">"There are no charts. Add one, and the band will form it."</p>
     }
-    <div class="acts">
+    <div class="acts" id="acts">
       <Sortable
         items={director.running.acts}
         id={act => act.id}

@@ -86,7 +86,8 @@ pub view Stage() {
 
 view NameTag(who: Size, is_plumed: Bool) {
   live figure = band.figure_of(director.walk, who, director.elapsed)
-  live top = @figure.y - @figure.height * (if is_plumed { spotlight.plume_top } else { 1.0 })
+  live top =
+    @figure.y - @figure.height - (if is_plumed { spotlight.plume_height(@figure) } else { 0.0 })
 
   <span
     class="tag"
