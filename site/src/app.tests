@@ -82,3 +82,33 @@ test "the distance is that of the routes, which can be drawn" {
   tab.click("Show routes")
   expect paint_at(tab, 963.8, 602.6).a > 0
 }
+
+// The front marchers of the three bars have the tops of their hats 649 down the picture. Their
+// signs are nearer, and so a little further from the middle.
+test "each bar stands over its own sign, in hats of that sign's color" {
+  tab = open_page()
+  helpers.paste_survey(tab, helpers.fruit_survey)
+  wait(3s)
+  stage = tab.bounding_box(css("#band"))
+  for i, (x, sign_x) in [(487.0, 483.2), (800.0, 800.0), (1113.0, 1116.8)] {
+    sign = css(".sign:nth-of-type({i + 1})")
+    (box, hat) = (tab.bounding_box(sign), paint_at(tab, x - 4.0, 649.0))
+    expect (box.x + box.width / 2.0 - stage.x - sign_x * stage.width / 1600.0).abs() < 1.0
+    expect tab.attribute(sign, "style")?.contains("rgb({hat.r}, {hat.g}, {hat.b})") == true
+  }
+}
+
+test "for someone who prefers less motion, the page opens with the chart formed" {
+  tab = open_page()
+  tab.set_reduced_motion(true)
+  tab.reload()
+  expect paint_at(tab, 240.0, 740.0).a > 0
+}
+
+test "clicking around at random breaks nothing" {
+  set_time_limit(3m)
+  tab = open_page()
+  tab.run_random_steps(60)
+  tab.visit("/")
+  expect scoreboard(tab) != ""
+}

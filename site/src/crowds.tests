@@ -54,3 +54,9 @@ test "the page fits a phone" {
     expect_clear_signs(tab)
   }
 }
+
+test "a chart that's added to a long show is scrolled into sight" {
+  tab = open_page()
+  for _ in 0..9 { tab.click("Add a chart") }
+  expect tab.bounding_box(css(".act.current")).overlaps(tab.bounding_box(css(".acts")))
+}

@@ -38,7 +38,7 @@ pub fn expect_true_areas(laid: Layout, counts: [Size]) {
   }
 }
 
-fn is_inside(place: Place, outline: [Place]) -> Bool {
+pub fn is_inside(place: Place, outline: [Place]) -> Bool {
   var crossings = 0
   for i, a in outline {
     b = outline[(i + 1) % outline.size]

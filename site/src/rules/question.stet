@@ -20,11 +20,18 @@ pub type Question {
 
 pub fn Question.new(title: Str, cells: [Text]) -> Question {
   claim result.cells == cells
+  claim every i in 0..cells.size { result.answers[result.picks[i]] == answer.read_all(cells)[i] }
 
   given = answer.read_all(cells)
   var answers = List<Answer>(), picks = List<Size>()
   for each in answer_order.arrange(given) { _ = position_in(edit answers, each) }
-  for each in given { picks.push(position_in(edit answers, each)) }
+  for done, each in given {
+    invariant picks.size == done
+      and every i in 0..done { picks[i] < answers.size and answers[picks[i]] == given[i] }
+
+    picks.push(position_in(edit answers, each))
+  }
+
   Question { title, answers, cells, picks }
 }
 
