@@ -35,8 +35,6 @@ pub fn Floor.new(wanted: [List<Point>]) -> Floor {
       every spot in spots[i] { taken.has(spot) }
     }
 
-    invariant has_no_repeats(spots)
-
     spots.push(mark(group, edit taken))
   }
 

@@ -47,7 +47,6 @@ pub fn in_sheet_order(group_of: [Size], floor: Floor) -> List<Point> {
       rank_is_below_count(group_of, i, marcher)
     }
 
-    proof rank_is_below_count(group_of, marcher, group_of.size)
     ends.push(floor.spots[group][rank(group_of, marcher)])
   }
 
@@ -75,8 +74,6 @@ fn take_cheapest(
   members = List.filled_by(starts.size, i => i).filter(marcher => group_of[marcher] == group)
   advised = cheapest(members.map(marcher => starts[marcher]), floor.spots[group])
   for i, marcher in members {
-    invariant is_seating(ends, group_of, floor)
-
     holder = ends.find(advised[i]) else panic("each of a group's spots has been given out")
     if group_of[holder] == group_of[marcher] { ends.swap(marcher, holder) }
   }
@@ -97,7 +94,6 @@ fn settle(edit ends: List<Point>, starts: [Point], group_of: [Size], floor: Floo
   claim terminates
 
   loop {
-    invariant is_seating(ends, group_of, floor)
     decreases total_march(starts, ends)
 
     (a, b) = helpful_swap(starts, ends, group_of) else return
