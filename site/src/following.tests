@@ -79,3 +79,13 @@ test "the roster finds someone by name, with their group in the chart that's sho
   expect tab.is_visible("Following Maya") and tab.count(css("dialog")) == 0
   expect tab.texts(css(".story [aria-current=true]")) == ["Night owl + Sometimes with 15 others"]
 }
+
+test "the trail and the name tag are the wearer's own" {
+  tab = fruit_bars()
+  click_field(tab, cy, chest)
+
+  // These are halfway along Cy's route and Ada's.
+  expect paint_at(tab, 963.8, 602.6).a > 0 and paint_at(tab, 607.3, 577.0).a == 0
+  (stage, tag) = (tab.bounding_box(css("#band")), tab.bounding_box(css(".tag")))
+  expect (tag.x + tag.width / 2.0 - stage.x - cy * stage.width / 1600.0).abs() < 1.0
+}

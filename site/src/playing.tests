@@ -67,3 +67,15 @@ test "presenting gives the window to the stage, until Escape" {
   tab.press("escape")
   expect tab.is_visible("Add a chart") and tab.is_visible("Present")
 }
+
+test "a chart that comes twice in a row is held twice, and the show goes on" {
+  tab = open_page()
+  tab.type("Question", "How do you get to school?")
+  tab.click("Ring")
+  wait(8s)
+  tab.click("Play the show")
+  wait(3s)
+  expect tab.texts(css(".cue")) == ["Chart 2 of 7"]
+  wait(2s)
+  expect tab.texts(css(".cue")) == ["Chart 3 of 7"]
+}

@@ -1,6 +1,7 @@
 // The colors of the uniforms.
 import ../rules/answer { Answer }
 import ../rules/grouping { Label }
+import ../rules/survey
 
 pub type Color = band | blank | nth(Size)
 
@@ -36,3 +37,11 @@ pub fn for_groups(labels: [Label]) -> List<Color> {
 pub fn for_answer(given: Answer, position: Size) -> Color {
   if given is :blank { :blank } else { :nth(position) }
 }
+
+test "a table's cells take the color of their row" {
+  (yes, no) = (Answer.given("Yes"), Answer.given("No"))
+  labels: List<Label> = [:both(yes, yes), :both(yes, :blank), :both(no, yes), :both(:blank, yes)]
+  expect for_groups(labels) == [:nth(0), :nth(0), :nth(1), :blank]
+}
+
+expect Set.of(for_answers.map(color => "{color}")).size == survey.most_answers

@@ -20,3 +20,13 @@ test "a cell is level with its row's sign, and in line with its column's" {
   expect rows.min_by(post => (post.at.y - spot.y).abs())?.subject == :answer(0)
   expect columns.min_by(post => (post.at.x - spot.x).abs())?.subject == :crossed_answer(2)
 }
+
+test "each count stands in its own cell" {
+  laid = lay_out([1, 2, 3, 4, 5, 6], 3)
+  for cell, plot in laid.plots {
+    inside = laid.posts.filter(
+      post => post.subject is :group(_) and checks.is_inside(post.at, plot.outline)
+    )
+    expect inside.map(post => post.subject) == [:group(cell)]
+  }
+}
