@@ -39,5 +39,5 @@ fn with_one_spelling(cells: [Text]) -> List<Text> {
 
 fn meaning(cell: Str) -> Text {
   if ranges.number_in(cell) is some(number) { return "{number}" }
-  unicode.name_key(cell.words().list().join(" "))
+  unicode.name_key(unicode.words(cell).join(" "))
 }

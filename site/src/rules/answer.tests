@@ -6,6 +6,15 @@ test "case and spacing don't split an answer, and its commonest spelling is kept
   expect labels(["7", "7.0", "7,5", "7.50"]) == ["7", "7", "7,5", "7,5"]
 }
 
+test "a no-break space or a wide one is spacing too" {
+  expect labels(["Ice cream", "Ice\u{a0}cream", "ice\u{3000}cream"]) == List.filled(3, "Ice cream")
+}
+
+test "a class such as 7E1 isn't taken for a number" {
+  classes: List<Text> = ["7E1", "70", "1e2", "10E1"]
+  expect labels(classes) == classes
+}
+
 test "someone who writes the blanks' label hasn't left a blank" {
   expect read_all(["(blank)", ""]) == [:given("(blank)"), :blank]
 }

@@ -10,8 +10,10 @@ const units_in_one = 1_000_000
 // A longer number is a code, and not a measurement.
 const most_units = 1_000_000_000 * units_in_one
 
-// A comma before one or two last digits is a decimal comma, as in 1,62.
+// A comma before one or two last digits is a decimal comma, as in 1,62. There are no exponents,
+// since 7E1 is likelier to be a class than seventy.
 pub fn number_in(cell: Str) -> Number? {
+  if cell.has('e') or cell.has('E') { return none }
   has_decimal_comma = cell.cut(',').1 is some(fraction) and 1 <= fraction.size <= 2
   number = try if has_decimal_comma {
     Number.read(cell.replace(",", "."))
