@@ -24,22 +24,64 @@ pub fn number_in(cell: Str) -> Number? {
   if -most_units < number.units < most_units { number } else { none }
 }
 
+// A range of whole numbers is named by its first and last, as in "10 to 19". Any other is named by
+// its two ends, as in "1.5 to under 1.6". Both numbers are in a Number's units.
+pub type Range = whole(first: Int, last: Int) | up_to(low: Int, under: Int)
+
+pub fn Range.name(self) -> Text {
+  match self {
+    :whole(first, last) => "{plain(first)} to {plain(last)}"
+    :up_to(low, under) => "{plain(low)} to under {plain(under)}"
+  }
+}
+
+// What someone who reads the range's name takes it to hold.
+pub spec fn Range.holds(self, units: Int) -> Bool {
+  match self {
+    :whole(first, last) => first <= units <= last
+    :up_to(low, under) => low <= units < under
+  }
+}
+
+pub spec fn Range.holds_cell(self, cell: Str) -> Bool {
+  number_in(cell) is some(number) and @holds(number.units)
+}
+
+fn numbers_in(cells: [Text]) -> List<Int> { cells.filter_map(cell => number_in(cell)?.units) }
+
+pub fn are_needed(cells: [Text]) -> Bool { Set.of(numbers_in(cells)).size > most_separate_numbers }
+
 // Puts the name of its range in place of each number, if the column needs ranges.
 pub fn gather(cells: [Text]) -> List<Text> {
-  numbers = cells.filter_map(cell => number_in(cell)?.units).sorted()
-  if Set.of(numbers).size <= most_separate_numbers { return cells }
+  claim result.size == cells.size
+  claim every i in 0..cells.size {
+    if are_needed(cells) and number_in(cells[i]) is not none {
+      // A number's range holds it, and has everyone else whose number it holds.
+      any range: Range {
+        range.holds_cell(cells[i]) and every j in 0..cells.size {
+          if range.holds_cell(cells[j]) { result[j] == range.name() }
+        }
+      }
+    } else {
+      result[i] == cells[i]
+    }
+  }
 
-  step = round_step(numbers[0], numbers[numbers.size - 1])
+  if not are_needed(cells) { return cells }
+  numbers = numbers_in(cells).sorted()
   are_whole = numbers.all(units => units % units_in_one == 0)
+  step = round_step(numbers[0], numbers[numbers.size - 1], are_whole)
   cells.map(cell => {
     number = number_in(cell) else return cell
-    range_name(number.units.floor_div(step) * step, step, are_whole)
+    range_around(number.units, step, are_whole).name()
   })
 }
 
 // The smallest of 1, 2, 5, 10, 20 and so on that covers the numbers in few enough ranges.
-fn round_step(lowest: Int, highest: Int) -> Int {
-  var power = 1
+fn round_step(lowest: Int, highest: Int, are_whole: Bool) -> Int {
+  claim result > 0 and if are_whole { result % units_in_one == 0 }
+
+  var power = if are_whole { units_in_one } else { 1 }
   loop {
     for step in [power, 2 * power, 5 * power] {
       if highest.floor_div(step) - lowest.floor_div(step) < most_ranges { return step }
@@ -49,12 +91,21 @@ fn round_step(lowest: Int, highest: Int) -> Int {
   }
 }
 
-fn range_name(low: Int, step: Int, are_whole: Bool) -> Text {
-  if are_whole { return "{plain(low)} to {plain(low + step - units_in_one)}" }
-  "{plain(low)} to under {plain(low + step)}"
+fn range_around(units: Int, step: Int, are_whole: Bool) -> Range {
+  proved require step > 0
+    and if are_whole { units % units_in_one == 0 and step % units_in_one == 0 }
+  claim result.holds(units)
+  claim every other: Int {
+    if result.holds(other) { other.floor_div(step) == units.floor_div(step) }
+  }
+
+  low = units.floor_div(step) * step
+  if are_whole { :whole(low, low + step - units_in_one) } else { :up_to(low, low + step) }
 }
 
 fn plain(units: Int) -> Text {
+  tested claim Number.read(result)?.units == units
+
   var text = "{Number.units(units)}"
   while text.ends_with("0") { text.truncate(text.size - 1) }
   text.strip_suffix(".") else text
