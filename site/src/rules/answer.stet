@@ -17,6 +17,24 @@ pub fn read_all(cells: [Text]) -> List<Answer> {
   claim result.size == cells.size
   claim every i in 0..cells.size { (result[i] is :blank) == cells[i].is_empty() }
 
+  // Everyone's answer says what they wrote, or else names a range that holds their number.
+  claim every i in 0..cells.size {
+    if result[i] is :given(label) { stands_for(label, cells[i], ranges.are_needed(cells)) }
+  }
+
+  // People who wrote alike are never split up, and only a range joins people who didn't.
+  claim every i in 0..cells.size {
+    every j in 0..cells.size {
+      if result[i] is :given(one) and result[j] is :given(other) {
+        if are_alike(cells[i], cells[j]) {
+          one == other
+        } else {
+          one != other or ranges.are_needed(cells)
+        }
+      }
+    }
+  }
+
   labels = with_one_spelling(ranges.gather(cells))
   List.filled_by(cells.size, i => if cells[i].is_empty() {
     Answer.blank
@@ -27,9 +45,19 @@ pub fn read_all(cells: [Text]) -> List<Answer> {
 
 // "Dog" and "dog" are one answer, which is spelled as most people spelled it.
 fn with_one_spelling(cells: [Text]) -> List<Text> {
-  var uses = Map<Text, Int>(), usual = Map<Text, Text>()
+  claim result.size == cells.size
+  claim every i in 0..cells.size { are_alike(result[i], cells[i]) }
+  claim every i in 0..cells.size {
+    every j in 0..cells.size { (result[i] == result[j]) == are_alike(cells[i], cells[j]) }
+  }
+
+  var uses = Map<Text, Int>(), usual = Map<Meaning, Text>()
   for cell in cells { uses.get_or_insert(cell, 0) += 1 }
   for spelling, count in uses {
+    invariant every meant, spelled in usual {
+      meaning(spelled) returns _ and meaning(spelled) == meant
+    }
+
     edit best = usual.get_or_insert(meaning(spelling), spelling)
     if count > uses[best] { best = spelling }
   }
@@ -37,7 +65,28 @@ fn with_one_spelling(cells: [Text]) -> List<Text> {
   cells.map(cell => usual[meaning(cell)])
 }
 
-fn meaning(cell: Str) -> Text {
-  if ranges.number_in(cell) is some(number) { return "{number}" }
-  unicode.name_key(unicode.words(cell).join(" "))
+type Meaning = number(units: Int) | words(Text)
+
+fn meaning(cell: Str) -> Meaning {
+  if ranges.number_in(cell) is some(number) { return :number(number.units) }
+  :words(wording(cell))
+}
+
+// What's left of a cell when its case and spacing are ignored.
+fn wording(cell: Str) -> Text { unicode.name_key(unicode.words(cell).join(" ")) }
+
+// What follows is the wording of the rules, and never runs.
+
+// They're the same number, or the same words apart from case and spacing.
+pub spec fn are_alike(one: Str, other: Str) -> Bool {
+  ranges.number_in(one) == ranges.number_in(other)
+    and (ranges.number_in(one) is not none or wording(one) == wording(other))
+}
+
+pub spec fn stands_for(label: Str, cell: Str, has_ranges: Bool) -> Bool {
+  if has_ranges and ranges.number_in(cell) is not none {
+    any range: ranges.Range { range.holds_cell(cell) and are_alike(label, range.name()) }
+  } else {
+    are_alike(label, cell)
+  }
 }

@@ -10,6 +10,13 @@ test "a no-break space or a wide one is spacing too" {
   expect labels(["Ice cream", "Ice\u{a0}cream", "ice\u{3000}cream"]) == List.filled(3, "Ice cream")
 }
 
+test "accents, punctuation and the order of words all make different answers" {
+  cells: List<Text> = [
+    "Dog", "Dogs", "Cat", "A", "A+", "A-", "si", "sí", "hot dog", "dog hot", "🐶", "🐱",
+  ]
+  expect labels(cells) == cells
+}
+
 test "a class such as 7E1 isn't taken for a number" {
   classes: List<Text> = ["7E1", "70", "1e2", "10E1"]
   expect labels(classes) == classes

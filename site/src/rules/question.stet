@@ -1,6 +1,7 @@
 // One question of a survey, and who gave which answer to it.
 import ./answer { Answer }
 import ./answer_order
+import ./ranges
 
 // `answers` has each different answer once, in the order that a chart shows them. The other two
 // lists have an item for each respondent: what they wrote, and which of `answers` that is.
@@ -17,9 +18,15 @@ pub type Question {
   }
   // The blank answer is for everyone who wrote nothing, and for nobody else.
   claim every i in 0..@picks.size { (@answers[@picks[i]] is :blank) == @cells[i].is_empty() }
+  // Any other answer stands for what that person wrote.
+  claim every i in 0..@picks.size {
+    if @answers[@picks[i]] is :given(label) {
+      answer.stands_for(label, @cells[i], ranges.are_needed(@cells))
+    }
+  }
 
 pub fn Question.new(title: Str, cells: [Text]) -> Question {
-  claim result.cells == cells
+  claim result.title == title and result.cells == cells
   claim every i in 0..cells.size { result.answers[result.picks[i]] == answer.read_all(cells)[i] }
 
   given = answer.read_all(cells)
