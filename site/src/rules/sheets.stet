@@ -31,34 +31,74 @@ pub fn Sheets.column(self, position: Size) -> List<Text> {
 }
 
 pub fn read(pasted: Str) -> Sheets {
-  text = (pasted.strip_prefix("\u{feff}") else pasted).replace("\r\n", "\n").replace("\r", "\n")
-  split(text, separator_of(text)) catch csv.ParseError(error) {
-    fail Problem.bad_quotes(error.line)
-  }
+  claim if succeeds { result.are_all_of(records_in(pasted)) }
+
+  from_records(records_in(pasted))
 }
 
-fn split(text: Str, separator: csv.Separator) -> Sheets {
-  repaired =
-    csv.repair(text, separator, csv.Leniency { quotes: :allow_stray, trim_around_quotes: true })
-  var reader = csv.reader_with_blank_lines(repaired, separator)
-  var headings = List<Text>(), rows = List<List<Text>>()
-  while reader.next() {
-    cells: List<Text> = reader.row.map(cell => unicode.trim(cell))
-    last_filled = cells.find_last_where(cell => not cell.is_empty())
-    if headings.is_empty() {
-      if last_filled is not none { headings = with_titles(cells) }
-      continue
-    }
+// A line of the text, or several if a quoted cell has line breaks in it. Its cells are trimmed.
+data Record { line: Int, cells: List<Text> }
 
-    // An empty line is somebody's blank only if there's a single question.
-    if cells == [""] and headings.size > 1 { continue }
-    if (last_filled else 0) >= headings.size { fail Problem.extra_cells(reader.line) }
-    if rows.size == most_sheets { fail Problem.too_many_sheets }
-    rows.push(cells)
+fn records_in(pasted: Str) -> List<Record> {
+  claim if succeeds {
+    (strict, separator) = as_strict_csv(pasted)
+    are_records_of(result, strict, separator)
   }
 
-  if rows.is_empty() { fail Problem.no_sheets }
-  Sheets { headings, rows }
+  (strict, separator) = as_strict_csv(pasted)
+  split(strict, separator) catch csv.ParseError(error) { fail Problem.bad_quotes(error.line) }
+}
+
+// Evens out the line endings, guesses the separator and mends stray quotes. This is only tested.
+fn as_strict_csv(pasted: Str) -> (Text, csv.Separator) {
+  text = (pasted.strip_prefix("\u{feff}") else pasted).replace("\r\n", "\n").replace("\r", "\n")
+  separator = separator_of(text)
+  leniency = csv.Leniency { quotes: :allow_stray, trim_around_quotes: true }
+  (csv.repair(text, separator, leniency), separator)
+}
+
+fn split(text: Str, separator: csv.Separator) -> List<Record> {
+  claim if succeeds { are_records_of(result, text, separator) }
+
+  var reader = csv.reader_with_blank_lines(text, separator), records = List<Record>()
+  while reader.next() {
+    invariant reader.remaining() == csv.after_records(text, separator, true, records.size)
+    invariant reader.is_exact() and reader.separator_byte() == separator
+    invariant every i in 0..records.size { is_record_at(records[i].cells, i, text, separator) }
+
+    records.push(Record { line: reader.line, cells: reader.row.map(cell => unicode.trim(cell)) })
+  }
+
+  records
+}
+
+fn from_records(records: [Record]) -> Sheets {
+  claim if succeeds { result.are_all_of(records) }
+
+  // Text is refused only if it has nobody, too many people, or an answer under no heading.
+  claim succeeds
+    == (heading_position(records) is some(top)
+      and 1 <= people_below(records, top).size <= 600
+      and every person in people_below(records, top) {
+        every column in records[top].cells.size..person.cells.size {
+          person.cells[column].is_empty()
+        }
+      })
+
+  top = records.find_where(record => record.cells.any(cell => not cell.is_empty()))
+    else fail Problem.no_sheets
+  headings = with_titles(records[top].cells)
+
+  // An empty line is somebody's blank only if there's a single question.
+  people = records[top + 1..].filter(record => headings.size == 1 or record.cells != [""])
+  if people.is_empty() { fail Problem.no_sheets }
+  if people.size > most_sheets { fail Problem.too_many_sheets }
+  for person in people {
+    last_filled = person.cells.find_last_where(cell => not cell.is_empty())
+    if (last_filled else 0) >= headings.size { fail Problem.extra_cells(person.line) }
+  }
+
+  Sheets { headings, rows: people.map(person => person.cells) }
 }
 
 // Cells that are copied from a spreadsheet have tabs between them. A single column is read that way
@@ -77,4 +117,42 @@ fn with_titles(headings: [Text]) -> List<Text> {
   } else {
     headings[i]
   })
+}
+
+// What follows is the wording of the rules, and never runs.
+
+// They're the text's CSV records, each once and in order, with none left over.
+spec fn are_records_of(records: [Record], text: Str, separator: u8) -> Bool {
+  csv.after_records(text, separator, true, records.size) == ""
+    and every i in 0..records.size { is_record_at(records[i].cells, i, text, separator) }
+}
+
+spec fn is_record_at(cells: [Text], position: Int, text: Str, separator: u8) -> Bool {
+  any written: List<Text> {
+    csv.is_next_row(written, csv.after_records(text, separator, true, position), separator, true)
+      and cells.size == written.size
+      and every column in 0..cells.size { cells[column] == unicode.trim(written[column]) }
+  }
+}
+
+// The headings are the first record that has anything in it.
+spec fn heading_position(records: [Record]) -> Int? {
+  records.find_where(record => record.cells.any(cell => not cell.is_empty()))
+}
+
+// Every record below the headings is a person, except for an empty line among several columns.
+spec fn people_below(records: [Record], top: Int) -> [Record] {
+  require 0 <= top < records.size
+
+  records[top + 1..].filter(record => records[top].cells.size == 1 or record.cells != [""])
+}
+
+// Each person is exactly one sheet, and each heading is over its own column.
+spec fn Sheets.are_all_of(self, records: [Record]) -> Bool {
+  top = heading_position(records) else return false
+  @rows == people_below(records, top).map(person => person.cells)
+    and @headings.size == records[top].cells.size
+    and every column, heading in records[top].cells {
+      heading.is_empty() or @headings[column] == heading
+    }
 }
