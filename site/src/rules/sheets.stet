@@ -27,6 +27,8 @@ pub type Sheets { pub readonly headings: List<Text>, pub readonly rows: List<Lis
 
 // A row that stops short has left its last questions blank.
 pub fn Sheets.column(self, position: Size) -> List<Text> {
+  claim @is_column(result, position)
+
   @rows.map(row => row.get(position) else "")
 }
 
@@ -120,6 +122,13 @@ fn with_titles(headings: [Text]) -> List<Text> {
 }
 
 // What follows is the wording of the rules, and never runs.
+
+// There's a cell for each sheet, which is what that sheet has at this position.
+pub spec fn Sheets.is_column(self, cells: [Text], position: Size) -> Bool {
+  cells.size == @rows.size and every sheet, row in @rows {
+    if position < row.size { cells[sheet] == row[position] } else { cells[sheet].is_empty() }
+  }
+}
 
 // They're the text's CSV records, each once and in order, with none left over.
 spec fn are_records_of(records: [Record], text: Str, separator: u8) -> Bool {

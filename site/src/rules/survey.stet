@@ -1,35 +1,50 @@
 // A survey: its respondents, and the questions that the band can chart.
 import unicode
 import ./question { Question }
-import ./sheets
+import ./sheets { Sheets }
 
 // More answers than this, not counting blanks, would leave no room on the field for their signs.
 pub const most_answers = 16
 
-// A respondent is known by their position in `names`. `notes` says what was made of odd input.
+// A respondent is known by their position in `names`, which is also their row in `source`. `notes`
+// says what was made of odd input.
 pub type Survey {
+  pub readonly source: Sheets,
   pub readonly names: List<Text>,
   pub readonly questions: List<Question>,
   pub readonly notes: List<Text>,
 }
   claim @names.size > 0 and @questions.size > 0
   claim every question in @questions { question.picks.size == @names.size }
+  // Each answer sheet is exactly one respondent, who has the name that's on it.
+  claim @names.size == @source.rows.size
+  claim every sheet, name in @names { is_name_for(name, written_names(@source)[sheet], sheet) }
+  // A question has one column's heading, and what each person wrote in that same column.
+  claim every question in @questions {
+    any column in 0..@source.headings.size { is_from_column(question, @source, column) }
+  }
 
-pub fn read(text: Str) -> Survey { from_sheets(sheets.read(text)) }
+pub fn read(text: Str) -> Survey {
+  claim if succeeds { result.source == sheets.read(text) }
+
+  from_sheets(sheets.read(text))
+}
 
 pub fn Survey.summary(self) -> Text {
   marchers = @names.size.with_noun("marcher", "marchers")
   "{marchers}, {@questions.size.with_noun("question", "questions")}"
 }
 
-fn from_sheets(pasted: sheets.Sheets) -> Survey {
-  // Each answer sheet is exactly one respondent.
-  claim if succeeds { result.names.size == pasted.rows.size }
+fn from_sheets(take pasted: Sheets) -> Survey {
+  claim if succeeds { result.source == old pasted }
 
-  name_column = pasted.headings.find_where(heading => kind_of(simplified(heading)) == :name)
+  name_column = find_name_column(pasted)
   var questions = List<Question>(), notes = List<Text>()
   for column, heading in pasted.headings {
     invariant every kept in questions { kept.picks.size == pasted.rows.size }
+    invariant every kept in questions {
+      any earlier in 0..column { is_from_column(kept, pasted, earlier) }
+    }
 
     if column == name_column { continue }
     question = Question(heading, pasted.column(column))
@@ -47,13 +62,22 @@ fn from_sheets(pasted: sheets.Sheets) -> Survey {
     )
   }
 
-  written: List<Text> = if name_column is some(column) {
-    pasted.column(column)
-  } else {
-    List.filled(pasted.rows.size, "")
+  Survey { names: tell_apart(written_names(pasted)), questions, notes, source: pasted }
+}
+
+fn find_name_column(pasted: Sheets) -> Size? {
+  pasted.headings.find_where(heading => kind_of(simplified(heading)) == :name)
+}
+
+fn written_names(pasted: Sheets) -> List<Text> {
+  claim result.size == pasted.rows.size
+  claim match find_name_column(pasted) {
+    some(column) => pasted.is_column(result, column)
+    none => every name in result { name.is_empty() }
   }
 
-  Survey { names: tell_apart(written), questions, notes }
+  column = find_name_column(pasted) else return List.filled(pasted.rows.size, "")
+  pasted.column(column)
 }
 
 type ColumnKind = name | personal | question
@@ -85,8 +109,22 @@ fn reason_to_leave_out(question: Question) -> Text? {
 
 // A name that's missing or shared gets the number of its sheet.
 fn tell_apart(names: [Text]) -> List<Text> {
+  claim result.size == names.size
+  claim every sheet, name in result { is_name_for(name, names[sheet], sheet) }
+
   List.filled_by(names.size, i => {
     if names[i].is_empty() { return "Marcher {i + 1}" }
     if names.count(name => name == names[i]) > 1 { "{names[i]} (sheet {i + 1})" } else { names[i] }
   })
+}
+
+// What follows is the wording of the rules, and never runs.
+
+spec fn is_from_column(asked: Question, pasted: Sheets, column: Size) -> Bool {
+  pasted.headings.get(column) == asked.title and pasted.is_column(asked.cells, column)
+}
+
+spec fn is_name_for(shown: Str, written: Str, sheet: Int) -> Bool {
+  if written.is_empty() { return shown == "Marcher {sheet + 1}" }
+  shown == written or shown == "{written} (sheet {sheet + 1})"
 }
