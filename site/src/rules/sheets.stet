@@ -106,11 +106,20 @@ fn from_records(records: [Record]) -> Sheets {
 // Cells that are copied from a spreadsheet have tabs between them. A single column is read that way
 // too, so that "Cats, dogs or fish?" stays in one piece.
 fn separator_of(text: Str) -> csv.Separator {
-  lines = text.lines().filter(line => not line.is_blank())
+  lines = with_plain_start(text).lines().filter(line => not line.is_blank())
   first = lines.first() else return '\t'
   guess = csv.guess_separator(text)
   is_split = first.has(guess) and lines[1..].any(line => line.has(guess))
   if is_split and not first.has('\t') { guess } else { '\t' }
+}
+
+// Puts a word in place of a first heading that's in quotes, so that a comma or a line break inside
+// it isn't taken for the end of a cell or of the headings.
+fn with_plain_start(text: Str) -> Text {
+  quoted = text.trim_chars(ascii_set(" \n")).strip_prefix("\"") else return text
+  undoubled = quoted.replace("\"\"", "")
+  rest = undoubled.cut('"').1 else return text
+  "Heading{rest}"
 }
 
 fn with_titles(headings: [Text]) -> List<Text> {

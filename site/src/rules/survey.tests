@@ -18,6 +18,11 @@ test "an empty cell before a quoted one keeps its place" {
     == ["x|", "|z", "y|"]
 }
 
+test "the first heading can have a line break in it" {
+  expect titles("\"Which pet?\nPick one\",Lunch\nDog,Soup") == ["Which pet?\nPick one", "Lunch"]
+  expect titles("\"Cats, dogs?\nPick one\"\nCats, I think") == ["Cats, dogs?\nPick one"]
+}
+
 test "a single column keeps its commas, and its empty lines are blanks" {
   expect titles("Cats, dogs or fish?\nCats\nFish") == ["Cats, dogs or fish?"]
   expect first_cells("Pet\nDog, cat\n\nFish\n") == ["Dog, cat", "", "Fish"]
@@ -77,6 +82,50 @@ test "every row that's written is read back as one respondent" (
   survey = read(writer.take_text())
   expect survey.questions[0].cells[1..].join("|") == rows.map(row => row.0.text).join("|")
   expect survey.questions[1].cells[1..].join("|") == rows.map(row => row.1.text).join("|")
+}
+
+table Heading | text: Str {
+  plain       | "Pet"
+  comma       | "Cats, dogs or fish?"
+  semicolon   | "Pick one; be honest"
+  quote       | "Your \"best\" pet"
+  two_lines   | "Which pet?\nPick one"
+}
+
+// Writes cells as a spreadsheet does, without the library that reads them.
+fn spell_row(cells: [Text], separator: Str) -> Text {
+  cells
+    .map(cell => if cell.contains(separator) or cell.has('"') or cell.has('\n') {
+      "\"{cell.replace("\"", "\"\"")}\""
+    } else {
+      cell
+    })
+    .join(separator)
+}
+
+type Position = Int where 0 <= it <= 3
+
+test "each name keeps its own answers, however the file is written" (
+  headings: (Heading, Heading),
+  more: List<(Cell, Cell)>,
+  name_column: Position,
+) {
+  answers = more + [(Cell.plain, Cell.plain)]
+  var rows: List<List<Text>> = [[headings.0.text, "Email", headings.1.text]]
+  for (first, second) in answers { rows.push([first.text, "a@example.com", second.text]) }
+  for i in 0..rows.size {
+    rows[i].insert(name_column, if i == 0 { "Name" } else { "Pupil {i}" })
+  }
+
+  for separator in ["\t", ",", ";"] {
+    for ending in ["\n", "\r\n", "\r"] {
+      survey = read(rows.map(row => spell_row(row, separator)).join(ending))
+      expect survey.names == List.filled_by(answers.size, i => "Pupil {i + 1}")
+      expect survey.questions.map(it => it.title) == [headings.0.text, headings.1.text]
+      expect survey.questions[0].cells == answers.map(it => "{it.0.text}")
+      expect survey.questions[1].cells == answers.map(it => "{it.1.text}")
+    }
+  }
 }
 
 test "any text is read or refused without a panic" (text: Text) {
