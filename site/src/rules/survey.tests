@@ -34,6 +34,14 @@ test "short rows and rows of empty cells are people, and empty lines aren't" {
   expect survey.notes == ["1 empty row will march as blank. Delete any that isn't a person."]
 }
 
+test "people who are run together by stray quotes don't go missing in silence" {
+  survey = read("Name\tPet\nJo\tCat\nAl\t\"Rex\nBo\tCat\nCy\tFish, 2\"")
+  expect survey.names == ["Jo", "Al"]
+  expect survey.notes == [
+    "A cell has several lines on sheet 2. If they're different people, take out the quotation marks around them.",
+  ]
+}
+
 test "people with the same name, or none, are told apart" {
   expect read("Pet,What’s your name?\nDog,Sam\nDog,\nDog,Sam\nCat,Jo").names
     == ["Sam (sheet 1)", "Marcher 2", "Sam (sheet 3)", "Jo"]
