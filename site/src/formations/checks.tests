@@ -1,4 +1,5 @@
 // What the tests of every formation look for.
+import ../rules/floor { Floor }
 import ./layout { Layout, Place }
 
 // The sizes of the groups for one question, up to the most answers and a blank.
@@ -12,8 +13,15 @@ pub fn extremes() -> List<List<Size>> {
   [[1], [600], [300, 300], List.filled(17, Size(35)), [Size(584)] + List.filled(16, Size(1))]
 }
 
+// No spot is wanted twice, so the floor has to move none of them.
+pub fn expect_unmoved(laid: Layout) {
+  wanted = laid.plots.map(plot => plot.spots)
+  expect Floor(wanted).spots == wanted
+}
+
 // Everyone has elbow room, and stands on their own group's paint and on no other's.
 pub fn expect_tidy(laid: Layout) {
+  expect_unmoved(laid)
   places = laid.plots.flat_map(plot => plot.spots.map(Place.of))
   for i, place in places {
     expect places[..i].all(

@@ -12,6 +12,16 @@ test "the largest band fits in one cell of the largest table" {
   checks.expect_tidy(lay_out([Size(600)] + List.filled(17 * 17 - 1, Size(0)), 17))
 }
 
+test "no shape of table has a spot moved, with the largest band in one cell" {
+  for rows in 1..=17 {
+    for columns in 1..=17 {
+      checks.expect_unmoved(
+        lay_out(List.filled(rows * columns - 1, Size(0)) + [Size(600)], columns)
+      )
+    }
+  }
+}
+
 test "a cell is level with its row's sign, and in line with its column's" {
   laid = lay_out([0, 0, 1, 0, 0, 0], 3)
   spot = Place.of(laid.plots[2].spots[0])

@@ -22,3 +22,8 @@ test "a sign stands beside the middle of its slice" {
   expect laid.posts.all(post => post.at.y.round() == middle.y)
   expect laid.plots[0].spots.all(spot => spot.x > 1800) and laid.posts[0].at.x > 1800.0
 }
+
+// A ring's spots depend only on the size of the band, however it's sliced.
+test "no size of band has a spot moved" {
+  for count in 1..=600 { checks.expect_unmoved(lay_out([count])) }
+}

@@ -17,18 +17,26 @@ pub type Scene {
   pub readonly ends: List<Point>,
 }
   claim @starts.size == @ends.size and routes.has_room(@floor, @grouping.group_of)
+  // Each group's spots are the ones that the formation laid out for that group.
+  claim @floor.follows(@layout.plots.map(plot => plot.spots))
   // Each marcher ends on one of their own group's spots, and no two share one.
   claim routes.is_seating(@ends, @grouping.group_of, @floor)
   // Swapping two destinations within a group never shortens the total march.
   claim routes.is_settled(@starts, @ends, @grouping.group_of)
 
+// Each respondent is exactly one marcher, whose group is the one for their answer, and the groups
+// are laid out in the chart's own formation.
+pub spec fn Scene.is_for(self, asked: Survey) -> Bool {
+  @ends.size == asked.names.size
+    and (every i in 0..asked.names.size { @label_of(i) == @chart.label_for(asked, i) })
+    and @grouping == @chart.grouping(asked)
+    and identical(@layout, @chart.lay_out(asked, @grouping.counts()))
+}
+
 pub fn Scene.new(asked: Survey, chart: Chart, starts: [Point]) -> Scene {
   require starts.size == asked.names.size
   claim result.chart == chart and result.starts == starts
-
-  // Each respondent is exactly one marcher, whose group is the one for their answer.
-  claim result.ends.size == asked.names.size
-  claim every i in 0..asked.names.size { result.label_of(i) == chart.label_for(asked, i) }
+  claim result.is_for(asked)
 
   grouping = chart.grouping(asked)
   layout = chart.lay_out(asked, grouping.counts())
@@ -39,6 +47,8 @@ pub fn Scene.new(asked: Survey, chart: Chart, starts: [Point]) -> Scene {
 
 // The band standing in its opening block, in the order of the answer sheets.
 pub fn Scene.at_attention(asked: Survey) -> Scene {
+  claim result.chart == :opening and result.is_for(asked)
+
   Scene(asked, :opening, Chart.opening.lay_out(asked, [asked.names.size]).plots[0].spots)
 }
 
