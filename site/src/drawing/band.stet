@@ -52,6 +52,13 @@ fn gap(figure: Figure, x: F64, y: F64) -> F64 {
 }
 
 fn figures(walk: March, elapsed: F64) -> List<Figure> {
+  // There's one figure for each marcher, with its feet where that marcher is.
+  claim result.size == walk.scene.ends.size
+  claim every who, figure in result {
+    feet = camera.project(walk.place_of(who, elapsed))
+    figure.marcher == who and identical((figure.x, figure.y), (feet.x, feet.y))
+  }
+
   List.filled_by(walk.scene.ends.size, who => figure_of(walk, who, elapsed))
 }
 

@@ -20,13 +20,28 @@ pub type March {
   first_spacing: F64,
   stops: List<List<Point>> = [],
 }
+  // Every march comes to a halt.
+  claim 0.0 <= @seconds <= 4.0
+  claim every stop in @stops { stop.size == @scene.ends.size }
 
 pub fn March.standing(take still: Scene) -> March {
+  claim identical(result.scene, old still) and result.seconds == 0.0
+
   March { first_spacing: still.layout.spacing, scene: still, seconds: 0.0 }
 }
 
 // The next march is planned from wherever everyone is, even if this one isn't over.
 pub fn March.then(self, asked: Survey, wanted: Chart, elapsed: F64) -> March {
+  claim result.scene.chart == wanted and result.scene.is_for(asked)
+
+  // Nobody jumps, or changes places with someone else, between one march and the next.
+  claim result.scene.starts.size == @scene.ends.size
+  claim every marcher, start in result.scene.starts {
+    start == @place_of(marcher, elapsed).nearest_point()
+  }
+
+  claim if elapsed >= @seconds { result.scene.starts == @scene.ends }
+
   starts = @points(elapsed)
   var stops: List<List<Point>> = if @scene.chart is :opening { [] } else { @stops }
   stops.push(starts)
@@ -60,7 +75,12 @@ pub fn March.progress(self, elapsed: F64) -> F64 {
 }
 
 pub fn March.place_of(self, marcher: Size, elapsed: F64) -> Place {
+  // A marcher steps off from their start, halts exactly on their planned spot, and stays there.
+  claim if elapsed == 0.0 and @seconds > 0.0 { result.is_on(@scene.starts[marcher]) }
+  claim if elapsed >= @seconds { result.is_on(@scene.ends[marcher]) }
+
   (start, end) = (Place.of(@scene.starts[marcher]), Place.of(@scene.ends[marcher]))
+  if elapsed >= @seconds { return end }
   done = @progress(elapsed)
   Place { x: between(start.x, end.x, done), y: between(start.y, end.y, done) }
 }

@@ -23,3 +23,30 @@ test "a march that's cut short goes on from where everyone had got to" {
   // Leaving the opening starts a new trail.
   expect second.then(pets(), :ring(0), 99.0).stops_of(1).size == 1
 }
+
+// These are in hundredths of a second, and the longest march takes 360.
+type Pause = Int where 0 <= it <= 400
+
+test "however marches are cut short, everyone keeps to their line and nobody jumps" (
+  pauses: List<Pause>,
+) {
+  asked = survey.read("Pet,Hand\nDog,Left\nCat,Right\nDog,\n,Right\nDog,Right")
+  charts: List<Chart> = [:bars(0), :ring(1), :crossed(0, 1), :finale]
+  var walk = March.standing(Scene.at_attention(asked))
+  for i, pause in pauses {
+    elapsed = F64(pause) / 100.0
+    next = walk.then(asked, charts[i % charts.size], elapsed)
+    share = if walk.seconds == 0.0 { 1.0 } else { min(elapsed / walk.seconds, 1.0) }
+    for marcher in 0..asked.names.size {
+      (start, end) = (Place.of(walk.scene.starts[marcher]), Place.of(walk.scene.ends[marcher]))
+      now = walk.place_of(marcher, elapsed)
+      expect (inches(start, now) - share * inches(start, end)).abs() < 0.001
+      expect (inches(now, end) - (1.0 - share) * inches(start, end)).abs() < 0.001
+      expect inches(now, next.place_of(marcher, 0.0)) < 0.75
+    }
+
+    walk = next
+  }
+}
+
+fn inches(from: Place, to: Place) -> F64 { (to.x - from.x).hypot(to.y - from.y) }
