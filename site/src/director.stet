@@ -1,9 +1,8 @@
 // The state of the page: the survey, and what the band is doing.
 import storage
 import ./rules/chart { Chart }
-import ./rules/march { March }
+import ./rules/performance { Direction, Performance }
 import ./rules/saved { Saved }
-import ./rules/scene { Scene }
 import ./rules/show { Show }
 import ./rules/survey
 
@@ -16,9 +15,10 @@ live slot = storage.slot("show", Saved {}, on.outside_change: restore())
 pub var pasted = ""
 pub live is_example = @pasted.is_empty()
 
-pub var running = saved.example_show()
+var current = Performance(saved.example_show())
+pub live running = @current.running
 pub live asked = @running.asked
-pub var walk = March.standing(Scene.at_attention(@running.asked))
+pub live walk = @current.walk
 
 // The seconds since the band stepped off.
 pub var elapsed = 0.0
@@ -59,41 +59,31 @@ fn save() {
 }
 
 fn take_the_field(take next: Show) {
-  @walk = March.standing(Scene.at_attention(next.asked))
-  @running = next
+  @current = Performance(next)
   go_to(min(1, @running.acts.size))
 }
 
-pub fn go_to(cue: Int) {
-  @running.go_to(cue)
-  take_over()
-}
-
-pub fn go_to_act(id: Int) {
-  @running.go_to_act(id)
-  take_over()
-}
+pub fn go_to(cue: Int) { take_over(:go_to(cue)) }
+pub fn go_to_act(id: Int) { take_over(:go_to_act(id)) }
 
 pub fn add_act() {
-  @running.add()
-  take_over()
+  take_over(:add_act)
   save()
 }
 
 pub fn change_chart(wanted: Chart) {
-  @running.change_current(wanted)
-  take_over()
+  take_over(:change_chart(wanted))
   save()
 }
 
 pub fn remove_act(id: Int) {
-  @running.remove(id)
-  take_over()
+  take_over(:remove_act(id))
   save()
 }
 
+// This leaves the same chart on the field, so the show plays on.
 pub fn move_act(id: Int, to: Size) {
-  @running.move(id, to)
+  _ = @current.obey(:move_act(id, to), @elapsed)
   save()
 }
 
@@ -101,8 +91,7 @@ pub fn play_or_pause() {
   @is_playing = not @is_playing
   if not @is_playing { return }
   if @running.cue == @running.last_cue() {
-    @running.go_to(0)
-    step_off()
+    direct(:go_to(0))
   } else if not @is_marching {
     advance()
   }
@@ -115,26 +104,19 @@ task play {
 }
 
 fn advance() {
-  @running.go_to(@running.cue + 1)
+  direct(:go_to(@running.cue + 1))
   @is_playing = @running.cue < @running.last_cue()
-  step_off()
 }
 
 // Once someone chooses a chart by hand, the show waits there.
-fn take_over() {
+fn take_over(direction: Direction) {
   @is_playing = false
-  step_off()
+  direct(direction)
 }
 
-fn step_off() {
-  wanted = @running.current_chart()
-  if wanted == @walk.scene.chart {
-    @elapsed = min(@elapsed, @walk.seconds)
-    return
-  }
-
-  @walk = @walk.then(@asked, wanted, @elapsed)
-  @elapsed = 0.0
+fn direct(direction: Direction) {
+  has_stepped_off = @current.obey(direction, @elapsed)
+  @elapsed = if has_stepped_off { 0.0 } else { min(@elapsed, @walk.seconds) }
 }
 
 task keep_time {

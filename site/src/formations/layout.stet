@@ -12,7 +12,9 @@ pub fn Place.of(point: Point) -> Place { Place { x: F64(point.x), y: F64(point.y
 pub spec fn Place.is_on(self, point: Point) -> Bool { @x == F64(point.x) and @y == F64(point.y) }
 
 pub fn Place.nearest_point(self) -> Point {
-  claim every point: Point { if @is_on(point) { result == point } }
+  claim every point: Point {
+    if @is_on(point) { result == point }
+  }
 
   Point {
     x: @x.round().to_int_clamped(0, field.width),

@@ -33,17 +33,11 @@ pub fn March.standing(take still: Scene) -> March {
 // The next march is planned from wherever everyone is, even if this one isn't over.
 pub fn March.then(self, asked: Survey, wanted: Chart, elapsed: F64) -> March {
   claim result.scene.chart == wanted and result.scene.is_for(asked)
-
-  // Nobody jumps, or changes places with someone else, between one march and the next.
-  claim result.scene.starts.size == @scene.ends.size
-  claim every marcher, start in result.scene.starts {
-    start == @place_of(marcher, elapsed).nearest_point()
-  }
-
+  claim result.goes_on_from(self, elapsed)
   claim if elapsed >= @seconds { result.scene.starts == @scene.ends }
 
   starts = @points(elapsed)
-  var stops: List<List<Point>> = if @scene.chart is :opening { [] } else { @stops }
+  var stops: List<List<Point>> = if @scene.chart is :opening { [] } else { copy @stops }
   stops.push(starts)
   if stops.size > most_stops { _ = stops.remove(0) }
 
@@ -53,6 +47,13 @@ pub fn March.then(self, asked: Survey, wanted: Chart, elapsed: F64) -> March {
     scene: next,
     first_spacing: @spacing(elapsed),
     stops,
+  }
+}
+
+// Each marcher starts from the inch that they had reached, so nobody changes places with another.
+pub spec fn March.goes_on_from(self, earlier: March, elapsed: F64) -> Bool {
+  @scene.starts.size == earlier.scene.ends.size and every marcher, start in @scene.starts {
+    start == earlier.place_of(marcher, elapsed).nearest_point()
   }
 }
 

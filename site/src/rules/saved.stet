@@ -12,6 +12,8 @@ pub Saved is Json
 
 // It's none if the text can't be read, as when it's been changed outside the page.
 pub fn Saved.restore(self) -> Show? {
+  claim if result is some(found) and not @pasted.is_empty() { found.asked == survey.read(@pasted) }
+
   asked = survey.read(if @pasted.is_empty() { example } else { @pasted }) catch _ { return none }
   Show(asked, @charts else show.suggest(asked))
 }

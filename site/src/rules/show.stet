@@ -9,6 +9,9 @@ pub data Act { key id: Int, chart: Chart }
 pub type Show { pub readonly asked: Survey, pub readonly acts: List<Act>, pub readonly cue: Int }
   claim 0 <= @cue <= @acts.size + 1
   claim every act in @acts { act.chart.suits(@asked) }
+  claim every a, one in @acts {
+    every b, other in @acts { a == b or one.id != other.id }
+  }
 
 // Charts that the survey has no questions for are dropped.
 pub fn Show.new(take asked: Survey, charts: [Chart]) -> Show {
@@ -21,6 +24,8 @@ pub fn Show.new(take asked: Survey, charts: [Chart]) -> Show {
 // A survey with the same questions is taken for a correction, and keeps the charts that were
 // chosen.
 pub fn Show.with_survey(self, next: Survey) -> Show {
+  claim result.asked == next
+
   is_correction = next.questions.map(it => it.title) == @asked.questions.map(it => it.title)
   Show(next, if is_correction { @charts() } else { suggest(next) })
 }
@@ -70,6 +75,8 @@ pub fn Show.remove(edit self, id: Int) {
 }
 
 pub fn Show.move(edit self, id: Int, to: Size) {
+  claim @current_chart() == old @current_chart() and @asked == old @asked
+
   from = @acts.find_where(act => act.id == id) else return
   current = @current_act()
   moved = @acts.remove(from)
