@@ -19,6 +19,7 @@ var current = Performance(saved.example_show())
 pub live running = @current.running
 pub live asked = @running.asked
 pub live walk = @current.walk
+pub live wearer = @current.wearer
 
 // The seconds since the band stepped off.
 pub var elapsed = 0.0
@@ -37,9 +38,7 @@ task open_the_show {
 }
 
 pub fn load(text: Str) {
-  next = @running.with_survey(survey.read(text))
-  @pasted = text
-  take_the_field(next)
+  take_the_field(text, @running.with_survey(survey.read(text)))
   save()
 }
 
@@ -49,19 +48,25 @@ pub fn forget_survey() {
 }
 
 fn restore() {
-  found = @slot.value.restore()
-  @pasted = if found is none { "" } else { @slot.value.pasted }
-  take_the_field(found else saved.example_show())
+  match @slot.value.restore() {
+    some(found) => take_the_field(@slot.value.pasted, found)
+    none => take_the_field("", saved.example_show())
+  }
 }
 
 fn save() {
   @slot.set(Saved { pasted: @pasted, charts: @running.charts() })
 }
 
-fn take_the_field(take next: Show) {
-  @current = Performance(next)
+fn take_the_field(text: Str, next: Show) {
+  // The example's people are made up, so none of them is in a real survey, whatever their names.
+  if text.is_empty() != @is_example { put_plume_on(none) }
+  @pasted = text
+  @current = @current.followed_by(next)
   go_to(min(1, @running.acts.size))
 }
+
+pub fn put_plume_on(marcher: Size?) { @current.put_plume_on(marcher) }
 
 pub fn go_to(cue: Int) { take_over(:go_to(cue)) }
 pub fn go_to_act(id: Int) { take_over(:go_to_act(id)) }

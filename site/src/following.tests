@@ -19,6 +19,14 @@ fn fruit_bars() -> BrowserTab {
   tab
 }
 
+fn follow_by_name(tab: BrowserTab, name: Str) {
+  tab.click("Find by name")
+  tab.type(css("dialog input[type=search]"), name)
+  wait(1s)
+  tab.click(name)
+  expect tab.is_visible("Following {name}")
+}
+
 test "a click puts the plume on one marcher, moves it to another, and takes it off" {
   tab = fruit_bars()
   point_at_field(tab, bo, chest)
@@ -65,6 +73,42 @@ test "the plume stays with its name when rows are removed, and comes off with it
   expect tab.is_visible("Following Di")
   paste_survey(tab, "Name,Fruit\nCy,Fig")
   expect tab.is_visible("Follow one person")
+}
+
+test "the plume isn't handed to whoever takes over a nameless person's row" {
+  tab = open_page()
+  paste_survey(tab, "Fruit\nMango\nApple\nFig")
+  wait(4s)
+  click_field(tab, bo, chest)
+  paste_survey(tab, "Fruit\nPear\nApple\nFig\nFig")
+  expect tab.is_visible("Following Marcher 2")
+  paste_survey(tab, "Fruit\nApple\nFig\nFig")
+  expect tab.is_visible("Follow one person")
+}
+
+test "the example's Maya isn't the Maya in your class" {
+  tab = open_page()
+  follow_by_name(tab, "Maya")
+  paste_survey(tab, "Name,Fruit\nMaya,Fig")
+  expect tab.is_visible("Follow one person")
+  follow_by_name(tab, "Maya")
+  tab.click("Forget it")
+  tab.click("Forget the survey")
+  expect tab.is_visible("Follow one person")
+}
+
+test "the plume stays on while the show is changed, here or in another tab, and played to its end" {
+  set_time_limit(2m)
+  tab = fruit_bars()
+  click_field(tab, cy, chest)
+  open_page().click("Remove Hand")
+  for button in ["Ring", "Add a chart", "Remove Fruit", "Previous chart", "Play the show"] {
+    tab.click(button)
+    expect tab.texts(css(".tag")) == ["Cy"]
+  }
+
+  wait(20s)
+  expect tab.texts(css(".cue")) == ["Finale"] and tab.texts(css(".tag")) == ["Cy"]
 }
 
 test "the roster finds someone by name, with their group in the chart that's showing" {

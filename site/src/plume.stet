@@ -1,22 +1,10 @@
 // Who's wearing the plume.
 import ./director
 
-var chosen: (Size, Text)? = none
+pub live wearer = director.wearer
 
-// If the survey's rows change, the plume stays with the name, or comes off if that has gone.
-pub live wearer: Size? = find_wearer()
-
-fn find_wearer() -> Size? {
-  (position, name) = try @chosen
-  if director.asked.names.get(position) == name {
-    position
-  } else {
-    director.asked.names.find(name)
-  }
-}
-
-pub fn give_to(marcher: Size) { @chosen = (marcher, director.asked.names[marcher]) }
-pub fn take_off() { @chosen = none }
+pub fn give_to(marcher: Size) { director.put_plume_on(marcher) }
+pub fn take_off() { director.put_plume_on(none) }
 
 pub fn toggle(marcher: Size) {
   if @wearer == marcher { take_off() } else { give_to(marcher) }

@@ -5,10 +5,16 @@ import ./march { March }
 import ./scene { Scene }
 import ./show { Show }
 
-pub type Performance { pub readonly running: Show, pub readonly walk: March }
+// `wearer` is the respondent who has the plume.
+pub type Performance {
+  pub readonly running: Show,
+  pub readonly walk: March,
+  pub readonly wearer: Size? = none,
+}
   // The scene on the field is the current chart, of the current survey.
   claim @walk.scene.chart == @running.current_chart()
   claim @walk.scene.is_for(@running.asked)
+  claim if @wearer is some(who) { who < @running.asked.names.size }
 
 // The band stands in its opening block.
 pub fn Performance.new(take running: Show) -> Performance {
@@ -16,6 +22,29 @@ pub fn Performance.new(take running: Show) -> Performance {
 
   running.go_to(0)
   Performance { walk: March.standing(Scene.at_attention(running.asked)), running }
+}
+
+// Starts over with another show. The plume stays on its wearer if they're in it, or else comes off.
+pub fn Performance.followed_by(self, next: Show) -> Performance {
+  claim result.running.asked == next.asked and result.running.acts == next.acts
+  claim if result.wearer is some(now) {
+    @wearer is some(before) and @running.asked.is_same_person(before, next.asked, now)
+  }
+
+  claim if next.asked == @running.asked { result.wearer == @wearer }
+
+  var fresh = Performance(next)
+  fresh.put_plume_on(
+    if @wearer is some(who) { @running.asked.find_again(who, next.asked) } else { none }
+  )
+  fresh
+}
+
+pub fn Performance.put_plume_on(edit self, wearer: Size?) {
+  require if wearer is some(who) { who < @running.asked.names.size } else { true }
+  claim @wearer == wearer and @running == old @running and identical(@walk, old @walk)
+
+  @wearer = wearer
 }
 
 // All that the controls can ask of a show.
@@ -29,7 +58,10 @@ pub type Direction =
 
 // Returns true if the band steps off on a new march. `elapsed` is how far it had got in the last.
 pub fn Performance.obey(edit self, direction: Direction, elapsed: F64) -> Bool {
-  claim @running.asked == old @running.asked
+  // The plume stays on the same person through the whole show.
+  claim @running.asked == old @running.asked and @wearer == old @wearer
+
+  // The band marches just when the chart changes, and from where it stands.
   claim result == (@running.current_chart() != old @running.current_chart())
   claim if direction is :move_act(_, _) { not result }
   claim if result { @walk.goes_on_from(old @walk, elapsed) } else { identical(@walk, old @walk) }

@@ -35,6 +35,28 @@ pub fn Survey.summary(self) -> Text {
   "{marchers}, {@questions.size.with_noun("question", "questions")}"
 }
 
+// Where a respondent is in a survey that replaces this one. "Marcher 3" and "Sam (sheet 3)" only
+// say where a row is, so someone with no name of their own is known by their whole sheet.
+pub fn Survey.find_again(self, who: Size, next: Survey) -> Size? {
+  require who < @names.size
+  claim match result {
+    some(found) => found < next.names.size and @is_same_person(who, next, found)
+    none => every other in 0..next.names.size { not @is_same_person(who, next, other) }
+  }
+
+  claim if next.source == @source { result == who }
+
+  (before, after) = (written_names(@source), written_names(next.source))
+  name = before[who]
+  if not name.is_empty()
+      and before.count(it => it == name) == 1
+      and after.count(it => it == name) == 1 {
+    return after.find(name)
+  }
+
+  if next.source.rows.get(who) == @source.rows[who] { who } else { none }
+}
+
 fn from_sheets(take pasted: Sheets) -> Survey {
   claim if succeeds { result.source == old pasted }
 
@@ -136,4 +158,16 @@ spec fn is_from_column(asked: Question, pasted: Sheets, column: Size) -> Bool {
 spec fn is_name_for(shown: Str, written: Str, sheet: Int) -> Bool {
   if written.is_empty() { return shown == "Marcher {sheet + 1}" }
   shown == written or shown == "{written} (sheet {sheet + 1})"
+}
+
+// They have a name that's theirs alone in both surveys, or else the same sheet in the same place.
+pub spec fn Survey.is_same_person(self, who: Size, next: Survey, other: Size) -> Bool {
+  require who < @names.size and other < next.names.size
+
+  (before, after) = (written_names(@source), written_names(next.source))
+  if before[who] != "" and before.count_of(before[who]) == 1 and after.count_of(before[who]) == 1 {
+    after[other] == before[who]
+  } else {
+    other == who and next.source.rows[other] == @source.rows[who]
+  }
 }

@@ -48,6 +48,23 @@ test "people with the same name, or none, are told apart" {
   expect titles("Name a color,Pet's name\nRed,Rex") == ["Name a color", "Pet's name"]
 }
 
+fn second_person_in(before: Str, after: Str) -> Size? {
+  read("Name,Pet\n{before}").find_again(1, read("Name,Pet\n{after}"))
+}
+
+test "someone is found again by a name of their own, or else by an unchanged sheet" {
+  expect second_person_in("Al,Dog\nSam,Cat", "Sam,Fish\nAl,Dog") == 0
+  expect second_person_in("Al,Dog\nSam,Cat", "Sam,Dog\nSam,Cat") == 1
+  expect second_person_in(",Dog\n,Cat", ",Fish\n,Cat\n,Dog") == 1
+}
+
+test "nobody is taken for someone who has their old number, or shares their name" {
+  expect second_person_in(",Dog\n,Cat\n,Fish", ",Cat\n,Fish") is none
+  expect second_person_in("Al,Dog\nSam,Cat\nSam,Fish", "Sam,Cat\nSam,Fish") is none
+  expect second_person_in("Sam,Dog\nSam,Cat", "Sam,Dog") is none
+  expect second_person_in("Marcher 2,Dog\n,Cat", "Marcher 2,Dog") is none
+}
+
 test "columns that can't be charted are left out, with the reason" {
   rows = List.filled_by(17, i => "a@example.com,idea {i},,team {i % 16}")
   survey = read("Email Address,Ideas,,Team\n{rows.join("\n")}")
