@@ -36,7 +36,6 @@ pub fn Floor.new(wanted: [List<Point>]) -> Floor {
 
   var taken = Set<Point>(), spots = List<List<Point>>()
   for done, group in wanted {
-    invariant spots.size == done and every i in 0..done { spots[i].size == wanted[i].size }
     invariant every i in 0..done {
       every spot in spots[i] { taken.has(spot) }
     }

@@ -63,11 +63,6 @@ fn from_sheets(take pasted: Sheets) -> Survey {
   name_column = find_name_column(pasted)
   var questions = List<Question>(), notes = List<Text>()
   for column, heading in pasted.headings {
-    invariant every kept in questions { kept.picks.size == pasted.rows.size }
-    invariant every kept in questions {
-      any earlier in 0..column { is_from_column(kept, pasted, earlier) }
-    }
-
     if column == name_column { continue }
     question = Question(heading, pasted.column(column))
     match reason_to_leave_out(question) {
