@@ -12,37 +12,45 @@ Paste a class survey, and each person who answered becomes a marcher in a band, 
 3. **Click a marcher,** or find one by name, to put a plume on them and follow them through the show.
 4. **Present** it on the whole screen. The arrow keys or a presenter's remote step through the charts, P plays them all, D turns on the drums, and F fills the screen.
 
+If you edit the survey, the plume follows its wearer's name. If they have no name, or share one, it stays on only while their row is unchanged and in the same place. It comes off when you leave the example or go back to it.
+
 The survey and its charts are kept in this browser until you choose **Forget it**, and are sent nowhere. Anyone who's watching can see a named person's answers, so leave out the Name column if they're private.
 
 ## How a survey is read
 
 - A column called Name, or the like, names the marchers. Timestamps, emails and surnames aren't charted.
-- Answers that differ only in case or spacing are the same answer. More than 12 different numbers are gathered into ranges. A cell with several ticked choices is one answer.
+- Answers that differ only in case or spacing are the same answer. A cell with several ticked choices is one answer.
+- 7.5, 7.50 and 7,5 are the same number, while 7E1 and 1,000 are read as words. More than 12 different numbers are gathered into ranges.
+- Lines between quotation marks are one cell. The preview warns of those, in case they're really several people.
 - A row of empty cells is a person who left everything blank. An empty line is skipped, unless there's only one column.
 - The field has room for 600 people, and for 16 answers to a question, plus its blanks. A question with more is left out, and the preview says so. With hundreds in one group, planning a move can take a second or two.
 
 ## The rules that it keeps
 
-These are **proved** for every move that's planned, including one that interrupts another. They're stated in site/src/rules/scene.stet, and in the types that it uses.
+The table follows a person from the pasted text to the canvas. Its files are in site/src/rules, apart from drawing/band.stet.
 
-- Each answer sheet that was read is exactly one marcher.
-- Each marcher is sent to a spot in the group for the answer that was read from their sheet, or for both answers in a crossed table. People with the same answer are never split up.
-- The blanks' group has everyone whose cell was empty, and nobody else.
-- No two marchers share a final spot. They may pass through each other on the way.
-- Swapping two destinations within a group never shortens the total march. Each route is measured as a straight line, rounded down to a thousandth of an inch.
+| Files | Proved | Where the proof stops, and it's only tested |
+|-|-|-|
+| sheets | Each CSV record below the headings is exactly one sheet, in order, with its own cells. Only an empty line among several columns is skipped. | Turning the pasted text into strict CSV first: its line endings, guessing its separator and mending its quotes. |
+| survey | Each sheet is exactly one respondent, who has the name from that row, or else its number. A question has one column's heading and that column's cells. | Choosing the Name column, and which columns to leave out. |
+| answer, question | The blanks are everyone whose cell was empty, and nobody else. People who wrote alike have the same answer, and it's alike to what they wrote. Only a range joins people who wrote differently. | What makes two cells alike: reading a number, and ignoring case and spacing. Choosing the commonest spelling. |
+| ranges | In a column with ranges, a number's answer is instead a range that holds it. That range has every number that it holds. | Writing a range's name, and choosing when to have ranges and how wide. |
+| scene | Each respondent is exactly one marcher, who's sent to a spot in the group for their answer, or for both answers in a crossed table. No two share a final spot, though they may pass through each other on the way. | That a group's sign has its answer and its count. |
+| routes | Swapping two destinations within a group never shortens the total march. Each route is a straight line, rounded down to a thousandth of an inch. | That the total is the shortest possible, which is compared with every seating of a small band. |
+| floor | Each group's spots are exactly where the chart's formation put them, provided that it asks for no spot twice. | That no formation does ask twice. That spots have elbow room and lie on their own paint, by their own sign. That a bar's or a slice's area on the grass is true to its count, though perspective makes the far side look smaller. |
+| march | After at most 4 seconds of the march's clock, each marcher is exactly on their planned spot, and stays there. The next march starts from the inch that each had reached, even if it interrupts. | The straight, steady walk in between. Running the clock, and passing its time to the march. |
+| performance | After any use of the controls, the scene on the field is the current chart, of the current survey. | That each button and key asks for the right change, and that the survey which was pasted or saved is the one that takes the field. |
+| performance, survey | Going to, adding, changing, removing or moving a chart leaves the plume on the same person. In an edited survey it stays only on someone with the wearer's own name, or with the same row in the same place. | That a click or the roster picks the person who was meant, and that the plume, tag and trail are drawn on them. |
+| band | There's one figure for each marcher, with its feet at the camera's view of that marcher's place. | The camera, and painting each figure in its group's color. |
 
-These are **only tested**:
+The compiler also checks that nothing puts the plume on someone except choosing a wearer or reading a survey (app.stet).
 
-- Splitting the text into sheets and columns, merging spellings, and choosing ranges.
-- That planning a move finishes without an error.
-- That the total is the shortest possible for those spots, which is compared with trying every seating of a small band.
-- That a group's spots have elbow room and lie on its own paint, by its own sign, and that a bar's or a slice's area on the grass is true to its count. Perspective makes the far side look smaller.
-- What's drawn and shown, the controls, the plume and saving.
+The proofs are about calls that return, and take Stet's CSV reader at its word. That reading a survey and planning a move finish without an error is **only tested**, as is all else that's drawn, shown or saved. An index or a `require` that isn't proved, such as that a chosen wearer is in the band, is **checked at run time**.
 
 No test hears the drums, looks at the confetti, or leaves full screen by the browser's own means.
 
 ## The code
 
-In site/src, rules/ reads the survey and plans the marches, formations/ has the geometry, drawing/ paints the canvas, and views/ has the markup. director.stet holds the state. To check a change, run `stet prove --thorough` and `stet test --thorough --scripts`, which needs Chromium.
+In site/src, rules/ reads the survey and plans the marches, formations/ has the geometry, drawing/ paints the canvas, and views/ has the markup. director.stet holds the state, most of it in one `Performance`. To check a change, run `stet prove --thorough` and `stet test --thorough --scripts`, which needs Chromium.
 
 The page uses Stet's look, icons, dialog, tooltips, shortcuts, uploads, extra/sortable and extra/data_table. It leaves two parts that might have fitted. The roster's table already finds a name, so there's no combobox. extra/zoomable takes the arrow keys, which run the show, and its double click would put the plume on and off. The crossed table isn't a data table, since it's made of marchers.
