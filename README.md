@@ -34,8 +34,8 @@ The table follows a person from the pasted text to the canvas. Its files are in 
 | sheets | Each CSV record below the headings is exactly one sheet, in order, with its own cells. Only an empty line among several columns is skipped. | Turning the pasted text into strict CSV first: its line endings, guessing its separator and mending its quotes. |
 | survey | Each sheet is exactly one respondent, who has the name from that row, or else its number. A question has one column's heading and that column's cells. | Choosing the Name column, and which columns to leave out. |
 | answer, question | The blanks are everyone whose cell was empty, and nobody else. People who wrote alike have the same answer, and it's alike to what they wrote. Only a range joins people who wrote differently. | What makes two cells alike: reading a number, and ignoring case and spacing. Choosing the commonest spelling. |
-| ranges | In a column with ranges, a number's answer is instead a range that holds it. That range has every number that it holds. | Writing a range's name, and choosing when to have ranges and how wide. |
-| scene | Each respondent is exactly one marcher, who's sent to a spot in the group for their answer, or for both answers in a crossed table. No two share a final spot, though they may pass through each other on the way. | That a group's sign has its answer and its count. |
+| ranges | In a column with ranges, a number's answer is instead a range that holds it. Everyone whose number is in that range gets it too. | Writing a range's name, and choosing when to have ranges and how wide. |
+| scene | Each respondent is exactly one marcher, who's sent to a spot in the group for their answer, or for both answers in a crossed table. People with the same answer are never split up. No two share a final spot, though they may pass through each other on the way. | That a group's sign has its answer and its count. |
 | routes | Swapping two destinations within a group never shortens the total march. Each route is a straight line, rounded down to a thousandth of an inch. | That the total is the shortest possible, which is compared with every seating of a small band. |
 | floor | Each group's spots are exactly where the chart's formation put them, provided that it asks for no spot twice. | That no formation does ask twice. That spots have elbow room and lie on their own paint, by their own sign. That a bar's or a slice's area on the grass is true to its count, though perspective makes the far side look smaller. |
 | march | After at most 4 seconds of the march's clock, each marcher is exactly on their planned spot, and stays there. The next march starts from the inch that each had reached, even if it interrupts. | The straight, steady walk in between. Running the clock, and passing its time to the march. |
