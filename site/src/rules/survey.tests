@@ -42,6 +42,16 @@ test "people who are run together by stray quotes don't go missing in silence" {
   ]
 }
 
+test "two people who write ditto marks are still two people" {
+  survey = read("Name\tPet\nAl\tDog\nBo\t\"\nCy\t\"\nDi\tCat")
+  expect survey.names == ["Al", "Bo", "Cy", "Di"]
+  expect survey.questions[0].cells == ["Dog", "\"", "\"", "Cat"]
+}
+
+test "ditto marks that could be a quoted cell are warned of" {
+  expect read("Pet\nDog\n\"\nCat\n\"").notes.any(note => note.contains("several lines on sheet 2"))
+}
+
 test "people with the same name, or none, are told apart" {
   expect read("Pet,What’s your name?\nDog,Sam\nDog,\nDog,Sam\nCat,Jo").names
     == ["Sam (sheet 1)", "Marcher 2", "Sam (sheet 3)", "Jo"]
