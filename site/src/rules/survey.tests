@@ -163,6 +163,45 @@ test "each name keeps its own answers, however the file is written" (
   }
 }
 
+table Scrawl | text: Str {
+  plain      | "Dog"
+  ditto      | "\""
+  opened     | "\"Rex"
+  inches     | "12\""
+  title      | "\"Up\""
+  sequel     | "\"Up\" 2"
+  spaced     | " \"Rex "
+}
+
+fn without_quotes(cell: Str) -> Text { cell.replace("\"", "").trim() }
+
+test "copied cells keep their rows and columns, whatever quotation marks people typed" (
+  more: List<(Scrawl, Scrawl)>,
+) {
+  people = more + [(Scrawl.plain, Scrawl.plain)]
+  survey = read("Pet\tFilm\n" + people.map(it => "{it.0.text}\t{it.1.text}").join("\n"))
+  expect survey.questions[0].cells.map(cell => without_quotes(cell))
+    == people.map(it => without_quotes(it.0.text))
+  expect survey.questions[1].cells.map(cell => without_quotes(cell))
+    == people.map(it => without_quotes(it.1.text))
+}
+
+test "there's a marcher for each line below the first, or else a warning" (
+  heading: Scrawl,
+  more: List<Scrawl>,
+) {
+  cells = [heading] + more + [Scrawl.plain]
+  for start in ["", "Al,", "Al;"] {
+    survey = read(cells.map(cell => "{start}{cell.text}").join("\n")) catch problem {
+      expect problem is :bad_quotes(_)
+      continue
+    }
+
+    expect (survey.names.size == cells.size - 1)
+      != survey.notes.any(note => note.contains("several lines"))
+  }
+}
+
 test "any text is read or refused without a panic" (text: Text) {
   _ = read("A,B\n{text}") catch _ { return }
   _ = read(text) catch _ { return }
