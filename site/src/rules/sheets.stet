@@ -22,7 +22,12 @@ pub fn Problem.advice(self) -> Text {
   }
 }
 
-pub type Sheets { pub readonly headings: List<Text>, pub readonly rows: List<List<Text>> }
+// `run_on` names the rows that take up several lines, such as "sheet 2".
+pub type Sheets {
+  pub readonly headings: List<Text>,
+  pub readonly rows: List<List<Text>>,
+  pub readonly run_on: List<Text>,
+}
   claim @rows.size > 0
 
 // A row that stops short has left its last questions blank.
@@ -39,7 +44,7 @@ pub fn read(pasted: Str) -> Sheets {
 }
 
 // A line of the text, or several if a quoted cell has line breaks in it. Its cells are trimmed.
-data Record { line: Int, cells: List<Text> }
+data Record { line: Int, cells: List<Text>, runs_on: Bool }
 
 fn records_in(pasted: Str) -> List<Record> {
   claim if succeeds {
@@ -54,9 +59,27 @@ fn records_in(pasted: Str) -> List<Record> {
 // Evens out the line endings, guesses the separator and mends stray quotes. This is only tested.
 fn as_strict_csv(pasted: Str) -> (Text, csv.Separator) {
   text = (pasted.strip_prefix("\u{feff}") else pasted).replace("\r\n", "\n").replace("\r", "\n")
+  if is_grid(text) { return (with_each_cell_quoted(text), '\t') }
   separator = separator_of(text)
   leniency = csv.Leniency { quotes: :allow_stray, trim_around_quotes: true }
   (csv.repair(text, separator, leniency), separator)
+}
+
+// If every line has the same number of tabs, then each is a row, whatever quotes it has.
+fn is_grid(text: Str) -> Bool {
+  tabs = text.lines().filter(line => not line.is_blank()).map(line => line.bytes.count(byte => byte == '\t'))
+  tabs.size > 1 and tabs.all(count => count > 0 and count == tabs[0])
+}
+
+// A spreadsheet may copy a ditto mark as it was typed, and it mustn't pair up with the next one.
+fn with_each_cell_quoted(grid: Str) -> Text {
+  grid.lines().map(line => line.split('\t').list().map(cell => as_quoted(cell.trim())).join("\t")).join("\n")
+}
+
+fn as_quoted(cell: Str) -> Text {
+  inside = cell.strip_prefix("\"")?.strip_suffix("\"")
+  if inside is some(words) and not words.replace("\"\"", "").has('"') { return cell }
+  "\"{cell.replace("\"", "\"\"")}\""
 }
 
 fn split(text: Str, separator: csv.Separator) -> List<Record> {
@@ -66,7 +89,11 @@ fn split(text: Str, separator: csv.Separator) -> List<Record> {
   while reader.next() {
     invariant reader.remaining() == csv.after_records(text, separator, true, records.size)
 
-    records.push(Record { line: reader.line, cells: reader.row.map(cell => unicode.trim(cell)) })
+    records.push(Record {
+      line: reader.line,
+      cells: reader.row.map(cell => unicode.trim(cell)),
+      runs_on: reader.row.any(cell => cell.has('\n')),
+    })
   }
 
   records
@@ -98,7 +125,16 @@ fn from_records(records: [Record]) -> Sheets {
     if (last_filled else 0) >= headings.size { fail Problem.extra_cells(person.line) }
   }
 
-  Sheets { headings, rows: people.map(person => person.cells) }
+  Sheets { headings, rows: people.map(person => person.cells), run_on: name_run_on(records[..=top], people) }
+}
+
+fn name_run_on(above: [Record], people: [Record]) -> List<Text> {
+  var names: List<Text> = if above.any(it => it.runs_on) { ["the first row"] } else { [] }
+  for i, person in people {
+    if person.runs_on { names.push("sheet {i + 1}") }
+  }
+
+  names
 }
 
 // Cells that are copied from a spreadsheet have tabs between them. A single column is read that way

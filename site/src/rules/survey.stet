@@ -80,11 +80,9 @@ fn from_sheets(take pasted: Sheets) -> Survey {
   }
 
   // Two stray quotation marks make one cell of all the lines between them, and so of those people.
-  run_on =
-    List.filled_by(pasted.rows.size, i => i).filter(i => pasted.rows[i].any(cell => cell.has('\n')))
-  if not run_on.is_empty() {
+  if not pasted.run_on.is_empty() {
     notes.push(
-      "A cell has several lines on {run_on.map(i => "sheet {i + 1}").join(", ")}. If they're different people, take out the quotation marks around them."
+      "A cell has several lines on {pasted.run_on.join(", ")}. If they're different people, take out the quotation marks around them."
     )
   }
 

@@ -35,7 +35,7 @@ test "short rows and rows of empty cells are people, and empty lines aren't" {
 }
 
 test "people who are run together by stray quotes don't go missing in silence" {
-  survey = read("Name\tPet\nJo\tCat\nAl\t\"Rex\nBo\tCat\nCy\tFish, 2\"")
+  survey = read("Name,Pet\nJo,Cat\nAl,\"Rex\nBo,Cat\nCy,Fish 2\"")
   expect survey.names == ["Jo", "Al"]
   expect survey.notes == [
     "A cell has several lines on sheet 2. If they're different people, take out the quotation marks around them.",
@@ -190,7 +190,7 @@ test "there's a marcher for each line below the first, or else a warning" (
   heading: Scrawl,
   more: List<Scrawl>,
 ) {
-  cells = [heading] + more + [Scrawl.plain]
+  cells = [heading] + more + [Scrawl.plain, Scrawl.plain]
   for start in ["", "Al,", "Al;"] {
     survey = read(cells.map(cell => "{start}{cell.text}").join("\n")) catch problem {
       expect problem is :bad_quotes(_)
