@@ -28,6 +28,17 @@ test "a single column keeps its commas, and its empty lines are blanks" {
   expect first_cells("Pet\nDog, cat\n\nFish\n") == ["Dog, cat", "", "Fish"]
 }
 
+test "one answer with a comma doesn't cut a lone question in two" {
+  text = "Cats, dogs or fish?\nCats\nDogs\n\nCats, I think"
+  expect titles(text) == ["Cats, dogs or fish?"]
+  expect first_cells(text) == ["Cats", "Dogs", "", "Cats, I think"]
+}
+
+test "ticked choices don't hide the semicolons between cells" {
+  expect first_cells("Name;Cats, dogs, or fish?\nAl;Cats, Dogs\nBo;Dogs, Fish")
+    == ["Cats, Dogs", "Dogs, Fish"]
+}
+
 test "short rows and rows of empty cells are people, and empty lines aren't" {
   survey = read("Pet,Lunch\nDog,Soup\n\nCat\n,\nDog,Soup,,\n\n")
   expect survey.questions[1].cells == ["Soup", "", "", "Soup"]
