@@ -174,6 +174,33 @@ test "each name keeps its own answers, however the file is written" (
   }
 }
 
+// These are a third of a band, which has at most 600.
+type OddCells = List<Cell> where it.size < 200
+
+test "a lone column in which most answers are plain is one question, with everyone in it" (
+  heading: Heading,
+  odd: OddCells,
+) {
+  cells = odd.flat_map(cell => [cell, Cell.plain, Cell.plain]).map(it => "{it.text}") + ["Cat"]
+  for separator in ["\t", ",", ";"] {
+    text = (["{heading.text}"] + cells).map(cell => spell_row([cell], separator)).join("\n")
+    expect titles(text) == [heading.text] and first_cells(text) == cells
+  }
+}
+
+type Ticks = Int where 1 <= it <= 4
+
+test "the separator is the mark that every row has equally many of" (
+  heading: Ticks,
+  more: List<Ticks>,
+) {
+  for (separator, other) in [(";", ", "), (",", ";"), (",", " | ")] {
+    cells = ([heading] + more + [2, 3]).map(ticks => List.filled(ticks, "Dog").join(other))
+    text = cells.map(cell => "{cell}{separator}Soup").join("\n")
+    expect titles(text) == [cells[0], "Soup"] and first_cells(text) == cells[1..]
+  }
+}
+
 table Scrawl | text: Str {
   plain      | "Dog"
   ditto      | "\""
