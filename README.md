@@ -21,6 +21,7 @@ The survey and its charts are kept in this browser until you choose **Forget it*
 - A column called Name, or the like, names the marchers. Timestamps, emails and surnames aren't charted.
 - Answers that differ only in case or spacing are the same answer. A cell with several ticked choices is one answer.
 - 7.5, 7.50 and 7,5 are the same number, while 7E1 and 1,000 are read as words. More than 12 different numbers are gathered into ranges.
+- A lone column is taken for two if its heading and at least half of its answers have a comma. Put the heading in quotation marks to keep it whole.
 - If every line has the same number of tabs, as copied cells do, each is a row, whatever quotation marks people typed. Otherwise lines between quotation marks are one cell. The preview warns of those, in case they're really several people.
 - A row of empty cells is a person who left everything blank. An empty line is skipped, unless there's only one column.
 - The field has room for 600 people, and for 16 answers to a question, plus its blanks. A question with more is left out, and the preview says so. With hundreds in one group, planning a move can take a second or two.

@@ -5,6 +5,8 @@ import unicode
 // A larger band would be too small to see.
 pub const most_sheets = 600
 
+const leniency = csv.Leniency { quotes: :allow_stray, trim_around_quotes: true }
+
 pub type Problem =
   | no_sheets
   | too_many_sheets
@@ -61,7 +63,6 @@ fn as_strict_csv(pasted: Str) -> (Text, csv.Separator) {
   text = (pasted.strip_prefix("\u{feff}") else pasted).replace("\r\n", "\n").replace("\r", "\n")
   if is_grid(text) { return (with_each_cell_quoted(text), '\t') }
   separator = separator_of(text)
-  leniency = csv.Leniency { quotes: :allow_stray, trim_around_quotes: true }
   (csv.repair(text, separator, leniency), separator)
 }
 
@@ -142,9 +143,23 @@ fn name_run_on(above: [Record], people: [Record]) -> List<Text> {
 fn separator_of(text: Str) -> csv.Separator {
   lines = with_plain_start(text).lines().filter(line => not line.is_blank())
   first = lines.first() else return '\t'
+  if first.has('\t') { return '\t' }
   guess = csv.guess_separator(text)
-  is_split = first.has(guess) and lines[1..].any(line => line.has(guess))
-  if is_split and not first.has('\t') { guess } else { '\t' }
+  for separator in [guess, ';', ','] {
+    if first.has(separator) and splits_evenly(text, separator) { return separator }
+  }
+
+  // Rows that are typed may stop short. But if the headings read like a sentence, a few answers
+  // with commas are no sign of a second column.
+  split_rows = lines[1..].count(line => line.has(guess))
+  is_sentence = first.contains("{Char(guess)} ") and 2 * split_rows < lines.size - 1
+  if first.has(guess) and split_rows > 0 and not is_sentence { guess } else { '\t' }
+}
+
+// A spreadsheet writes the same number of cells in every row.
+fn splits_evenly(text: Str, separator: csv.Separator) -> Bool {
+  rows = csv.rows(csv.repair(text, separator, leniency), separator) catch csv.ParseError(_) { return false }
+  rows.size > 1 and rows.all(row => row.size > 1 and row.size == rows[0].size)
 }
 
 // Puts a word in place of a first heading that's in quotes, so that a comma or a line break inside
