@@ -37,6 +37,11 @@ test "a number on a boundary starts the next range, and words and blanks stay ou
   expect labels(heights)[13..] == ["1.6 to under 1.65", "1.55 to under 1.6", "tall", "(blank)"]
 }
 
+test "a number that a spreadsheet worked out goes in its range with the rest" {
+  hours = List.filled_by(13, i => "{i}.5") + ["2.333333333", "2,333333333"]
+  expect labels(hours)[13..] == ["2 to under 4", "2 to under 4"]
+}
+
 test "each number is inside the range that's named for it" (extra: List<i16>) {
   numbers = List.filled_by(13, i => i) + extra.map(number => Int(number))
   for i, label in labels(numbers.map(number => "{number}")) {
