@@ -51,6 +51,32 @@ test "each number is inside the range that's named for it" (extra: List<i16>) {
   }
 }
 
+type Digit = Int where 0 <= it <= 9
+type Digits = List<Digit> where 1 <= it.size <= 12
+data Fraction { is_negative: Bool, whole: Digit, places: Digits }
+
+fn Fraction.text(self) -> Text {
+  "{if @is_negative { "-" } else { "" }}{@whole}.{@places.map(digit => "{digit}").join("")}"
+}
+
+// This reads numbers without the page's own reader.
+fn value_of(text: Str) -> F64 { text.to_float() else panic("not a number") }
+
+test "a number is inside its range, however many decimal places it has" (number: Fraction) {
+  label = labels([number.text()] + List.filled_by(13, i => "{i}"))[0]
+  ends = label.replace("under ", "").split_text(" to ").list().map(end => value_of(end))
+  expect ends.size == 2 and ends[0] <= value_of(number.text()) <= ends[1]
+  expect value_of(number.text()) < ends[1] or not label.contains("under")
+}
+
+test "a further digit makes a different answer, unless it's a zero" (
+  number: Fraction,
+  last: Digit,
+) {
+  found = labels([number.text(), "{number.text()}{last}"])
+  expect (found[0] == found[1]) == (last == 0)
+}
+
 test "any cells can be read" (cells: List<Text>) {
   expect read_all(cells + ["9223372036854.775807", "-9223372036854", "1e400", "NaN"]).size
     == cells.size + 4
