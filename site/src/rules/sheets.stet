@@ -68,13 +68,17 @@ fn as_strict_csv(pasted: Str) -> (Text, csv.Separator) {
 
 // If every line has the same number of tabs, then each is a row, whatever quotes it has.
 fn is_grid(text: Str) -> Bool {
-  tabs = text.lines().filter(line => not line.is_blank()).map(line => line.bytes.count(byte => byte == '\t'))
+  tabs = text.lines()
+    .filter(line => not line.is_blank())
+    .map(line => line.bytes.count(byte => byte == '\t'))
   tabs.size > 1 and tabs.all(count => count > 0 and count == tabs[0])
 }
 
 // A spreadsheet may copy a ditto mark as it was typed, and it mustn't pair up with the next one.
 fn with_each_cell_quoted(grid: Str) -> Text {
-  grid.lines().map(line => line.split('\t').list().map(cell => as_quoted(cell.trim())).join("\t")).join("\n")
+  grid.lines()
+    .map(line => line.split('\t').list().map(cell => as_quoted(cell.trim())).join("\t"))
+    .join("\n")
 }
 
 fn as_quoted(cell: Str) -> Text {
@@ -126,7 +130,11 @@ fn from_records(records: [Record]) -> Sheets {
     if (last_filled else 0) >= headings.size { fail Problem.extra_cells(person.line) }
   }
 
-  Sheets { headings, rows: people.map(person => person.cells), run_on: name_run_on(records[..=top], people) }
+  Sheets {
+    headings,
+    rows: people.map(person => person.cells),
+    run_on: name_run_on(records[..=top], people),
+  }
 }
 
 fn name_run_on(above: [Record], people: [Record]) -> List<Text> {
@@ -158,7 +166,10 @@ fn separator_of(text: Str) -> csv.Separator {
 
 // A spreadsheet writes the same number of cells in every row.
 fn splits_evenly(text: Str, separator: csv.Separator) -> Bool {
-  rows = csv.rows(csv.repair(text, separator, leniency), separator) catch csv.ParseError(_) { return false }
+  rows = csv.rows(csv.repair(text, separator, leniency), separator) catch csv.ParseError(_) {
+    return false
+  }
+
   rows.size > 1 and rows.all(row => row.size > 1 and row.size == rows[0].size)
 }
 
