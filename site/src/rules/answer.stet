@@ -65,10 +65,10 @@ fn with_one_spelling(cells: [Text]) -> List<Text> {
   cells.map(cell => usual[meaning(cell)])
 }
 
-type Meaning = number(units: Int) | words(Text)
+type Meaning = number(ranges.Number) | words(Text)
 
 fn meaning(cell: Str) -> Meaning {
-  if ranges.number_in(cell) is some(number) { return :number(number.units) }
+  if ranges.number_in(cell) is some(number) { return :number(number) }
   :words(wording(cell))
 }
 

@@ -4,24 +4,39 @@ const most_separate_numbers = 12
 const most_ranges = 8
 
 // It's exact, so that 1.6 can't slip into the range below it.
-pub type Number = Decimal(6)
+type Millionths = Decimal(6)
 const units_in_one = 1_000_000
+
+// `units` counts millionths, rounded down. `further_digits` is what was written after the sixth
+// decimal place, without any zeros at its end.
+pub data Number { units: Int, further_digits: Text }
 
 // A longer number is a code, and not a measurement.
 const most_units = 1_000_000_000 * units_in_one
 
-// A comma before one or two last digits is a decimal comma, as in 1,62. There are no exponents,
-// since 7E1 is likelier to be a class than seventy.
+// A comma is a decimal comma, as in 1,62, unless it has three digits after it. There are no
+// exponents, since 7E1 is likelier to be a class than seventy.
 pub fn number_in(cell: Str) -> Number? {
   if cell.has('e') or cell.has('E') { return none }
-  has_decimal_comma = cell.cut(',').1 is some(fraction) and 1 <= fraction.size <= 2
-  number = try if has_decimal_comma {
-    Number.read(cell.replace(",", "."))
-  } else {
-    Number.read(cell)
-  }
+  has_decimal_comma =
+    cell.cut(',').1 is some(fraction) and fraction.size != 0 and fraction.size != 3
+  (short, further_digits) =
+    cut_at_sixth_place(if has_decimal_comma { cell.replace(",", ".") } else { cell })
+  units = (try Millionths.read(short)).units
+  if not (-most_units < units < most_units) { return none }
+  is_below = cell.starts_with("-") and not further_digits.is_empty()
+  Number { units: if is_below { units - 1 } else { units }, further_digits }
+}
 
-  if -most_units < number.units < most_units { number } else { none }
+fn cut_at_sixth_place(text: Str) -> (Text, Text) {
+  (whole, some(places)) = text.cut('.') else return (text, "")
+  if places.size <= 6 or not places.bytes.all(byte => byte.is_digit()) { return (text, "") }
+  ("{whole}.{places[..6]}", without_last_zeros(places[6..]))
+}
+
+fn without_last_zeros(take digits: Text) -> Text {
+  while digits.ends_with("0") { digits.truncate(digits.size - 1) }
+  digits
 }
 
 // A range of whole numbers is named by its first and last, as in "10 to 19". Any other is named by
@@ -70,11 +85,16 @@ pub fn gather(cells: [Text]) -> List<Text> {
   if not are_needed(cells) { return cells }
   numbers = numbers_in(cells).sorted()
   are_whole = numbers.all(units => units % units_in_one == 0)
+    and not cells.any(cell => has_further_digits(cell))
   step = round_step(numbers[0], numbers[numbers.size - 1], are_whole)
   cells.map(cell => {
     number = number_in(cell) else return cell
     range_around(number.units, step, are_whole).name()
   })
+}
+
+fn has_further_digits(cell: Str) -> Bool {
+  number_in(cell) is some(number) and not number.further_digits.is_empty()
 }
 
 // The smallest of 1, 2, 5, 10, 20 and so on that covers the numbers in few enough ranges.
@@ -104,9 +124,8 @@ fn range_around(units: Int, step: Int, are_whole: Bool) -> Range {
 }
 
 fn plain(units: Int) -> Text {
-  tested claim Number.read(result)?.units == units
+  tested claim Millionths.read(result)?.units == units
 
-  var text = "{Number.units(units)}"
-  while text.ends_with("0") { text.truncate(text.size - 1) }
+  text = without_last_zeros("{Millionths.units(units)}")
   text.strip_suffix(".") else text
 }
