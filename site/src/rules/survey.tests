@@ -63,6 +63,12 @@ test "ditto marks that could be a quoted cell are warned of" {
   expect read("Pet\nDog\n\"\nCat\n\"").notes.any(note => note.contains("several lines on sheet 2"))
 }
 
+test "answers that read the same share a sign, and a cell that looks empty is a blank" {
+  asked = read("Reply\nDon't know\nDon’t know\n❤\n❤\u{fe0f}\n\u{200b}").questions[0]
+  expect asked.answers == [:given("Don't know"), :given("❤"), :blank]
+  expect asked.counts() == [2, 2, 1]
+}
+
 test "people with the same name, or none, are told apart" {
   expect read("Pet,What’s your name?\nDog,Sam\nDog,\nDog,Sam\nCat,Jo").names
     == ["Sam (sheet 1)", "Marcher 2", "Sam (sheet 3)", "Jo"]
