@@ -246,6 +246,40 @@ test "there's a marcher for each line below the first, or else a warning" (
   }
 }
 
+table Reply | text: Str {
+  unsure    | "I don't know"
+  heart     | "❤"
+  seven     | "7"
+  family    | "👩\u{200d}👧"
+  two_faces | "👩👧"
+  nothing   | ""
+}
+
+// What a keyboard, or copying from a message, can do to a reply without changing how it reads.
+type Quirk = capitals | wide_spaces | curly | emoji_mark | zero_width | direction_marks
+
+fn Quirk.apply(self, text: Str) -> Text {
+  match self {
+    :capitals => text.upper_ascii()
+    :wide_spaces => text.replace(" ", "\u{a0}\u{a0}")
+    :curly => text.replace("'", "’")
+    :emoji_mark => text.replace("❤", "❤\u{fe0f}")
+    :zero_width => "\u{feff}{text} \u{200b}"
+    :direction_marks => "\u{202a}\u{200e}{text}\u{202c}"
+  }
+}
+
+test "two people are in one group just when their replies read the same" (
+  one: Reply,
+  other: Reply,
+  quirks: List<Quirk>,
+) {
+  var typed: Text = other.text
+  for quirk in quirks { typed = quirk.apply(typed) }
+  picks = read("Reply\nDog\n{one.text}\n{other.text}\n{typed}\n").questions[0].picks
+  expect picks[3] == picks[2] and (picks[3] == picks[1]) == (one == other)
+}
+
 test "any text is read or refused without a panic" (text: Text) {
   _ = read("A,B\n{text}") catch _ { return }
   _ = read(text) catch _ { return }
