@@ -19,7 +19,7 @@ The survey and its charts are kept in this browser until you choose **Forget it*
 ## How a survey is read
 
 - A column called Name, or the like, names the marchers. Timestamps, emails and surnames aren't charted.
-- Answers that differ only in case or spacing are the same answer. A cell with several ticked choices is one answer.
+- Answers are the same if they differ only in case, in the amount of space between words, or in the style of an apostrophe or an emoji. 150cm and 150 cm are different. A cell with several ticked choices is one answer.
 - 7.5, 7.50 and 7,5 are the same number, while 7E1 and 1,000 are read as words. More than 12 different numbers are gathered into ranges.
 - A lone column is taken for two if its heading and at least half of its answers have a comma. Put the heading in quotation marks to keep it whole.
 - If every line has the same number of tabs, as copied cells do, each is a row, whatever quotation marks people typed. Otherwise lines between quotation marks are one cell. The preview warns of those, in case they're really several people.
@@ -32,9 +32,9 @@ The table follows a person from the pasted text to the canvas. Its files are in 
 
 | Files | Proved | Where the proof stops, and it's only tested |
 |-|-|-|
-| sheets | Each CSV record below the headings is exactly one sheet, in order, with its own cells. Only an empty line among several columns is skipped. | Turning the pasted text into strict CSV first: its line endings, guessing its separator and mending its quotes. |
+| sheets | Each CSV record below the headings is exactly one sheet, in order, with its own cells. Only an empty line among several columns is skipped. | Turning the pasted text into strict CSV first: its line endings and invisible characters, guessing its separator and mending its quotes. |
 | survey | Each sheet is exactly one respondent, who has the name from that row, or else its number. A question has one column's heading and that column's cells. | Choosing the Name column, and which columns to leave out. |
-| answer, question | The blanks are everyone whose cell was empty, and nobody else. People who wrote alike have the same answer, and it's alike to what they wrote. Only a range joins people who wrote differently. | What makes two cells alike: reading a number, and ignoring case and spacing. Choosing the commonest spelling. |
+| answer, question | The blanks are everyone whose cell was empty, and nobody else. People who wrote alike have the same answer, and it's alike to what they wrote. Only a range joins people who wrote differently. | What makes two cells alike: reading a number, and ignoring case, spacing and style. Choosing the commonest spelling. |
 | ranges | In a column with ranges, a number's answer is instead a range that holds it. Everyone whose number is in that range gets it too. | Writing a range's name, and choosing when to have ranges and how wide. |
 | scene | Each respondent is exactly one marcher, who's sent to a spot in the group for their answer, or for both answers in a crossed table. People with the same answer are never split up. No two share a final spot, though they may pass through each other on the way. | That a group's sign has its answer and its count. |
 | routes | Swapping two destinations within a group never shortens the total march. Each route is a straight line, rounded down to a thousandth of an inch. | That the total is the shortest possible, which is compared with every seating of a small band. |

@@ -72,12 +72,15 @@ fn meaning(cell: Str) -> Meaning {
   :words(wording(cell))
 }
 
-// What's left of a cell when its case and spacing are ignored.
-fn wording(cell: Str) -> Text { unicode.name_key(unicode.words(cell).join(" ")) }
+// What's left of a cell when its case, spacing and style of apostrophes and emoji are ignored.
+pub fn wording(cell: Str) -> Text {
+  plain = cell.replace("’", "'").replace("‘", "'").replace("\u{fe0e}", "").replace("\u{fe0f}", "")
+  unicode.name_key(unicode.words(plain).join(" "))
+}
 
 // What follows is the wording of the rules, and never runs.
 
-// They're the same number, or the same words apart from case and spacing.
+// They're the same number, or have the same wording.
 pub spec fn are_alike(one: Str, other: Str) -> Bool {
   ranges.number_in(one) == ranges.number_in(other)
     and (ranges.number_in(one) is not none or wording(one) == wording(other))

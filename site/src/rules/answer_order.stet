@@ -1,5 +1,4 @@
 // The order in which a chart shows a question's answers.
-import unicode
 import ./answer { Answer }
 import ./ranges
 
@@ -35,11 +34,11 @@ pub fn arrange(given: [Answer]) -> List<Answer> {
 
   var labels = counts.keys()
   scale: read List<Text>? = scales.first_where(
-    words => 2 * labels.count(label => words.has(unicode.lower(label))) > labels.size
+    words => 2 * labels.count(label => words.has(answer.wording(label))) > labels.size
   )
   labels.sort_by(label => {
     place: Int? = if scale is some(words) {
-      words.find(unicode.lower(label))
+      words.find(answer.wording(label))
     } else {
       leading_number(label)
     }

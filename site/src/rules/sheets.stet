@@ -60,10 +60,31 @@ fn records_in(pasted: Str) -> List<Record> {
 
 // Evens out the line endings, guesses the separator and mends stray quotes. This is only tested.
 fn as_strict_csv(pasted: Str) -> (Text, csv.Separator) {
-  text = (pasted.strip_prefix("\u{feff}") else pasted).replace("\r\n", "\n").replace("\r", "\n")
+  text = without_unseen(with_each_line_ended(pasted))
   if is_grid(text) { return (with_each_cell_quoted(text), '\t') }
   separator = separator_of(text)
   (csv.repair(text, separator, leniency), separator)
+}
+
+fn with_each_line_ended(pasted: Str) -> Text {
+  text = pasted.replace("\r\n", "\n").replace("\r", "\n")
+  if text.ends_with("\n") { text } else { "{text}\n" }
+}
+
+// Drops the zero-width spaces and direction marks that come along with copied text. Joiners stay,
+// since they change how a word or an emoji looks.
+fn without_unseen(text: Str) -> Text {
+  var seen = ""
+  for char in text.chars {
+    if char is '\u{200b}' | '\u{2060}' | '\u{feff}' { continue }
+    if char is '\u{200e}' | '\u{200f}' | '\u{202a}'..='\u{202e}' | '\u{2066}'..='\u{2069}' {
+      continue
+    }
+
+    seen.push_char(char)
+  }
+
+  seen
 }
 
 // If every line has the same number of tabs, then each is a row, whatever quotes it has.

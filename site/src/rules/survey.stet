@@ -1,5 +1,5 @@
 // A survey: its respondents, and the questions that the band can chart.
-import unicode
+import ./answer
 import ./question { Question }
 import ./sheets { Sheets }
 
@@ -115,13 +115,13 @@ table kind_of(heading: Str) -> ColumnKind {
 
 // "What's your name?" becomes "name".
 fn simplified(heading: Str) -> Text {
-  var text = unicode.lower(heading).replace("’", "'")
+  var text = answer.wording(heading)
   for filler in ["what is ", "what's ", "your ", "?", ":"] { text = text.replace(filler, "") }
   text.trim()
 }
 
 fn reason_to_leave_out(question: Question) -> Text? {
-  different = question.answers.count(answer => answer != :blank)
+  different = question.answers.count(given => given != :blank)
   if kind_of(simplified(question.title)) != :question { return "it isn't a question" }
   if different == 0 { return "nobody answered it" }
   if different > most_answers {
