@@ -103,6 +103,18 @@ test "columns that can't be charted are left out, with the reason" {
   ]
 }
 
+test "a small class's email addresses aren't charted, though a form calls them usernames" {
+  expect titles("Timestamp,Username,Pet\n9:00,al@example.com,Dog\n9:01,bo@example.com,Cat")
+    == ["Pet"]
+}
+
+test "a form's own columns aren't charted, and its empty Name doesn't hide the real one" {
+  survey = read(
+    "ID,Start time,Completion time,Email,Name,Your name?,Pet\n1,1/8/27 9:00:05,1/8/27 9:02:41,anonymous,,Al,Dog"
+  )
+  expect survey.names == ["Al"] and survey.questions.map(it => it.title) == ["Pet"]
+}
+
 test "text that isn't a survey is refused" {
   expect read("") fails sheets.Problem.no_sheets
   expect read("Pet,Lunch\n") fails sheets.Problem.no_sheets
