@@ -219,6 +219,33 @@ test "the separator is the mark that every row has equally many of" (
   }
 }
 
+table Extra    | heading: Str       | cell: Str {
+  username     | "Username"         | "al@example.com"
+  school_email | "School email"     | "Al.Ng+7@pupils.example.org"
+  courriel     | "Courriel"         | "al@example.com"
+  zeitstempel  | "Zeitstempel"      | "08.01.2027 09:00:05"
+  start        | "Start time"       | "1/8/27 9:00"
+  submitted    | "Submitted"        | "2027-01-08T09:00:05Z"
+  sent         | "Sent"             | "2027/01/08 9:00:05 AM GMT"
+  family_name  | "Your family name" | "Ng"
+  no_name      | "Name"             | ""
+}
+
+test "whatever columns a form adds, and wherever, just the questions are charted" (
+  extras: List<(Extra, Position)>,
+) {
+  var headings: List<Text> = ["First name", "Bedtime", "Birthday", "Handle"]
+  var cells: List<Text> = ["Al", "9:30 PM", "1/8/15", "@al"]
+  for (extra, column) in extras {
+    headings.insert(column, extra.heading)
+    cells.insert(column, extra.cell)
+  }
+
+  survey = read("{headings.join(",")}\n{cells.join(",")}\n,")
+  expect survey.names == ["Al", "Marcher 2"]
+  expect survey.questions.map(it => it.title) == ["Bedtime", "Birthday", "Handle"]
+}
+
 table Scrawl | text: Str {
   plain      | "Dog"
   ditto      | "\""
