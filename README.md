@@ -18,7 +18,7 @@ The survey and its charts are kept in this browser until you choose **Forget it*
 
 ## How a survey is read
 
-- A column called Name, or the like, names the marchers. Timestamps, emails and surnames aren't charted.
+- A column called Name, or the like, names the marchers. A column that's mostly emails or timestamps isn't charted, and nor is one called ID, Surname or the like. The preview lists all that will be.
 - Answers are the same if they differ only in case, in the amount of space between words, or in the style of an apostrophe or an emoji. 150cm and 150 cm are different. A cell with several ticked choices is one answer.
 - 7.5, 7.50 and 7,5 are the same number, while 7E1 and 1,000 are read as words. More than 12 different numbers are gathered into ranges.
 - A lone column is taken for two if its heading and at least half of its answers have a comma. Put the heading in quotation marks to keep it whole.

@@ -1,5 +1,5 @@
 // A survey: its respondents, and the questions that the band can chart.
-import ./answer
+import ./columns
 import ./question { Question }
 import ./sheets { Sheets }
 
@@ -89,8 +89,16 @@ fn from_sheets(take pasted: Sheets) -> Survey {
   Survey { names: tell_apart(written_names(pasted)), questions, notes, source: pasted }
 }
 
+// An anonymous form has a Name column with nothing in it.
 fn find_name_column(pasted: Sheets) -> Size? {
-  pasted.headings.find_where(heading => kind_of(simplified(heading)) == :name)
+  for column, heading in pasted.headings {
+    cells = pasted.column(column)
+    if columns.kind_of(heading, cells) == :name and cells.any(cell => not cell.is_empty()) {
+      return column
+    }
+  }
+
+  none
 }
 
 fn written_names(pasted: Sheets) -> List<Text> {
@@ -104,25 +112,9 @@ fn written_names(pasted: Sheets) -> List<Text> {
   pasted.column(column)
 }
 
-type ColumnKind = name | personal | question
-
-table kind_of(heading: Str) -> ColumnKind {
-  "name" or "names" or "first name" or "full name" or "nickname" => :name
-  "student" or "student name" or "pupil" or "respondent" => :name
-  "timestamp" or "email" or "e-mail" or "email address" or "last name" or "surname" => :personal
-  else => :question
-}
-
-// "What's your name?" becomes "name".
-fn simplified(heading: Str) -> Text {
-  var text = answer.wording(heading)
-  for filler in ["what is ", "what's ", "your ", "?", ":"] { text = text.replace(filler, "") }
-  text.trim()
-}
-
 fn reason_to_leave_out(question: Question) -> Text? {
   different = question.answers.count(given => given != :blank)
-  if kind_of(simplified(question.title)) != :question { return "it isn't a question" }
+  if columns.kind_of(question.title, question.cells) != :question { return "it isn't a question" }
   if different == 0 { return "nobody answered it" }
   if different > most_answers {
     return "it has {different} different answers, and the field has room for {most_answers}"
