@@ -41,6 +41,14 @@ test "correcting an answer keeps the charts that were chosen" {
   expect signs(tab) == "Mango 3 · 75%, (blank) 1 · 25%"
 }
 
+test "so does correcting a question's wording" {
+  tab = open_page()
+  paste_survey(tab, fruit_survey)
+  tab.click("Remove Hand")
+  paste_survey(tab, fruit_survey.replace("Fruit", "Fruit?"))
+  expect acts(tab) == ["Fruit?", "Fruit? × Hand"]
+}
+
 test "a file can be opened if it's text, and a lone question can't be crossed" {
   tab = open_page()
   tab.add_file("class.xlsx", "application/zip", [0x50, 0x4b, 0xff, 0xfe])
