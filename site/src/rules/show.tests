@@ -35,3 +35,57 @@ test "removing the current act goes back one" {
   running.remove(0)
   expect running.current_chart() == :opening
 }
+
+type Column = Size where it <= 3
+type Choice = bars(Column) | ring(Column) | crossed(Column, Column)
+type Edit = reword(Column) | swap(Column, Column) | insert(Column) | delete(Column) | add_person
+
+fn Choice.chart(self) -> Chart {
+  match self {
+    :bars(question) => :bars(question)
+    :ring(question) => :ring(question)
+    :crossed(rows, columns) => :crossed(rows, columns)
+  }
+}
+
+fn Edit.apply(self, take rows: List<List<Text>>) -> List<List<Text>> {
+  match self {
+    :reword(column) => rows[0][column].add("?")
+    :swap(one, other) => for edit row in rows { row.swap(one, other) }
+    :insert(column) => for edit row in rows { row.insert(column, "new") }
+    :delete(column) => for edit row in rows { _ = row.remove(column) }
+    :add_person => rows.push(List.filled(4, "late"))
+  }
+
+  rows
+}
+
+fn survey_of(rows: [List<Text>]) -> Survey {
+  survey.read(rows.map(row => row.join(",")).join("\n"))
+}
+
+// Each chart's shape, and the first person's answers in it, which no Edit changes.
+fn sights(running: Show) -> List<(chart.Shape?, List<Text>)> {
+  running.charts()
+    .map(it => (it.shape(), it.questions().map(i => running.asked.questions[i].cells[0])))
+}
+
+test "an edit keeps each chart whose columns are still there, in order, and adds only new ones" (
+  choices: List<Choice>,
+  change: Edit,
+) {
+  rows: List<List<Text>> = [["Pet", "Why", "Lunch", "Why"], ["dog", "loyal", "soup", "hot"]]
+  edited = change.apply(rows)
+  before = Show(survey_of(rows), choices.map(choice => choice.chart()))
+  kept = sights(before).filter(sight => sight.1.all(cell => edited[1].has(cell)))
+
+  after = sights(before.with_survey(survey_of(edited)))
+  expect after.filter(sight => not sight.1.has("new")) == kept
+  expect (after.size > kept.size) == (change is :insert(_))
+}
+
+test "a survey with none of the old questions gets the suggested show" {
+  next = survey.read("D,E\np,q")
+  expect Show(three_questions(), [:ring(0)]).with_survey(next).charts()
+    == [:bars(0), :ring(1), :crossed(0, 1)]
+}
