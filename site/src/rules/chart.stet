@@ -56,6 +56,16 @@ pub fn Chart.with_question(self, slot: Size, question: Size) -> Chart {
   }
 }
 
+// `places` has each question's position in another survey, if it's there.
+pub fn Chart.renumbered(self, places: [Size?]) -> Chart? {
+  match self {
+    :opening | :finale => self
+    :bars(question) => Chart.bars(try places[question])
+    :ring(question) => Chart.ring(try places[question])
+    :crossed(rows, columns) => Chart.crossed(try places[rows], try places[columns])
+  }
+}
+
 pub fn Chart.questions(self) -> List<Size> {
   match self {
     :opening | :finale => []

@@ -15,19 +15,32 @@ pub type Show { pub readonly asked: Survey, pub readonly acts: List<Act>, pub re
 
 // Charts that the survey has no questions for are dropped.
 pub fn Show.new(take asked: Survey, charts: [Chart]) -> Show {
+  claim every wanted in charts {
+    if wanted.suits(old asked) { result.charts().has(wanted) }
+  }
+
   acts = List
     .filled_by(charts.size, id => Act { id, chart: charts[id] })
     .filter(act => act.chart.suits(asked))
   Show { asked, acts, cue: 0 }
 }
 
-// A survey with the same questions is taken for a correction, and keeps the charts that were
-// chosen.
+// The charts that were chosen follow their questions into an edited survey, and any new questions
+// get suggested charts after them.
 pub fn Show.with_survey(self, next: Survey) -> Show {
   claim result.asked == next
 
-  is_correction = next.questions.map(it => it.title) == @asked.questions.map(it => it.title)
-  Show(next, if is_correction { @charts() } else { suggest(next) })
+  // No chart is lost if the new survey has its questions.
+  claim every act in @acts {
+    if act.chart.renumbered(@asked.find_questions(next)) is some(kept) and kept.suits(next) {
+      result.charts().has(kept)
+    }
+  }
+
+  places = @asked.find_questions(next)
+  kept = @acts.filter_map(act => act.chart.renumbered(places))
+  added = suggest(next).filter(it => it.questions().any(question => not places.has(question)))
+  Show(next, kept + added)
 }
 
 pub fn Show.charts(self) -> List<Chart> { @acts.map(act => act.chart) }

@@ -57,6 +57,32 @@ pub fn Survey.find_again(self, who: Size, next: Survey) -> Size? {
   if next.source.rows.get(who) == @source.rows[who] { who } else { none }
 }
 
+// Where each question is in a survey that replaces this one.
+pub fn Survey.find_questions(self, next: Survey) -> List<Size?> {
+  claim result.size == @questions.size
+
+  // A question is never taken for one that has neither its title nor its answers.
+  claim every i, place in result {
+    if place is some(found) {
+      found < next.questions.size
+        and (next.questions[found].title == @questions[i].title or next.questions[found].cells == @questions[i].cells)
+    }
+  }
+
+  (before, after) = (@questions.map(it => it.title), next.questions.map(it => it.title))
+  List.filled_by(before.size, i => {
+    if next.questions.get(i) == @questions[i] { return some(i) }
+    title = before[i]
+    if before.count(it => it == title) == 1 and after.count(it => it == title) == 1 {
+      return after.find(title)
+    }
+
+    // One that's been reworded, or shares its title, is known by what everyone wrote.
+    by_cells = next.questions.find_where(it => it.cells == @questions[i].cells and (it.title == title or not before.has(it.title)))
+    if by_cells is none and before == after { some(i) } else { by_cells }
+  })
+}
+
 fn from_sheets(take pasted: Sheets) -> Survey {
   claim if succeeds { result.source == old pasted }
 
