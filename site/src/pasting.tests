@@ -32,6 +32,14 @@ test "a mistake is explained, and closing keeps both the show and the draft" {
   expect tab.value("Survey results") == "a,p\n1,2,3"
 }
 
+test "a survey that's being typed isn't replaced by another tab's" {
+  (tab, other) = (open_page(), open_page())
+  tab.click("Paste your survey")
+  tab.type("Survey results", "Pet\nDog")
+  paste_survey(other, fruit_survey)
+  expect tab.value("Survey results") == "Pet\nDog"
+}
+
 test "correcting an answer keeps the charts that were chosen" {
   tab = open_page()
   paste_survey(tab, fruit_survey)
