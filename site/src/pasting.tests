@@ -40,6 +40,42 @@ test "a survey that's being typed isn't replaced by another tab's" {
   expect tab.value("Survey results") == "Pet\nDog"
 }
 
+type Move = write | close_and_reopen | paste_elsewhere | forget_elsewhere
+type Moves = List<Move> where it.size <= 4
+
+test "the box has what was typed until the survey is forgotten, and otherwise the survey" (
+  moves: Moves,
+) {
+  set_time_limit(3m)
+  (tab, other) = (open_page(), open_page())
+  var typed: Text? = none, saved = ""
+  tab.click("Paste your survey")
+  for i, move in moves + [Move.paste_elsewhere] {
+    match move {
+      :write => {
+        typed = "Pet {i}"
+        tab.type("Survey results", "Pet {i}")
+      }
+      :close_and_reopen => {
+        tab.click("Close")
+        tab.click(if saved.is_empty() { "Paste your survey" } else { "Edit your survey" })
+      }
+      :paste_elsewhere => {
+        saved = "Age\n{i}"
+        paste_survey(other, saved)
+      }
+      :forget_elsewhere if saved.is_empty() => continue
+      :forget_elsewhere => {
+        other.click("Forget it")
+        other.click("Forget the survey")
+        (typed, saved) = (none, "")
+      }
+    }
+
+    expect tab.value("Survey results") == (typed else saved)
+  }
+}
+
 test "correcting an answer keeps the charts that were chosen" {
   tab = open_page()
   paste_survey(tab, fruit_survey)
