@@ -14,14 +14,17 @@ var is_open = false
 
 // This outlasts the dialog, so that a stray click outside doesn't lose what's been typed.
 var draft = ""
+var unedited = ""
 var is_file_unreadable = false
 
 live reading = read(@draft)
 
+// Another tab's survey doesn't replace what's been typed here, but forgetting one erases that too.
 task follow_the_survey {
   restart on director.pasted
 
-  @draft = director.pasted
+  if @draft == @unedited or director.pasted.is_empty() { @draft = director.pasted }
+  @unedited = director.pasted
 }
 
 fn read(text: Str) -> Reading {
