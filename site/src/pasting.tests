@@ -41,16 +41,14 @@ test "a survey that's being typed isn't replaced by another tab's" {
 }
 
 type Move = write | close_and_reopen | paste_elsewhere | forget_elsewhere
-type Moves = List<Move> where it.size <= 4
 
-test "the box has what was typed until the survey is forgotten, and otherwise the survey" (
-  moves: Moves,
-) {
+test "the box has what was typed until the survey is forgotten, and otherwise the survey" {
   set_time_limit(3m)
+  moves = [Move.paste_elsewhere, each(Move.all), each(Move.all), Move.paste_elsewhere]
   (tab, other) = (open_page(), open_page())
   var typed: Text? = none, saved = ""
   tab.click("Paste your survey")
-  for i, move in moves + [Move.paste_elsewhere] {
+  for i, move in moves {
     match move {
       :write => {
         typed = "Pet {i}"
