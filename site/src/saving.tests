@@ -41,3 +41,19 @@ test "damaged storage falls back to the example" {
   tab.reload()
   expect acts(tab).size == 7 and tab.is_visible("Paste your survey")
 }
+
+test "forgetting erases the copies that storage keeps, and works when it's full" {
+  tab = open_page()
+  tab.store(:local, "show", each(`{"pasted":"Pet\nRex"`, `{"pasted":"Pet\nRex","later":1}`))
+  tab.reload()
+  paste_survey(tab, fruit_survey)
+  keys = ["show", "show.unread", "show.replaced"]
+  expect keys.count(key => tab.stored(:local, key) is not none) == 2
+
+  tab.set_storage_full(each(false, true))
+  tab.click("Forget it")
+  tab.click("Forget the survey")
+  left = keys.map(key => tab.stored(:local, key) else "").join("")
+  expect not left.contains("Rex") and not left.contains("Mango")
+  expect acts(tab).size == 7
+}
