@@ -9,7 +9,8 @@ import ./rules/survey
 // The audience gets this long to read a chart.
 const seconds_to_hold = 4.0
 
-live slot = storage.slot("show", Saved {}, on.outside_change: restore())
+const slot_key = "show"
+live slot = storage.slot(slot_key, Saved {}, on.outside_change: restore())
 
 // It's empty while the example is showing.
 pub var pasted = ""
@@ -44,6 +45,12 @@ pub fn load(text: Str) {
 
 pub fn forget_survey() {
   @slot.set(Saved {})
+
+  // That may have been refused, and a slot keeps what it couldn't read under keys of its own.
+  for key in Storage.keys(:local) {
+    if key.cut('.').0 == slot_key { _ = Storage.set(:local, key, none) }
+  }
+
   restore()
 }
 
