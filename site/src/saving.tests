@@ -57,3 +57,11 @@ test "forgetting erases the copies that storage keeps, and works when it's full"
   expect not left.contains("Rex") and not left.contains("Mango")
   expect acts(tab).size == 7
 }
+
+test "a saved survey that this version can't read isn't saved over" {
+  tab = open_page()
+  tab.store(:local, "show", `{"pasted":"Username\nal@example.com"}`)
+  tab.reload()
+  tab.click("Add a chart")
+  expect tab.stored(:local, "show")?.contains("al@example.com") == true
+}
