@@ -1,3 +1,4 @@
+import json
 import test_tabs
 import ./helpers { acts, fruit_survey, open_page, paste_survey, scoreboard }
 
@@ -64,4 +65,18 @@ test "a saved survey that this version can't read isn't saved over" {
   tab.reload()
   tab.click("Add a chart")
   expect tab.stored(:local, "show")?.contains("al@example.com") == true
+}
+
+test "saved text outlasts every change of the show, readable or not, until it's forgotten" {
+  text = each("Pet\nRex", "Rex", "Name\nRex", "Pet,Age\nRex,1,2", "Pet\n\"Rex")
+  tab = open_page()
+  tab.store(:local, "show", `{"pasted":` + json.encode("{text}") + "}")
+  tab.reload()
+  for button in ["Ring", "Remove {acts(tab)[0]}", "Add a chart"] { tab.click(button) }
+  tab.reload()
+  tab.click(if text == "Pet\nRex" { "Edit your survey" } else { "Paste your survey" })
+  expect tab.value("Survey results") == text
+
+  for button in ["Close", "Forget it", "Forget the survey"] { tab.click(button) }
+  expect tab.stored(:local, "show") is none
 }
