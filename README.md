@@ -14,7 +14,7 @@ Paste a class survey, and each person who answered becomes a marcher in a band, 
 
 If you edit the survey, your charts follow their questions, and a new question gets a chart at the end. A question is known by its title, or else by its answers, so don't change both at once. The plume follows its wearer's name. If they have no name, or share one, it stays on only while their row is unchanged and in the same place. It comes off when you leave the example or go back to it.
 
-The survey and its charts are kept in this browser until you choose **Forget it**, and are sent nowhere. Anyone who's watching can see a named person's answers, so leave out the Name column if they're private.
+The survey and its charts are kept in this browser until you choose **Forget it**, and are sent nowhere. If a saved survey can no longer be read, the example shows, and the text waits under **Paste your survey**. Anyone who's watching can see a named person's answers, so leave out the Name column if they're private.
 
 ## How a survey is read
 

@@ -12,9 +12,9 @@ const seconds_to_hold = 4.0
 const slot_key = "show"
 live slot = storage.slot(slot_key, Saved {}, on.outside_change: restore())
 
-// It's empty while the example is showing.
+// The example shows if there's no pasted text, or if what was saved can no longer be read.
 pub var pasted = ""
-pub live is_example = @pasted.is_empty()
+pub var is_example = true
 
 var current = Performance(saved.example_show())
 pub live running = @current.running
@@ -55,21 +55,23 @@ pub fn forget_survey() {
 }
 
 fn restore() {
-  match @slot.value.restore() {
-    some(found) => take_the_field(@slot.value.pasted, found)
-    none => take_the_field("", saved.example_show())
-  }
+  take_the_field(@slot.value.pasted, @slot.value.restore())
 }
 
 fn save() {
+  // A survey that can't be read waits, with its charts, to be mended or forgotten.
+  if @is_example and not @pasted.is_empty() { return }
   @slot.set(Saved { pasted: @pasted, charts: @running.charts() })
 }
 
-fn take_the_field(text: Str, next: Show) {
+fn take_the_field(text: Str, next: Show?) {
+  is_next_example = text.is_empty() or next is none
+
   // The example's people are made up, so none of them is in a real survey, whatever their names.
-  if text.is_empty() != @is_example { put_plume_on(none) }
+  if is_next_example != @is_example { put_plume_on(none) }
   @pasted = text
-  @current = @current.followed_by(next)
+  @is_example = is_next_example
+  @current = @current.followed_by(next else saved.example_show())
   go_to(min(1, @running.acts.size))
 }
 

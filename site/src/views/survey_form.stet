@@ -71,7 +71,7 @@ pub view SurveyForm() {
     <Icon name={icons.clipboard_paste}/>
     if director.is_example { "Paste your survey" } else { "Edit your survey" }
   </button>
-  if not director.is_example {
+  if not director.pasted.is_empty() {
     <button class="ghost" on.click={forget()}>"Forget it"</button>
   }
   <dialog.ConfirmDialog/>
