@@ -54,9 +54,7 @@ pub fn forget_survey() {
   restore()
 }
 
-fn restore() {
-  take_the_field(@slot.value.pasted, @slot.value.restore())
-}
+fn restore() { take_the_field(@slot.value.pasted, @slot.value.restore()) }
 
 fn save() {
   // A survey that can't be read waits, with its charts, to be mended or forgotten.

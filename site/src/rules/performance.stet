@@ -66,6 +66,13 @@ pub fn Performance.obey(edit self, direction: Direction, elapsed: F64) -> Bool {
   claim if direction is :move_act(_, _) { not result }
   claim if result { @walk.goes_on_from(old @walk, elapsed) } else { identical(@walk, old @walk) }
 
+  // A chart only leaves the show when it's the one that's removed or changed.
+  claim every act in old @running.acts {
+    @running.acts.has(act)
+      or direction == :remove_act(act.id)
+      or (direction is :change_chart(_) and old @running.current_act() == act)
+  }
+
   // A cue or a chart that the show can have is never refused.
   claim if direction is :go_to(cue) and 0 <= cue <= @running.acts.size + 1 { @running.cue == cue }
   claim if direction is :change_chart(changed)

@@ -13,6 +13,12 @@ pub Saved is Json
 // It's none if the text can't be read, as when it's been changed outside the page.
 pub fn Saved.restore(self) -> Show? {
   claim if result is some(found) and not @pasted.is_empty() { found.asked == survey.read(@pasted) }
+  claim if not @pasted.is_empty() and survey.read(@pasted) returns _ { result is not none }
+  claim if result is some(found) and @charts is some(chosen) {
+    every wanted in chosen {
+      if wanted.suits(found.asked) { found.charts().has(wanted) }
+    }
+  }
 
   asked = survey.read(if @pasted.is_empty() { example } else { @pasted }) catch _ { return none }
   Show(asked, @charts else show.suggest(asked))

@@ -65,7 +65,8 @@ pub fn Survey.find_questions(self, next: Survey) -> List<Size?> {
   claim every i, place in result {
     if place is some(found) {
       found < next.questions.size
-        and (next.questions[found].title == @questions[i].title or next.questions[found].cells == @questions[i].cells)
+        and (next.questions[found].title == @questions[i].title
+          or next.questions[found].cells == @questions[i].cells)
     }
   }
 
@@ -78,7 +79,9 @@ pub fn Survey.find_questions(self, next: Survey) -> List<Size?> {
     }
 
     // One that's been reworded, or shares its title, is known by what everyone wrote.
-    by_cells = next.questions.find_where(it => it.cells == @questions[i].cells and (it.title == title or not before.has(it.title)))
+    by_cells = next.questions.find_where(
+      it => it.cells == @questions[i].cells and (it.title == title or not before.has(it.title))
+    )
     if by_cells is none and before == after { some(i) } else { by_cells }
   })
 }
