@@ -269,6 +269,12 @@ test "copied cells keep their rows and columns, whatever quotation marks people 
     == people.map(it => without_quotes(it.1.text))
 }
 
+test "copied columns may have two lines in every cell, as a bilingual survey's do" {
+  cells = List.filled_by(3, _ => "{each("Dog", "Dog\nChien")}")
+  survey = read("{spell_row(cells, "\t")}\n".repeat(2))
+  expect survey.source.headings == cells and survey.source.rows == [cells]
+}
+
 test "there's a marcher for each line below the first, or else a warning" (
   heading: Scrawl,
   more: List<Scrawl>,
