@@ -61,7 +61,7 @@ fn records_in(pasted: Str) -> List<Record> {
 // Evens out the line endings, guesses the separator and mends stray quotes. This is only tested.
 fn as_strict_csv(pasted: Str) -> (Text, csv.Separator) {
   text = without_unseen(with_each_line_ended(pasted))
-  if is_grid(text) { return (with_each_cell_quoted(text), '\t') }
+  if is_grid(text) and has_stray_quotes(text) { return (with_each_cell_quoted(text), '\t') }
   separator = separator_of(text)
   (csv.repair(text, separator, leniency), separator)
 }
@@ -87,12 +87,22 @@ fn without_unseen(text: Str) -> Text {
   seen
 }
 
-// If every line has the same number of tabs, then each is a row, whatever quotes it has.
+// Every line has the same number of tabs.
 fn is_grid(text: Str) -> Bool {
   tabs = text.lines()
     .filter(line => not line.is_blank())
     .map(line => line.bytes.count(byte => byte == '\t'))
   tabs.size > 1 and tabs.all(count => count > 0 and count == tabs[0])
+}
+
+// A spreadsheet's own quotes pair up, leave its rows equally long, and have no tab between them.
+fn has_stray_quotes(grid: Str) -> Bool {
+  rows = rows_of(grid, '\t') else return true
+  rows.any(row => row.size != rows[0].size or row.any(cell => cell.has('\t')))
+}
+
+fn rows_of(text: Str, separator: csv.Separator) -> List<List<Text>>? {
+  csv.rows(csv.repair(text, separator, leniency), separator) catch csv.ParseError(_) { return none }
 }
 
 // A spreadsheet may copy a ditto mark as it was typed, and it mustn't pair up with the next one.
@@ -187,10 +197,7 @@ fn separator_of(text: Str) -> csv.Separator {
 
 // A spreadsheet writes the same number of cells in every row.
 fn splits_evenly(text: Str, separator: csv.Separator) -> Bool {
-  rows = csv.rows(csv.repair(text, separator, leniency), separator) catch csv.ParseError(_) {
-    return false
-  }
-
+  rows = rows_of(text, separator) else return false
   rows.size > 1 and rows.all(row => row.size > 1 and row.size == rows[0].size)
 }
 
