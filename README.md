@@ -5,6 +5,17 @@ Paste a class survey, and each person who answered becomes a marcher in a band, 
     stet run --watch    # serves it at http://127.0.0.1:8080
     stet release        # writes the site to site/dist
 
+## Questions for the owner
+
+The spec leaves these open. Each says what the page does today.
+
+- **Is 1,000 a thousand?** It's a word, since 1,625 may be a height in meters, and 1.000 is one. So 1,000 stands apart from 1000, stays out of ranges and comes before 500, and a column with over 16 of them is left out. The page could ask, or go by the browser's language.
+- **Should the form ask how text is split?** It guesses. A lone column "Height, in m" with answers such as 1,5 becomes two. In a typed CSV file or a lone column, or beside a real cell of several lines, two stray quotes still join the people between them, with a warning. A title above the questions is taken for them.
+- **Should a far-off number get a range of its own?** Ranges are equally wide, so one height of 9999 puts the rest of the class in "0 to 1999". Ranges that nobody is in aren't drawn.
+- **Should long answers have a legend?** A sign is cut short to fit, so two can both read "I usually walk to…". The roster has the whole answer.
+- **Should a draft outlast a reload?** Nothing is stored until **Take the field**.
+- **Should a second tab be able to edit a show that's playing?** A change there stops it, and sends it back to its first chart.
+
 ## Using it
 
 1. **Paste your survey** from a spreadsheet, or open a CSV file. The first row has the questions, and each other row is a person. Until then, a made-up example is on the field.
@@ -22,7 +33,7 @@ The survey and its charts are kept in this browser until you choose **Forget it*
 - Answers are the same if they differ only in case, in the amount of space between words, or in the style of an apostrophe or an emoji. 150cm and 150 cm are different. A cell with several ticked choices is one answer.
 - 7.5, 7.50 and 7,5 are the same number, while 7E1 and 1,000 are read as words. More than 12 different numbers are gathered into ranges.
 - A lone column is taken for two if its heading and at least half of its answers have a comma. Put the heading in quotation marks to keep it whole.
-- If every line has the same number of tabs, as copied cells do, each is a row, whatever quotation marks people typed. Otherwise lines between quotation marks are one cell. The preview warns of those, in case they're really several people.
+- If every line has the same number of tabs, as copied cells do, a ditto mark or another stray quote can't join two cells. Otherwise lines between quotation marks are one cell. The preview warns of those, in case they're really several people.
 - A row of empty cells is a person who left everything blank. An empty line is skipped, unless there's only one column.
 - The field has room for 600 people, and for 16 answers to a question, plus its blanks. A question with more is left out, and the preview says so. With hundreds in one group, planning a move can take a second or two.
 
@@ -33,18 +44,19 @@ The table follows a person from the pasted text to the canvas. Its files are in 
 | Files | Proved | Where the proof stops, and it's only tested |
 |-|-|-|
 | sheets | Each CSV record below the headings is exactly one sheet, in order, with its own cells. Only an empty line among several columns is skipped. | Turning the pasted text into strict CSV first: its line endings and invisible characters, guessing its separator and mending its quotes. |
-| survey | Each sheet is exactly one respondent, who has the name from that row, or else its number. A question has one column's heading and that column's cells. | Choosing the Name column, and which columns to leave out. |
+| survey | Each sheet is exactly one respondent, who has the name from that row, or else its number. A question has one column's heading and that column's cells. | Choosing the Name column, which columns to leave out, and saying so in the preview. |
 | answer, question | The blanks are everyone whose cell was empty, and nobody else. People who wrote alike have the same answer, and it's alike to what they wrote. Only a range joins people who wrote differently. | What makes two cells alike: reading a number, and ignoring case, spacing and style. Choosing the commonest spelling. |
 | ranges | In a column with ranges, a number's answer is instead a range that holds it. Everyone whose number is in that range gets it too. | Writing a range's name, and choosing when to have ranges and how wide. |
 | scene | Each respondent is exactly one marcher, who's sent to a spot in the group for their answer, or for both answers in a crossed table. People with the same answer are never split up. No two share a final spot, though they may pass through each other on the way. | That a group's sign has its answer and its count. |
-| routes | Swapping two destinations within a group never shortens the total march. Each route is a straight line, rounded down to a thousandth of an inch. | That the total is the shortest possible, which is compared with every seating of a small band. |
+| routes | Swapping two destinations within a group never shortens the total march. Each route is a straight line, rounded down to a thousandth of an inch, so by exact lengths a swap may save under two thousandths. | That the total is the shortest possible, which is compared with every seating of a small band. |
 | floor | Each group's spots are exactly where the chart's formation put them, provided that it asks for no spot twice. | That no formation does ask twice. That spots have elbow room and lie on their own paint, by their own sign. That a bar's or a slice's area on the grass is true to its count, though perspective makes the far side look smaller. |
 | march | After at most 4 seconds of the march's clock, each marcher is exactly on their planned spot, and stays there. The next march starts from the inch that each had reached, even if it interrupts. | The straight, steady walk in between. Running the clock, and passing its time to the march. |
 | performance | After any use of the controls, the scene on the field is the current chart, of the current survey. | That each button and key asks for the right change, and that the survey which was pasted or saved is the one that takes the field. |
 | performance, survey | Going to, adding, changing, removing or moving a chart leaves the plume on the same person. In an edited survey it stays only on someone with the wearer's own name, or with the same row in the same place. | That a click or the roster picks the person who was meant, and that the plume, tag and trail are drawn on them. |
+| performance, saved, show | A control only takes a chart out of the show if it's the one that's removed or changed. A saved survey that can be read comes back with each saved chart that suits it. In an edited survey, a chart is kept if its questions are found, and are still different questions. A question is only found as one with its title or its answers. | The order of the charts. That a question which is still there is found. Writing to storage, and erasing it. |
 | band | There's one figure for each marcher, with its feet at the camera's view of that marcher's place. | The camera, and painting each figure in its group's color. |
 
-The compiler also checks that nothing puts the plume on someone except choosing a wearer or reading a survey (app.stet).
+The compiler also checks that `put_plume_on` is only reached by choosing a wearer or reading a survey (app.stet).
 
 The proofs are about calls that return, and take Stet's CSV reader at its word. That reading a survey and planning a move finish without an error is **only tested**, as is all else that's drawn, shown or saved. An index or a `require` that isn't proved, such as that a chosen wearer is in the band, is **checked at run time**.
 
