@@ -22,3 +22,11 @@ test "each respondent keeps their own answer" (cells: List<Text>) {
   expect List.filled_by(cells.size, i => question.answer_of(i)) == answer.read_all(cells)
   expect question.counts().all(count => count > 0)
 }
+
+test "1,000 is a thousand" {
+  expect tally(["12,500", "1,000", "500", "1000", "1,000", "7,5"]) == "7,5=1 500=1 1,000=3 12,500=1"
+  steps = List.filled_by(20, i => "{3 + i / 2},{(i % 2 * 500).zero_pad(3)}")
+  expect tally(steps)
+    == "2000 to 3999=2 4000 to 5999=4 6000 to 7999=4 8000 to 9999=4 10000 to 11999=4 12000 to 13999=2"
+  expect tally(["1,000-2,000", "1,000-2,000", "500-999"]) == "500-999=1 1,000-2,000=2"
+}
