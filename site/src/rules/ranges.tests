@@ -30,3 +30,26 @@ test "a fraction's range holds it, as its name is read, and there are few ranges
 
   expect 2 <= Set.of(names).size <= 8
 }
+
+type Whole = Int where 0 <= it < 1_000_000_000
+
+test "marking a number's thousands doesn't change it" (whole: Whole, places: u32?) {
+  fraction = if places is some(digits) { ".{digits}" } else { "" }
+  for sign in ["", "-", "+"] {
+    marked = number_in("{sign}{whole.with_commas()}{fraction}")
+    expect marked is not none and marked == number_in("{sign}{whole}{fraction}")
+  }
+}
+
+test "any other comma is a decimal comma, or else makes a word" {
+  before = each("", "0", "1", "01", "12", "012", "123", "1234", "-0", "--1", "$1")
+  after = each("", "6", "62", "625", "6255", "62x", "625.", "625,5", "62,555", "625.5,555")
+  found = number_in("{before},{after}")
+  if after is "6" | "62" | "6255" {
+    expect found == number_in("{before}.{after}")
+  } else if after == "625" and before is "1" | "12" | "123" {
+    expect found == number_in("{before}{after}")
+  } else {
+    expect found is none
+  }
+}
