@@ -7,7 +7,8 @@ test units_in {
   "1,5"        => 1_500_000
   "999999999"  => 999_999_999_000_000
   "1000000000" => none
-  "1,000"      => none
+  "1,000"      => 1_000_000_000
+  "1.000"      => 1_000_000
   "3-4"        => none
   ""           => none
 }
