@@ -30,3 +30,18 @@ test "1,000 is a thousand" {
     == "2000 to 3999=2 4000 to 5999=4 6000 to 7999=4 8000 to 9999=4 10000 to 11999=4 12000 to 13999=2"
   expect tally(["1,000-2,000", "1,000-2,000", "500-999"]) == "500-999=1 1,000-2,000=2"
 }
+
+fn heights_and(others: [Text]) -> Text { tally(List.filled_by(28, i => "{140 + i}") + others) }
+
+const fives = "140 to 144=5 145 to 149=5 150 to 154=5 155 to 159=5 160 to 164=5 165 to 169=3"
+
+test "a far-off height doesn't widen the ranges" {
+  expect heights_and(["9999"]) == "{fives} 170 or more=1"
+  expect heights_and(["204"]) == "{fives} 170 or more=1"
+  expect heights_and(["203"]) == "140 to 149=10 150 to 159=10 160 to 169=8 200 to 209=1"
+}
+
+test "a far-off fraction still makes the ranges fractional" {
+  full = List.filled_by(5, i => "{140 + 5 * i} to under {145 + 5 * i}=5").join(" ")
+  expect heights_and(["9999", "1.52"]) == "Under 140=1 {full} 165 to under 170=3 170 or more=1"
+}
