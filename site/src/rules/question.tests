@@ -45,3 +45,72 @@ test "a far-off fraction still makes the ranges fractional" {
   full = List.filled_by(5, i => "{140 + 5 * i} to under {145 + 5 * i}=5").join(" ")
   expect heights_and(["9999", "1.52"]) == "Under 140=1 {full} 165 to under 170=3 170 or more=1"
 }
+
+// The groups for whole numbers, worked out the slow way from README.md.
+fn modeled_tally(numbers: [Int]) -> Text {
+  k = (numbers.size + 3) / 4
+  (first, second) = (numbers.sorted()[k - 1], numbers.sorted().reversed()[k - 1])
+  reach = 3 * (second - first)
+  near = numbers.filter(it => first == second or first - reach <= it <= second + reach).sorted()
+  (lowest, highest) = (near[0], near[near.size - 1])
+  width = List
+      .filled_by(30, i => [1, 2, 5][i % 3] * 10.pow(i / 3))
+      .first_where(it => highest.floor_div(it) - lowest.floor_div(it) + 1 <= 8)
+    else panic("too wide")
+  (bottom, top) = (lowest - lowest.floor_mod(width), highest - highest.floor_mod(width) + width)
+
+  var groups = Map<Text, Int>()
+  for number in numbers.sorted() {
+    start = number - number.floor_mod(width)
+    var name = "{start} to {start + width - 1}"
+    if number < bottom { name = "Under {bottom}" }
+    if number >= top { name = "{top} or more" }
+    groups.get_or_insert(name, 0) += 1
+  }
+
+  groups.map((name, count) => "{name}={count}").join(" ")
+}
+
+test "numbers are grouped and ordered as the model says" (
+  near: List<i8>,
+  far: List<i16>,
+  sevens: u8,
+) {
+  numbers = far.map(it => Int(it))
+    + near.map(it => Int(it))
+    + List.filled_by(13, i => i)
+    + List.filled(sevens % 40, 7)
+  expect tally(numbers.map(number => "{number}")) == modeled_tally(numbers)
+}
+
+test "so are those at each distance from a class of each size" {
+  for size in 13..=20 {
+    for stray in -50..=70 {
+      numbers = [stray] + List.filled_by(size, i => i)
+      expect tally(numbers.map(number => "{number}")) == modeled_tally(numbers)
+    }
+  }
+}
+
+test "every decimal place counts toward being far off" {
+  expect heights_and(["203.0000001"]).ends_with("170 or more=1")
+  expect heights_and(["103.9999999"]).starts_with("Under 140=1")
+
+  // The two numbers are 3 and 10.9999999, so the last that isn't far off is 34.9999996.
+  for sign in ["", "-"] {
+    cells = List.filled_by(13, i => if i == 10 { "{sign}10.9999999" } else { "{sign}{i}" })
+    open_end = if sign == "" { "or more" } else { "Under" }
+    expect not tally(cells + ["{sign}34.9999996"]).contains(open_end)
+    expect tally(cells + ["{sign}34.99999961"]).contains(open_end)
+  }
+}
+
+test "no other answer comes between the ranges and the groups at their ends" {
+  expect heights_and(["tall", "tall", "168cm", "170cm", "170cm", "9999", "3", "130cm", ""])
+    == "130cm=1 Under 140=1 {fives} 170 or more=1 168cm=1 170cm=2 tall=2 (blank)=1"
+}
+
+test "someone who writes a group's name joins it, and elsewhere those are only words" {
+  expect heights_and(["under 140", "under 140", "3"]) == "under 140=3 {fives}"
+  expect tally(["Under 5", "5 or more", "3", "4 or so"]) == "3=1 4 or so=1 5 or more=1 Under 5=1"
+}
