@@ -1,3 +1,5 @@
+import ./range_names { is_true_of, value_of }
+
 fn labels(cells: [Text]) -> List<Text> { read_all(cells).map(answer => answer.label()) }
 
 test "case and spacing don't split an answer, and its commonest spelling is kept" {
@@ -45,9 +47,9 @@ test "a number that a spreadsheet worked out goes in its range with the rest" {
 test "each number is inside the range that's named for it" (extra: List<i16>) {
   numbers = List.filled_by(13, i => i) + extra.map(number => Int(number))
   for i, label in labels(numbers.map(number => "{number}")) {
-    [low, high] =
-      label.split_text(" to ").list().filter_map(it => it.to_int()) else panic("not a range")
-    expect low <= numbers[i] <= high
+    expect is_true_of(label, F64(numbers[i]))
+      and not label.contains(" to under ")
+      and not label.has('.')
   }
 }
 
@@ -59,14 +61,9 @@ fn Fraction.text(self) -> Text {
   "{if @is_negative { "-" } else { "" }}{@whole}.{@places.map(digit => "{digit}").join("")}"
 }
 
-// This reads numbers without the page's own reader.
-fn value_of(text: Str) -> F64 { text.to_float() else panic("not a number") }
-
 test "a number is inside its range, however many decimal places it has" (number: Fraction) {
   label = labels([number.text()] + List.filled_by(13, i => "{i}"))[0]
-  ends = label.replace("under ", "").split_text(" to ").list().map(end => value_of(end))
-  expect ends.size == 2 and ends[0] <= value_of(number.text()) <= ends[1]
-  expect value_of(number.text()) < ends[1] or not label.contains("under")
+  expect is_true_of(label, value_of(number.text()))
 }
 
 test "a further digit makes a different answer, unless it's a zero" (

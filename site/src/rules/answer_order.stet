@@ -1,6 +1,6 @@
 // The order in which a chart shows a question's answers.
 import ./answer { Answer }
-import ./ranges
+import ./ranges { Range }
 
 const scales: List<List<Text>> = [
   ["yes", "maybe", "no", "not sure", "don't know"],
@@ -25,8 +25,8 @@ const number_bytes = ascii_set("-.,0123456789")
 
 // Returns each different answer once. If most are on a familiar scale they go in its order, and
 // those that start with a number go by that. The rest go from most to least popular, and then
-// blank.
-pub fn arrange(given: [Answer]) -> List<Answer> {
+// blank. `in_range` has the range, if any, that each of `given` stands for.
+pub fn arrange(given: [Answer], in_range: [Range?]) -> List<Answer> {
   var counts = Map<Text, Int>()
   for each in given {
     if each is :given(label) { counts.get_or_insert(label, 0) += 1 }
@@ -47,8 +47,25 @@ pub fn arrange(given: [Answer]) -> List<Answer> {
   })
 
   var arranged = labels.map(label => Answer.given(label))
+  place_open_ends(edit arranged, given, in_range)
   if given.has(:blank) { arranged.push(:blank) }
   arranged
+}
+
+// The far-off numbers stand right beside the other ranges, even if somebody wrote "168cm".
+fn place_open_ends(edit arranged: List<Answer>, given: [Answer], in_range: [Range?]) {
+  var range_of = Map<Answer, Range>()
+  for i, found in in_range {
+    if found is some(range) { range_of[given[i]] = range }
+  }
+
+  arranged.retain(each => range_of.get(each) is not some(:below(_) | :at_least(_)))
+  for end, range in range_of {
+    first = arranged.find_where(each => range_of.has(each)) else panic("some aren't far off")
+    last = arranged.find_last_where(each => range_of.has(each)) else panic("some aren't far off")
+    if range is :below(_) { arranged.insert(first, end) }
+    if range is :at_least(_) { arranged.insert(last + 1, end) }
+  }
 }
 
 // The 3 of "3-4 hours", in a Number's units.

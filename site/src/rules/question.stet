@@ -31,7 +31,10 @@ pub fn Question.new(title: Str, cells: [Text]) -> Question {
 
   given = answer.read_all(cells)
   var answers = List<Answer>(), picks = List<Size>()
-  for each in answer_order.arrange(given) { _ = position_in(edit answers, each) }
+  for each in answer_order.arrange(given, ranges.for_cells(cells)) {
+    _ = position_in(edit answers, each)
+  }
+
   for done, each in given {
     invariant picks.size == done
       and every i in 0..done { picks[i] < answers.size and answers[picks[i]] == given[i] }

@@ -1,4 +1,5 @@
 // Gathers numbers such as heights into ranges, when there are too many to give each a group.
+import ./far_off
 
 const most_separate_numbers = 12
 const most_ranges = 8
@@ -59,13 +60,20 @@ fn without_last_zeros(take digits: Text) -> Text {
 }
 
 // A range of whole numbers is named by its first and last, as in "10 to 19". Any other is named by
-// its two ends, as in "1.5 to under 1.6". Both numbers are in a Number's units.
-pub type Range = whole(first: Int, last: Int) | up_to(low: Int, under: Int)
+// its two ends, as in "1.5 to under 1.6". Far-off numbers share one with an open end. All the
+// numbers are in a Number's units.
+pub type Range =
+  | whole(first: Int, last: Int)
+  | up_to(low: Int, under: Int)
+  | below(under: Int)
+  | at_least(low: Int)
 
 pub fn Range.name(self) -> Text {
   match self {
     :whole(first, last) => "{plain(first)} to {plain(last)}"
     :up_to(low, under) => "{plain(low)} to under {plain(under)}"
+    :below(under) => "Under {plain(under)}"
+    :at_least(low) => "{plain(low)} or more"
   }
 }
 
@@ -74,6 +82,8 @@ pub spec fn Range.holds(self, units: Int) -> Bool {
   match self {
     :whole(first, last) => first <= units <= last
     :up_to(low, under) => low <= units < under
+    :below(under) => units < under
+    :at_least(low) => low <= units
   }
 }
 
@@ -101,15 +111,31 @@ pub fn gather(cells: [Text]) -> List<Text> {
     }
   }
 
-  if not are_needed(cells) { return cells }
-  numbers = numbers_in(cells).sorted()
-  are_whole = numbers.all(units => units % units_in_one == 0)
+  found = for_cells(cells)
+  List.filled_by(cells.size, i => if found[i] is some(range) { range.name() } else { cells[i] })
+}
+
+// The range of each number, if the column needs ranges.
+pub fn for_cells(cells: [Text]) -> List<Range?> {
+  claim result.size == cells.size
+  claim every i in 0..cells.size {
+    (result[i] is not none) == (are_needed(cells) and number_in(cells[i]) is not none)
+  }
+
+  // Of all the column's ranges, a number is held by its own and by no other.
+  claim every i in 0..cells.size {
+    if result[i] is some(range) {
+      every j in 0..cells.size { range.holds_cell(cells[j]) == (result[j] == range) }
+    }
+  }
+
+  if not are_needed(cells) { return List.filled(cells.size, none) }
+  are_whole = numbers_in(cells).all(units => units % units_in_one == 0)
     and not cells.any(cell => has_further_digits(cell))
-  step = round_step(numbers[0], numbers[numbers.size - 1], are_whole)
-  cells.map(cell => {
-    number = number_in(cell) else return cell
-    range_around(number.units, step, are_whole).name()
-  })
+  (lowest, highest) = far_off.ends_without(cells.filter_map(cell => number_in(cell)))
+  step = round_step(lowest, highest, are_whole)
+  ruler = Ruler { step, are_whole, first: lowest.floor_div(step), last: highest.floor_div(step) }
+  cells.map(cell => number_in(cell).map(number => ruler.range_around(number.units)))
 }
 
 fn has_further_digits(cell: Str) -> Bool {
@@ -130,16 +156,25 @@ fn round_step(lowest: Int, highest: Int, are_whole: Bool) -> Int {
   }
 }
 
-fn range_around(units: Int, step: Int, are_whole: Bool) -> Range {
-  proved require step > 0
-    and if are_whole { units % units_in_one == 0 and step % units_in_one == 0 }
+// A column's ranges start at each multiple of `step`, from the `first` to the `last`.
+type Ruler { step: Int, are_whole: Bool, first: Int, last: Int } where first <= last
+  claim @step > 0 and if @are_whole { @step % units_in_one == 0 }
+
+// All that's off one end of the ruler shares a position.
+fn Ruler.position(self, units: Int) -> Int { units.floor_div(@step).clamp(@first - 1, @last + 1) }
+
+fn Ruler.range_around(self, units: Int) -> Range {
+  proved require if @are_whole { units % units_in_one == 0 }
   claim result.holds(units)
   claim every other: Int {
-    if result.holds(other) { other.floor_div(step) == units.floor_div(step) }
+    if result.holds(other) { @position(other) == @position(units) }
   }
 
-  low = units.floor_div(step) * step
-  if are_whole { :whole(low, low + step - units_in_one) } else { :up_to(low, low + step) }
+  position = @position(units)
+  if position < @first { return :below(@first * @step) }
+  low = position * @step
+  if position > @last { return :at_least(low) }
+  if @are_whole { :whole(low, low + @step - units_in_one) } else { :up_to(low, low + @step) }
 }
 
 fn plain(units: Int) -> Text {

@@ -1,3 +1,5 @@
+import ./range_names { is_true_of }
+
 fn units_in(cell: Str) -> Int? { number_in(cell)?.units }
 
 test units_in {
@@ -23,13 +25,11 @@ test "a fraction's range holds it, as its name is read, and there are few ranges
 ) {
   hundredths = List.filled_by(13, i => i) + extra.map(number => Int(number))
   names = gather(hundredths.map(number => (F64(number) / 100.0).to_fixed(2)))
-  for i, name in names {
-    [low, under] =
-      name.split_text(" to under ").list().filter_map(it => it.to_float()) else panic("not a range")
-    expect low <= F64(hundredths[i]) / 100.0 < under
-  }
+  for i, name in names { expect is_true_of(name, F64(hundredths[i]) / 100.0) }
 
-  expect 2 <= Set.of(names).size <= 8
+  closed = names.filter(name => name.contains(" to "))
+  expect 2 <= Set.of(closed).size <= 8 and closed.all(name => name.contains(" to under "))
+  expect Set.of(names).size <= Set.of(closed).size + 2
 }
 
 type Whole = Int where 0 <= it < 1_000_000_000
