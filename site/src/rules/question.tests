@@ -114,3 +114,8 @@ test "someone who writes a group's name joins it, and elsewhere those are only w
   expect heights_and(["under 140", "under 140", "3"]) == "under 140=3 {fives}"
   expect tally(["Under 5", "5 or more", "3", "4 or so"]) == "3=1 4 or so=1 5 or more=1 Under 5=1"
 }
+
+test "times go by the clock" {
+  expect tally(["7:30", "7:30", "7:30", "10:05", "7:15", "7:15", "7:00", "6:45"])
+    == "6:45=1 7:00=1 7:15=2 7:30=3 10:05=1"
+}
