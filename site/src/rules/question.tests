@@ -119,3 +119,41 @@ test "times go by the clock" {
   expect tally(["7:30", "7:30", "7:30", "10:05", "7:15", "7:15", "7:00", "6:45"])
     == "6:45=1 7:00=1 7:15=2 7:30=3 10:05=1"
 }
+
+table Hour | written: Str | value: Int {
+  midnight | "0"          | 0
+  seven    | "7"          | 7
+  oh_seven | "07"         | 7
+  twelve   | "12"         | 12
+  late     | "23"         | 23
+}
+
+type Minute = Int where 0 <= it <= 59
+
+table Ending | text: Str {
+  bare       | ""
+  morning    | " a.m."
+  evening    | "pm"
+  until      | "-8:00"
+}
+
+test "times go by hour and minute, whatever follows them or stands beside them" (
+  times: List<(Hour, Minute, Ending)>,
+  has_scale: Bool,
+) {
+  var cells: List<Text> = if has_scale {
+    ["Never", "Rarely", "Sometimes", "Often", "Always"]
+  } else {
+    ["7", "7.5", "late", ""]
+  }
+
+  var minutes = Map<Text, Int>()
+  for (hour, minute, ending) in times {
+    cell = "{hour.written}:{minute.zero_pad(2)}{ending.text}"
+    cells.push(cell)
+    minutes[cell] = 60 * hour.value + minute
+  }
+
+  shown = Question("When", cells).answers.map(it => it.label()).filter(it => minutes.has(it))
+  expect shown.map(label => minutes[label]) == minutes.values().sorted()
+}
