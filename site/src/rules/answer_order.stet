@@ -24,7 +24,7 @@ const scales: List<List<Text>> = [
 const number_bytes = ascii_set("-.,0123456789")
 
 // Returns each different answer once. If most are on a familiar scale they go in its order, and
-// those that start with a number go by that. The rest go from most to least popular, and then
+// those that start with a number or a time go by that. The rest go from most to least popular, and then
 // blank. `in_range` has the range, if any, that each of `given` stands for.
 pub fn arrange(given: [Answer], in_range: [Range?]) -> List<Answer> {
   var counts = Map<Text, Int>()
@@ -43,7 +43,7 @@ pub fn arrange(given: [Answer], in_range: [Range?]) -> List<Answer> {
       leading_number(label)
     }
 
-    (place is none, place else 0, -counts[label])
+    (place is none, place else 0, leading_time(label) else (-1, -1), -counts[label])
   })
 
   var arranged = labels.map(label => Answer.given(label))
@@ -66,6 +66,12 @@ fn place_open_ends(edit arranged: List<Answer>, given: [Answer], in_range: [Rang
     if range is :below(_) { arranged.insert(first, end) }
     if range is :at_least(_) { arranged.insert(last + 1, end) }
   }
+}
+
+// The hour and the minute of "7:15 am".
+fn leading_time(label: Str) -> (Int, Int)? {
+  (hour, some(rest)) = label.cut(':') else return none
+  (try hour.parse_digits(10), try (try rest.slice(0, 2)).parse_digits(10))
 }
 
 // The 3 of "3-4 hours", in a Number's units.
