@@ -329,3 +329,11 @@ test "any text is read or refused without a panic" (text: Text) {
   _ = read("A,B\n{text}") catch _ { return }
   _ = read(text) catch _ { return }
 }
+
+test "a yes or no under Student? isn't a name" {
+  survey = read("Student?,Name,Pet\nYes,Ada,Dog\nNo,Bo,Cat\nYes,Cy,Dog")
+  expect survey.names == ["Ada", "Bo", "Cy"]
+  expect survey.questions.map(it => it.title) == ["Student?", "Pet"]
+  expect survey.questions[0].answers == [:given("Yes"), :given("No")]
+  expect survey.questions[0].counts() == [2, 1]
+}
