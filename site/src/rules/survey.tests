@@ -337,3 +337,16 @@ test "a yes or no under Student? isn't a name" {
   expect survey.questions[0].answers == [:given("Yes"), :given("No")]
   expect survey.questions[0].counts() == [2, 1]
 }
+
+test "a word for a person gives names unless it's asked, and a word for a name always does" {
+  people: List<Text> = ["Student", "PUPIL", "respondent", "Your student"]
+  for word in people + ["Name", "Student name", "Nickname", "What's your first name"] {
+    for ending in ["", ":", "?", " ?", "??", "?:", "？"] {
+      heading = "{word}{ending}"
+      survey = read("{heading},Name,Pet\nYes,Ada,Dog")
+      is_asked = people.has(word) and ending is not "" | ":"
+      expect survey.names[0] == if is_asked { "Ada" } else { "Yes" }
+      expect survey.questions.any(it => it.title == heading) == is_asked
+    }
+  }
+}
