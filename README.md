@@ -27,7 +27,7 @@ The survey and its charts are kept in this browser until you choose **Forget it*
 
 ## How a survey is read
 
-- A column called Name, or the like, names the marchers. A column that's mostly emails or timestamps isn't charted, and nor is one called ID, Surname or the like. The preview lists all that will be.
+- A column called Name, or the like, names the marchers. So do Student, Pupil and Respondent, unless they have a question mark, which makes them questions. A column that's mostly emails or timestamps isn't charted, and nor is one called ID, Surname or the like. The preview lists all that will be.
 - Answers are the same if they differ only in case, in the amount of space between words, or in the style of an apostrophe or an emoji. 150cm and 150 cm are different. A cell with several ticked choices is one answer.
 - 7.5, 7.50 and 7,5 are the same number, and so are 1,000 and 1000. **1,625 is always 1625,** even among heights in meters, and 1.000 is one. 7E1, 0,625 and 1234,567 are read as words, and so is a billion or more.
 - More than 12 different numbers are gathered into up to eight equally wide ranges. They're ranges of whole numbers if all of the column's numbers are whole. A range that nobody is in isn't drawn.

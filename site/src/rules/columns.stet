@@ -5,7 +5,7 @@ import ./answer
 pub type Kind = name | personal | question
 
 pub fn kind_of(heading: Str, cells: [Text]) -> Kind {
-  by_heading = kind_by_heading(simplified(heading))
+  by_heading = kind_by_heading(simplified(heading), answer.wording(heading).has('?'))
   if by_heading != :question { return by_heading }
 
   // It takes most of the cells, so that one odd answer doesn't cost a question its chart.
@@ -13,12 +13,13 @@ pub fn kind_of(heading: Str, cells: [Text]) -> Kind {
   if 2 * recorded > cells.count(cell => not cell.is_empty()) { :personal } else { :question }
 }
 
-table kind_by_heading(heading: Str) -> Kind {
-  "name" or "names" or "first name" or "full name" or "nickname" => :name
-  "student" or "student name" or "pupil" or "respondent" => :name
-  "id" or "timestamp" or "email" or "e-mail" or "email address" => :personal
-  "last name" or "family name" or "surname" => :personal
-  else                                      => :question
+table kind_by_heading(heading: Str, has_question_mark: Bool) -> Kind {
+  "name" or "names" or "first name" or "full name" or "nickname" | _ => :name
+  "student name" | _ => :name
+  "student" or "pupil" or "respondent" | false => :name
+  "id" or "timestamp" or "email" or "e-mail" or "email address" | _ => :personal
+  "last name" or "family name" or "surname" | _ => :personal
+  _ | _ => :question
 }
 
 // "What's your name?" becomes "name".

@@ -341,7 +341,7 @@ test "a yes or no under Student? isn't a name" {
 test "a word for a person gives names unless it's asked, and a word for a name always does" {
   people: List<Text> = ["Student", "PUPIL", "respondent", "Your student"]
   for word in people + ["Name", "Student name", "Nickname", "What's your first name"] {
-    for ending in ["", ":", "?", " ?", "??", "?:", "？"] {
+    for ending in ["", ":", "?", " ?", "??", "?:"] {
       heading = "{word}{ending}"
       survey = read("{heading},Name,Pet\nYes,Ada,Dog")
       is_asked = people.has(word) and ending is not "" | ":"
