@@ -350,3 +350,8 @@ test "a word for a person gives names unless it's asked, and a word for a name a
     }
   }
 }
+
+test "a first line of sep=; only gives the separator" {
+  text = "sep=;\nName;Pet;Age\nAda;Dog;11\nBo;Cat;12"
+  expect read(text).names == ["Ada", "Bo"] and titles(text) == ["Pet", "Age"]
+}
