@@ -355,3 +355,26 @@ test "a first line of sep=; only gives the separator" {
   text = "sep=;\nName;Pet;Age\nAda;Dog;11\nBo;Cat;12"
   expect read(text).names == ["Ada", "Bo"] and titles(text) == ["Pet", "Age"]
 }
+
+test "a file that names its separator is split there and nowhere else" (
+  heading: Heading,
+  more: List<Cell>,
+) {
+  column = ["{heading.text}"] + more.map(it => "{it.text}") + ["a, b;c\td"]
+  for separator in [";", ","] {
+    for width in 1..=2 {
+      rows = column.map(cell => List.filled(width, cell))
+      lines = ["sep={separator}"] + rows.map(row => spell_row(row, separator))
+      for text in [lines.join("\n"), "\u{feff}" + lines.join("\r\n"), "\n" + lines.join("\r")] {
+        found = read(text).source
+        expect found.headings == rows[0] and found.rows == rows[1..]
+      }
+    }
+  }
+}
+
+test "the sep= line still counts when a mistake's line is given, and only comes first" {
+  expect read("sep=;\nName;Pet\nAl;Dog;big") fails sheets.Problem.extra_cells(3)
+  expect read("sep=,") fails sheets.Problem.no_sheets
+  expect first_cells("Code\nsep=;") == ["sep=;"] and titles("sep=;Pet\nYes;Dog") == ["sep=", "Pet"]
+}
