@@ -9,7 +9,6 @@ Paste a class survey, and each person who answered becomes a marcher in a band, 
 
 The spec leaves these open. Each says what the page does today.
 
-- **Should the form ask how text is split?** It guesses. A lone column "Height, in m" with answers such as 1,5 becomes two. In a typed CSV file or a lone column, or beside a real cell of several lines, two stray quotes still join the people between them, with a warning. A title above the questions is taken for them.
 - **Should long answers have a legend?** A sign is cut short to fit, so two can both read "I usually walk to…". The roster has the whole answer.
 - **Should a draft outlast a reload?** Nothing is stored until **Take the field**.
 - **Should a second tab be able to edit a show that's playing?** A change there stops it, and sends it back to its first chart.
@@ -33,6 +32,7 @@ The survey and its charts are kept in this browser until you choose **Forget it*
 - More than 12 different numbers are gathered into up to eight equally wide ranges. They're ranges of whole numbers if all of the column's numbers are whole. A range that nobody is in isn't drawn.
 - Far-off numbers don't widen the ranges. With n people's numbers, and k as n/4 rounded up, take the kth smallest and the kth largest. A number is far off if it's beyond them by more than three times their difference, unless they're equal. The ranges cover the other numbers, and what's outside them goes in a group such as "Under 140" just before them, or "170 or more" just after.
 - Answers that start with a time, such as 7:15, go by hour and then by minute. The page doesn't guess at a.m., p.m. or midnight, so 0:30 and 1:00 pm both come before 11:00 am.
+- A first line of just `sep=;` or `sep=,` gives the separator. Otherwise the page guesses how the text is split, and the form doesn't ask. A title above the questions is taken for them.
 - A lone column is taken for two if its heading and at least half of its answers have a comma. Put the heading in quotation marks to keep it whole.
 - If every line has the same number of tabs, as copied cells do, a ditto mark or another stray quote can't join two cells. Otherwise lines between quotation marks are one cell. The preview warns of those, in case they're really several people.
 - A row of empty cells is a person who left everything blank. An empty line is skipped, unless there's only one column.

@@ -58,9 +58,13 @@ fn records_in(pasted: Str) -> List<Record> {
   split(strict, separator) catch csv.ParseError(error) { fail Problem.bad_quotes(error.line) }
 }
 
-// Evens out the line endings, guesses the separator and mends stray quotes. This is only tested.
+// Evens out the line endings, finds the separator and mends stray quotes. This is only tested.
 fn as_strict_csv(pasted: Str) -> (Text, csv.Separator) {
   text = without_unseen(with_each_line_ended(pasted))
+  if with_separator_named(text) is some((rest, named)) {
+    return (csv.repair(rest, named, leniency), named)
+  }
+
   if is_grid(text) and has_stray_quotes(text) { return (with_each_cell_quoted(text), '\t') }
   separator = separator_of(text)
   (csv.repair(text, separator, leniency), separator)
@@ -85,6 +89,19 @@ fn without_unseen(text: Str) -> Text {
   }
 
   seen
+}
+
+// Reads a first line such as "sep=;". It's left empty, so that the others keep their numbers.
+fn with_separator_named(text: Str) -> (Text, csv.Separator)? {
+  first = text.trim_start().cut('\n').0.trim()
+  separator: csv.Separator = match first {
+    "sep=;" => ';'
+    "sep=," => ','
+    else => return none
+  }
+
+  (above, below) = text.cut_text(first)
+  ("{above}{try below}", separator)
 }
 
 // Every line has the same number of tabs.
