@@ -378,3 +378,10 @@ test "the sep= line still counts when a mistake's line is given, and only comes 
   expect read("sep=,") fails sheets.Problem.no_sheets
   expect first_cells("Code\nsep=;") == ["sep=;"] and titles("sep=;Pet\nYes;Dog") == ["sep=", "Pet"]
 }
+
+test "a tab inside a quoted heading is part of the heading" {
+  survey = read("Name,\"Best\tpet\"\nAda,Dog\nBo,Cat")
+  expect survey.names == ["Ada", "Bo"] and survey.questions.map(it => it.title) == ["Best\tpet"]
+  expect survey.questions[0].answers == [:given("Dog"), :given("Cat")]
+  expect survey.questions[0].counts() == [1, 1]
+}
