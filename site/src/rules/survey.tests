@@ -385,3 +385,33 @@ test "a tab inside a quoted heading is part of the heading" {
   expect survey.questions[0].answers == [:given("Dog"), :given("Cat")]
   expect survey.questions[0].counts() == [1, 1]
 }
+
+table Tabbed | text: Str {
+  plain      | "Pet"
+  tab        | "Best\tpet"
+  tabs       | "a,\tb;\tc"
+  quotes     | "\"Best\"\t\"pet\""
+  two_lines  | "Which pet?\nPick\tone"
+}
+
+type Width = Int where 1 <= it <= 3
+
+test "a tab between quotes never splits a cell, wherever it is" (
+  heading: (Tabbed, Tabbed, Tabbed),
+  first: (Tabbed, Tabbed, Tabbed),
+  width: Width,
+) {
+  // If the rows are alike then every line has as many tabs, as copied cells do.
+  for drawn in [[heading, first], [heading, heading]] {
+    rows = drawn.map(row => [row.0, row.1, row.2][..width].map(cell => "{cell.text}"))
+    for separator in [",", ", ", ";", "|", "\t"] {
+      lines = rows.map(row => row.map(cell => spell_row([cell], "\t")).join(separator))
+      found = read(lines.join("\n")).source
+      expect found.headings == rows[0] and found.rows == rows[1..]
+    }
+  }
+}
+
+test "stray quotes in copied headings don't hide the tab between them" {
+  expect titles("Say, \"hi\tHeight in \"\nHi\t60") == ["Say, \"hi", "Height in \""]
+}
