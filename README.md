@@ -32,7 +32,7 @@ The survey and its charts are kept in this browser until you choose **Forget it*
 - More than 12 different numbers are gathered into up to eight equally wide ranges. They're ranges of whole numbers if all of the column's numbers are whole. A range that nobody is in isn't drawn.
 - Far-off numbers don't widen the ranges. With n people's numbers, and k as n/4 rounded up, take the kth smallest and the kth largest. A number is far off if it's beyond them by more than three times their difference, unless they're equal. The ranges cover the other numbers, and what's outside them goes in a group such as "Under 140" just before them, or "170 or more" just after.
 - Answers that start with a time, such as 7:15, go by hour and then by minute. The page doesn't guess at a.m., p.m. or midnight, so 0:30 and 1:00 pm both come before 11:00 am.
-- A first line of just `sep=;` or `sep=,` gives the separator. Otherwise the page guesses how the text is split, and the form doesn't ask. A title above the questions is taken for them.
+- A first line of just `sep=;` or `sep=,` gives the separator. Otherwise the page guesses how the text is split, and the form doesn't ask. A tab inside a quoted CSV heading is part of the heading. A title above the questions is taken for them.
 - A lone column is taken for two if its heading and at least half of its answers have a comma. Put the heading in quotation marks to keep it whole.
 - If every line has the same number of tabs, as copied cells do, a ditto mark or another stray quote can't join two cells. Otherwise lines between quotation marks are one cell. The preview warns of those, in case they're really several people.
 - A row of empty cells is a person who left everything blank. An empty line is skipped, unless there's only one column.

@@ -7,6 +7,9 @@ pub const most_sheets = 600
 
 const leniency = csv.Leniency { quotes: :allow_stray, trim_around_quotes: true }
 
+// Any of these may end a cell, until the separator is known.
+const cell_ends = ascii_set(",;|\t\n")
+
 pub type Problem =
   | no_sheets
   | too_many_sheets
@@ -65,8 +68,10 @@ fn as_strict_csv(pasted: Str) -> (Text, csv.Separator) {
     return (csv.repair(rest, named, leniency), named)
   }
 
-  if is_grid(text) and has_stray_quotes(text) { return (with_each_cell_quoted(text), '\t') }
-  separator = separator_of(text)
+  plain = without_quoted_separators(text)
+  is_copied = is_grid(text) and plain.has('\t')
+  if is_copied and has_stray_quotes(text) { return (with_each_cell_quoted(text), '\t') }
+  separator = separator_of(if is_copied { text } else { plain })
   (csv.repair(text, separator, leniency), separator)
 }
 
@@ -102,6 +107,33 @@ fn with_separator_named(text: Str) -> (Text, csv.Separator)? {
 
   (above, below) = text.cut_text(first)
   ("{above}{try below}", separator)
+}
+
+// Puts a space for each separator in a quoted cell, since it's no sign of how the text is split.
+fn without_quoted_separators(text: Str) -> Text {
+  var plain = "", rest = text
+  while rest.bytes.find_in(cell_ends) is some(next_end) {
+    end = end_of_quoted_cell(rest) else next_end
+    for char in rest[..end].chars { plain.push_char(if char is ',' | ';' | '|' | '\t' { ' ' } else { char }) }
+    plain.add(rest[end..=end])
+    rest = rest[end + 1..]
+  }
+
+  plain + rest
+}
+
+// Where the text's first cell ends, if all of it is in quotes.
+fn end_of_quoted_cell(text: Str) -> Size? {
+  var is_inside = false
+  for at, byte in text.bytes {
+    if byte == '"' {
+      is_inside = not is_inside
+    } else if not is_inside and byte != ' ' {
+      return if cell_ends.has(byte) { at } else { none }
+    }
+  }
+
+  none
 }
 
 // Every line has the same number of tabs.

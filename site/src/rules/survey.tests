@@ -403,13 +403,20 @@ test "a tab between quotes never splits a cell, wherever it is" (
 ) {
   // If the rows are alike then every line has as many tabs, as copied cells do.
   for drawn in [[heading, first], [heading, heading]] {
-    rows = drawn.map(row => [row.0, row.1, row.2][..width].map(cell => "{cell.text}"))
     for separator in [",", ", ", ";", "|", "\t"] {
+      var rows = drawn.map(row => [row.0, row.1, row.2][..width].map(cell => "{cell.text}"))
+
+      // A short row keeps these from being copied cells, in which quotes never join two.
+      if separator == "\t" { rows.push(["Dog"]) }
       lines = rows.map(row => row.map(cell => spell_row([cell], "\t")).join(separator))
       found = read(lines.join("\n")).source
       expect found.headings == rows[0] and found.rows == rows[1..]
     }
   }
+}
+
+test "nor does a semicolon, even if every row has one" {
+  expect first_cells("Name,\"Pets; tick any\"\nAda,\"Dog;Cat\"") == ["Dog;Cat"]
 }
 
 test "stray quotes in copied headings don't hide the tab between them" {
