@@ -35,7 +35,7 @@ view FieldSign(sign: Sign) {
     if sign.post.subject is :group(_) {
       <span class="sr-only">"{sign.label} "</span> <b>{sign.count}</b>
     } else {
-      <span class="answer">"{sign.label} "</span>
+      <span class="answer"><span class="words">"{sign.label} "</span></span>
       <span class="figures"><b>{sign.count}</b> " · {sign.percent}"</span>
     }
   </li>
