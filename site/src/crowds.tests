@@ -1,7 +1,7 @@
 // The page at its limits: the most marchers, the most answers and the smallest screen.
 import json
 import test_tabs { BrowserTab, css, wait }
-import ./helpers { cells, choose_act, open_page }
+import ./helpers { cells, choose_act, expect_clear_signs, open_page }
 
 with test_tabs
 
@@ -15,16 +15,6 @@ fn open_survey(people: Int, answers: Int) -> BrowserTab {
   tab = open_page()
   tab.store(:local, "show", `{"pasted":` + json.encode("Lopsided,Even\n{rows.join("\n")}\n,") + "}")
   tab
-}
-
-fn expect_clear_signs(tab: BrowserTab) {
-  stage = tab.bounding_box(css("#band"))
-  boxes = tab.bounding_boxes(css(".sign:not(.cell), .scoreboard"))
-  for i, box in boxes {
-    expect not boxes[..i].any(other => other.overlaps(box))
-    expect stage.x <= box.x and box.x + box.width <= stage.x + stage.width
-    expect box.y + box.height <= stage.y + stage.height
-  }
 }
 
 test "signs stay on the stage and off each other, however many answers there are" {

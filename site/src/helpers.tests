@@ -46,3 +46,13 @@ pub fn click_field(tab: BrowserTab, x: F64, y: F64) {
   tab.pointer_down()
   tab.pointer_up()
 }
+
+pub fn expect_clear_signs(tab: BrowserTab) {
+  stage = tab.bounding_box(css("#band"))
+  boxes = tab.bounding_boxes(css(".sign:not(.cell), .scoreboard"))
+  for i, box in boxes {
+    expect not boxes[..i].any(other => other.overlaps(box))
+    expect stage.x <= box.x and box.x + box.width <= stage.x + stage.width
+    expect box.y + box.height <= stage.y + stage.height
+  }
+}

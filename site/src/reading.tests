@@ -1,6 +1,13 @@
 // What the audience can read of the answers, on the signs or in a key.
+import json
 import test_tabs { BoundingBox, BrowserTab, css }
-import ./helpers { open_page, paste_survey }
+import unicode
+import ./drawing/camera
+import ./formations/layout { Place }
+import ./helpers { expect_clear_signs, open_page, paste_survey }
+import ./rules/chart { Chart }
+import ./rules/saved { Saved }
+import ./rules/survey { Survey }
 
 with test_tabs
 
@@ -61,4 +68,113 @@ test "six long answers that start alike can be read in full in every shape" {
   expect answers(tab) == journeys + years and counts(tab) == "4 4 4 4 4 4 6 6 6 6"
   tab.type("Question", "Year")
   expect answers(tab) == years + journeys and counts(tab) == "6 6 6 6 4 4 4 4 4 4"
+}
+
+const charts: List<Chart> = [:bars(0), :ring(0), :crossed(0, 1)]
+const prose = "I usually walk to school with my friends and "
+
+// Each answer is `filler`, over and over, until a last character that tells it from the others.
+// Most people give the first answer, which crowds the other signs to one side of the ring.
+fn survey_of(lengths: [Int], filler: Str, has_blank: Bool) -> Text {
+  written = List.filled_by(
+    lengths.size,
+    i => "{unicode.first_graphemes(filler.repeat(lengths[i]), lengths[i] - 1)}{i.hex(1)}",
+  )
+  rows = List.filled_by(60, i => "{written.get(i) else written[0]}\t{written[i % written.size]}\n")
+  "Lopsided\tEven\n{rows.join("")}{if has_blank { "\t" } else { "" }}"
+}
+
+// Steps through the charts, first on the page and then presenting.
+fn look_at_each(tab: BrowserTab, pasted: Str, look: fn(Survey, Chart)) {
+  tab.store(:local, "show", json.encode(Saved { pasted, charts }))
+  for _ in 0..2 {
+    for shown in charts {
+      look(survey.read(pasted), shown)
+      tab.press("right")
+    }
+
+    for key in ["left", "left", "left", "f"] { tab.press(key) }
+  }
+}
+
+fn expect_every_answer(tab: BrowserTab, asked: Survey, shown: Chart) {
+  expect answers(tab)
+    == shown.questions().flat_map(i => asked.questions[i].answers.map(it => it.label()))
+  letters = tab.texts(css(".sign .letter"))
+  expect Set.of(letters).size == letters.size
+  expect_clear_signs(tab)
+}
+
+fn expect_no_spot_covered(tab: BrowserTab, asked: Survey, shown: Chart) {
+  (stage, covers) = (tab.bounding_box(css("#band")), boxes(tab, ".sign, .key"))
+  scale = stage.width / camera.width
+  expect (stage.height - scale * camera.height).abs() < 1.0
+  for plot in shown.lay_out(asked, shown.grouping(asked).counts()).plots {
+    for spot in plot.spots {
+      feet = camera.project(Place.of(spot))
+      (x, y) = (stage.x + scale * feet.x, stage.y + scale * feet.y)
+      expect not covers.any(cover => holds(cover, BoundingBox { x, y, width: 0.0, height: 0.0 }))
+    }
+  }
+}
+
+// Nobody has to scroll to read the key, and its text isn't tiny.
+fn expect_key_in_sight(tab: BrowserTab, width: Int, height: Int) {
+  screen = BoundingBox { x: 0.0, y: 0.0, width: F64(width), height: F64(height) }
+  for key in boxes(tab, ".key") {
+    expect holds(screen, key) and not key.overlaps(tab.bounding_box(css("#band")))
+    entries = boxes(tab, ".key .words")
+    for i, words in entries {
+      expect holds(key, words) and words.height >= 13.0
+      expect not entries[..i].any(other => other.overlaps(words))
+    }
+  }
+}
+
+fn expect_readable(pasted: Str, width: Int, height: Int) {
+  tab = open_page()
+  tab.resize(width, height)
+  look_at_each(tab, pasted, (asked, shown) => {
+    expect_every_answer(tab, asked, shown)
+    expect_no_spot_covered(tab, asked, shown)
+    expect_key_in_sight(tab, width, height)
+  })
+}
+
+test "up to eight answers of mixed lengths can be read, and cover nothing" {
+  set_time_limit(3m)
+  signs = each(1..=9)
+  count = min(signs, 8)
+  lengths = List.filled_by(count, i => 60 - 56 * i / count)
+  expect_readable(survey_of(lengths, prose, signs > count), 1280, 800)
+}
+
+test "so can eight of sixty characters, however wide those are" {
+  set_time_limit(3m)
+  expect_readable(survey_of(List.filled(8, 60), each(prose, "W", "🐶"), true), 1280, 800)
+}
+
+test "so can they in a window of another shape" {
+  set_time_limit(3m)
+  (width, height) = each((1920, 800), (1280, 1400), (2560, 1440))
+  expect_readable(survey_of(List.filled(8, 60), "W", false), width, height)
+}
+
+test "past those limits, no two signs read the same" {
+  set_time_limit(3m)
+  (count, length) = each((2, 400), (9, 30), (16, 200))
+  tab = open_page()
+  look_at_each(
+    tab,
+    survey_of(List.filled(count, length), prose, true),
+    (asked, shown) => expect_every_answer(tab, asked, shown),
+  )
+}
+
+test "nor do they once the window shrinks to a phone's" {
+  tab = open_journeys()
+  tab.click(each("Bars", "Ring"))
+  tab.resize(390, 800)
+  expect answers(tab) == journeys and not tab.overflows_horizontally(css("html"))
+  expect_clear_signs(tab)
 }
