@@ -65,4 +65,4 @@ dialog.roomy { width: min(46rem, 100vw - 1rem); max-width: none; }
 
 .page.presenting { display: grid; grid-template: 1fr / 1fr; place-items: center; max-width: none; padding: 0; }
 .page.presenting > :is(.masthead, aside), .presenting .panel { display: none; }
-.page.presenting > main { --stage-margin: 0rem; gap: 0.4rem; width: min(100vw - 1rem, (100dvh - 3.4rem) * 16 / 9); }
+.page.presenting > main { --stage-margin: 3.4rem; gap: 0.4rem; width: min(100vw - 1rem, (100dvh - var(--stage-margin)) * 16 / 9); }

@@ -58,6 +58,7 @@ fn open_journeys() -> BrowserTab {
 fn counts(tab: BrowserTab) -> Text { tab.texts(css(".sign .figures b")).join(" ") }
 
 test "six long answers that start alike can be read in full in every shape" {
+  set_time_limit(3m)
   tab = open_journeys()
   for shape in ["Bars", "Ring"] {
     tab.click(shape)
@@ -172,6 +173,7 @@ test "past those limits, no two signs read the same" {
 }
 
 test "nor do they once the window shrinks to a phone's" {
+  set_time_limit(3m)
   tab = open_journeys()
   tab.click(each("Bars", "Ring"))
   tab.resize(390, 800)

@@ -29,14 +29,10 @@
 
 .crowded .sign { padding-block: 0; }
 
-.answer {
-  display: -webkit-box;
-  -webkit-box-orient: vertical;
-  -webkit-line-clamp: 2;
-  overflow: hidden;
-  overflow-wrap: anywhere;
-  font-weight: 700;
-}
+/* This is the room for an answer. One that spills out of it goes in the key. */
+.answer { min-width: 0; max-width: 100%; max-height: 2lh; font-weight: 700; }
+.words { overflow-wrap: anywhere; }
+.letter { min-width: 1.1em; font-weight: 700; text-align: center; }
 
 .cell { padding: 0 0.1em; background: none; box-shadow: none; color: #fff; }
 
@@ -46,7 +42,7 @@
 .hangs-far_below { translate: -50% 4.3em; }
 .hangs-left { translate: -100% -50%; }
 .hangs-right { translate: 0 -50%; }
-.snug :is(.hangs-left, .hangs-right) .answer { -webkit-line-clamp: 1; }
+.snug :is(.hangs-left, .hangs-right) .answer { max-height: 1lh; }
 
 /* A sign in the second row hangs from its column by a string. */
 .hangs-far_below::before {
@@ -55,6 +51,34 @@
   bottom: 100%;
   height: 4.3em;
   border-left: 1px solid #fff9;
+}
+
+.key {
+  flex: none;
+  display: grid;
+  grid-template-columns: repeat(auto-fit, minmax(max(40%, 16em), 1fr));
+  gap: 0.25em 1em;
+  max-height: calc(0.62 * var(--stage-room));
+  margin: 0;
+  padding: 0.5em 0.7em;
+  overflow-y: auto;
+  border-radius: 12px;
+  background: var(--card);
+  font-size: max(1.7cqw, 13px);
+  line-height: 1.15;
+  animation: appear 0.6s;
+}
+
+.key.long { font-size: max(1.2cqw, 13px); }
+.key li { display: flex; align-items: baseline; gap: 0.5em; margin: 0; }
+
+.key .letter {
+  flex: none;
+  min-width: 1.7em;
+  padding: 0.1em;
+  border-radius: 0.35em;
+  background: #fbf8ef;
+  color: #10162f;
 }
 
 @keyframes appear { from { opacity: 0; } }

@@ -1,13 +1,41 @@
 // The signs that name each group. They're elements over the canvas, so that their text can wrap and
 // a screen reader can read them.
+import browser
 import ../director
 import ../drawing/camera
 import ../drawing/signs { Sign }
+import ../presenting
+import ../rules/lettering
 
 live shown = signs.for_scene(director.walk.scene, director.asked)
 
 live questions = director.walk.scene.chart.questions()
 live most_answers = @questions.map(i => director.asked.questions[i].answers.size).max() else 0
+
+// The positions of the signs that have no room for their answers.
+var too_long: List<Size> = []
+live letters = lettering.assign(@shown.map(sign => sign.label), @too_long)
+
+// What fits depends on the font, so the browser is asked. It's asked again after each change, since
+// the stage may shrink to make room for the key.
+task find_long_answers {
+  restart on @shown, presenting.is_on
+
+  @too_long = []
+  loop {
+    await next_draw()
+    found = List.filled_by(@shown.size, i => Size(i)).filter(i => spills_over(i))
+    @too_long.extend(found)
+    if found.is_empty() { await Window.wait_for(["resize"]) }
+  }
+}
+
+fn spills_over(position: Size) -> Bool {
+  room = document.query_selector(".sign:nth-child({position + 1}) .answer") else return false
+
+  // A tall letter may poke out a little, but another line adds at least half.
+  4 * room.scroll_height > 5 * room.client_height or room.scroll_width > room.client_width + 1
+}
 
 pub view FieldSigns() {
   <ul
@@ -17,11 +45,11 @@ pub view FieldSigns() {
     aria-label="Results"
     key={director.walk.scene.chart}
   >
-    for i, sign in @shown key i { <FieldSign sign={sign}/> }
+    for i, sign in @shown key i { <FieldSign sign={sign} letter={@letters[i]}/> }
   </ul>
 }
 
-view FieldSign(sign: Sign) {
+view FieldSign(sign: Sign, letter: Text?) {
   live pixel = camera.project(sign.post.at)
 
   <li
@@ -35,8 +63,27 @@ view FieldSign(sign: Sign) {
     if sign.post.subject is :group(_) {
       <span class="sr-only">"{sign.label} "</span> <b>{sign.count}</b>
     } else {
-      <span class="answer"><span class="words">"{sign.label} "</span></span>
+      if letter is some(short) {
+        <span class="letter">"{short} "</span>
+      } else {
+        <span class="answer"><span class="words">"{sign.label} "</span></span>
+      }
       <span class="figures"><b>{sign.count}</b> " · {sign.percent}"</span>
     }
   </li>
+}
+
+// Gives the whole answer for each sign that has a letter.
+pub view SignKey() {
+  if not @too_long.is_empty() {
+    <ul class="key" class.long={@too_long.size > 8} aria-label="Key to the signs">
+      for i, sign in @shown key i {
+        letter = @letters[i] else continue
+        <li>
+          <span class="letter" style.background-color={sign.color?.css()}>"{letter} "</span>
+          <span class="words">{sign.label}</span>
+        </li>
+      }
+    </ul>
+  }
 }

@@ -1,9 +1,18 @@
+.stage-and-key {
+  --stage-room: calc(100dvh - var(--stage-margin, 8.5rem));
+  container-type: inline-size;
+  display: flex;
+  flex-direction: column;
+  gap: 0.4rem;
+  width: min(100%, max(var(--stage-room) * 16 / 9, 30rem));
+  margin-inline: auto;
+}
+
 /* What's on the stage is sized in cqw, so that it grows and shrinks with the drawing. */
 .stage {
   position: relative;
   container-type: inline-size;
-  width: min(100%, max((100dvh - var(--stage-margin, 8.5rem)) * 16 / 9, 30rem));
-  margin-inline: auto;
+  width: 100%;
   aspect-ratio: 16 / 9;
   overflow: hidden;
   border-radius: 12px;
@@ -65,7 +74,14 @@ canvas { position: absolute; inset: 0; width: 100%; height: 100%; }
 
 .plumed { box-shadow: 0 0 0 0.14em #ff3df0; }
 
+/* Unless it's small already, the stage shrinks to keep the key in the window. */
+@media (width > 56rem) and (min-height: 36rem) {
+  .stage-and-key { max-height: var(--stage-room); }
+  .stage { flex: 0 1 calc(100cqw * 9 / 16); align-self: center; width: auto; min-height: 0; }
+}
+
 /* On a phone, the band stays in sight while the choices scroll under it. */
 @media (max-width: 56rem) and (orientation: portrait) {
+  .stage-and-key { display: contents; }
   .stage { position: sticky; top: 0; z-index: 2; }
 }

@@ -1,7 +1,7 @@
 // The stadium, and all that's shown on it.
 import browser
 import ./distance_panel
-import ./field_signs { FieldSigns }
+import ./field_signs { FieldSigns, SignKey }
 import ../director
 import ../drawing/band
 import ../drawing/camera
@@ -62,25 +62,28 @@ pub view Stage() {
     }
   }
 
-  <div class="stage">
-    <canvas id="stadium" width={@canvas_width} height={@canvas_height} aria-hidden="true"></canvas>
-    // Without a pointer or a view of the picture, the signs and the roster do this canvas's job.
-    <canvas
-      id="band"
-      width={@canvas_width}
-      height={@canvas_height}
-      role="presentation"
-      class.pointing={@hovered is not none}
-      on.pointermove={@pointer = in_picture(event)}
-      on.pointerleave={@pointer = none}
-      on.click={if marcher_at(in_picture(event)) is some(who) { plume.toggle(who) }}
-    ></canvas>
-    <h2 class="scoreboard" class.wordy={@title.char_count() > 80} aria-live="polite">
-      <span>{@title}</span>
-    </h2>
-    <FieldSigns/>
-    if plume.wearer is some(who) { <NameTag who={who} is_plumed={true}/> }
-    if @hovered is some(who) and who != plume.wearer { <NameTag who={who} is_plumed={false}/> }
+  <div class="stage-and-key">
+    <div class="stage">
+      <canvas id="stadium" width={@canvas_width} height={@canvas_height} aria-hidden="true"></canvas>
+      // Without a pointer or a view of the picture, the signs and the roster do this canvas's job.
+      <canvas
+        id="band"
+        width={@canvas_width}
+        height={@canvas_height}
+        role="presentation"
+        class.pointing={@hovered is not none}
+        on.pointermove={@pointer = in_picture(event)}
+        on.pointerleave={@pointer = none}
+        on.click={if marcher_at(in_picture(event)) is some(who) { plume.toggle(who) }}
+      ></canvas>
+      <h2 class="scoreboard" class.wordy={@title.char_count() > 80} aria-live="polite">
+        <span>{@title}</span>
+      </h2>
+      <FieldSigns/>
+      if plume.wearer is some(who) { <NameTag who={who} is_plumed={true}/> }
+      if @hovered is some(who) and who != plume.wearer { <NameTag who={who} is_plumed={false}/> }
+    </div>
+    <SignKey/>
   </div>
 }
 
