@@ -180,3 +180,10 @@ test "nor do they once the window shrinks to a phone's" {
   expect answers(tab) == journeys and not tab.overflows_horizontally(css("html"))
   expect_clear_signs(tab)
 }
+
+test "a count doesn't run on from an answer that ends in a number" {
+  tab = open_page()
+  paste_survey(tab, "Score\n0 to under 50\n")
+  tab.click("Ring")
+  expect helpers.signs(tab) == "0 to under 50: 1 · 100%"
+}
