@@ -104,6 +104,24 @@ fn expect_every_answer(tab: BrowserTab, asked: Survey, shown: Chart) {
   letters = tab.texts(css(".sign .letter"))
   expect Set.of(letters).size == letters.size
   expect_clear_signs(tab)
+  expect_counts_apart(tab)
+}
+
+// A count has a panel that fills one end of its sign, and is spoken after a colon.
+fn expect_counts_apart(tab: BrowserTab) {
+  (panels, names) = (boxes(tab, ".figures"), boxes(tab, ".sign :is(.answer, .letter)"))
+  for i, sign in boxes(tab, ".sign:not(.cell)") {
+    corner = BoundingBox {
+      x: sign.x + sign.width,
+      y: sign.y + sign.height,
+      width: 0.0,
+      height: 0.0,
+    }
+
+    expect holds(sign, panels[i]) and holds(panels[i], corner) and not panels[i].overlaps(names[i])
+  }
+
+  expect tab.texts(css(".sign:not(.cell)")).all(text => text.contains(": "))
 }
 
 fn expect_no_spot_covered(tab: BrowserTab, asked: Survey, shown: Chart) {
