@@ -24,8 +24,8 @@ const scales: List<List<Text>> = [
 const number_bytes = ascii_set("-.,0123456789")
 
 // Returns each different answer once. If most are on a familiar scale they go in its order, and
-// those that start with a number or a time go by that. The rest go from most to least popular, and then
-// blank. `in_range` has the range, if any, that each of `given` stands for.
+// those that start with a number or a time go by that. The rest go from most to least popular, and
+// then blank. `in_range` has the range, if any, that each of `given` stands for.
 pub fn arrange(given: [Answer], in_range: [Range?]) -> List<Answer> {
   var counts = Map<Text, Int>()
   for each in given {

@@ -15,11 +15,11 @@ pub fn kind_of(heading: Str, cells: [Text]) -> Kind {
 
 table kind_by_heading(heading: Str, has_question_mark: Bool) -> Kind {
   "name" or "names" or "first name" or "full name" or "nickname" | _ => :name
-  "student name" | _ => :name
-  "student" or "pupil" or "respondent" | false => :name
-  "id" or "timestamp" or "email" or "e-mail" or "email address" | _ => :personal
-  "last name" or "family name" or "surname" | _ => :personal
-  _ | _ => :question
+  "student name"                            | _                      => :name
+  "student" or "pupil" or "respondent"      | false                  => :name
+  "id" or "timestamp" or "email" or "e-mail" or "email address" | _  => :personal
+  "last name" or "family name" or "surname" | _                      => :personal
+  _                                         | _                      => :question
 }
 
 // "What's your name?" becomes "name".

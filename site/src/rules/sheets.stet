@@ -114,7 +114,10 @@ fn without_quoted_separators(text: Str) -> Text {
   var plain = "", rest = text
   while rest.bytes.find_in(cell_ends) is some(next_end) {
     end = end_of_quoted_cell(rest) else next_end
-    for char in rest[..end].chars { plain.push_char(if char is ',' | ';' | '|' | '\t' { ' ' } else { char }) }
+    for char in rest[..end].chars {
+      plain.push_char(if char is ',' | ';' | '|' | '\t' { ' ' } else { char })
+    }
+
     plain.add(rest[end..=end])
     rest = rest[end + 1..]
   }

@@ -64,7 +64,12 @@ pub view Stage() {
 
   <div class="stage-and-key">
     <div class="stage">
-      <canvas id="stadium" width={@canvas_width} height={@canvas_height} aria-hidden="true"></canvas>
+      <canvas
+        id="stadium"
+        width={@canvas_width}
+        height={@canvas_height}
+        aria-hidden="true"
+      ></canvas>
       // Without a pointer or a view of the picture, the signs and the roster do this canvas's job.
       <canvas
         id="band"
