@@ -22,12 +22,12 @@ test "the band marches into the first chart by itself, and its first bar is red"
 test "the signs give each answer's count and share, with blanks last" {
   tab = open_page()
   expect scoreboard(tab) == "Which pet is the best?"
-  pets = "Dog 23 · 32%, Cat 20 · 28%, Axolotl 12 · 17%, Rabbit 8 · 11%, Goldfish 7 · 10%"
-  expect signs(tab) == "{pets}, (blank) 2 · 3%"
+  pets = "Dog: 23 · 32%, Cat: 20 · 28%, Axolotl: 12 · 17%, Rabbit: 8 · 11%, Goldfish: 7 · 10%"
+  expect signs(tab) == "{pets}, (blank): 2 · 3%"
   tab.click("Ring")
-  expect signs(tab) == "{pets}, (blank) 2 · 3%"
+  expect signs(tab) == "{pets}, (blank): 2 · 3%"
   tab.type("Question", "Early bird or night owl?")
-  expect signs(tab) == "Night owl 49 · 68%, Early bird 23 · 32%"
+  expect signs(tab) == "Night owl: 49 · 68%, Early bird: 23 · 32%"
   expect tab.attribute("Ring", "aria-pressed") == "true" and acts(tab)[0] == scoreboard(tab)
 }
 
@@ -47,7 +47,7 @@ test "crossing a question with itself turns the table around instead" {
   expect scoreboard(tab) == "Do you eat breakfast? × Early bird or night owl?"
   expect cells(tab) == "26 3 16 7 5 13 2 0"
   expect signs(tab)
-    .ends_with("Always 18 · 25%, (blank) 2 · 3%, Night owl 49 · 68%, Early bird 23 · 32%")
+    .ends_with("Always: 18 · 25%, (blank): 2 · 3%, Night owl: 49 · 68%, Early bird: 23 · 32%")
 }
 
 test "every chart can be removed, and one added again" {

@@ -10,7 +10,12 @@ pub fn open_page() -> BrowserTab {
 }
 
 pub fn scoreboard(tab: BrowserTab) -> Text { tab.texts(css(".scoreboard")).join("") }
-pub fn signs(tab: BrowserTab) -> Text { tab.texts(css(".sign:not(.cell)")).join(", ") }
+
+// The colon is an element of its own, so `texts` puts a space before it.
+pub fn signs(tab: BrowserTab) -> Text {
+  tab.texts(css(".sign:not(.cell)")).join(", ").replace(" : ", ": ")
+}
+
 pub fn cells(tab: BrowserTab) -> Text { tab.texts(css(".cell b")).join(" ") }
 pub fn acts(tab: BrowserTab) -> List<Text> { tab.texts(css(".act .go")) }
 

@@ -15,7 +15,7 @@ test "a pasted survey is previewed, and then takes the field" {
   expect tab.texts(css(".preview li")) == ["Fruit Mango · Apple · (blank)", "Hand Right · Left"]
   tab.click("Take the field")
   expect acts(tab) == ["Fruit", "Hand", "Fruit × Hand"] and tab.is_visible("Play the show")
-  expect signs(tab) == "Mango 2 · 50%, Apple 1 · 25%, (blank) 1 · 25%"
+  expect signs(tab) == "Mango: 2 · 50%, Apple: 1 · 25%, (blank): 1 · 25%"
   choose_act(tab, 3)
   expect cells(tab) == "1 1 1 0 1 0"
 }
@@ -80,7 +80,7 @@ test "correcting an answer keeps the charts that were chosen" {
   tab.click("Remove Hand")
   paste_survey(tab, fruit_survey.replace("Apple", "Mango"))
   expect acts(tab) == ["Fruit", "Fruit × Hand"]
-  expect signs(tab) == "Mango 3 · 75%, (blank) 1 · 25%"
+  expect signs(tab) == "Mango: 3 · 75%, (blank): 1 · 25%"
 }
 
 test "so does correcting a question's wording" {
@@ -102,5 +102,5 @@ test "a file can be opened if it's text, and a lone question can't be crossed" {
   expect tab.texts(css(".preview .warning"))
     == ["“Timestamp” is left out, since it isn't a question."]
   tab.click("Take the field")
-  expect signs(tab) == "Fig 1 · 100%" and tab.is_disabled("Crossed table")
+  expect signs(tab) == "Fig: 1 · 100%" and tab.is_disabled("Crossed table")
 }

@@ -17,26 +17,38 @@
   position: absolute;
   display: flex;
   align-items: center;
-  gap: 0 0.5em;
   width: max-content;
   margin: 0;
-  padding: 0.22em 0.55em;
+  padding: 0;
   border-radius: 0.35em;
   background: #fbf8ef;
   color: #10162f;
   box-shadow: 0 0.15em 0.4em #0006;
 }
 
-.crowded .sign { padding-block: 0; }
+.sign :is(.answer, .letter) { margin: 0.14em 0.4em; }
+.crowded .sign :is(.answer, .letter) { margin-block: 0; }
 
 /* This is the room for an answer. One that spills out of it goes in the key. */
-.answer { min-width: 0; max-width: 100%; max-height: 2lh; font-weight: 700; }
+.answer { min-width: 0; max-height: 2lh; font-weight: 700; }
 .words { overflow-wrap: anywhere; }
 .letter { min-width: 1.1em; font-weight: 700; text-align: center; }
 
 .cell { padding: 0 0.1em; background: none; box-shadow: none; color: #fff; }
 
-.figures { white-space: nowrap; }
+/* The count has a dark panel, with a rim of the sign's color. */
+.figures {
+  align-self: stretch;
+  align-content: center;
+  padding: 0 0.32em;
+  border: 0.08em solid transparent;
+  border-radius: inherit;
+  background: #10162f padding-box;
+  color: #fff;
+  white-space: nowrap;
+}
+
+.crowded .figures { border-block-width: 0; }
 
 .hangs-below, .hangs-far_below { flex-direction: column; text-align: center; translate: -50% 0.5em; }
 .hangs-far_below { translate: -50% 4.3em; }

@@ -64,10 +64,11 @@ view FieldSign(sign: Sign, letter: Text?) {
       <span class="sr-only">"{sign.label} "</span> <b>{sign.count}</b>
     } else {
       if letter is some(short) {
-        <span class="letter">"{short} "</span>
+        <span class="letter">{short}</span>
       } else {
-        <span class="answer"><span class="words">"{sign.label} "</span></span>
+        <span class="answer"><span class="words">{sign.label}</span></span>
       }
+      <span class="sr-only">": "</span>
       <span class="figures"><b>{sign.count}</b> " · {sign.percent}"</span>
     }
   </li>
