@@ -76,12 +76,13 @@ const prose = "I usually walk to school with my friends and "
 
 // Each answer is `filler`, over and over, until a last character that tells it from the others.
 // Most people give the first answer, which crowds the other signs to one side of the ring.
-fn survey_of(lengths: [Int], filler: Str, has_blank: Bool) -> Text {
+fn survey_of(lengths: [Int], filler: Str, has_blank: Bool, people: Int = 60) -> Text {
   written = List.filled_by(
     lengths.size,
     i => "{unicode.first_graphemes(filler.repeat(lengths[i]), lengths[i] - 1)}{i.hex(1)}",
   )
-  rows = List.filled_by(60, i => "{written.get(i) else written[0]}\t{written[i % written.size]}\n")
+  rows =
+    List.filled_by(people, i => "{written.get(i) else written[0]}\t{written[i % written.size]}\n")
   "Lopsided\tEven\n{rows.join("")}{if has_blank { "\t" } else { "" }}"
 }
 
@@ -137,16 +138,15 @@ fn expect_no_spot_covered(tab: BrowserTab, asked: Survey, shown: Chart) {
   }
 }
 
-// Nobody has to scroll to read the key, and its text isn't tiny.
-fn expect_key_in_sight(tab: BrowserTab, width: Int, height: Int) {
+// Nobody has to scroll to read the nth key, and its text isn't tiny.
+fn expect_key_in_sight(tab: BrowserTab, nth: Int, width: Int, height: Int) {
   screen = BoundingBox { x: 0.0, y: 0.0, width: F64(width), height: F64(height) }
-  for key in boxes(tab, ".key") {
-    expect holds(screen, key) and not key.overlaps(tab.bounding_box(css("#band")))
-    entries = boxes(tab, ".key .words")
-    for i, words in entries {
-      expect holds(key, words) and words.height >= 13.0
-      expect not entries[..i].any(other => other.overlaps(words))
-    }
+  key = tab.bounding_box(css(".key:nth-of-type({nth})"))
+  expect holds(screen, key) and not key.overlaps(tab.bounding_box(css("#band")))
+  entries = boxes(tab, ".key:nth-of-type({nth}) .words")
+  for i, words in entries {
+    expect holds(key, words) and words.height >= 13.0
+    expect not entries[..i].any(other => other.overlaps(words))
   }
 }
 
@@ -156,7 +156,7 @@ fn expect_readable(pasted: Str, width: Int, height: Int) {
   look_at_each(tab, pasted, (asked, shown) => {
     expect_every_answer(tab, asked, shown)
     expect_no_spot_covered(tab, asked, shown)
-    expect_key_in_sight(tab, width, height)
+    for nth in 1..=tab.count(css(".key")) { expect_key_in_sight(tab, nth, width, height) }
   })
 }
 
@@ -177,6 +177,29 @@ test "so can they in a window of another shape" {
   set_time_limit(3m)
   (width, height) = each((1920, 800), (1280, 1400), (2560, 1440))
   expect_readable(survey_of(List.filled(8, 60), "W", false), width, height)
+}
+
+test "so can they when they're crossed with a question that's past those limits" {
+  set_time_limit(3m)
+  rows = List.filled_by(16, i => "{prose.repeat(5)}{i}\t{"W".repeat(59)}{i % 8}")
+  tab = open_page()
+  paste_survey(tab, "Essay\tSentence\n{rows.join("\n")}")
+  tab.click("Crossed table")
+  expect_key_in_sight(tab, 2, 1280, 800)
+  tab.type("Question", "Sentence")
+  expect_key_in_sight(tab, 1, 1280, 800)
+}
+
+test "a letter has its sign's color in the key, and both go when the answers fit" {
+  set_time_limit(3m)
+  tab = open_journeys()
+  tab.click("Crossed table")
+  for selector in [".sign:nth-child(2)", ".key li:nth-child(2) .letter"] {
+    expect tab.attribute(css(selector), "style")?.contains("rgb(255, 207, 64)") == true
+  }
+
+  tab.click("Next chart")
+  expect tab.texts(css(".sign .words")) == years and tab.count(css(".key, .letter")) == 0
 }
 
 test "past those limits, no two signs read the same" {

@@ -70,10 +70,8 @@
   display: grid;
   grid-template-columns: repeat(auto-fit, minmax(max(40%, 16em), 1fr));
   gap: 0.25em 1em;
-  max-height: calc(0.62 * var(--stage-room));
   margin: 0;
   padding: 0.5em 0.7em;
-  overflow-y: auto;
   border-radius: 12px;
   background: var(--card);
   font-size: max(1.7cqw, 13px);
@@ -81,7 +79,8 @@
   animation: appear 0.6s;
 }
 
-.key.long { font-size: max(1.2cqw, 13px); }
+.key:is(.long, .scrolls) { font-size: max(1.2cqw, 13px); }
+.key.scrolls { max-height: calc(0.28 * var(--stage-room)); overflow-y: auto; }
 .key li { display: flex; align-items: baseline; gap: 0.5em; margin: 0; }
 
 .key .letter {

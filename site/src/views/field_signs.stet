@@ -1,11 +1,16 @@
 // The signs that name each group. They're elements over the canvas, so that their text can wrap and
 // a screen reader can read them.
 import browser
+import unicode
 import ../director
 import ../drawing/camera
 import ../drawing/signs { Sign }
 import ../presenting
 import ../rules/lettering
+
+// A key that has up to this many answers, of up to this many characters, never has to be scrolled.
+const most_in_sight = 8
+const longest_in_sight = 60
 
 live shown = signs.for_scene(director.walk.scene, director.asked)
 
@@ -74,15 +79,35 @@ view FieldSign(sign: Sign, letter: Text?) {
   </li>
 }
 
-// Gives the whole answer for each sign that has a letter.
-pub view SignKey() {
-  if not @too_long.is_empty() {
-    <ul class="key" class.long={@too_long.size > 8} aria-label="Key to the signs">
-      for i, sign in @shown key i {
-        letter = @letters[i] else continue
+data Entry { key letter: Text, sign: Sign }
+
+// Each question has a key of its own, so that the other's can't push its answers out of sight.
+pub view SignKeys() {
+  live entries = List
+    .filled_by(@shown.size, i => i)
+    .filter_map(i => some(Entry { letter: try @letters[i], sign: @shown[i] }))
+
+  <SignKey entries={@entries.filter(entry => entry.sign.post.subject is :answer(_))}/>
+  <SignKey entries={@entries.filter(entry => entry.sign.post.subject is :crossed_answer(_))}/>
+}
+
+view SignKey(entries: [Entry]) {
+  live may_scroll = entries.size > most_in_sight
+    or entries.any(entry => unicode.grapheme_count(entry.sign.label) > longest_in_sight)
+
+  if not entries.is_empty() {
+    <ul
+      class="key"
+      class.long={@too_long.size > most_in_sight}
+      class.scrolls={@may_scroll}
+      aria-label="Key to the signs"
+    >
+      for entry in entries {
         <li>
-          <span class="letter" style.background-color={sign.color?.css()}>"{letter} "</span>
-          <span class="words">{sign.label}</span>
+          <span class="letter" style.background-color={entry.sign.color?.css()}>
+            {entry.letter}
+          </span>
+          <span class="words">{entry.sign.label}</span>
         </li>
       }
     </ul>

@@ -1,7 +1,7 @@
 // The stadium, and all that's shown on it.
 import browser
 import ./distance_panel
-import ./field_signs { FieldSigns, SignKey }
+import ./field_signs { FieldSigns, SignKeys }
 import ../director
 import ../drawing/band
 import ../drawing/camera
@@ -88,7 +88,7 @@ pub view Stage() {
       if plume.wearer is some(who) { <NameTag who={who} is_plumed={true}/> }
       if @hovered is some(who) and who != plume.wearer { <NameTag who={who} is_plumed={false}/> }
     </div>
-    <SignKey/>
+    <SignKeys/>
   </div>
 }
 
