@@ -179,6 +179,12 @@ test "so can they in a window of another shape" {
   expect_readable(survey_of(List.filled(8, 60), "W", false), width, height)
 }
 
+test "so can they with the smallest band or the largest" {
+  set_time_limit(5m)
+  (lengths, people) = each((List.filled(5, 50), 5), (List.filled(4, 40), 599))
+  expect_readable(survey_of(lengths, prose, people > 5, people), 1280, 800)
+}
+
 test "so can they when they're crossed with a question that's past those limits" {
   set_time_limit(3m)
   rows = List.filled_by(16, i => "{prose.repeat(5)}{i}\t{"W".repeat(59)}{i % 8}")
