@@ -7,17 +7,18 @@ const front_edge = 190.0
 const table_depth = 1680.0
 
 // A cell's count stands at its right, unless the cells are too small to have room for it.
-const count_width = 110.0
+const digit_width = 55.0
 
-data Table { rows: Int, columns: Int }
+data Table { rows: Int, columns: Int, fullest: Int }
 
 fn Table.cell_width(self) -> F64 { table_width / F64(@columns) }
 fn Table.cell_depth(self) -> F64 { table_depth / F64(@rows) }
 fn Table.gutter(self) -> F64 { min(30.0, 0.1 * min(@cell_width(), @cell_depth())) }
-fn Table.shows_counts(self) -> Bool { @cell_width() >= 3.0 * count_width }
+fn Table.shows_counts(self) -> Bool { @cell_width() >= 6.0 * digit_width }
 
 fn Table.margin(self) -> F64 {
-  if @shows_counts() { count_width } else { 0.0 }
+  digits = if @fullest < 100 { 2.0 } else { 3.0 }
+  if @shows_counts() { digits * digit_width } else { 0.0 }
 }
 
 // The middle of a cell's front edge. Cells are numbered in reading order, from the far left.
@@ -31,9 +32,9 @@ fn Table.front(self, cell: Int) -> Place {
 pub fn lay_out(counts: [Size], columns: Size) -> Layout {
   claim result.fits(counts)
 
-  cells = Table { rows: counts.size / columns, columns }
+  cells = Table { rows: counts.size / columns, columns, fullest: counts.max() else 0 }
   (width, depth) = (cells.cell_width() - cells.gutter(), cells.cell_depth() - cells.gutter())
-  grid = Grid.fitting(counts.max() else 0, width - cells.margin(), 0.92 * depth)
+  grid = Grid.fitting(cells.fullest, width - cells.margin(), 0.92 * depth)
   plots = List.filled_by(counts.size, cell => {
     front = cells.front(cell)
     spots = grid.spots(counts[cell], Place { ..front, x: front.x - cells.margin() / 2.0 })
