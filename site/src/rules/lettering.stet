@@ -21,6 +21,14 @@ pub fn assign(labels: [Text], too_long: [Size]) -> List<Text?> {
   taken = labels.map(label => wording(label))
   var letters = List<Text?>(), next = 0
   for i in 0..labels.size {
+    invariant every a in 0..letters.size {
+      if letters[a] is some(letter) {
+        wording(letter) returns _
+          and not taken.has(wording(letter))
+          and every b in 0..a { letters[b] != letter }
+      }
+    }
+
     if not too_long.has(i) {
       letters.push(none)
       continue
