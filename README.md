@@ -5,14 +5,6 @@ Paste a class survey, and each person who answered becomes a marcher in a band, 
     stet run --watch    # serves it at http://127.0.0.1:8080
     stet release        # writes the site to site/dist
 
-## Questions for the owner
-
-The spec leaves these open. Each says what the page does today.
-
-- **Should long answers have a legend?** A sign is cut short to fit, so two can both read "I usually walk to…". The roster has the whole answer.
-- **Should a draft outlast a reload?** Nothing is stored until **Take the field**.
-- **Should a second tab be able to edit a show that's playing?** A change there stops it, and sends it back to its first chart.
-
 ## Using it
 
 1. **Paste your survey** from a spreadsheet, or open a CSV file. The first row has the questions, and each other row is a person. Until then, a made-up example is on the field.
@@ -22,7 +14,7 @@ The spec leaves these open. Each says what the page does today.
 
 If you edit the survey, your charts follow their questions, and a new question gets a chart at the end. A question is known by its title, or else by its answers, so don't change both at once. The plume follows its wearer's name. If they have no name, or share one, it stays on only while their row is unchanged and in the same place. It comes off when you leave the example or go back to it.
 
-The survey and its charts are kept in this browser until you choose **Forget it**, and are sent nowhere. If a saved survey can no longer be read, the example shows, and the text waits under **Paste your survey**. Anyone who's watching can see a named person's answers, so leave out the Name column if they're private.
+A draft isn't stored. After **Take the field**, the survey and its charts are kept in this browser until you choose **Forget it**, and are sent nowhere. A change in a second tab stops the show, and sends it back to its first chart. If a saved survey can no longer be read, the example shows, and the text waits under **Paste your survey**. Anyone who's watching can see a named person's answers, so leave out the Name column if they're private.
 
 ## How a survey is read
 
@@ -34,9 +26,15 @@ The survey and its charts are kept in this browser until you choose **Forget it*
 - Answers that start with a time, such as 7:15, go by hour and then by minute. The page doesn't guess at a.m., p.m. or midnight, so 0:30 and 1:00 pm both come before 11:00 am.
 - A first line of just `sep=;` or `sep=,` gives the separator. Otherwise the page guesses how the text is split, and the form doesn't ask. A tab inside a quoted CSV heading is part of the heading. A title above the questions is taken for them.
 - A lone column is taken for two if its heading and at least half of its answers have a comma. Put the heading in quotation marks to keep it whole.
-- If every line has the same number of tabs, as copied cells do, a ditto mark or another stray quote can't join two cells. Otherwise lines between quotation marks are one cell. The preview warns of those, in case they're really several people.
+- If every line has the same number of tabs, as copied cells do, and any of them is outside quotes, a ditto mark or another stray quote can't join two cells. Otherwise lines between quotation marks are one cell. The preview warns of those, in case they're really several people.
 - A row of empty cells is a person who left everything blank. An empty line is skipped, unless there's only one column.
 - The field has room for 600 people, and for 16 answers to a question, plus its blanks. A question with more is left out, and the preview says so. With hundreds in one group, planning a move can take a second or two.
+
+## The signs
+
+- A sign has its answer, and then its count and share on a dark panel.
+- No answer is cut short. If one doesn't fit, its sign has a letter instead, and a key under the field gives the whole answer beside that letter, in the sign's color. Letters are given afresh for each chart.
+- The field shrinks if the key needs the room. In a window of 1280 by 800 or more, a question with up to eight answers of up to 60 characters can be read without scrolling, and no sign or key covers a marcher's final spot or another sign. Past those limits, the key may scroll.
 
 ## The rules that it keeps
 
@@ -46,8 +44,8 @@ The table follows a person from the pasted text to the canvas. Its files are in 
 |-|-|-|
 | sheets | Each CSV record below the headings is exactly one sheet, in order, with its own cells. Only an empty line among several columns is skipped. | Turning the pasted text into strict CSV first: its line endings and invisible characters, guessing its separator and mending its quotes. |
 | survey | Each sheet is exactly one respondent, who has the name from that row, or else its number. A question has one column's heading and that column's cells. | Choosing the Name column, which columns to leave out, and saying so in the preview. |
-| answer, question | The blanks are everyone whose cell was empty, and nobody else. People who wrote alike have the same answer, and it's alike to what they wrote. Only a range joins people who wrote differently. | What makes two cells alike: reading a number, and ignoring case, spacing and style. Choosing the commonest spelling. |
-| ranges | In a column with ranges, a number's answer is instead a range that holds it. Everyone whose number is in that range gets it too. | Writing a range's name, and choosing when to have ranges and how wide. |
+| answer, question | The blanks are everyone whose cell was empty, and nobody else. People who wrote alike have the same answer, and it's alike to what they wrote. Only a range joins people who wrote differently. | What makes two cells alike: reading a number, and ignoring case, spacing and style. Choosing the commonest spelling, and the order of the answers. |
+| ranges, far_off | In a column with ranges, a number's answer is instead a range that holds it, which may be open at one end. No other of the column's ranges holds it. | Writing a range's name. Choosing when to have ranges, which numbers are far off, and how wide the ranges are. |
 | scene | Each respondent is exactly one marcher, who's sent to a spot in the group for their answer, or for both answers in a crossed table. People with the same answer are never split up. No two share a final spot, though they may pass through each other on the way. | That a group's sign has its answer and its count. |
 | routes | Swapping two destinations within a group never shortens the total march. Each route is a straight line, rounded down to a thousandth of an inch, so by exact lengths a swap may save under two thousandths. | That the total is the shortest possible, which is compared with every seating of a small band. |
 | floor | Each group's spots are exactly where the chart's formation put them, provided that it asks for no spot twice. | That no formation does ask twice. That spots have elbow room and lie on their own paint, by their own sign. That a bar's or a slice's area on the grass is true to its count, though perspective makes the far side look smaller. |
@@ -55,6 +53,7 @@ The table follows a person from the pasted text to the canvas. Its files are in 
 | performance | After any use of the controls, the scene on the field is the current chart, of the current survey. | That each button and key asks for the right change, and that the survey which was pasted or saved is the one that takes the field. |
 | performance, survey | Going to, adding, changing, removing or moving a chart leaves the plume on the same person. In an edited survey it stays only on someone with the wearer's own name, or with the same row in the same place. | That a click or the roster picks the person who was meant, and that the plume, tag and trail are drawn on them. |
 | performance, saved, show | A control only takes a chart out of the show if it's the one that's removed or changed. A saved survey that can be read comes back with each saved chart that suits it. In an edited survey, a chart is kept if its questions are found, and are still different questions. A question is only found as one with its title or its answers. | The order of the charts. That a question which is still there is found. Writing to storage, and erasing it. |
+| lettering | Of a chart's signs, just those whose answers were found too long get a letter. No two get the same one, and no letter reads like one of the chart's answers. | Finding which are too long, which the browser measures. Showing each letter on its sign and in the key. That all of it fits, and covers nothing. |
 | band | There's one figure for each marcher, with its feet at the camera's view of that marcher's place. | The camera, and painting each figure in its group's color. |
 
 The compiler also checks that `put_plume_on` is only reached by choosing a wearer or reading a survey (app.stet).
