@@ -8,31 +8,49 @@ Paste a class survey, and each person who answered becomes a marcher in a band, 
 ## Using it
 
 1. **Paste your survey** from a spreadsheet, or open a CSV file. The first row has the questions, and each other row is a person. Until then, a made-up example is on the field.
-2. **Arrange the show.** Choose each chart's question and shape, and drag the charts into order.
-3. **Click a marcher,** or find one by name, to put a plume on them and follow them through the show.
-4. **Present** it on the whole screen. The arrow keys or a presenter's remote step through the charts, P plays them all, D turns on the drums, and F fills the screen.
+2. **Regroup** a question whose answers need tidying, from the form's preview or from beside its chart.
+3. **Arrange the show.** Choose each chart's question and shape, and drag the charts into order.
+4. **Click a marcher,** or find one by name, to put a plume on them and follow them through the show.
+5. **Present** it on the whole screen. The arrow keys or a presenter's remote step through the charts, P plays them all, D turns on the drums, and F fills the screen.
 
-If you edit the survey, your charts follow their questions, and a new question gets a chart at the end. A question is known by its title, or else by its answers, so don't change both at once. The plume follows its wearer's name. If they have no name, or share one, it stays on only while their row is unchanged and in the same place. It comes off when you leave the example or go back to it.
+If you edit the survey, your charts and regrouping follow their questions, and a new question gets a chart at the end. A question is known by its title, or else by its answers, so don't change both at once. The plume follows its wearer's name. If they have no name, or share one, it stays on only while their row is unchanged and in the same place. It comes off when you leave the example or go back to it.
 
-A draft isn't stored. After **Take the field**, the survey and its charts are kept in this browser until you choose **Forget it**, and are sent nowhere. A change in a second tab stops the show, and sends it back to its first chart. If a saved survey can no longer be read, the example shows, and the text waits under **Paste your survey**. Anyone who's watching can see a named person's answers, so leave out the Name column if they're private.
+A draft isn't stored. After **Take the field**, the survey, its regrouping and its charts are kept in this browser until you choose **Forget it**, and are sent nowhere. A change in a second tab stops the show, and sends it back to its first chart. If a saved survey can no longer be read, the example shows, and the text waits under **Paste your survey**. Anyone who's watching can see a named person's answers, so leave out the Name column if they're private.
 
 ## How a survey is read
 
 - A column called Name, or the like, names the marchers. So do Student, Pupil and Respondent, unless they have a question mark, which makes them questions. A column that's mostly emails or timestamps isn't charted, and nor is one called ID, Surname or the like. The preview lists all that will be.
 - Answers are the same if they differ only in case, in the amount of space between words, or in the style of an apostrophe or an emoji. 150cm and 150 cm are different. A cell with several ticked choices is one answer.
 - 7.5, 7.50 and 7,5 are the same number, and so are 1,000 and 1000. **1,625 is always 1625,** even among heights in meters, and 1.000 is one. 7E1, 0,625 and 1234,567 are read as words, and so is a billion or more.
-- More than 12 different numbers are gathered into up to eight equally wide ranges. They're ranges of whole numbers if all of the column's numbers are whole. A range that nobody is in isn't drawn.
+- More than 12 different numbers are gathered into up to eight equally wide ranges. They're ranges of whole numbers if all of the column's numbers are whole. A range of one whole number is named "3". A range that nobody is in isn't drawn.
 - Far-off numbers don't widen the ranges. With n people's numbers, and k as n/4 rounded up, take the kth smallest and the kth largest. A number is far off if it's beyond them by more than three times their difference, unless they're equal. The ranges cover the other numbers, and what's outside them goes in a group such as "Under 140" just before them, or "170 or more" just after.
 - Answers that start with a time, such as 7:15, go by hour and then by minute. The page doesn't guess at a.m., p.m. or midnight, so 0:30 and 1:00 pm both come before 11:00 am.
+- A group called Other comes last before the blanks, unless you move it.
 - A first line of just `sep=;` or `sep=,` gives the separator. Otherwise the page guesses how the text is split, and the form doesn't ask. A tab inside a quoted CSV heading is part of the heading. A title above the questions is taken for them.
 - A lone column is taken for two if its heading and at least half of its answers have a comma. Put the heading in quotation marks to keep it whole.
 - If every line has the same number of tabs, as copied cells do, and any of them is outside quotes, a ditto mark or another stray quote can't join two cells. Otherwise lines between quotation marks are one cell. The preview warns of those, in case they're really several people.
 - A row of empty cells is a person who left everything blank. An empty line is skipped, unless there's only one column.
-- The field has room for 600 people, and for 16 answers to a question, plus its blanks. A question with more is left out, and the preview says so. With hundreds in one group, planning a move can take a second or two.
+- The field has room for 600 people, and for 16 groups in a question, plus its blanks. A question with more is left out until it's regrouped, and the preview says so. With hundreds in one group, planning a move can take a second or two.
+
+## Regrouping
+
+Regrouping never changes the pasted text, another question's groups, or who wears the plume. The blanks are always just those who wrote nothing, and stand last. A refusal says why, and changes nothing.
+
+- **Count as** joins or renames the answers or groups that you choose, and covers everyone who wrote alike. The column is then read as though they had written your text, which can't be empty or "(blank)". It's applied once, to what was written, so it never chains.
+- **Drop a unit** counts each answer that now counts as a number with that unit before or after it as the number. Case and spaces don't matter, except that a space can't be inside the number. It's refused if no answer has the unit.
+- **Keep the largest** keeps 1 to 15 groups of a question without ranges, besides Other and the blanks, and counts the rest as "Other". Ties go to the group that's listed earlier. This and Drop a unit only fill in Count as, so they don't cover new answers that arrive later.
+- **Own ranges** takes up to 15 rising numbers, separated by spaces, which cut the column's numbers however few they are. `150 160` makes "Under 150", "150 to 159" and "160 or more". The middle one is "150 to under 160" unless all the numbers and cuts are whole. Like the automatic ranges, a cut goes to six decimal places. No cuts means automatic again.
+- **Order** is by dragging, or by Space and the arrow keys on a group's handle, and every shape follows it. A group that's renamed whole keeps its place, and new groups follow the placed ones. Whole groups that are joined under a new name take the first one's place, unless that name is Other.
+- **Undo** takes back one answer's Count as. **Reset** gives exactly the groups of a fresh paste.
+
+Regrouping belongs to the draft until **Take the field**. If the text is unchanged, the show then stays on its chart, or goes to its first if that one is gone, and the band marches from where it stands. A question that comes to fit is charted at the show's end. One that stops fitting loses its charts, which the preview warns of, but keeps its regrouping.
+
+The page says which group the plumed person is in. If their answer is counted as something else, it also says what they wrote, but never while presenting.
 
 ## The signs
 
 - A sign has its answer, and then its count and share on a dark panel.
+- In a ring, a line ties each sign to its slice.
 - No answer is cut short. If one doesn't fit, its sign has a letter instead, and a key under the field gives the whole answer beside that letter, in the sign's color. Letters are given afresh for each chart.
 - The field shrinks if the key needs the room. In a window of 1280 by 800 or more, a question with up to eight answers of up to 60 characters can be read without scrolling, and no sign or key covers a marcher's final spot or another sign. Past those limits, the key may scroll.
 
