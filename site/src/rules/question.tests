@@ -46,6 +46,11 @@ test "a far-off fraction still makes the ranges fractional" {
   expect heights_and(["9999", "1.52"]) == "Under 140=1 {full} 165 to under 170=3 170 or more=1"
 }
 
+test "a range of one whole number is named by that number" {
+  far = List.filled_by(11, i => "{100 + i}")
+  expect tally(List.filled(20, "3") + List.filled(20, "4") + far) == "3=20 4=20 5 or more=11"
+}
+
 // The groups for whole numbers, worked out the slow way from README.md.
 fn modeled_tally(numbers: [Int]) -> Text {
   k = (numbers.size + 3) / 4
@@ -62,7 +67,7 @@ fn modeled_tally(numbers: [Int]) -> Text {
   var groups = Map<Text, Int>()
   for number in numbers.sorted() {
     start = number - number.floor_mod(width)
-    var name = "{start} to {start + width - 1}"
+    var name = if width == 1 { "{start}" } else { "{start} to {start + width - 1}" }
     if number < bottom { name = "Under {bottom}" }
     if number >= top { name = "{top} or more" }
     groups.get_or_insert(name, 0) += 1

@@ -59,9 +59,9 @@ fn without_last_zeros(take digits: Text) -> Text {
   digits
 }
 
-// A range of whole numbers is named by its first and last, as in "10 to 19". Any other is named by
-// its two ends, as in "1.5 to under 1.6". Far-off numbers share one with an open end. All the
-// numbers are in a Number's units.
+// A range of whole numbers is named by its first and last, as in "10 to 19", or by its only one.
+// Any other is named by its two ends, as in "1.5 to under 1.6". Far-off numbers share one with an
+// open end. All the numbers are in a Number's units.
 pub type Range =
   | whole(first: Int, last: Int)
   | up_to(low: Int, under: Int)
@@ -70,6 +70,7 @@ pub type Range =
 
 pub fn Range.name(self) -> Text {
   match self {
+    :whole(first, last) if first == last => plain(first)
     :whole(first, last) => "{plain(first)} to {plain(last)}"
     :up_to(low, under) => "{plain(low)} to under {plain(under)}"
     :below(under) => "Under {plain(under)}"
