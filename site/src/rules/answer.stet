@@ -12,6 +12,11 @@ pub fn Answer.label(self) -> Text {
   }
 }
 
+// The catch-all group, whether people wrote that or were counted as it.
+pub const other_label = "Other"
+
+pub fn is_other(label: Str) -> Bool { wording(label) == wording(other_label) }
+
 // The answer for each of a column's cells, which have been trimmed.
 pub fn read_all(cells: [Text]) -> List<Answer> {
   claim result.size == cells.size

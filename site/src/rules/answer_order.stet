@@ -25,7 +25,7 @@ const number_bytes = ascii_set("-.,0123456789")
 
 // Returns each different answer once. If most are on a familiar scale they go in its order, and
 // those that start with a number or a time go by that. The rest go from most to least popular, and
-// then blank. `in_range` has the range, if any, that each of `given` stands for.
+// then come Other and blank. `in_range` has the range, if any, that each of `given` stands for.
 pub fn arrange(given: [Answer], in_range: [Range?]) -> List<Answer> {
   var counts = Map<Text, Int>()
   for each in given {
@@ -43,7 +43,8 @@ pub fn arrange(given: [Answer], in_range: [Range?]) -> List<Answer> {
       leading_number(label)
     }
 
-    (place is none, place else 0, leading_time(label) else (-1, -1), -counts[label])
+    time = leading_time(label) else (-1, -1)
+    (answer.is_other(label), place is none, place else 0, time, -counts[label])
   })
 
   var arranged = labels.map(label => Answer.given(label))

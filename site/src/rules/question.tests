@@ -8,6 +8,12 @@ test "the most popular answer is first, a tie keeps its order, and blanks are la
   expect tally(["", "", "", "Fish", "Cat", "Dog", "dog"]) == "Dog=2 Fish=1 Cat=1 (blank)=3"
 }
 
+test "Other comes last before the blanks, however popular it is" {
+  expect tally(["Other", "Other", "Other", "Bus", "Bus", "Car"]) == "Bus=2 Car=1 Other=3"
+  expect tally(["", "OTHER", "OTHER", "Others", "Yes", "No", "Maybe"])
+    == "Yes=1 Maybe=1 No=1 Others=1 OTHER=2 (blank)=1"
+}
+
 test "a familiar scale keeps its own order, with stray answers after it" {
   expect tally(["Huh", "Always", "Always", "never", "Often"]) == "never=1 Often=1 Always=2 Huh=1"
   expect tally(["May", "Tom", "Tom", "Ann"]) == "Tom=2 May=1 Ann=1"
