@@ -49,7 +49,7 @@ pub fn read_all(cells: [Text]) -> List<Answer> {
 }
 
 // "Dog" and "dog" are one answer, which is spelled as most people spelled it.
-fn with_one_spelling(cells: [Text]) -> List<Text> {
+pub fn with_one_spelling(cells: [Text]) -> List<Text> {
   claim result.size == cells.size
   claim every i in 0..cells.size { are_alike(result[i], cells[i]) }
   claim every i in 0..cells.size {
@@ -70,9 +70,10 @@ fn with_one_spelling(cells: [Text]) -> List<Text> {
   cells.map(cell => usual[meaning(cell)])
 }
 
-type Meaning = number(ranges.Number) | words(Text)
+// Two cells have the same meaning just when they're alike.
+pub type Meaning = number(ranges.Number) | words(Text)
 
-fn meaning(cell: Str) -> Meaning {
+pub fn meaning(cell: Str) -> Meaning {
   if ranges.number_in(cell) is some(number) { return :number(number) }
   :words(wording(cell))
 }

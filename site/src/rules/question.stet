@@ -2,36 +2,44 @@
 import ./answer { Answer }
 import ./answer_order
 import ./ranges
+import ./regrouping { Regrouping }
 
-// `answers` has each different answer once, in the order that a chart shows them. The other two
-// lists have an item for each respondent: what they wrote, and which of `answers` that is.
+// `answers` has each different answer once, in the order that a chart shows them. The other
+// lists have an item for each respondent: what they wrote, what that counts as, and which of
+// `answers` that is.
 pub type Question {
   pub readonly title: Text,
+  pub readonly regrouped: Regrouping,
   pub readonly answers: List<Answer>,
   pub readonly cells: List<Text>,
+  pub readonly counted: List<Text>,
   pub readonly picks: List<Size>,
 }
-  claim @picks.size == @cells.size
+  claim @picks.size == @cells.size and @counted.size == @cells.size
+  claim @counted == @regrouped.counted(@cells)
   claim every pick in @picks { pick < @answers.size }
   claim every later in 0..@answers.size {
     every earlier in 0..later { @answers[earlier] != @answers[later] }
   }
   // The blank answer is for everyone who wrote nothing, and for nobody else.
   claim every i in 0..@picks.size { (@answers[@picks[i]] is :blank) == @cells[i].is_empty() }
-  // Any other answer stands for what that person wrote.
+  // Any other answer stands for what that person's cell counts as.
   claim every i in 0..@picks.size {
     if @answers[@picks[i]] is :given(label) {
-      answer.stands_for(label, @cells[i], ranges.are_needed(@cells))
+      answer.stands_for(label, @counted[i], ranges.are_needed(@counted))
     }
   }
 
-pub fn Question.new(title: Str, cells: [Text]) -> Question {
-  claim result.title == title and result.cells == cells
-  claim every i in 0..cells.size { result.answers[result.picks[i]] == answer.read_all(cells)[i] }
+pub fn Question.new(title: Str, cells: [Text], regrouped: Regrouping = Regrouping {}) -> Question {
+  claim result.title == title and result.cells == cells and result.regrouped == regrouped
+  claim every i in 0..cells.size {
+    result.answers[result.picks[i]] == answer.read_all(result.counted)[i]
+  }
 
-  given = answer.read_all(cells)
+  counted = regrouped.counted(cells)
+  given = answer.read_all(counted)
   var answers = List<Answer>(), picks = List<Size>()
-  for each in answer_order.arrange(given, ranges.for_cells(cells)) {
+  for each in answer_order.arrange(given, ranges.for_cells(counted)) {
     _ = position_in(edit answers, each)
   }
 
@@ -42,7 +50,7 @@ pub fn Question.new(title: Str, cells: [Text]) -> Question {
     picks.push(position_in(edit answers, each))
   }
 
-  Question { title, answers, cells, picks }
+  Question { title, regrouped, answers, cells, counted, picks }
 }
 
 // Adds the answer at the end, unless it's there already.

@@ -82,7 +82,7 @@ fn with_each_line_ended(pasted: Str) -> Text {
 
 // Drops the zero-width spaces and direction marks that come along with copied text. Joiners stay,
 // since they change how a word or an emoji looks.
-fn without_unseen(text: Str) -> Text {
+pub fn without_unseen(text: Str) -> Text {
   var seen = ""
   for char in text.chars {
     if char is '\u{200b}' | '\u{2060}' | '\u{feff}' { continue }
