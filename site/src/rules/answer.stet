@@ -18,13 +18,13 @@ pub const other_label = "Other"
 pub fn is_other(label: Str) -> Bool { wording(label) == wording(other_label) }
 
 // The answer for each of a column's cells, which have been trimmed.
-pub fn read_all(cells: [Text]) -> List<Answer> {
+pub fn read_all(cells: [Text], cuts: [Int] = []) -> List<Answer> {
   claim result.size == cells.size
   claim every i in 0..cells.size { (result[i] is :blank) == cells[i].is_empty() }
 
   // Everyone's answer says what they wrote, or else names a range that holds their number.
   claim every i in 0..cells.size {
-    if result[i] is :given(label) { stands_for(label, cells[i], ranges.are_needed(cells)) }
+    if result[i] is :given(label) { stands_for(label, cells[i], ranges.are_needed(cells, cuts)) }
   }
 
   // People who wrote alike are never split up, and only a range joins people who didn't.
@@ -34,13 +34,13 @@ pub fn read_all(cells: [Text]) -> List<Answer> {
         if are_alike(cells[i], cells[j]) {
           one == other
         } else {
-          one != other or ranges.are_needed(cells)
+          one != other or ranges.are_needed(cells, cuts)
         }
       }
     }
   }
 
-  labels = with_one_spelling(ranges.gather(cells))
+  labels = with_one_spelling(ranges.gather(cells, cuts))
   List.filled_by(cells.size, i => if cells[i].is_empty() {
     Answer.blank
   } else {

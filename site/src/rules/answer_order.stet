@@ -53,7 +53,7 @@ pub fn arrange(given: [Answer], in_range: [Range?]) -> List<Answer> {
   arranged
 }
 
-// The far-off numbers stand right beside the other ranges, even if somebody wrote "168cm".
+// The open ends stand right beside the other ranges, even if somebody wrote "168cm".
 fn place_open_ends(edit arranged: List<Answer>, given: [Answer], in_range: [Range?]) {
   var range_of = Map<Answer, Range>()
   for i, found in in_range {
@@ -62,11 +62,25 @@ fn place_open_ends(edit arranged: List<Answer>, given: [Answer], in_range: [Rang
 
   arranged.retain(each => range_of.get(each) is not some(:below(_) | :at_least(_)))
   for end, range in range_of {
-    first = arranged.find_where(each => range_of.has(each)) else panic("some aren't far off")
-    last = arranged.find_last_where(each => range_of.has(each)) else panic("some aren't far off")
-    if range is :below(_) { arranged.insert(first, end) }
-    if range is :at_least(_) { arranged.insert(last + 1, end) }
+    // A student's own cuts may leave no other range to stand by.
+    match range {
+      :below(under) => {
+        first = arranged.find_where(each => range_of.has(each))
+        arranged.insert(first else count_below(arranged, under), end)
+      }
+      :at_least(low) => {
+        after_last = arranged.find_last_where(each => range_of.has(each)).map(last => last + 1)
+        arranged.insert(after_last else count_below(arranged, low), end)
+      }
+      else => {}
+    }
   }
+}
+
+// How many of the first answers start with a smaller number than this.
+fn count_below(arranged: [Answer], units: Int) -> Size {
+  arranged.find_where(each => not (leading_number(each.label()) is some(number) and number < units))
+    else arranged.size
 }
 
 // The hour and the minute of "7:15 am".

@@ -26,20 +26,20 @@ pub type Question {
   // Any other answer stands for what that person's cell counts as.
   claim every i in 0..@picks.size {
     if @answers[@picks[i]] is :given(label) {
-      answer.stands_for(label, @counted[i], ranges.are_needed(@counted))
+      answer.stands_for(label, @counted[i], ranges.are_needed(@counted, @regrouped.cuts))
     }
   }
 
 pub fn Question.new(title: Str, cells: [Text], regrouped: Regrouping = Regrouping {}) -> Question {
   claim result.title == title and result.cells == cells and result.regrouped == regrouped
   claim every i in 0..cells.size {
-    result.answers[result.picks[i]] == answer.read_all(result.counted)[i]
+    result.answers[result.picks[i]] == answer.read_all(result.counted, regrouped.cuts)[i]
   }
 
   counted = regrouped.counted(cells)
-  given = answer.read_all(counted)
+  given = answer.read_all(counted, regrouped.cuts)
   var answers = List<Answer>(), picks = List<Size>()
-  for each in answer_order.arrange(given, ranges.for_cells(counted)) {
+  for each in answer_order.arrange(given, ranges.for_cells(counted, regrouped.cuts)) {
     _ = position_in(edit answers, each)
   }
 

@@ -1,4 +1,5 @@
-// Gathers numbers such as heights into ranges, when there are too many to give each a group.
+// Gathers numbers such as heights into ranges, when there are too many to give each a group or the
+// student has chosen where to cut them.
 import ./far_off
 
 const most_separate_numbers = 12
@@ -94,13 +95,17 @@ pub spec fn Range.holds_cell(self, cell: Str) -> Bool {
 
 fn numbers_in(cells: [Text]) -> List<Int> { cells.filter_map(cell => number_in(cell)?.units) }
 
-pub fn are_needed(cells: [Text]) -> Bool { Set.of(numbers_in(cells)).size > most_separate_numbers }
+// `cuts` are the student's own, in a Number's units. If there are none, the ranges are automatic.
+pub fn are_needed(cells: [Text], cuts: [Int]) -> Bool {
+  different = Set.of(numbers_in(cells)).size
+  different > (if cuts.is_empty() { most_separate_numbers } else { 0 })
+}
 
 // Puts the name of its range in place of each number, if the column needs ranges.
-pub fn gather(cells: [Text]) -> List<Text> {
+pub fn gather(cells: [Text], cuts: [Int] = []) -> List<Text> {
   claim result.size == cells.size
   claim every i in 0..cells.size {
-    if are_needed(cells) and number_in(cells[i]) is not none {
+    if are_needed(cells, cuts) and number_in(cells[i]) is not none {
       // A number's range holds it, and has everyone else whose number it holds.
       any range: Range {
         range.holds_cell(cells[i]) and every j in 0..cells.size {
@@ -112,15 +117,15 @@ pub fn gather(cells: [Text]) -> List<Text> {
     }
   }
 
-  found = for_cells(cells)
+  found = for_cells(cells, cuts)
   List.filled_by(cells.size, i => if found[i] is some(range) { range.name() } else { cells[i] })
 }
 
 // The range of each number, if the column needs ranges.
-pub fn for_cells(cells: [Text]) -> List<Range?> {
+pub fn for_cells(cells: [Text], cuts: [Int]) -> List<Range?> {
   claim result.size == cells.size
   claim every i in 0..cells.size {
-    (result[i] is not none) == (are_needed(cells) and number_in(cells[i]) is not none)
+    (result[i] is not none) == (are_needed(cells, cuts) and number_in(cells[i]) is not none)
   }
 
   // Of all the column's ranges, a number is held by its own and by no other.
@@ -130,13 +135,31 @@ pub fn for_cells(cells: [Text]) -> List<Range?> {
     }
   }
 
-  if not are_needed(cells) { return List.filled(cells.size, none) }
+  if not are_needed(cells, cuts) { return List.filled(cells.size, none) }
   are_whole = numbers_in(cells).all(units => units % units_in_one == 0)
     and not cells.any(cell => has_further_digits(cell))
+  if not cuts.is_empty() {
+    all_are_whole = are_whole and cuts.all(cut => cut % units_in_one == 0)
+    return cells.map(cell => number_in(cell).map(it => between(cuts, it.units, all_are_whole)))
+  }
+
   (lowest, highest) = far_off.ends_without(cells.filter_map(cell => number_in(cell)))
   step = round_step(lowest, highest, are_whole)
   ruler = Ruler { step, are_whole, first: lowest.floor_div(step), last: highest.floor_div(step) }
   cells.map(cell => number_in(cell).map(number => ruler.range_around(number.units)))
+}
+
+// The range from the last cut that a number has reached to the first that it hasn't.
+fn between(cuts: [Int], units: Int, are_whole: Bool) -> Range {
+  require not cuts.is_empty()
+
+  match (cuts.filter(cut => cut <= units).max(), cuts.filter(cut => cut > units).min()) {
+    (some(low), some(under)) if are_whole => :whole(low, under - units_in_one)
+    (some(low), some(under)) => :up_to(low, under)
+    (some(low), none) => :at_least(low)
+    (none, some(under)) => :below(under)
+    (none, none) => panic("there's a cut")
+  }
 }
 
 fn has_further_digits(cell: Str) -> Bool {
@@ -178,7 +201,7 @@ fn Ruler.range_around(self, units: Int) -> Range {
   if @are_whole { :whole(low, low + @step - units_in_one) } else { :up_to(low, low + @step) }
 }
 
-fn plain(units: Int) -> Text {
+pub fn plain(units: Int) -> Text {
   tested claim Millionths.read(result)?.units == units
 
   text = without_last_zeros("{Millionths.units(units)}")

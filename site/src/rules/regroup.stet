@@ -2,18 +2,39 @@
 import unicode
 import ./answer { Answer }
 import ./question { Question }
+import ./ranges
 import ./regrouping { Alias, Name, Regrouping }
 import ./sheets
 
+// Fifteen cuts make as many ranges as the field has room for.
+const most_cuts = 15
+
 // `chosen` and `written` are answers as people wrote them. The rest is as the student typed it.
-pub type Change = count_as(chosen: List<Text>, name: Text) | undo(written: Text) | reset
+pub type Change =
+  | count_as(chosen: List<Text>, name: Text)
+  | cut_at(numbers: Text)
+  | undo(written: Text)
+  | reset
 
-pub type Refusal = nothing_chosen | no_name | named_blank
+pub type Refusal =
+  | nothing_chosen
+  | no_name
+  | named_blank
+  | not_a_number(Text)
+  | too_exact(Text)
+  | not_rising
+  | too_many_cuts
 
-pub table Refusal.reason(self) -> Str {
-  :nothing_chosen => "Tick the answers or groups first."
-  :no_name        => "Type what they should count as."
-  :named_blank    => "“(blank)” is only for people who wrote nothing."
+pub fn Refusal.reason(self) -> Text {
+  match self {
+    :nothing_chosen => "Tick the answers or groups first."
+    :no_name => "Type what they should count as."
+    :named_blank => "“(blank)” is only for people who wrote nothing."
+    :not_a_number(word) => "“{word}” isn't a number. Type numbers with spaces between them."
+    :too_exact(word) => "“{word}” has more than six decimal places."
+    :not_rising => "Each number has to be larger than the one before."
+    :too_many_cuts => "There's room for up to {most_cuts} cuts."
+  }
 }
 
 // The regrouping that the question has after a change.
@@ -22,6 +43,7 @@ pub fn apply(change: Change, asked: Question) -> Regrouping {
 
   match change {
     :count_as(chosen, name) => asked.regrouped.with_aliases(as_named(chosen, name))
+    :cut_at(numbers) => Regrouping { ..asked.regrouped, cuts: read_cuts(numbers) }
     :undo(written) => asked.regrouped.without_aliases([written])
     :reset => Regrouping {}
   }
@@ -32,6 +54,23 @@ fn as_named(chosen: [Text], typed: Str) -> List<Alias> {
   counts_as = Name.of(as_a_cell(typed)) else fail Refusal.no_name
   if answer.wording(counts_as) == Answer.blank.label() { fail Refusal.named_blank }
   chosen.map(written => Alias { written, counts_as })
+}
+
+fn read_cuts(typed: Str) -> List<Int> {
+  claim if succeeds {
+    result.size <= 15 and every i in 1..result.size { result[i - 1] < result[i] }
+  }
+
+  var cuts = List<Int>()
+  for word in unicode.words(as_a_cell(typed)) {
+    number = ranges.number_in(word) else fail Refusal.not_a_number(word)
+    if not number.further_digits.is_empty() { fail Refusal.too_exact(word) }
+    if cuts.last() is some(last) and last >= number.units { fail Refusal.not_rising }
+    cuts.push(number.units)
+  }
+
+  if cuts.size > most_cuts { fail Refusal.too_many_cuts }
+  cuts
 }
 
 // What would be left of this text if it had been pasted.

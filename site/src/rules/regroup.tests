@@ -38,3 +38,75 @@ test "nobody can be counted as a blank, and no blank as anything else" {
   expect after(pets, [:count_as([], "Fish")]) fails Refusal.nothing_chosen
   expect groups(["", "(blank)"], [:count_as(["", "(blank)"], "Fish")]) == "Fish=1, (blank)=1"
 }
+
+fn numbers(from: Int, count: Size) -> List<Text> { List.filled_by(count, i => "{from + i}") }
+
+test "own ranges cut the numbers, however few, and empty ones aren't drawn" {
+  few: List<Text> = ["0", "0", "1", "2", "3", "5"]
+  expect groups(few, [:cut_at("1 3")]) == "Under 1=2, 1 to 2=2, 3 or more=2"
+  expect groups(few, [:cut_at(" -5  2 3\u{a0}4 5 1,000 ")]) == "-5 to 1=3, 2=1, 3=1, 5 to 999=1"
+  expect groups(few + ["2.0000001"], [:cut_at("1 3")]) == "Under 1=2, 1 to under 3=3, 3 or more=2"
+  expect groups(["Dog"], [:cut_at("1 3")]) == "Dog=1"
+}
+
+test "no cuts means automatic again" {
+  for cells in [numbers(0, 3), numbers(140, 20)] {
+    expect groups(cells, [:cut_at("1 150"), :cut_at(" ")]) == groups(cells, [])
+  }
+}
+
+test "open ends with no range between them stand together, by their numbers" {
+  cells: List<Text> = ["tall", "tall", "", "9", "1", "7cm", "2cm", "Other"]
+  rest = "tall=2, Other=1, (blank)=1"
+  expect groups(cells, [:cut_at("5")]) == "2cm=1, Under 5=1, 5 or more=1, 7cm=1, {rest}"
+  expect groups(cells, [:cut_at("10")]) == "2cm=1, 7cm=1, Under 10=2, {rest}"
+  expect groups(cells, [:cut_at("0")]) == "0 or more=2, 2cm=1, 7cm=1, {rest}"
+}
+
+test "cuts that aren't up to fifteen rising numbers are refused" {
+  for typed in ["150 145", "150 150", "150 150.0", "1 3 2"] {
+    expect after(pets, [:cut_at(typed)]) fails Refusal.not_rising
+  }
+
+  expect after(pets, [:cut_at("ten")]) fails Refusal.not_a_number("ten")
+  expect after(pets, [:cut_at("150, 160")]) fails Refusal.not_a_number("150,")
+  expect after(pets, [:cut_at("0.1234567")]) fails Refusal.too_exact("0.1234567")
+  expect after(pets, [:cut_at(numbers(1, 16).join(" "))]) fails Refusal.too_many_cuts
+  expect after(numbers(0, 20), [:cut_at(numbers(1, 15).join(" "))]).answers.size == 16
+}
+
+type Halves = Int where -8 <= it <= 8
+
+fn in_halves(halves: Int) -> Text { (F64(halves) / 2.0).to_fixed(1).trim_suffix(".0") }
+
+// The name of a number's range, worked out from the ticket's words.
+fn modeled_range(halves: Int, cuts: [Int], are_whole: Bool) -> Text {
+  reached = cuts.count(cut => cut <= halves)
+  if reached == 0 { return "Under {in_halves(cuts[0])}" }
+  low = in_halves(cuts[reached - 1])
+  if reached == cuts.size { return "{low} or more" }
+  if not are_whole { return "{low} to under {in_halves(cuts[reached])}" }
+  last = in_halves(cuts[reached] - 2)
+  if last == low { low } else { "{low} to {last}" }
+}
+
+test "own ranges are named, filled and ordered as the model says" (
+  written: List<Halves>,
+  first_cut: Halves,
+  more_cuts: (Halves, Halves, Halves)?,
+  is_doubled: Bool,
+) {
+  scale = if is_doubled { 2 } else { 1 }
+  drawn: List<Int> = if more_cuts is some((a, b, c)) { [first_cut, a, b, c] } else { [first_cut] }
+  cuts = List.filled_by(17, i => i - 8).filter(it => drawn.has(it)).map(it => scale * it)
+  values = written.map(it => scale * it)
+  are_whole = (cuts + values).all(it => it % 2 == 0)
+
+  var counts = Map<Text, Int>()
+  for value in values.sorted() {
+    counts.get_or_insert(modeled_range(value, cuts, are_whole), 0) += 1
+  }
+
+  expect groups(values.map(in_halves), [:cut_at(cuts.map(in_halves).join(" "))])
+    == counts.map((name, count) => "{name}={count}").join(", ")
+}
