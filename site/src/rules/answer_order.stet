@@ -53,6 +53,16 @@ pub fn arrange(given: [Answer], in_range: [Range?]) -> List<Answer> {
   arranged
 }
 
+// The groups that were placed by hand come first, and the others keep their order after them.
+pub fn with_placed_first(arranged: [Answer], order: [Text]) -> List<Answer> {
+  if order.is_empty() { return arranged }
+  places = Map.of(List.filled_by(order.size, i => i), i => (answer.meaning(order[i]), i))
+  arranged.sorted_by(each => match each {
+    :given(label) => places.get(answer.meaning(label)) else order.size
+    :blank => order.size
+  })
+}
+
 // The open ends stand right beside the other ranges, even if somebody wrote "168cm".
 fn place_open_ends(edit arranged: List<Answer>, given: [Answer], in_range: [Range?]) {
   var range_of = Map<Answer, Range>()

@@ -39,7 +39,8 @@ pub fn Question.new(title: Str, cells: [Text], regrouped: Regrouping = Regroupin
   counted = regrouped.counted(cells)
   given = answer.read_all(counted, regrouped.cuts)
   var answers = List<Answer>(), picks = List<Size>()
-  for each in answer_order.arrange(given, ranges.for_cells(counted, regrouped.cuts)) {
+  automatic = answer_order.arrange(given, ranges.for_cells(counted, regrouped.cuts))
+  for each in answer_order.with_placed_first(automatic, regrouped.order) {
     _ = position_in(edit answers, each)
   }
 
@@ -61,6 +62,11 @@ fn position_in(edit answers: List<Answer>, wanted: Answer) -> Size {
 }
 
 pub fn Question.answer_of(self, respondent: Size) -> Answer { @answers[@picks[respondent]] }
+
+// The groups' labels in order, without the blanks'.
+pub fn Question.labels(self) -> List<Text> {
+  @answers.filter(each => each != :blank).map(each => each.label())
+}
 
 // How many respondents gave each of `answers`.
 pub fn Question.counts(self) -> List<Size> {

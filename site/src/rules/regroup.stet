@@ -9,10 +9,12 @@ import ./sheets
 // Fifteen cuts make as many ranges as the field has room for.
 const most_cuts = 15
 
-// `chosen` and `written` are answers as people wrote them. The rest is as the student typed it.
+// `chosen` and `written` are answers as people wrote them, and other text is as the student typed
+// it. A move is between positions in the question's `labels()`.
 pub type Change =
   | count_as(chosen: List<Text>, name: Text)
   | cut_at(numbers: Text)
+  | move(from: Size, to: Size)
   | undo(written: Text)
   | reset
 
@@ -42,11 +44,60 @@ pub fn apply(change: Change, asked: Question) -> Regrouping {
   claim if change is :reset { succeeds and result == Regrouping {} }
 
   match change {
-    :count_as(chosen, name) => asked.regrouped.with_aliases(as_named(chosen, name))
+    :count_as(chosen, name) => recount(asked, asked.regrouped.with_aliases(as_named(chosen, name)))
     :cut_at(numbers) => Regrouping { ..asked.regrouped, cuts: read_cuts(numbers) }
-    :undo(written) => asked.regrouped.without_aliases([written])
+    :move(from, to) => {
+      var order = asked.labels()
+      moved = order.remove(from)
+      order.insert(to, moved)
+      Regrouping { ..asked.regrouped, order }
+    }
+    :undo(written) => recount(asked, asked.regrouped.without_aliases([written]))
     :reset => Regrouping {}
   }
+}
+
+// Brings the order up to date with `next`, which has other aliases. A new group takes the place of
+// the first that went into it whole, though Other is only a renaming if just one did.
+fn recount(before: Question, next: Regrouping) -> Regrouping {
+  claim result.aliases == next.aliases and result.cuts == next.cuts
+
+  if next.order.is_empty() { return next }
+  after = Question(before.title, before.cells, next)
+  (placed, earlier, later) = (meanings(next.order), before.labels(), after.labels())
+  (were_there, are_there) = (meanings(earlier), meanings(later))
+  successors = List.filled_by(earlier.size, group => successor_of(group, before, after))
+
+  var order = List<Text>()
+  for group, label in earlier {
+    if not placed.has(answer.meaning(label)) { continue }
+    if are_there.has(answer.meaning(label)) {
+      order.push(label)
+      continue
+    }
+
+    name = later[successors[group] else continue]
+    is_catch_all = answer.is_other(name) and successors.count(it => it == successors[group]) > 1
+    if not (were_there.has(answer.meaning(name)) or order.has(name) or is_catch_all) {
+      order.push(name)
+    }
+  }
+
+  Regrouping { ..next, order }
+}
+
+fn meanings(labels: [Text]) -> Set<answer.Meaning> { Set.of(labels.map(it => answer.meaning(it))) }
+
+// The group that all of a group's members are in afterward, unless they've been split up.
+fn successor_of(group: Size, before: Question, after: Question) -> Size? {
+  var found: Size? = none
+  for who, pick in before.picks {
+    if pick != group { continue }
+    if found is not none and found != after.picks[who] { return none }
+    found = after.picks[who]
+  }
+
+  found
 }
 
 fn as_named(chosen: [Text], typed: Str) -> List<Alias> {

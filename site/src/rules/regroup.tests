@@ -110,3 +110,42 @@ test "own ranges are named, filled and ordered as the model says" (
   expect groups(values.map(in_halves), [:cut_at(cuts.map(in_halves).join(" "))])
     == counts.map((name, count) => "{name}={count}").join(", ")
 }
+
+const letters: List<Text> = ["a", "b", "b", "B2", "c", "d", ""]
+
+// This is d, b, c, a, where b has two different answers.
+const shuffled: List<Change> = [:count_as(["B2"], "b"), :move(3, 0), :move(2, 3)]
+
+fn order_after(changes: [Change]) -> Text { after(letters, shuffled + changes).labels().join(" ") }
+
+test "groups go in any order, and the blanks stay last" {
+  expect groups(letters, shuffled) == "d=1, b=3, c=1, a=1, (blank)=1"
+  expect groups(["Other", "Bus", ""], [:move(1, 0)]) == "Other=1, Bus=1, (blank)=1"
+  expect order_after([:reset]) == "b a B2 c d"
+}
+
+test "a group that's renamed whole keeps its place, and has it again after Undo" {
+  expect order_after([:count_as(["b", "B2"], "z")]) == "d z c a"
+  expect order_after([:count_as(["d"], "D")]) == "D b c a"
+  expect order_after([:count_as(["d"], "Other")]) == "Other b c a"
+  expect order_after([:count_as(["d"], "z"), :undo("d")]) == "d b c a"
+  expect order_after([:count_as(["a"], "z"), :count_as(["d"], "a")]) == "a b c z"
+}
+
+test "a group that's joined to another takes that one's place, or else the first one's" {
+  expect order_after([:count_as(["d"], "a")]) == "b c a"
+  expect order_after([:count_as(["c", "d"], "z")]) == "z b a"
+  expect order_after([:count_as(["c", "d"], "Other")]) == "b a Other"
+}
+
+test "new groups follow the placed ones, in the automatic order" {
+  expect order_after([:count_as(["b"], "z")]) == "d b c a z"
+  expect order_after([:count_as(["d"], "a"), :count_as(["B2"], "d")]) == "b c a d"
+  late: List<Text> = ["Other", "Other", "Other", "e", "f", "f", "D", "D"]
+  expect tally(Question("Any", letters + late, after(letters, shuffled).regrouped))
+    == "D=3, b=3, c=1, a=1, f=2, e=1, Other=3, (blank)=1"
+}
+
+test "a renamed group has no place to keep until one has been moved" {
+  expect groups(["1", "2", "3"], [:count_as(["1"], "9")]) == "2=1, 3=1, 9=1"
+}

@@ -7,8 +7,9 @@ pub type Name = Text where not it.is_empty()
 // Everyone who wrote something alike to `written` is read as though they had written `counts_as`.
 pub data Alias { written: Text, counts_as: Name }
 
-// `cuts` are in millionths. A fresh paste has the defaults.
-pub data Regrouping { aliases: List<Alias> = [], cuts: List<Int> = [] }
+// `cuts` are in millionths, and `order` has the labels of the groups that have been placed by hand.
+// A fresh paste has the defaults.
+pub data Regrouping { aliases: List<Alias> = [], cuts: List<Int> = [], order: List<Text> = [] }
 
 // What each cell has been given to count as, if anything. Only what was written is looked up, so
 // aliases never chain.
