@@ -72,3 +72,21 @@ pub fn Question.labels(self) -> List<Text> {
 pub fn Question.counts(self) -> List<Size> {
   List.filled_by(@answers.size, position => @picks.count(pick => pick == position))
 }
+
+pub fn Question.has_ranges(self) -> Bool { ranges.are_needed(@counted, @regrouped.cuts) }
+
+// One answer as people wrote it, in its commonest spelling. `group` is a position in `answers`.
+pub data Written { key text: Text, count: Size, counts_as: Text?, group: Size }
+
+// Each different answer once, without the blanks.
+pub fn Question.written(self) -> List<Written> {
+  names = @regrouped.names_for(@cells)
+  var found = Map<Text, Written>()
+  for who, text in answer.with_one_spelling(@cells) {
+    if @cells[who].is_empty() { continue }
+    first = Written { text, count: 0, counts_as: names[who], group: @picks[who] }
+    found.get_or_insert(text, first).count += 1
+  }
+
+  found.values()
+}

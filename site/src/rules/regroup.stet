@@ -6,13 +6,16 @@ import ./ranges
 import ./regrouping { Alias, Name, Regrouping }
 import ./sheets
 
-// Fifteen cuts make as many ranges as the field has room for.
+// Each of these makes as many groups as the field has room for.
+const most_kept = 15
 const most_cuts = 15
 
 // `chosen` and `written` are answers as people wrote them, and other text is as the student typed
 // it. A move is between positions in the question's `labels()`.
 pub type Change =
   | count_as(chosen: List<Text>, name: Text)
+  | drop_unit(Text)
+  | keep_largest(number: Text)
   | cut_at(numbers: Text)
   | move(from: Size, to: Size)
   | undo(written: Text)
@@ -22,6 +25,10 @@ pub type Refusal =
   | nothing_chosen
   | no_name
   | named_blank
+  | no_unit
+  | unit_not_found(Text)
+  | has_ranges
+  | not_a_count
   | not_a_number(Text)
   | too_exact(Text)
   | not_rising
@@ -32,6 +39,10 @@ pub fn Refusal.reason(self) -> Text {
     :nothing_chosen => "Tick the answers or groups first."
     :no_name => "Type what they should count as."
     :named_blank => "“(blank)” is only for people who wrote nothing."
+    :no_unit => "Type a unit, such as cm or $."
+    :unit_not_found(unit) => "No answer is a number with “{unit}” before or after it."
+    :has_ranges => "This question has ranges. For fewer groups, cut your own."
+    :not_a_count => "Type a whole number from 1 to {most_kept}."
     :not_a_number(word) => "“{word}” isn't a number. Type numbers with spaces between them."
     :too_exact(word) => "“{word}” has more than six decimal places."
     :not_rising => "Each number has to be larger than the one before."
@@ -44,7 +55,9 @@ pub fn apply(change: Change, asked: Question) -> Regrouping {
   claim if change is :reset { succeeds and result == Regrouping {} }
 
   match change {
-    :count_as(chosen, name) => recount(asked, asked.regrouped.with_aliases(as_named(chosen, name)))
+    :count_as(chosen, name) => with_aliases(asked, as_named(chosen, name))
+    :drop_unit(unit) => with_aliases(asked, as_numbers(asked, as_a_cell(unit)))
+    :keep_largest(number) => with_aliases(asked, as_other(asked, as_a_cell(number)))
     :cut_at(numbers) => Regrouping { ..asked.regrouped, cuts: read_cuts(numbers) }
     :move(from, to) => {
       var order = asked.labels()
@@ -55,6 +68,10 @@ pub fn apply(change: Change, asked: Question) -> Regrouping {
     :undo(written) => recount(asked, asked.regrouped.without_aliases([written]))
     :reset => Regrouping {}
   }
+}
+
+fn with_aliases(asked: Question, newer: [Alias]) -> Regrouping {
+  recount(asked, asked.regrouped.with_aliases(newer))
 }
 
 // Brings the order up to date with `next`, which has other aliases. A new group takes the place of
@@ -105,6 +122,49 @@ fn as_named(chosen: [Text], typed: Str) -> List<Alias> {
   counts_as = Name.of(as_a_cell(typed)) else fail Refusal.no_name
   if answer.wording(counts_as) == Answer.blank.label() { fail Refusal.named_blank }
   chosen.map(written => Alias { written, counts_as })
+}
+
+fn as_numbers(asked: Question, unit: Str) -> List<Alias> {
+  if unit.is_empty() { fail Refusal.no_unit }
+  found = asked.written().filter_map(it => {
+    some(Alias { written: it.text, counts_as: try without_unit(it.counts_as else it.text, unit) })
+  })
+
+  if found.is_empty() { fail Refusal.unit_not_found(unit) }
+  found
+}
+
+// The 150 of "150 CM". The number itself can't have a space in it, so "5 6 cm" isn't 56.
+fn without_unit(text: Str, unit: Str) -> Name? {
+  claim if result is some(number) { ranges.number_in(number) is not none }
+
+  if ranges.number_in(text) is not none { return none }
+  spaced = answer.wording(text)
+  (joined, sought) = (spaced.replace(" ", ""), answer.wording(unit).replace(" ", ""))
+  for side in [joined.strip_suffix(sought), joined.strip_prefix(sought)] {
+    if side is some(rest) and ranges.number_in(rest) is not none and spaced.contains(rest) {
+      return Name.of(rest)
+    }
+  }
+
+  none
+}
+
+// Counts all but the largest groups as Other.
+fn as_other(asked: Question, typed: Str) -> List<Alias> {
+  if asked.has_ranges() { fail Refusal.has_ranges }
+  kept = typed.parse_digits(10) else fail Refusal.not_a_count
+  if not (1 <= kept <= most_kept) { fail Refusal.not_a_count }
+
+  (labels, counts) = (asked.labels(), asked.counts())
+  ranked = List
+    .filled_by(labels.size, group => group)
+    .filter(group => not answer.is_other(labels[group]))
+    .sorted_by(group => -counts[group])
+  rest = ranked[min(kept, ranked.size)..]
+  asked.written()
+    .filter(it => rest.has(it.group))
+    .map(it => Alias { written: it.text, counts_as: answer.other_label })
 }
 
 fn read_cuts(typed: Str) -> List<Int> {

@@ -149,3 +149,140 @@ test "new groups follow the placed ones, in the automatic order" {
 test "a renamed group has no place to keep until one has been moved" {
   expect groups(["1", "2", "3"], [:count_as(["1"], "9")]) == "2=1, 3=1, 9=1"
 }
+
+test "heights lose their unit, and can then be cut anywhere" {
+  cells = numbers(140, 20).map(it => "{it} cm") + ["149CM", "1.52", "tall"]
+  tidied: List<Change> = [:drop_unit("cm"), :count_as(["1.52"], "152")]
+  expect groups(cells, tidied) == "140 to 144=5, 145 to 149=6, 150 to 154=6, 155 to 159=5, tall=1"
+  expect groups(cells, tidied + [:cut_at("145 150 151 200")])
+    == "Under 145=5, 145 to 149=6, 150=1, 151 to 199=10, tall=1"
+  expect groups(cells, tidied + [:cut_at("144.5 150")])
+    == "Under 144.5=5, 144.5 to under 150=6, 150 or more=11, tall=1"
+}
+
+fn counted_without(unit: Str, cell: Str) -> Text? {
+  some(after([cell], [:drop_unit(unit)]).counted[0]) catch :unit_not_found(_) { none }
+}
+
+test counted_without {
+  "$", "$5"            => "5"
+  "$", "$ 1,000.50"    => "1,000.50"
+  "$", "5\u{a0}$"      => "5"
+  "$", "$5$"           => none
+  " SQ M ", "12sqm"    => "12"
+  "sqm", "12 Sq m"     => "12"
+  "°c", "-3 °C"        => "-3"
+  "Rs.", "rs.5"        => "5"
+  "m2", "12 m2"        => "12"
+  "m", "150 cm"        => none
+  "cm", "5 6 cm"       => none
+  "cm", "cm"           => none
+  "cm", "about 150 cm" => none
+  "0", "150"           => none
+}
+
+test "a unit is dropped from what an answer counts as now, and not from later answers" {
+  cells: List<Text> = ["tall", "5 cm", "6 cm"]
+  tidied = after(cells, [:count_as(["tall"], "9cm"), :count_as(["5 cm"], "tiny"), :drop_unit("cm")])
+  expect tidied.counted == ["9", "tiny", "6"]
+  expect Question("Any", ["6 CM", "7 cm"], tidied.regrouped).counted == ["6", "7 cm"]
+  expect after(cells, [:drop_unit(" ")]) fails Refusal.no_unit
+}
+
+test "the largest groups stay, besides Other and the blanks, and a tie goes to the earlier" {
+  cells: List<Text> = ["", "", "", "other", "other", "other", "1", "2", "3", "3"]
+  expect groups(cells, [:keep_largest("2")]) == "1=1, 3=2, other=4, (blank)=3"
+  expect groups(cells, [:move(1, 0), :keep_largest("2")]) == "2=1, 3=2, other=4, (blank)=3"
+  expect after(cells, [:keep_largest(" 15 ")]) == after(cells, [])
+}
+
+test "keeping the largest is refused with ranges, or without a number from 1 to 15" {
+  for typed in ["", "0", "16", "-1", "2.5", "two", "99999999999999999999"] {
+    expect after(pets, [:keep_largest(typed)]) fails Refusal.not_a_count
+  }
+
+  expect after(numbers(1, 13), [:keep_largest("2")]) fails Refusal.has_ranges
+  expect after(["1"], [:cut_at("5"), :keep_largest("2")]) fails Refusal.has_ranges
+}
+
+table Word | text: Str | meant: Str {
+  dog      | "Dog"     | "dog"
+  loud_dog | "DOG"     | "dog"
+  cat      | "Cat"     | "cat"
+  five     | "5"       | "5"
+  five_cm  | "5 CM"    | "5 cm"
+  six_cm   | "6 cm"    | "6 cm"
+  other    | "Other"   | "other"
+  nothing  | ""        | ""
+}
+
+type Few = Size where it <= 3
+
+type Step =
+  | count_as(Word, Word, name: Word)
+  | drop_cm
+  | keep(Few)
+  | move(Few, Few)
+  | undo(Word)
+  | reset
+
+// The model is what each person counts as, in lower case. `shown` is the order of the groups.
+fn Step.modeled(self, people: [Word], now: [Text], shown: [Text]) -> List<Text> {
+  size_of = Map.of(shown, label => (label, now.count(it => it == label)))
+  List.filled_by(people.size, who => {
+    (wrote, counted) = (people[who].meant, now[who])
+    if wrote == "" { return "" }
+    match self {
+      :count_as(one, two, name) if wrote == one.meant or wrote == two.meant => name.meant
+      :drop_cm => counted.trim_suffix(" cm")
+      :keep(kept) => {
+        ahead = shown.count(
+          it => it != "other"
+            and (size_of[it] > size_of[counted]
+              or (size_of[it] == size_of[counted]
+                and (shown.find(it) else 0) < (shown.find(counted) else 0)))
+        )
+        if ahead < kept { counted } else { "other" }
+      }
+      :undo(word) if wrote == word.meant => wrote
+      :reset => wrote
+      else => counted
+    }
+  })
+}
+
+test "after any changes, everyone is in the group for what the model counts them as" (
+  people: List<Word>,
+  steps: List<Step>,
+) {
+  cells = people.map(it => "{it.text}")
+  var asked = Question("Any", cells), model = people.map(it => "{it.meant}")
+  for step in steps {
+    shown = asked.labels().map(label => label.lower_ascii())
+    change: Change = match step {
+      :count_as(one, two, name) => :count_as([one.text, two.text], name.text)
+      :drop_cm => :drop_unit("cm")
+      :keep(kept) => :keep_largest("{kept}")
+      :move(from, to) => if max(from, to) < shown.size { :move(from, to) } else { continue }
+      :undo(word) => :undo(word.text)
+      :reset => :reset
+    }
+
+    next = apply(change, asked) catch _ {
+      expect step is :count_as(_, _, :nothing) | :keep(0)
+        or (step is :drop_cm and not model.any(it => it.ends_with(" cm")))
+      continue
+    }
+
+    asked = Question("Any", cells, next)
+    model = step.modeled(people, model, shown)
+    for who, counted in model {
+      expect asked.answer_of(who).label().lower_ascii()
+        == if counted == "" { "(blank)" } else { counted }
+    }
+
+    expect asked.answers.size == Set.of(model).size and asked.cells == cells
+    expect (asked.answers.last() == :blank) == model.has("")
+    if step is :reset { expect asked == Question("Any", cells) }
+  }
+}
