@@ -59,7 +59,7 @@ fn restore() { take_the_field(@slot.value.pasted, @slot.value.restore()) }
 fn save() {
   // A survey that can't be read waits, with its charts, to be mended or forgotten.
   if @is_example and not @pasted.is_empty() { return }
-  @slot.set(Saved { pasted: @pasted, charts: @running.charts() })
+  @slot.set(Saved { pasted: @pasted, charts: @running.charts(), regroupings: @asked.regroupings })
 }
 
 fn take_the_field(text: Str, next: Show?) {

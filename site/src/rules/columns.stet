@@ -1,8 +1,66 @@
-// Tells a survey's questions from its names, and from what a form records about each person.
+// Tells a survey's questions from its names, and from what a form records about each person,
+// and finds them again after an edit.
 import email { Email }
 import ./answer
+import ./sheets { Sheets }
 
 pub type Kind = name | personal | question
+
+// A question as it was pasted, however many answers it has.
+pub data Column { key position: Size, title: Text, cells: List<Text> }
+
+// The questions that somebody answered.
+pub fn questions_in(pasted: Sheets) -> List<Column> {
+  claim every found in result {
+    pasted.headings.get(found.position) == found.title
+      and pasted.is_column(found.cells, found.position)
+  }
+
+  List
+    .filled_by(
+      pasted.headings.size,
+      position => Column { position, title: pasted.headings[position], cells: pasted.column(position) },
+    )
+    .filter(it => kind_of(it.title, it.cells) == :question and it.cells.any(cell => not cell.is_empty()))
+}
+
+// The position that the question at `position` has after an edit, if it's still there.
+pub fn follow(position: Size, before: [Column], after: [Column]) -> Size? {
+  // A question is never taken for one that has neither its title nor its answers.
+  claim if result is some(found) {
+    any one in before {
+      one.position == position and any other in after {
+        other.position == found and (other.title == one.title or other.cells == one.cells)
+      }
+    }
+  }
+
+  nth = try before.find_where(it => it.position == position)
+  after[try find_nth(nth, before, after)].position
+}
+
+fn find_nth(nth: Size, before: [Column], after: [Column]) -> Size? {
+  claim if result is some(found) {
+    found < after.size
+      and (after[found].title == before[nth].title or after[found].cells == before[nth].cells)
+  }
+
+  sought = before[nth]
+  if after.get(nth) is some(same) and same.title == sought.title and same.cells == sought.cells {
+    return nth
+  }
+
+  (had, has) = (before.map(it => it.title), after.map(it => it.title))
+  if had.count(it => it == sought.title) == 1 and has.count(it => it == sought.title) == 1 {
+    return has.find(sought.title)
+  }
+
+  // One that's been reworded, or shares its title, is known by what everyone wrote.
+  by_cells = after.find_where(
+    it => it.cells == sought.cells and (it.title == sought.title or not had.has(it.title))
+  )
+  if by_cells is none and had == has { nth } else { by_cells }
+}
 
 pub fn kind_of(heading: Str, cells: [Text]) -> Kind {
   by_heading = kind_by_heading(simplified(heading), answer.wording(heading).has('?'))

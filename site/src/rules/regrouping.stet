@@ -1,4 +1,5 @@
 // How a student has chosen to regroup one question's answers.
+import json { Json }
 import ./answer { are_alike, meaning }
 
 // It can't be empty, since nobody who wrote something is ever a blank.
@@ -6,10 +7,17 @@ pub type Name = Text where not it.is_empty()
 
 // Everyone who wrote something alike to `written` is read as though they had written `counts_as`.
 pub data Alias { written: Text, counts_as: Name }
+pub Alias is Json
 
 // `cuts` are in millionths, and `order` has the labels of the groups that have been placed by hand.
 // A fresh paste has the defaults.
 pub data Regrouping { aliases: List<Alias> = [], cuts: List<Int> = [], order: List<Text> = [] }
+pub Regrouping is Json
+
+// The list may stop before the last columns, which then have no regrouping.
+pub fn at(by_column: [Regrouping], position: Size) -> Regrouping {
+  by_column.get(position) else Regrouping {}
+}
 
 // What each cell has been given to count as, if anything. Only what was written is looked up, so
 // aliases never chain.

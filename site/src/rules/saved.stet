@@ -1,26 +1,40 @@
 // What the browser keeps between visits.
 import json { Json }
 import ./chart { Chart }
+import ./regrouping { Regrouping }
 import ./show { Show }
 import ./survey
 
 const example: Str = embed "example.csv"
 
-// With no `pasted` text, the survey is the example. With no `charts`, some are suggested.
-pub data Saved { pasted: Text = "", charts: List<Chart>? = none }
+// With no `pasted` text, the survey is the example. With no `charts`, some are suggested. The
+// charts number the questions that fit, but `regroupings` goes by the text's columns.
+pub data Saved {
+  pasted: Text = "",
+  charts: List<Chart>? = none,
+  regroupings: List<Regrouping> = [],
+}
+
 pub Saved is Json
 
 // It's none if the text can't be read, as when it's been changed outside the page.
 pub fn Saved.restore(self) -> Show? {
-  claim if result is some(found) and not @pasted.is_empty() { found.asked == survey.read(@pasted) }
-  claim if not @pasted.is_empty() and survey.read(@pasted) returns _ { result is not none }
+  claim if result is some(found) and not @pasted.is_empty() {
+    found.asked == survey.read(@pasted, @regroupings)
+  }
+
+  claim if not @pasted.is_empty() and survey.read(@pasted, @regroupings) returns _ {
+    result is not none
+  }
+
   claim if result is some(found) and @charts is some(chosen) {
     every wanted in chosen {
       if wanted.suits(found.asked) { found.charts().has(wanted) }
     }
   }
 
-  asked = survey.read(if @pasted.is_empty() { example } else { @pasted }) catch _ { return none }
+  text = if @pasted.is_empty() { example } else { @pasted }
+  asked = survey.read(text, @regroupings) catch _ { return none }
   Show(asked, @charts else show.suggest(asked))
 }
 

@@ -1,3 +1,5 @@
+import ./regrouping
+
 fn three_questions() -> Survey { survey.read("A,B,C\nx,x,x\ny,y,y\nz,y,y") }
 
 test "the suggested show has every question, and crosses the two smallest" {
@@ -88,4 +90,22 @@ test "a survey with none of the old questions gets the suggested show" {
   next = survey.read("D,E\np,q")
   expect Show(three_questions(), [:ring(0)]).with_survey(next).charts()
     == [:bars(0), :ring(1), :crossed(0, 1)]
+}
+
+// Each column has 17 answers, and fits if the first is joined to the second.
+fn crowded(headings: Str, fitting: [Bool]) -> Survey {
+  joined = regrouping.Regrouping { aliases: [regrouping.Alias { written: "a0", counts_as: "a1" }] }
+  rows = List.filled_by(17, i => "a{i},a{16 - i},Left")
+  survey.read("{headings}\n{rows.join("\n")}", fitting.map(fits => if fits {
+    joined
+  } else {
+    regrouping.Regrouping {}
+  }))
+}
+
+test "a question that comes to fit is charted last, and one that stops loses its charts" {
+  before =
+    Show(crowded(each("Food,Game,Hand", "Why,Why,Hand"), [false, true]), [:ring(1), :ring(0)])
+  after = before.with_survey(crowded(before.asked.source.headings.join(","), [true, false]))
+  expect after.asked.positions == [0, 2] and after.charts() == [:ring(1), :bars(0), :crossed(0, 1)]
 }

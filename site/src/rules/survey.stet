@@ -1,17 +1,21 @@
 // A survey: its respondents, and the questions that the band can chart.
 import ./columns
 import ./question { Question }
+import ./regrouping { Regrouping }
 import ./sheets { Sheets }
 
-// More answers than this, not counting blanks, would leave no room on the field for their signs.
+// More groups than this, not counting blanks, would leave no room on the field for their signs.
 pub const most_answers = 16
 
 // A respondent is known by their position in `names`, which is also their row in `source`. `notes`
-// says what was made of odd input.
+// says what was made of odd input. `regroupings` goes by column, so that it outlasts a question's
+// being left out, and `positions` has the column of each of `questions`.
 pub type Survey {
   pub readonly source: Sheets,
+  pub readonly regroupings: List<Regrouping>,
   pub readonly names: List<Text>,
   pub readonly questions: List<Question>,
+  pub readonly positions: List<Size>,
   pub readonly notes: List<Text>,
 }
   claim @names.size > 0 and @questions.size > 0
@@ -19,15 +23,20 @@ pub type Survey {
   // Each answer sheet is exactly one respondent, who has the name that's on it.
   claim @names.size == @source.rows.size
   claim every sheet, name in @names { is_name_for(name, written_names(@source)[sheet], sheet) }
-  // A question has one column's heading, and what each person wrote in that same column.
-  claim every question in @questions {
-    any column in 0..@source.headings.size { is_from_column(question, @source, column) }
+  // A question has one column's heading, what each person wrote in that same column, and that
+  // column's regrouping. Its groups come from nothing else.
+  claim @positions.size == @questions.size
+  claim every i in 0..@questions.size {
+    is_from_column(@questions[i], @source, @positions[i])
+      and @questions[i].regrouped == regrouping.at(@regroupings, @positions[i])
   }
 
-pub fn read(text: Str) -> Survey {
-  claim if succeeds { result.source == sheets.read(text) }
+pub fn read(text: Str, regroupings: [Regrouping] = []) -> Survey {
+  claim if succeeds {
+    result.source == sheets.read(text) and result.regroupings == regroupings
+  }
 
-  from_sheets(sheets.read(text))
+  from_sheets(sheets.read(text), regroupings)
 }
 
 pub fn Survey.summary(self) -> Text {
@@ -70,33 +79,26 @@ pub fn Survey.find_questions(self, next: Survey) -> List<Size?> {
     }
   }
 
-  (before, after) = (@questions.map(it => it.title), next.questions.map(it => it.title))
-  List.filled_by(before.size, i => {
-    if next.questions.get(i) == @questions[i] { return some(i) }
-    title = before[i]
-    if before.count(it => it == title) == 1 and after.count(it => it == title) == 1 {
-      return after.find(title)
-    }
-
-    // One that's been reworded, or shares its title, is known by what everyone wrote.
-    by_cells = next.questions.find_where(
-      it => it.cells == @questions[i].cells and (it.title == title or not before.has(it.title))
-    )
-    if by_cells is none and before == after { some(i) } else { by_cells }
-  })
+  (before, after) = (columns.questions_in(@source), columns.questions_in(next.source))
+  @positions.map(position => next.positions.find(try columns.follow(position, before, after)))
 }
 
-fn from_sheets(take pasted: Sheets) -> Survey {
-  claim if succeeds { result.source == old pasted }
+pub fn from_sheets(take pasted: Sheets, regroupings: [Regrouping]) -> Survey {
+  claim if succeeds {
+    result.source == old pasted and result.regroupings == regroupings
+  }
 
   name_column = find_name_column(pasted)
-  var questions = List<Question>(), notes = List<Text>()
+  var questions = List<Question>(), positions = List<Size>(), notes = List<Text>()
   for column, heading in pasted.headings {
     if column == name_column { continue }
-    question = Question(heading, pasted.column(column))
+    question = Question(heading, pasted.column(column), regrouping.at(regroupings, column))
     match reason_to_leave_out(question) {
       some(reason) => notes.push("“{heading}” is left out, since {reason}.")
-      none => questions.push(question)
+      none => {
+        questions.push(question)
+        positions.push(column)
+      }
     }
   }
 
@@ -115,7 +117,8 @@ fn from_sheets(take pasted: Sheets) -> Survey {
     )
   }
 
-  Survey { names: tell_apart(written_names(pasted)), questions, notes, source: pasted }
+  names = tell_apart(written_names(pasted))
+  Survey { regroupings, names, questions, positions, notes, source: pasted }
 }
 
 // An anonymous form has a Name column with nothing in it.

@@ -1,0 +1,17 @@
+import ./regrouping { Alias }
+
+test "a survey comes back regrouped, even where that isn't enough for a question to fit" {
+  rows = List.filled_by(18, i => "P{i},food {i},{i % 2}")
+  joined = Regrouping { aliases: [Alias { written: "food 0", counts_as: "food 1" }] }
+  regroupings = [Regrouping {}, joined, Regrouping { cuts: [1_000_000], order: ["1 or more"] }]
+  text = json.encode(Saved { pasted: "Name,Food,Pets\n{rows.join("\n")}", regroupings })
+  found = json.decode<Saved>(text).restore() else panic("it can be read")
+  expect found.asked.questions.map(it => it.labels().join(", ")) == ["1 or more, Under 1"]
+  expect found.asked.regroupings == regroupings
+}
+
+test "storage that counts someone as nothing isn't read" {
+  stored = `{"pasted":"Pet\nDog","regroupings":[{"aliases":[{"written":"Dog","counts_as":"Cat"}]}]}`
+  expect json.try_decode<Saved>(stored) is not none
+  expect json.try_decode<Saved>(stored.replace("Cat", "")) is none
+}
