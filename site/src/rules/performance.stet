@@ -4,6 +4,7 @@ import ./chart { Chart }
 import ./march { March }
 import ./scene { Scene }
 import ./show { Show }
+import ./survey { Survey }
 
 // `wearer` is the respondent who has the plume.
 pub type Performance {
@@ -38,6 +39,16 @@ pub fn Performance.followed_by(self, next: Show) -> Performance {
     if @wearer is some(who) { @running.asked.find_again(who, next.asked) } else { none }
   )
   fresh
+}
+
+// The same people carry on in other groups. `elapsed` is how far they had got in the last march.
+pub fn Performance.regroup(edit self, next: Survey, elapsed: F64) {
+  require next.source == @running.asked.source
+  claim @running == old @running.regrouped(next) and @running.asked == next
+  claim @wearer == old @wearer and @walk.goes_on_from(old @walk, elapsed)
+
+  @running = @running.regrouped(next)
+  @walk = @walk.then(next, @running.current_chart(), elapsed)
 }
 
 pub fn Performance.put_plume_on(edit self, wearer: Size?) {

@@ -1,5 +1,6 @@
 import ../drawing/signs
 import ../formations/checks
+import ./regrouping { Alias, Regrouping }
 import ./survey
 
 const people: List<List<Text>> = [
@@ -70,4 +71,18 @@ test "after any use of the controls, everyone halts by the sign for their own an
     _ = given.obey(step.direction(), F64(seconds))
     expect_true_signs(given)
   }
+}
+
+test "a regrouped band sets off from where it stands, with the plume on the same person" {
+  var given = opening_night()
+  given.put_plume_on(5)
+  _ = given.obey(:go_to(1), 0.0)
+  elapsed = each(0.7, 4.0)
+  stood = List.filled_by(people.size, who => given.walk.place_of(who, elapsed).nearest_point())
+
+  joined = Regrouping { aliases: [Alias { written: "Fish", counts_as: "Cat" }] }
+  given.regroup(survey.from_sheets(given.running.asked.source, [joined]), elapsed)
+  expect given.walk.scene.starts == stood and given.wearer == 5 and given.running.cue == 1
+  expect signs.for_scene(given.walk.scene, given.running.asked).map(it => "{it.label}={it.count}")
+    == ["Dog=3", "Cat=2", "(blank)=1"]
 }

@@ -43,6 +43,30 @@ pub fn Show.with_survey(self, next: Survey) -> Show {
   Show(next, kept + added)
 }
 
+// For the same sheets, regrouped. The show stays where it is, or goes to its first chart if the
+// current one is gone.
+pub fn Show.regrouped(self, next: Survey) -> Show {
+  claim result.asked == next and result.acts == @with_survey(next).acts
+  claim if @current_chart().renumbered(@asked.find_questions(next)) is some(kept)
+      and (@current_act() is none or kept.suits(next)) {
+    result.current_chart() == kept
+  }
+
+  var after = @with_survey(next)
+  places = @asked.find_questions(next)
+  if @current_act() is none {
+    after.go_to(if @cue == 0 { 0 } else { after.last_cue() })
+  } else if @current_chart().renumbered(places) is some(kept) and kept.suits(next) {
+    // A show may have the same chart several times.
+    earlier = @acts[..@cue - 1].count(act => act.chart == @current_chart())
+    after.go_to_act(after.acts.filter(act => act.chart == kept)[earlier].id)
+  } else {
+    after.go_to(min(1, after.acts.size))
+  }
+
+  after
+}
+
 pub fn Show.charts(self) -> List<Chart> { @acts.map(act => act.chart) }
 pub fn Show.last_cue(self) -> Int { @acts.size + 1 }
 

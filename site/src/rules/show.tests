@@ -109,3 +109,13 @@ test "a question that comes to fit is charted last, and one that stops loses its
   after = before.with_survey(crowded(before.asked.source.headings.join(","), [true, false]))
   expect after.asked.positions == [0, 2] and after.charts() == [:ring(1), :bars(0), :crossed(0, 1)]
 }
+
+test "after regrouping, the show stays on the very same act if its chart remains" {
+  headings = "Food,Game,Hand"
+  var before = Show(crowded(headings, [true, false]), [:ring(0), :bars(1), :ring(1), :ring(1)])
+  (cue, expected) = each((0, 0), (1, 1), (2, 1), (3, 2), (4, 3), (5, 6))
+  before.go_to(cue)
+  after = before.regrouped(crowded(headings, [false, true]))
+  expect after.charts() == [:bars(1), :ring(1), :ring(1), :bars(0), :crossed(0, 1)]
+  expect after.cue == expected
+}
