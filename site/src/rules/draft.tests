@@ -1,0 +1,53 @@
+import ./regrouping { Alias }
+import ./sheets
+
+fn questions(text: Str) -> List<Column> { columns.questions_in(sheets.read(text)) }
+
+fn renaming(written: Str, counts_as: regrouping.Name) -> Regrouping {
+  Regrouping { aliases: [Alias { written, counts_as }] }
+}
+
+// The groups of each question, if this text took the field.
+fn Draft.groups(self, on_field: Survey, text: Str) -> Text {
+  next = survey.read(text, @regroupings(on_field, questions(text)))
+  next.questions.map(it => "{it.title}: {it.labels().join(" ")}").join(", ")
+}
+
+const pasted = "Name,Pet,Wish\nAl,Dog,Dog\nBo,Cat,Fish"
+
+fn with_hounds() -> Survey {
+  survey.read(pasted, [Regrouping {}, renaming("Dog", "Hound")])
+}
+
+test "a regrouping follows its own question through edits, from the field or from the draft" {
+  var draft = Draft(), on_field = with_hounds()
+  if each(true, false) {
+    on_field = survey.read("Age\n7")
+    draft.choose(questions(pasted), 1, renaming("Dog", "Hound"))
+  }
+
+  expect draft.groups(on_field, pasted) == "Pet: Hound Cat, Wish: Dog Fish"
+  expect draft.groups(on_field, "Wish,Pet\nDog,Cat\nDog,DOG") == "Wish: Dog, Pet: Cat Hound"
+  expect draft.groups(on_field, "Wish,Pet?\nDog,Dog\nFish,Cat") == "Wish: Dog Fish, Pet?: Hound Cat"
+  expect draft.groups(on_field, "Wish,Fear\nDog,Dog") == "Wish: Dog, Fear: Dog"
+}
+
+test "regrouping one question while another is out of the text loses neither's" {
+  var draft = Draft()
+  draft.choose(questions("Wish\nFish"), 0, renaming("Fish", "Carp"))
+  expect draft.groups(with_hounds(), pasted) == "Pet: Hound Cat, Wish: Dog Carp"
+}
+
+test "the latest choice wins, even if it's to reset" {
+  var draft = Draft()
+  draft.choose(questions(pasted), 1, renaming("Cat", "Lion"))
+  expect draft.groups(with_hounds(), pasted) == "Pet: Dog Lion, Wish: Dog Fish"
+  draft.choose(questions("Pet\nCat"), 0, Regrouping {})
+  expect draft.groups(with_hounds(), pasted) == "Pet: Dog Cat, Wish: Dog Fish"
+}
+
+test "questions that share a title keep their own regroupings when rows are added" {
+  text = "Why,Why\nfun,fun"
+  on_field = survey.read(text, [Regrouping {}, renaming("fun", "Joy")])
+  expect Draft().groups(on_field, "{text}\nfun,fun") == "Why: fun, Why: Joy"
+}
