@@ -51,6 +51,7 @@
 
 dialog.roster { width: min(34rem, 100vw); }
 dialog.roomy { width: min(46rem, 100vw - 1rem); max-width: none; }
+dialog.roomiest { width: min(62rem, 100vw - 1rem); max-width: none; }
 
 @media (max-width: 56rem) {
   .page { display: flex; flex-direction: column; padding-inline: 0.5rem; }

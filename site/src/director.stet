@@ -2,6 +2,7 @@
 import storage
 import ./rules/chart { Chart }
 import ./rules/performance { Direction, Performance }
+import ./rules/regrouping { Regrouping }
 import ./rules/saved { Saved }
 import ./rules/show { Show }
 import ./rules/survey
@@ -38,8 +39,16 @@ task open_the_show {
   if @prefers_stillness { @elapsed = @walk.seconds }
 }
 
-pub fn load(text: Str) {
-  take_the_field(text, @running.with_survey(survey.read(text)))
+pub fn load(text: Str, regroupings: [Regrouping]) {
+  next = survey.read(text, regroupings)
+  if text == @pasted and not @is_example {
+    @current.regroup(next, @elapsed)
+    @elapsed = 0.0
+    @is_playing = false
+  } else {
+    take_the_field(text, @running.with_survey(next))
+  }
+
   save()
 }
 

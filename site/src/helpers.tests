@@ -61,3 +61,38 @@ pub fn expect_clear_signs(tab: BrowserTab) {
     expect box.y + box.height <= stage.y + stage.height
   }
 }
+
+// Copied cells, with P1, P2 and so on in a first column of names.
+pub fn named_survey(headings: Str, rows: [Text]) -> Text {
+  "Name\t{headings}\n" + List.filled_by(rows.size, i => "P{i + 1}\t{rows[i]}\n").join("")
+}
+
+pub fn hand(row: Int) -> Text { if row % 2 == 0 { "Left" } else { "Right" } }
+
+pub fn foods() -> List<Text> {
+  text = "Pizza,pizza,Pizza,piza,Pizza!,Sushi,sushi,Tacos,taco,Pasta,Burgers,Ice cream,icecream,"
+    + "Ramen,Curry,Fries,Steak,Dumplings,Mango,Salad,Nachos,Pho,Pizza,Sushi,Tacos,Pasta,Pizza,"
+  text.split(',').list().map(food => "{food}")
+}
+
+pub fn beside_hand(heading: Str, cells: [Text]) -> Text {
+  named_survey("{heading}\tHand", List.filled_by(cells.size, i => "{cells[i]}\t{hand(i)}"))
+}
+
+pub fn use_tool(tab: BrowserTab, tool: Str, typed: Str) {
+  tab.type(tool, typed)
+  tab.press_in(tool, "enter")
+}
+
+// Each of `boxes` is the label of a tick box, such as "Group Dog" or "Answer dog".
+pub fn count_as(tab: BrowserTab, boxes: [Str], name: Str) {
+  for box in boxes { tab.click(box) }
+  use_tool(tab, "Count as", name)
+}
+
+// Makes the foods fit, starting with the survey's form open.
+pub fn tidy_foods(tab: BrowserTab) {
+  tab.click("Regroup Food")
+  count_as(tab, ["Group piza", "Group Pizza!"], "Pizza")
+  count_as(tab, ["Group taco"], "Tacos")
+}

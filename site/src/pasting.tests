@@ -12,7 +12,8 @@ test "a pasted survey is previewed, and then takes the field" {
   expect tab.is_disabled("Take the field")
   tab.paste("Survey results", fruit_survey)
   expect tab.texts(css(".preview strong")) == ["4 marchers, 2 questions"]
-  expect tab.texts(css(".preview li")) == ["Fruit Mango · Apple · (blank)", "Hand Right · Left"]
+  expect tab.texts(css(".preview .question"))
+    == ["Fruit Mango · Apple · (blank)", "Hand Right · Left"]
   tab.click("Take the field")
   expect acts(tab) == ["Fruit", "Hand", "Fruit × Hand"] and tab.is_visible("Play the show")
   expect signs(tab) == "Mango: 2 · 50%, Apple: 1 · 25%, (blank): 1 · 25%"

@@ -75,8 +75,9 @@ pub fn Question.counts(self) -> List<Size> {
 
 pub fn Question.has_ranges(self) -> Bool { ranges.are_needed(@counted, @regrouped.cuts) }
 
-// One answer as people wrote it, in its commonest spelling. `group` is a position in `answers`.
-pub data Written { key text: Text, count: Size, counts_as: Text?, group: Size }
+// One answer as people wrote it, in its commonest spelling. `id` is the first respondent who did,
+// and `group` is a position in `answers`.
+pub data Written { key id: Size, text: Text, count: Size, counts_as: Text?, group: Size }
 
 // Each different answer once, without the blanks.
 pub fn Question.written(self) -> List<Written> {
@@ -84,7 +85,7 @@ pub fn Question.written(self) -> List<Written> {
   var found = Map<Text, Written>()
   for who, text in answer.with_one_spelling(@cells) {
     if @cells[who].is_empty() { continue }
-    first = Written { text, count: 0, counts_as: names[who], group: @picks[who] }
+    first = Written { id: who, text, count: 0, counts_as: names[who], group: @picks[who] }
     found.get_or_insert(text, first).count += 1
   }
 

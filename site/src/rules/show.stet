@@ -1,5 +1,6 @@
 // The running order of a survey's charts, and how far the band has got.
 import ./chart { Chart }
+import ./columns
 import ./survey { Survey }
 
 // An act keeps its id while it's changed or moved.
@@ -65,6 +66,13 @@ pub fn Show.regrouped(self, next: Survey) -> Show {
   }
 
   after
+}
+
+// Whether a chart shows the question that has this position among an edited survey's columns.
+pub fn Show.has_chart_for(self, position: Size, next: [columns.Column]) -> Bool {
+  before = columns.questions_in(@asked.source)
+  Set.of(@acts.flat_map(act => act.chart.questions()))
+    .any(question => columns.follow(@asked.positions[question], before, next) == position)
 }
 
 pub fn Show.charts(self) -> List<Chart> { @acts.map(act => act.chart) }

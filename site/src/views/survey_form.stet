@@ -2,52 +2,89 @@
 import icons { Icon }
 import uploads
 import widgets/dialog
+import ./regroup_panel { RegroupPanel }
 import ../director
+import ../rules/columns { Column }
+import ../rules/draft { Draft }
+import ../rules/question { Question }
+import ../rules/regrouping
+import ../rules/sheets { Sheets }
 import ../rules/survey { Survey }
 
 const hint =
   "Name, Favorite fruit, Left or right handed?\nAda, Mango, Left\nBo, Apple, Right\nCy, , Right"
 
-type Reading = nothing | problem(Text) | ready(Survey)
+type Reading<T> = nothing | problem(Text) | ready(T)
 
 var is_open = false
 
-// This outlasts the dialog, so that a stray click outside doesn't lose what's been typed.
-var draft = ""
+// These outlast the dialog, so that a stray click outside doesn't lose what's been typed.
+var text = ""
+var choices = Draft()
 var unedited = ""
 var is_file_unreadable = false
 
-live reading = read(@draft)
+// The position of the column that's being regrouped.
+var opened: Size? = none
+
+live source = split(@text)
+live offered: List<Column> = if @source is :ready(pasted) { columns.questions_in(pasted) } else { [] }
+live regroupings = @choices.regroupings(director.asked, @offered)
+live reading: Reading<Survey> = match @source {
+  :nothing => :nothing
+  :problem(advice) => :problem(advice)
+  :ready(pasted) => read(pasted, @regroupings)
+}
 
 // Another tab's survey doesn't replace what's been typed here, but forgetting one erases that too.
 task follow_the_survey {
   restart on director.pasted
 
-  if @draft == @unedited or director.pasted.is_empty() { @draft = director.pasted }
+  if director.pasted.is_empty() { @choices = Draft() }
+  if @text == @unedited or director.pasted.is_empty() { replace_text(director.pasted) }
   @unedited = director.pasted
 }
 
-fn read(text: Str) -> Reading {
-  if text.is_blank() { return :nothing }
-  Reading.ready(survey.read(text)) catch problem { Reading.problem(problem.advice()) }
+fn replace_text(next: Str) {
+  @text = next
+  @opened = none
+}
+
+fn split(typed: Str) -> Reading<Sheets> {
+  if typed.is_blank() { return :nothing }
+  Reading.ready(sheets.read(typed)) catch problem { Reading.problem(problem.advice()) }
+}
+
+fn read(pasted: Sheets, by_column: [regrouping.Regrouping]) -> Reading<Survey> {
+  Reading.ready(survey.from_sheets(pasted, by_column)) catch problem {
+    Reading.problem(problem.advice())
+  }
 }
 
 action open_file(file: File) {
   restart if running
 
-  text = await Files.read_text(file)
-  @is_file_unreadable = text is none
-  @draft = text else return
+  found = await Files.read_text(file)
+  @is_file_unreadable = found is none
+  replace_text(found else return)
 }
 
 fn close() {
   @is_open = false
+  @opened = none
   @is_file_unreadable = false
+}
+
+fn go_back() {
+  position = @opened else return close()
+  @opened = none
+  Window.focus("regroup-{position}")
 }
 
 fn submit() {
   if @reading is not :ready(_) { return }
-  director.load(@draft) catch _ { panic("it has just been read") }
+  director.load(@text, @regroupings) catch _ { panic("it has just been read") }
+  @choices = Draft()
   close()
 }
 
@@ -76,38 +113,80 @@ pub view SurveyForm() {
   }
   <dialog.ConfirmDialog/>
   if @is_open {
-    <dialog.Dialog class="roomy" aria-label="Your survey" on.close={close()}>
-      <form on.submit={submit()}>
-        <h2>"Your survey"</h2>
-        <p class="muted">
-          "Copy the cells from a spreadsheet, with the questions in the first row and a row for each person. "
-          "A column called Name gives the marchers their names. Nothing leaves this browser."
-        </p>
-        <uploads.DropZone on.files={for file in value { open_file(file) }}>
-          <textarea
-            aria-label="Survey results"
-            autofocus
-            spellcheck="false"
-            wrap="off"
-            placeholder={hint}
-            value={edit @draft}
-            on.input={@is_file_unreadable = false}
-          ></textarea>
-        </uploads.DropZone>
-        <Preview/>
-        <footer>
-          <uploads.FileButton
-            accept=".csv,.tsv,.txt"
-            multiple={false}
-            on.files={for file in value { open_file(file) }}
-          >
-            "Open a CSV file"
-          </uploads.FileButton>
-          <button type="button" class="ghost end" on.click={close()}>"Close"</button>
-          <button class="primary" disabled={@reading is not :ready(_)}>"Take the field"</button>
-        </footer>
-      </form>
+    <dialog.Dialog
+      class={if @opened is none { "roomy" } else { "roomiest" }}
+      aria-label="Your survey"
+      on.close={go_back()}
+    >
+      if @offered.first_where(it => it.position == @opened) is some(column) {
+        <Regrouper column={column} key={column.position}/>
+      } else {
+        <Editor/>
+      }
     </dialog.Dialog>
+  }
+}
+
+view Editor() {
+  <form on.submit={submit()}>
+    <h2>"Your survey"</h2>
+    <p class="muted">
+      "Copy the cells from a spreadsheet, with the questions in the first row and a row for each person. "
+      "A column called Name gives the marchers their names. Nothing leaves this browser."
+    </p>
+    <uploads.DropZone on.files={for file in value { open_file(file) }}>
+      <textarea
+        aria-label="Survey results"
+        autofocus
+        spellcheck="false"
+        wrap="off"
+        placeholder={hint}
+        value={edit @text}
+        on.input={@is_file_unreadable = false}
+      ></textarea>
+    </uploads.DropZone>
+    <Preview/>
+    <footer>
+      <uploads.FileButton
+        accept=".csv,.tsv,.txt"
+        multiple={false}
+        on.files={for file in value { open_file(file) }}
+      >
+        "Open a CSV file"
+      </uploads.FileButton>
+      <button type="button" class="ghost end" on.click={close()}>"Close"</button>
+      <button class="primary" disabled={@reading is not :ready(_)}>"Take the field"</button>
+    </footer>
+  </form>
+}
+
+view Regrouper(column: Column) {
+  live asked = Question(column.title, column.cells, regrouping.at(@regroupings, column.position))
+
+  <div class="regrouper">
+    <header class="row">
+      <h2>"Regroup “{column.title}”"</h2>
+      <button class="ghost end" autofocus on.click={go_back()}>"Back to the survey"</button>
+      <button class="primary" disabled={@reading is not :ready(_)} on.click={submit()}>
+        "Take the field"
+      </button>
+    </header>
+    <div class="fit" role="status">
+      count = @asked.labels().size
+      <p class.warning={count > survey.most_answers}>
+        "It has {count.with_noun("group", "groups")}, and the field has room for {survey.most_answers}."
+      </p>
+      <LostCharts column={column}/>
+    </div>
+    <RegroupPanel asked={@asked} on.regroup={@choices.choose(@offered, column.position, value)}/>
+  </div>
+}
+
+view LostCharts(column: Column) {
+  if @reading is :ready(found)
+      and not found.positions.has(column.position)
+      and director.running.has_chart_for(column.position, @offered) {
+    <p class="warning">"“{column.title}” will lose its charts, but keeps any regrouping."</p>
   }
 }
 
@@ -124,17 +203,32 @@ view Preview() {
       :ready(found) => {
         <strong>{found.summary()}</strong>
         for i, note in found.notes key i { <p class="warning">{note}</p> }
-        <ul>
-          for i, question in found.questions key i {
-            <li>
-              "{question.title} "
-              <span class="muted">
-                {question.answers.map(answer => answer.label()).join(" · ")}
-              </span>
-            </li>
-          }
-        </ul>
+        for column in @offered { <LostCharts column={column}/> }
       }
     }
+    <ul>
+      for column in @offered {
+        <li>
+          <span class="question">"{column.title} " <span class="muted">{answers_in(column)}</span></span>
+          <button
+            type="button"
+            class="small"
+            id="regroup-{column.position}"
+            aria-label="Regroup {column.title}"
+            on.click={@opened = column.position}
+          >
+            "Regroup"
+          </button>
+        </li>
+      }
+    </ul>
   </div>
+}
+
+fn answers_in(column: Column) -> Text {
+  if @reading is :ready(found) and found.positions.find(column.position) is some(i) {
+    found.questions[i].answers.map(answer => answer.label()).join(" · ")
+  } else {
+    "Too many answers to chart"
+  }
 }
