@@ -1,4 +1,5 @@
 // The choices for the chart that's on the field.
+import ./survey_form
 import ../director
 import ../rules/chart { Chart, Shape }
 
@@ -27,13 +28,23 @@ view Choices(edited: Chart) {
     }
   </div>
   for slot, question in edited.questions() key slot {
-    <label>
-      if slot == 0 { "Question" } else { "Crossed with" }
-      <select value={question} on.change={director.change_chart(edited.with_question(slot, value))}>
-        for i, choice in director.asked.questions key i {
-          <option value={i}>{choice.title}</option>
-        }
-      </select>
-    </label>
+    <div class="question">
+      <label>
+        if slot == 0 { "Question" } else { "Crossed with" }
+        <select value={question} on.change={director.change_chart(edited.with_question(slot, value))}>
+          for i, choice in director.asked.questions key i {
+            <option value={i}>{choice.title}</option>
+          }
+        </select>
+      </label>
+      if not director.is_example {
+        <button
+          aria-label="Regroup the answers to {director.asked.questions[question].title}"
+          on.click={survey_form.regroup(question)}
+        >
+          "Regroup"
+        </button>
+      }
+    </div>
   }
 }

@@ -22,7 +22,9 @@ var is_open = false
 var text = ""
 var choices = Draft()
 var unedited = ""
-var is_file_unreadable = false
+
+// Why a file or a question couldn't be opened.
+var notice: Text? = none
 
 // The position of the column that's being regrouped.
 var opened: Size? = none
@@ -65,14 +67,29 @@ action open_file(file: File) {
   restart if running
 
   found = await Files.read_text(file)
-  @is_file_unreadable = found is none
+  @notice = if found is none {
+    "That file isn't plain text. Save it as CSV UTF-8, or copy its cells and paste them here."
+  } else {
+    none
+  }
+
   replace_text(found else return)
+}
+
+// Opens Regroup for one of the questions on the field. The draft may have been edited since.
+pub fn regroup(question: Size) {
+  asked = director.asked
+  @is_open = true
+  @opened = columns.follow(asked.positions[question], columns.questions_in(asked.source), @offered)
+  if @opened is none {
+    @notice = "“{asked.questions[question].title}” can't be found in the text as you've edited it."
+  }
 }
 
 fn close() {
   @is_open = false
   @opened = none
-  @is_file_unreadable = false
+  @notice = none
 }
 
 fn go_back() {
@@ -142,7 +159,7 @@ view Editor() {
         wrap="off"
         placeholder={hint}
         value={edit @text}
-        on.input={@is_file_unreadable = false}
+        on.input={@notice = none}
       ></textarea>
     </uploads.DropZone>
     <Preview/>
@@ -192,11 +209,7 @@ view LostCharts(column: Column) {
 
 view Preview() {
   <div class="preview" role="status">
-    if @is_file_unreadable {
-      <p class="warning">
-        "That file isn't plain text. Save it as CSV UTF-8, or copy its cells and paste them here."
-      </p>
-    }
+    if @notice is some(why) { <p class="warning">{why}</p> }
     match @reading {
       :nothing => <p class="muted">"What the band makes of it will show here."</p>
       :problem(advice) => <p class="warning">{advice}</p>
