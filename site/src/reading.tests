@@ -173,6 +173,19 @@ test "so can eight of sixty characters, however wide those are" {
   expect_readable(survey_of(List.filled(8, 60), each(prose, "W", "🐶"), true), 1280, 800)
 }
 
+test "so can they above and below the caption for a plumed person" {
+  set_time_limit(3m)
+  pasted = survey_of(List.filled(8, 60), each(prose, "W"), true)
+  tab = open_page()
+  paste_survey(tab, pasted)
+  tab.click("Pick at random")
+  look_at_each(tab, pasted, (asked, shown) => {
+    expect_every_answer(tab, asked, shown)
+    expect_no_spot_covered(tab, asked, shown)
+    for nth in 1..=tab.count(css(".key")) { expect_key_in_sight(tab, nth, 1280, 800) }
+  })
+}
+
 test "so can they in a window of another shape" {
   set_time_limit(3m)
   (width, height) = each((1920, 800), (1280, 1400), (2560, 1440))

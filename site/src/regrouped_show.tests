@@ -52,6 +52,28 @@ test "a question that comes to fit is charted after the one on the field" {
   expect tallies(tab) == "Pizza 7, Sushi 3, Tacos 3, Pasta 2, {rare}, (blank) 1"
 }
 
+fn whereabouts(tab: BrowserTab) -> Text { tab.texts(css(".whereabouts")).join("|") }
+
+test "the page says what the plumed person wrote, but the audience only sees their group" {
+  set_time_limit(2m)
+  tab = with_tidy_foods()
+  expect whereabouts(tab) == "P4 is in Right."
+  choose_act(tab, 2)
+  expect whereabouts(tab) == "P4 is in Pizza, and wrote “piza”." and tab.screen().contains("piza")
+  tab.click("Present")
+  for caption in ["P4 is in Pizza", "P4 is in Pizza + Right", "Following P4"] {
+    expect whereabouts(tab) == caption and tab.is_visible(caption)
+    expect not tab.screen().contains("piza")
+    tab.press("right")
+  }
+
+  tab.click("Stop presenting")
+  choose_act(tab, 3)
+  expect whereabouts(tab) == "P4 is in Pizza + Right, and wrote “piza”."
+  for button in ["Find by name", "P2"] { tab.click(button) }
+  expect whereabouts(tab) == "P2 is in Pizza + Right."
+}
+
 test "after regrouping, the same chart shows and the band sets off from where it stood" {
   set_time_limit(2m)
   tab = with_four_foods()

@@ -63,6 +63,17 @@ fn position_in(edit answers: List<Answer>, wanted: Answer) -> Size {
 
 pub fn Question.answer_of(self, respondent: Size) -> Answer { @answers[@picks[respondent]] }
 
+// What a respondent wrote, if it's counted as something else.
+pub fn Question.overruled(self, respondent: Size) -> Text? {
+  claim match result {
+    some(wrote) => wrote == @cells[respondent] and not answer.are_alike(wrote, @counted[respondent])
+    none => answer.are_alike(@cells[respondent], @counted[respondent])
+  }
+
+  wrote = @cells[respondent]
+  if answer.meaning(wrote) == answer.meaning(@counted[respondent]) { none } else { wrote }
+}
+
 // The groups' labels in order, without the blanks'.
 pub fn Question.labels(self) -> List<Text> {
   @answers.filter(each => each != :blank).map(each => each.label())

@@ -5,6 +5,7 @@ import unicode
 import ../director
 import ../drawing/camera
 import ../drawing/signs { Sign }
+import ../plume
 import ../presenting
 import ../rules/lettering
 
@@ -21,10 +22,13 @@ live most_answers = @questions.map(i => director.asked.questions[i].answers.size
 var too_long: List<Size> = []
 live letters = lettering.assign(@shown.map(sign => sign.label), @too_long)
 
+// A caption about this person takes some of the stage's room.
+live captioned = if presenting.is_on { plume.wearer } else { none }
+
 // What fits depends on the font, so the browser is asked. It's asked again after each change, since
 // the stage may shrink to make room for the key.
 task find_long_answers {
-  restart on @shown, presenting.is_on
+  restart on @shown, presenting.is_on, @captioned
 
   @too_long = []
   loop {

@@ -15,3 +15,20 @@
 
 .story small { color: inherit; opacity: 0.8; }
 .story [aria-current="true"] { background: var(--gold); color: #10162f; }
+
+.whereabouts { overflow-wrap: anywhere; }
+
+.caption {
+  flex: none;
+  align-self: center;
+  max-height: 2.3lh;
+  margin: 0.14em;
+  padding: 0.1em 0.8em;
+  overflow-y: auto;
+  border-radius: 1em;
+  box-shadow: 0 0 0 0.14em #ff3df0;
+  font-size: max(1.7cqw, 13px);
+  font-weight: 700;
+  line-height: 1.25;
+  text-align: center;
+}

@@ -3,6 +3,8 @@ import icons { Icon }
 import ./roster { Roster }
 import ../director
 import ../plume
+import ../presenting
+import ../rules/chart { Chart }
 
 pub view PlumePanel() {
   var is_finding = false
@@ -24,6 +26,9 @@ pub view PlumePanel() {
       </button>
     </header>
     if plume.wearer is some(who) {
+      if not presenting.is_on and director.running.current_act() is some(act) {
+        <p class="whereabouts">"{whereabouts(who)}{own_words(act.chart, who)}."</p>
+      }
       <Story who={who}/>
     } else {
       <p class="muted">
@@ -32,6 +37,24 @@ pub view PlumePanel() {
     }
   </section>
   if @is_finding { <Roster on.close={@is_finding = false}/> }
+}
+
+// The audience sees someone's group, but never their own words.
+pub view PlumeCaption() {
+  if presenting.is_on and plume.wearer is some(who) {
+    <p class="whereabouts caption">{whereabouts(who)}</p>
+  }
+}
+
+fn whereabouts(who: Size) -> Text {
+  name = director.asked.names[who]
+  label = director.walk.scene.label_of(who)
+  if label is :everyone { "Following {name}" } else { "{name} is in {label.words()}" }
+}
+
+fn own_words(shown: Chart, who: Size) -> Text {
+  wrote = shown.questions().filter_map(i => director.asked.questions[i].overruled(who))
+  if wrote.is_empty() { "" } else { ", and wrote “{wrote.join("” and “")}”" }
 }
 
 view Story(who: Size) {

@@ -2,6 +2,7 @@
 import browser
 import ./distance_panel
 import ./field_signs { FieldSigns, SignKeys }
+import ./plume_panel { PlumeCaption }
 import ../director
 import ../drawing/band
 import ../drawing/camera
@@ -88,6 +89,7 @@ pub view Stage() {
       if plume.wearer is some(who) { <NameTag who={who} is_plumed={true}/> }
       if @hovered is some(who) and who != plume.wearer { <NameTag who={who} is_plumed={false}/> }
     </div>
+    <PlumeCaption/>
     <SignKeys/>
   </div>
 }
