@@ -1,7 +1,9 @@
 // The page at its limits: the most marchers, the most answers and the smallest screen.
 import json
 import test_tabs { BrowserTab, css, wait }
-import ./helpers { cells, choose_act, expect_clear_signs, open_page }
+import ./drawing/camera
+import ./formations/ring
+import ./helpers { cells, choose_act, expect_clear_signs, open_page, paint_at, paste_survey }
 
 with test_tabs
 
@@ -49,4 +51,19 @@ test "a chart that's added to a long show is scrolled into sight" {
   tab = open_page()
   for _ in 0..9 { tab.click("Add a chart") }
   expect tab.bounding_box(css(".act.current")).overlaps(tab.bounding_box(css(".acts")))
+}
+
+test "a line ties each of a ring's signs to its slice, however thin that is" {
+  set_time_limit(3m)
+  words = List.filled_by(600, i => if i < 15 { "Word {i + 1}" } else { "Other" })
+  tab = open_page()
+  paste_survey(tab, "Word\n{words.join("\n")}")
+  tab.click("Ring")
+  wait(4s)
+  expect_clear_signs(tab)
+  for post in ring.lay_out(List.filled(15, Size(1)) + [585]).posts {
+    (bend, end) = (camera.project(post.line[post.line.size - 2]), camera.project(post.at))
+    ink = paint_at(tab, (bend.x + end.x) / 2.0, (bend.y + end.y) / 2.0)
+    expect ink.a > 200
+  }
 }

@@ -38,6 +38,13 @@ pub fn paint(pen: Pen, walk: March, elapsed: F64, plumed: Size?, shows_routes: B
     )
   }
 
+  // These go over the band, since the far side's marchers would hide where they start.
+  for post in walk.scene.layout.posts {
+    if post.subject is :answer(group) and not post.line.is_empty() {
+      paint_line(pen, post.line, uniforms[group].css(), walk.progress(elapsed))
+    }
+  }
+
   if plumed is some(who) { spotlight.paint_plume(pen, figure_of(walk, who, elapsed)) }
 }
 
@@ -79,6 +86,13 @@ fn paint_plot(pen: Pen, plot: layout.Plot, color: Str, progress: F64) {
   shapes.fill_ground(pen, color, plot.outline)
   pen.global_alpha = 0.9 * strength
   shapes.line_on_ground(pen, color, 2.0, plot.outline + plot.outline[..1])
+  pen.global_alpha = 1
+}
+
+fn paint_line(pen: Pen, line: [Place], color: Str, progress: F64) {
+  pen.global_alpha = min(3.0 * progress, 1.0)
+  shapes.line_on_ground(pen, "#101a2b", 4.0, line)
+  shapes.line_on_ground(pen, color, 2.2, line)
   pen.global_alpha = 1
 }
 

@@ -9,6 +9,10 @@ const smallest_hole = 330.0
 const sign_margin = 130.0
 const signs_depth = 1800.0
 
+// Lines that pass each other on the way to their signs run round the ring on tracks of their own.
+const first_track = 35.0
+const track_gap = 12.0
+
 // The marchers stand in circular lanes, around a hole whose radius is `hole`.
 data Ring { lanes: Int, spacing: F64, hole: F64 }
 
@@ -78,13 +82,62 @@ fn posts(counts: [Size], ring: Ring, side: Side) -> List<Post> {
   var answers =
     List.filled_by(counts.size, i => i).filter(i => (turns[i] <= 0.5) == (side == :right))
   if side == :left { answers.reverse() }
-  reach = ring.radius() + sign_margin
-  depths = spread(answers.map(i => around(turns[i], ring.radius()).y))
-  List.filled_by(answers.size, i => {
-    out = max(reach * reach - (depths[i] - middle.y).powi(2), sign_margin * sign_margin).sqrt()
-    x = if side == :right { middle.x + out } else { middle.x - out }
-    Post { subject: :answer(answers[i]), at: Place { x, y: depths[i] }, side }
+  wanted = answers.map(i => around(turns[i], ring.radius()).y)
+  depths = spread(wanted)
+  pushed = List.filled_by(depths.size, i => depths[i] != wanted[i]).count(is_pushed => is_pushed)
+  tracks_width = track_gap * F64(pushed)
+  reach = ring.radius() + sign_margin + tracks_width
+  places = depths.map(y => {
+    out = max(reach * reach - (y - middle.y).powi(2), sign_margin * sign_margin).sqrt()
+    Place { x: if side == :right { middle.x + out } else { middle.x - out }, y }
   })
+
+  ties = List.filled_by(answers.size, i => {
+    Tie.new(places[i], turns[answers[i]], F64(counts[answers[i]]) / F64(counts.sum()))
+  })
+
+  tracks = tracks_for(ties)
+  gap = max(tracks_width, 2.0 * track_gap) / F64(max(tracks.max() else 0, 1))
+  List.filled_by(answers.size, i => {
+    track = ring.radius() + first_track + gap * F64(tracks[i])
+    line = ties[i].path(ring.radius(), track) + [places[i]]
+    Post { subject: :answer(answers[i]), at: places[i], side, line }
+  })
+}
+
+// The turns at which a line leaves its slice and reaches its sign.
+data Tie { slice: F64, sign: F64 }
+
+// It leaves from the middle half of the slice, as near to the sign as it can.
+fn Tie.new(post: Place, mid_slice: F64, share: F64) -> Tie {
+  turn = (post.x - middle.x).atan2(post.y - middle.y) / tau
+  sign = if turn < 0.0 { turn + 1.0 } else { turn }
+  leeway = share / 4.0
+  Tie { slice: sign.clamp(mid_slice - leeway, mid_slice + leeway), sign }
+}
+
+// Whether it goes by the place where another line leaves the ring.
+fn Tie.passes(self, other: Tie) -> Bool { min(@slice, @sign) <= other.slice <= max(@slice, @sign) }
+
+// A line runs outside each one that it passes, so that no two cross.
+fn tracks_for(ties: [Tie]) -> List<Int> {
+  var tracks = List.filled(ties.size, 0)
+  for i in 1..ties.size {
+    if ties[i].passes(ties[i - 1]) { tracks[i] = tracks[i - 1] + 1 }
+  }
+
+  for i in reverse 1..ties.size {
+    if ties[i - 1].passes(ties[i]) { tracks[i - 1] = tracks[i] + 1 }
+  }
+
+  tracks
+}
+
+// Straight out from the ring's edge to the track, and then along it.
+fn Tie.path(self, edge: F64, track: F64) -> List<Place> {
+  steps = (120.0 * (@sign - @slice).abs()).to_int_clamped(0, 120) + 1
+  [around(@slice, edge)]
+    + List.filled_by(steps + 1, i => around(@slice + (@sign - @slice) * F64(i) / F64(steps), track))
 }
 
 // Pushes signs apart, first toward the audience and then back from the near sideline.
