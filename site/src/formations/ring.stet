@@ -108,16 +108,19 @@ fn posts(counts: [Size], ring: Ring, side: Side) -> List<Post> {
 // The turns at which a line leaves its slice and reaches its sign.
 data Tie { slice: F64, sign: F64 }
 
-// It leaves from the middle half of the slice, as near to the sign as it can.
+// It leaves from the middle of a thin slice, or from a wide one as near to the sign as is clear.
 fn Tie.new(post: Place, mid_slice: F64, share: F64) -> Tie {
   turn = (post.x - middle.x).atan2(post.y - middle.y) / tau
   sign = if turn < 0.0 { turn + 1.0 } else { turn }
-  leeway = share / 4.0
+  leeway = max(share / 2.0 - 0.025, 0.0)
   Tie { slice: sign.clamp(mid_slice - leeway, mid_slice + leeway), sign }
 }
 
-// Whether it goes by the place where another line leaves the ring.
-fn Tie.passes(self, other: Tie) -> Bool { min(@slice, @sign) <= other.slice <= max(@slice, @sign) }
+// Whether it goes by the place where another line leaves the ring, or nearly reaches it.
+fn Tie.passes(self, other: Tie) -> Bool {
+  @slice < min(@sign, other.slice) and other.slice < @sign + 0.01
+    or @slice > max(@sign, other.slice) and other.slice > @sign - 0.01
+}
 
 // A line runs outside each one that it passes, so that no two cross.
 fn tracks_for(ties: [Tie]) -> List<Int> {
