@@ -67,7 +67,9 @@ pub fn named_survey(headings: Str, rows: [Text]) -> Text {
   "Name\t{headings}\n" + List.filled_by(rows.size, i => "P{i + 1}\t{rows[i]}\n").join("")
 }
 
-pub fn hand(row: Int) -> Text { if row % 2 == 0 { "Left" } else { "Right" } }
+pub fn hand(row: Int) -> Text {
+  if row % 2 == 0 { "Left" } else { "Right" }
+}
 
 pub fn foods() -> List<Text> {
   text = "Pizza,pizza,Pizza,piza,Pizza!,Sushi,sushi,Tacos,taco,Pasta,Burgers,Ice cream,icecream,"

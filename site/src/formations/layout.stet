@@ -34,7 +34,13 @@ pub type Side = below | far_below | left | right
 
 // A sign with no `width` may reach the edge of the picture. If it has a `line`, that runs from its
 // group's paint to the post.
-pub data Post { subject: Subject, at: Place, side: Side, width: F64? = none, line: List<Place> = [] }
+pub data Post {
+  subject: Subject,
+  at: Place,
+  side: Side,
+  width: F64? = none,
+  line: List<Place> = [],
+}
 
 pub data Layout { plots: List<Plot>, posts: List<Post>, spacing: F64 }
 

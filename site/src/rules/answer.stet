@@ -86,6 +86,10 @@ pub fn wording(cell: Str) -> Text {
 
 // What follows is the wording of the rules, and never runs.
 
+pub proof fn same_meaning_is_alike(one: Str, other: Str) {
+  claim (meaning(one) == meaning(other)) == are_alike(one, other)
+}
+
 // They're the same number, or have the same wording.
 pub spec fn are_alike(one: Str, other: Str) -> Bool {
   ranges.number_in(one) == ranges.number_in(other)

@@ -17,11 +17,14 @@ pub fn questions_in(pasted: Sheets) -> List<Column> {
   }
 
   List
-    .filled_by(
-      pasted.headings.size,
-      position => Column { position, title: pasted.headings[position], cells: pasted.column(position) },
+    .filled_by(pasted.headings.size, position => Column {
+      position,
+      title: pasted.headings[position],
+      cells: pasted.column(position),
+    })
+    .filter(
+      it => kind_of(it.title, it.cells) == :question and it.cells.any(cell => not cell.is_empty())
     )
-    .filter(it => kind_of(it.title, it.cells) == :question and it.cells.any(cell => not cell.is_empty()))
 }
 
 // The position that the question at `position` has after an edit, if it's still there.

@@ -135,6 +135,17 @@ pub fn for_cells(cells: [Text], cuts: [Int]) -> List<Range?> {
     }
   }
 
+  // With the student's own cuts, two numbers share a range just when no cut parts them.
+  claim every i in 0..cells.size {
+    every j in 0..cells.size {
+      if not cuts.is_empty()
+          and number_in(cells[i]) is some(one)
+          and number_in(cells[j]) is some(other) {
+        (result[i] == result[j]) == are_uncut(one.units, other.units, cuts)
+      }
+    }
+  }
+
   if not are_needed(cells, cuts) { return List.filled(cells.size, none) }
   are_whole = numbers_in(cells).all(units => units % units_in_one == 0)
     and not cells.any(cell => has_further_digits(cell))
@@ -152,6 +163,15 @@ pub fn for_cells(cells: [Text], cuts: [Int]) -> List<Range?> {
 // The range from the last cut that a number has reached to the first that it hasn't.
 fn between(cuts: [Int], units: Int, are_whole: Bool) -> Range {
   require not cuts.is_empty()
+  proved require if are_whole {
+    units % units_in_one == 0 and every cut in cuts { cut % units_in_one == 0 }
+  }
+
+  claim every other: Int {
+    if not are_whole or other % units_in_one == 0 {
+      result.holds(other) == are_uncut(units, other, cuts)
+    }
+  }
 
   match (cuts.filter(cut => cut <= units).max(), cuts.filter(cut => cut > units).min()) {
     (some(low), some(under)) if are_whole => :whole(low, under - units_in_one)
@@ -160,6 +180,10 @@ fn between(cuts: [Int], units: Int, are_whole: Bool) -> Range {
     (none, some(under)) => :below(under)
     (none, none) => panic("there's a cut")
   }
+}
+
+spec fn are_uncut(one: Int, other: Int, cuts: [Int]) -> Bool {
+  every cut in cuts { (one < cut) == (other < cut) }
 }
 
 fn has_further_digits(cell: Str) -> Bool {

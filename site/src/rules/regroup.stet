@@ -53,9 +53,12 @@ pub fn Refusal.reason(self) -> Text {
 // The regrouping that the question has after a change.
 pub fn apply(change: Change, asked: Question) -> Regrouping {
   claim if change is :reset { succeeds and result == Regrouping {} }
+  claim if change is :cut_at(_) | :move(_, _) and succeeds {
+    result.aliases == asked.regrouped.aliases
+  }
 
   match change {
-    :count_as(chosen, name) => with_aliases(asked, as_named(chosen, name))
+    :count_as(chosen, name) => recount(asked, count_as(asked, chosen, name))
     :drop_unit(unit) => with_aliases(asked, as_numbers(asked, as_a_cell(unit)))
     :keep_largest(number) => with_aliases(asked, as_other(asked, as_a_cell(number)))
     :cut_at(numbers) => Regrouping { ..asked.regrouped, cuts: read_cuts(numbers) }
@@ -65,7 +68,7 @@ pub fn apply(change: Change, asked: Question) -> Regrouping {
       order.insert(to, moved)
       Regrouping { ..asked.regrouped, order }
     }
-    :undo(written) => recount(asked, asked.regrouped.without_aliases([written]))
+    :undo(written) => recount(asked, undo(asked, written))
     :reset => Regrouping {}
   }
 }
@@ -117,11 +120,41 @@ fn successor_of(group: Size, before: Question, after: Question) -> Size? {
   found
 }
 
-fn as_named(chosen: [Text], typed: Str) -> List<Alias> {
+fn count_as(asked: Question, chosen: [Text], typed: Str) -> Regrouping {
+  // It reaches everyone who wrote alike to a chosen answer, and nobody else.
+  claim if succeeds {
+    every i in 0..asked.cells.size {
+      result.counted(asked.cells)[i]
+        == if is_among(asked.cells[i], chosen) { as_a_cell(typed) } else { asked.counted[i] }
+    }
+  }
+
+  claim fails
+    == (chosen.is_empty()
+      or as_a_cell(typed).is_empty()
+      or answer.wording(as_a_cell(typed)) == "(blank)")
+
   if chosen.is_empty() { fail Refusal.nothing_chosen }
   counts_as = Name.of(as_a_cell(typed)) else fail Refusal.no_name
   if answer.wording(counts_as) == Answer.blank.label() { fail Refusal.named_blank }
-  chosen.map(written => Alias { written, counts_as })
+  newer = chosen.map(written => Alias { written, counts_as })
+  prove every i in 0..asked.cells.size {
+    if not asked.cells[i].is_empty() {
+      regrouping.name_in(newer, answer.meaning(asked.cells[i]))
+        == if is_among(asked.cells[i], chosen) { some(counts_as) } else { none }
+    }
+  }
+
+  asked.regrouped.with_aliases(newer)
+}
+
+fn undo(asked: Question, written: Text) -> Regrouping {
+  claim every i in 0..asked.cells.size {
+    result.counted(asked.cells)[i]
+      == if is_among(asked.cells[i], [written]) { asked.cells[i] } else { asked.counted[i] }
+  }
+
+  asked.regrouped.without_aliases([written])
 }
 
 fn as_numbers(asked: Question, unit: Str) -> List<Alias> {
@@ -186,3 +219,9 @@ fn read_cuts(typed: Str) -> List<Int> {
 
 // What would be left of this text if it had been pasted.
 fn as_a_cell(typed: Str) -> Text { unicode.trim(sheets.without_unseen(typed)) }
+
+// What follows is the wording of the rules, and never runs.
+
+spec fn is_among(cell: Str, chosen: [Text]) -> Bool {
+  not cell.is_empty() and any written in chosen { answer.meaning(written) == answer.meaning(cell) }
+}

@@ -1,6 +1,6 @@
 // How a student has chosen to regroup one question's answers.
 import json { Json }
-import ./answer { are_alike, meaning }
+import ./answer { Meaning, are_alike, meaning }
 
 // It can't be empty, since nobody who wrote something is ever a blank.
 pub type Name = Text where not it.is_empty()
@@ -24,12 +24,7 @@ pub fn at(by_column: [Regrouping], position: Size) -> Regrouping {
 pub fn Regrouping.names_for(self, cells: [Text]) -> List<Name?> {
   claim result.size == cells.size
   claim every i in 0..cells.size {
-    match result[i] {
-      some(name) => not cells[i].is_empty()
-        and any alias in @aliases { are_alike(alias.written, cells[i]) and alias.counts_as == name }
-      none => cells[i].is_empty()
-        or every alias in @aliases { not are_alike(alias.written, cells[i]) }
-    }
+    result[i] == if cells[i].is_empty() { none } else { name_in(@aliases, meaning(cells[i])) }
   }
 
   // People who wrote alike are never split up.
@@ -51,7 +46,12 @@ pub fn Regrouping.names_for(self, cells: [Text]) -> List<Name?> {
 // The column as it's read.
 pub fn Regrouping.counted(self, cells: [Text]) -> List<Text> {
   claim result.size == cells.size
-  claim every i in 0..cells.size { result[i] == (@names_for(cells)[i] else cells[i]) }
+  claim every i in 0..cells.size {
+    if not cells[i].is_empty() {
+      result[i] == (name_in(@aliases, meaning(cells[i])) else cells[i])
+    }
+  }
+
   claim every i in 0..cells.size { result[i].is_empty() == cells[i].is_empty() }
   claim if @aliases.is_empty() { result == cells }
 
@@ -61,11 +61,27 @@ pub fn Regrouping.counted(self, cells: [Text]) -> List<Text> {
 
 // The newer aliases replace any that were for the same answers.
 pub fn Regrouping.with_aliases(self, newer: [Alias]) -> Regrouping {
+  claim every meant: Meaning {
+    name_in(result.aliases, meant)
+      == if name_in(newer, meant) is some(name) { some(name) } else { name_in(@aliases, meant) }
+  }
+
   others = @without_aliases(newer.map(alias => alias.written))
   Regrouping { ..others, aliases: others.aliases + newer }
 }
 
 pub fn Regrouping.without_aliases(self, written: [Text]) -> Regrouping {
+  claim every meant: Meaning {
+    name_in(result.aliases, meant)
+      == if written.any(text => meaning(text) == meant) { none } else { name_in(@aliases, meant) }
+  }
+
   dropped = written.map(text => meaning(text))
   Regrouping { ..self, aliases: @aliases.filter(alias => not dropped.has(meaning(alias.written))) }
+}
+
+// What follows is the wording of the rules, and never runs.
+
+pub spec fn name_in(aliases: [Alias], meant: Meaning) -> Name? {
+  aliases.first_where(alias => meaning(alias.written) == meant)?.counts_as
 }

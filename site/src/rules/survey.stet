@@ -28,7 +28,11 @@ pub type Survey {
   claim @positions.size == @questions.size
   claim every i in 0..@questions.size {
     is_from_column(@questions[i], @source, @positions[i])
-      and @questions[i].regrouped == regrouping.at(@regroupings, @positions[i])
+      and @questions[i] == Question(
+        @questions[i].title,
+        @questions[i].cells,
+        regrouping.at(@regroupings, @positions[i]),
+      )
   }
 
 pub fn read(text: Str, regroupings: [Regrouping] = []) -> Survey {

@@ -31,7 +31,10 @@ view Choices(edited: Chart) {
     <div class="question">
       <label>
         if slot == 0 { "Question" } else { "Crossed with" }
-        <select value={question} on.change={director.change_chart(edited.with_question(slot, value))}>
+        <select
+          value={question}
+          on.change={director.change_chart(edited.with_question(slot, value))}
+        >
           for i, choice in director.asked.questions key i {
             <option value={i}>{choice.title}</option>
           }

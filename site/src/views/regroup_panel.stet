@@ -10,7 +10,8 @@ data Group { label: Text, count: Size, written: List<Written> }
 
 fn groups_of(asked: Question) -> List<Group> {
   (labels, counts) = (asked.labels(), asked.counts())
-  var groups = List.filled_by(labels.size, i => Group { label: labels[i], count: counts[i], written: [] })
+  var groups =
+    List.filled_by(labels.size, i => Group { label: labels[i], count: counts[i], written: [] })
   for each in asked.written() { groups[each.group].written.push(each) }
   groups
 }
@@ -75,6 +76,7 @@ pub view RegroupPanel(asked: Question, on.regroup: Regrouping) {
   <div class="regroup">
     <div class="tools">
       for tool in Tool.all {
+        // allow(old-index): each tool's entry stays in its place.
         <ToolForm
           tool={tool}
           typed={edit @entries[Int(tool)]}
@@ -99,10 +101,14 @@ pub view RegroupPanel(asked: Question, on.regroup: Regrouping) {
           by_handle_only
           on.move={make(:move(value.from.index, value.to.index))}
         >
-          view row(group) { <GroupRow group={group} chosen={edit @chosen} on.undo={undo(value)}/> }
+          view row(group) {
+            <GroupRow group={group} chosen={edit @chosen} on.undo={undo(value)}/>
+          }
         </Sortable>
         if @blanks > 0 {
-          <p class="blanks heading"><b>{Answer.blank.label()}</b> " " <span class="badge">{@blanks}</span></p>
+          <p class="blanks heading">
+            <b>{Answer.blank.label()}</b> " " <span class="badge">{@blanks}</span>
+          </p>
         }
       </div>
     </div>
@@ -134,7 +140,8 @@ view ToolForm(tool: Tool, edit typed: Text, ticked: Size, refusal: Text?, on.use
 
 view GroupRow(group: Group, edit chosen: Set<Text>, on.undo: Written) {
   // Then the group's own tick box is the answer's too.
-  live is_as_written = group.written is [only] and only.counts_as is none and only.text == group.label
+  live is_as_written =
+    group.written is [only] and only.counts_as is none and only.text == group.label
 
   fn tick(answers: [Written], is_on: Bool) {
     for one in answers {
@@ -173,7 +180,9 @@ view GroupRow(group: Group, edit chosen: Set<Text>, on.undo: Written) {
             </span>
           </label>
           if one.counts_as is not none {
-            <button class="link" aria-label="Undo {one.text}" on.click={on.undo(one)}>"Undo"</button>
+            <button class="link" aria-label="Undo {one.text}" on.click={on.undo(one)}>
+              "Undo"
+            </button>
           }
         </span>
       }

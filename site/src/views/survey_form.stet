@@ -30,8 +30,15 @@ var notice: Text? = none
 var opened: Size? = none
 
 live source = split(@text)
-live offered: List<Column> = if @source is :ready(pasted) { columns.questions_in(pasted) } else { [] }
+
+live offered: List<Column> = if @source is :ready(pasted) {
+  columns.questions_in(pasted)
+} else {
+  []
+}
+
 live regroupings = @choices.regroupings(director.asked, @offered)
+
 live reading: Reading<Survey> = match @source {
   :nothing => :nothing
   :problem(advice) => :problem(advice)
@@ -222,7 +229,9 @@ view Preview() {
     <ul>
       for column in @offered {
         <li>
-          <span class="question">"{column.title} " <span class="muted">{answers_in(column)}</span></span>
+          <span class="question">
+            "{column.title} " <span class="muted">{answers_in(column)}</span>
+          </span>
           <button
             type="button"
             class="small"
