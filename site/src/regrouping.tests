@@ -141,6 +141,14 @@ test "Escape puts a lifted group back, and stays in Regroup" {
   expect groups(tab) == "Dog 3, Cat 1, Fish 1, (blank) 1"
 }
 
+test "regrouping at random breaks nothing" {
+  set_time_limit(3m)
+  tab = open_column("Any", pets + ["5 cm", "7", "9.5", "Other"])
+  tab.run_random_steps(40)
+  tab.visit("/")
+  expect tab.count(css(".scoreboard")) == 1
+}
+
 test "six hundred different answers can be regrouped in a window of 1280 by 800" {
   set_time_limit(3m)
   words = List.filled_by(600, i => "Word {i + 1}")
