@@ -8,19 +8,19 @@ Paste a class survey, and each person who answered becomes a marcher in a band, 
 ## Using it
 
 1. **Paste your survey** from a spreadsheet, or open a CSV file. The first row has the questions, and each other row is a person. Until then, a made-up example is on the field.
-2. **Regroup** a question whose answers need tidying, from the form's preview or from beside its chart.
+2. **Regroup** a question whose answers need tidying, or ask who ticked one of its choices, from the form's preview or from beside its chart.
 3. **Arrange the show.** Choose each chart's question and shape, and drag the charts into order.
 4. **Click a marcher,** or find one by name, to put a plume on them and follow them through the show.
 5. **Present** it on the whole screen. The arrow keys or a presenter's remote step through the charts, P plays them all, D turns on the drums, and F fills the screen.
 
-If you edit the survey, your charts and regrouping follow their questions, and a new question gets a chart at the end. A question is known by its title, or else by its answers, so don't change both at once. The plume follows its wearer's name. If they have no name, or share one, it stays on only while their row is unchanged and in the same place. It comes off when you leave the example or go back to it.
+If you edit the survey, your charts and regrouping follow their questions, and a new question gets a chart at the end. A question is known by its title, or else by its answers, so don't change both at once. If it shares its title with one that has too many answers, they're told apart by the answers that they still have, and then by which has too many. The plume follows its wearer's name. If they have no name, or share one, it stays on only while their row is unchanged and in the same place. It comes off when you leave the example or go back to it.
 
 A draft isn't stored. After **Take the field**, the survey, its regrouping and its charts are kept in this browser until you choose **Forget it**, and are sent nowhere. A change in a second tab stops the show, and sends it back to its first chart. If a saved survey can no longer be read, the example shows, and the text waits under **Paste your survey**. Anyone who's watching can see a named person's answers, so leave out the Name column if they're private.
 
 ## How a survey is read
 
 - A column called Name, or the like, names the marchers. So do Student, Pupil and Respondent, unless they have a question mark, which makes them questions. A column that's mostly emails or timestamps isn't charted, and nor is one called ID, Surname or the like. The preview lists all that will be.
-- Answers are the same if they differ only in case, in the amount of space between words, or in the style of an apostrophe or an emoji. 150cm and 150 cm are different. A cell with several ticked choices is one answer.
+- Answers are the same if they differ only in case, in the amount of space between words, or in the style of an apostrophe or an emoji. 150cm and 150 cm are different. A cell with several ticked choices is one answer, but Regroup can ask about each choice.
 - 7.5, 7.50 and 7,5 are the same number, and so are 1,000 and 1000. **1,625 is always 1625,** even among heights in meters, and 1.000 is one. 7E1, 0,625 and 1234,567 are read as words, and so is a billion or more.
 - More than 12 different numbers are gathered into up to eight equally wide ranges. They're ranges of whole numbers if all of the column's numbers are whole. A range of one whole number is named "3". A range that nobody is in isn't drawn.
 - Far-off numbers don't widen the ranges. With n people's numbers, and k as n/4 rounded up, take the kth smallest and the kth largest. A number is far off if it's beyond them by more than three times their difference, unless they're equal. The ranges cover the other numbers, and what's outside them goes in a group such as "Under 140" just before them, or "170 or more" just after.
@@ -41,16 +41,29 @@ Regrouping never changes the pasted text, another question's groups, or who wear
 - **Keep the largest** keeps 1 to 15 groups of a question without ranges, besides Other and the blanks, and counts the rest as "Other". Ties go to the group that's listed earlier. This and Drop a unit only fill in Count as, so they don't cover new answers that arrive later.
 - **Own ranges** takes up to 15 rising numbers, separated by spaces, which cut the column's numbers however few they are. `150 160` makes "Under 150", "150 to 159" and "160 or more". The middle one is "150 to under 160" unless all the numbers and cuts are whole. Like the automatic ranges, a cut goes to six decimal places. No cuts means automatic again.
 - **Order** is by dragging, or by Space and the arrow keys on a group's handle, and every shape follows it. A group that's renamed whole keeps its place, and new groups follow the placed ones. Whole groups that are joined under a new name take the first one's place, unless that name is Other.
-- **Undo** takes back one answer's Count as. **Reset** gives exactly the groups of a fresh paste.
+- **Ask about a choice** adds a question, as told below.
+- **Undo** takes back one answer's Count as. **Reset** gives exactly the groups of a fresh paste, and removes the choices.
 
 Regrouping belongs to the draft until **Take the field**, and waits there if you close the form. The button by a chart opens that same draft. If the text is unchanged, the show then stays on its chart, or goes to its first if that one is gone, and the band marches from where it stands. A question that comes to fit is charted at the show's end. One that stops fitting loses its charts, which the preview warns of, but keeps its regrouping.
 
 The page says which group the plumed person is in. If their answer is counted as something else, it also says what they wrote, but never while presenting.
 
+### Asking about a choice
+
+Typing Sports under "Clubs" adds the question "Clubs: Sports", spelled as typed, even if Clubs has too many answers to chart. Its groups are "Sports", "Not Sports" and the blanks, in that order, and one that nobody is in isn't drawn. Someone who wrote nothing is a blank, and isn't counted in "Not Sports".
+
+- An answer has the choice if that text stands whole between commas, semicolons or the answer's ends. It goes by what was written, whatever that counts as.
+- Case, spacing and style are ignored as they are between answers. A choice may have commas in it, which are part of its text, so `Fish, chips` isn't found in `Fish; chips` or `Fish,chips`. Nor is it read as a number, so 7 isn't 7.0.
+- Empty text is refused, and so is a choice that nobody ticked, one that's already asked about, and a 17th for one question.
+- It's charted like any new question, and is listed after the pasted ones. It has no regrouping of its own, so its chart's button opens Clubs. The page says which group the plumed person is in, and not what else they ticked.
+- **Remove** takes a choice away, with its charts. They stay if it's asked about again before the band takes the field.
+- Choices are drafted, saved, forgotten and followed through edits with the rest of the regrouping. They cover added rows, and stay even if nobody ticks them any more. If nobody answers the question at all, it's gone, and its choices go with it.
+
 ## The signs
 
 - A sign has its answer, and then its count and share on a dark panel.
 - In a ring, a line in each sign's color ties it to its slice. Signs that are pushed away from their slices stand a little further out, to leave room for the lines.
+- The plume is drawn in front of the signs, so none can hide it. Like its name tag, it may cover a little of one.
 - No answer is cut short. If one doesn't fit, its sign has a letter instead, and a key under the field gives the whole answer beside that letter, in the sign's color. Letters are given afresh for each chart.
 - The field shrinks if the key needs the room. In a window of 1280 by 800 or more, a question with up to eight answers of up to 60 characters can be read without scrolling, and no sign or key covers a marcher's final spot or another sign. Past those limits, the key may scroll.
 
