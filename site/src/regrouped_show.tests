@@ -189,3 +189,13 @@ test "the chart's button finds its question in an edited draft, and the example 
   expect warnings(tab) == ["“Fruit” can't be found in the text as you've edited it."]
   expect tab.value("Survey results") == "Age\n7"
 }
+
+test "a question keeps its chart when its namesake has too many answers, and rows and columns change" {
+  rows = List.filled_by(21, i => "{if i % 2 == 0 { "Fun" } else { "Easy" }}\tReason {i + 1}")
+  tab = open_page()
+  paste_survey(tab, named_survey("Why?\tWhy?", rows[..20]))
+  tab.click("Ring")
+  paste_survey(tab, beside_hand("Why?\tWhy?", rows))
+  expect acts(tab) == ["Why?", "Hand", "Why? × Hand"] and scoreboard(tab) == "Why?"
+  expect tab.attribute("Ring", "aria-pressed") == "true" and tallies(tab) == "Fun 11, Easy 10"
+}

@@ -3,6 +3,7 @@
 import email { Email }
 import ./answer
 import ./sheets { Sheets }
+import ./survey
 
 pub type Kind = name | personal | question
 
@@ -62,7 +63,49 @@ fn find_nth(nth: Size, before: [Column], after: [Column]) -> Size? {
   by_cells = after.find_where(
     it => it.cells == sought.cells and (it.title == sought.title or not had.has(it.title))
   )
-  if by_cells is none and had == has { nth } else { by_cells }
+  if by_cells is not none { return by_cells }
+  if among_namesakes(nth, before, after) is some(found) { return found }
+  if had == has { nth } else { none }
+}
+
+// One of several questions that share a title, with the different things that people wrote.
+data Namesake { nth: Size, written: Set<Text>, has_too_many: Bool }
+
+// Tells apart questions that share a title, if any of them has too many answers as it was pasted.
+// Those that are equally likely keep their order, unless one has come or gone.
+fn among_namesakes(nth: Size, before: [Column], after: [Column]) -> Size? {
+  claim if result is some(found) {
+    found < after.size and after[found].title == before[nth].title
+  }
+
+  (had, has) = (namesakes(before[nth].title, before), namesakes(before[nth].title, after))
+  if not (had.any(it => it.has_too_many) or has.any(it => it.has_too_many)) { return none }
+  sought = try had.first_where(it => it.nth == nth)
+  best = try has.map(it => likeness(sought, it)).max()
+  if best == 0 { return none }
+
+  likeliest = has.filter(it => likeness(sought, it) == best)
+  rivals = had.filter(it => likeness(it, likeliest[0]) >= best)
+  if rivals.size != likeliest.size { return none }
+  likeliest[try rivals.find_where(it => it.nth == nth)].nth
+}
+
+fn namesakes(title: Str, among: [Column]) -> List<Namesake> {
+  List.filled_by(among.size, nth => nth).filter(nth => among[nth].title == title).map(nth => {
+    written = Set.of(among[nth].cells.filter(cell => not cell.is_empty()))
+    Namesake {
+      nth,
+      written,
+      has_too_many: Set.of(answer.read_all(written.keys())).size > survey.most_answers,
+    }
+  })
+}
+
+// Having most of their answers in common counts for more than both having too many, or neither.
+fn likeness(one: Namesake, other: Namesake) -> Int {
+  shared = one.written.count(text => other.written.has(text))
+  by_answers = if 2 * shared > min(one.written.size, other.written.size) { 2 } else { 0 }
+  by_answers + (if one.has_too_many == other.has_too_many { 1 } else { 0 })
 }
 
 pub fn kind_of(heading: Str, cells: [Text]) -> Kind {
