@@ -1,6 +1,7 @@
-import test_tabs { BrowserTab, css, wait }
+import test_tabs { BoundingBox, BrowserTab, css, wait }
 import ./helpers {
-  choose_act, click_field, fruit_survey, open_page, paint_at, paste_survey, point_at_field,
+  choose_act, click_field, fruit_survey, named_survey, open_page, paint_at, paste_survey,
+  point_at_field,
 }
 
 with test_tabs
@@ -19,6 +20,13 @@ fn fruit_bars() -> BrowserTab {
   tab
 }
 
+// How opaque the plume is at a point of the camera's picture.
+fn plume_at(tab: BrowserTab, x: F64, y: F64) -> Int {
+  if tab.count(css("#plume")) == 0 { return 0 }
+  scale = tab.bounding_box(css("#band")).width / 1600.0
+  tab.color_at(css("#plume"), x * scale, y * scale).a
+}
+
 fn follow_by_name(tab: BrowserTab, name: Str) {
   tab.click("Find by name")
   tab.type(css("dialog input[type=search]"), name)
@@ -30,16 +38,16 @@ fn follow_by_name(tab: BrowserTab, name: Str) {
 test "a click puts the plume on one marcher, moves it to another, and takes it off" {
   tab = fruit_bars()
   point_at_field(tab, bo, chest)
-  expect tab.texts(css(".tag")) == ["Bo"] and paint_at(tab, bo, above_hat).a == 0
+  expect tab.texts(css(".tag")) == ["Bo"] and plume_at(tab, bo, above_hat) == 0
   click_field(tab, bo, chest)
-  expect tab.is_visible("Following Bo") and paint_at(tab, bo, above_hat).a == 255
+  expect tab.is_visible("Following Bo") and plume_at(tab, bo, above_hat) == 255
 
   click_field(tab, cy, chest)
-  expect paint_at(tab, bo, above_hat).a == 0 and paint_at(tab, cy, above_hat).a == 255
+  expect plume_at(tab, bo, above_hat) == 0 and plume_at(tab, cy, above_hat) == 255
   click_field(tab, 100.0, 300.0)
   expect tab.texts(css(".tag")) == ["Cy"]
   click_field(tab, cy, chest)
-  expect tab.is_visible("Follow one person") and paint_at(tab, cy, above_hat).a == 0
+  expect tab.is_visible("Follow one person") and plume_at(tab, cy, above_hat) == 0
 }
 
 test "the story has the person's answer in every chart" {
@@ -59,9 +67,9 @@ test "the plume comes back with its wearer, however the marches are interrupted"
     wait(800ms)
   }
 
-  expect paint_at(tab, cy, above_hat).a < 255
+  expect plume_at(tab, cy, above_hat) < 255
   wait(4s)
-  expect paint_at(tab, cy, above_hat).a == 255 and tab.texts(css(".tag")) == ["Cy"]
+  expect plume_at(tab, cy, above_hat) == 255 and tab.texts(css(".tag")) == ["Cy"]
 }
 
 test "the plume stays with its name when rows are removed, and comes off with its own row" {
@@ -132,4 +140,41 @@ test "the trail and the name tag are the wearer's own" {
   expect paint_at(tab, 963.8, 602.6).a > 0 and paint_at(tab, 607.3, 577.0).a == 0
   (stage, tag) = (tab.bounding_box(css("#band")), tab.bounding_box(css(".tag")))
   expect (tag.x + tag.width / 2.0 - stage.x - cy * stage.width / 1600.0).abs() < 1.0
+}
+
+test "whoever wears the plume in a ring, it's painted in front of the signs" {
+  set_time_limit(3m)
+  sizes: List<(Text, Size)> = [
+    ("Pizza", 7), ("Sushi", 3), ("Tacos", 3), ("Pasta", 2), ("Other", 12), ("", 1),
+  ]
+  tab = open_page()
+  tab.resize(1280, 800)
+  paste_survey(
+    tab,
+    named_survey("Food", sizes.flat_map(((food, count)) => List.filled(count, food))),
+  )
+  tab.click("Ring")
+  wait(4s)
+
+  var over_a_sign = 0
+  for number in 1..=28 {
+    follow_by_name(tab, "P{number}")
+    for button in ["Present", "Stop presenting"] {
+      (stage, tag) = (tab.bounding_box(css("#band")), tab.bounding_box(css(".tag")))
+      scale = stage.width / 1600.0
+      middle = BoundingBox {
+        x: tag.x + tag.width / 2.0,
+        y: tag.y + tag.height + 24.0 * scale,
+        width: 1.0,
+        height: 1.0,
+      }
+
+      expect plume_at(tab, (middle.x - stage.x) / scale, (middle.y - stage.y) / scale) == 255
+      expect tab.count(css(".signs ~ #plume")) == 1
+      if tab.bounding_boxes(css(".sign")).any(sign => sign.overlaps(middle)) { over_a_sign += 1 }
+      tab.click(button)
+    }
+  }
+
+  expect over_a_sign > 0
 }

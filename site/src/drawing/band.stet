@@ -44,8 +44,6 @@ pub fn paint(pen: Pen, walk: March, elapsed: F64, plumed: Size?, shows_routes: B
       paint_line(pen, post.line, uniforms[group].css(), walk.progress(elapsed))
     }
   }
-
-  if plumed is some(who) { spotlight.paint_plume(pen, figure_of(walk, who, elapsed)) }
 }
 
 // The marcher whose collar is nearest to a point of the picture, if any is near it.

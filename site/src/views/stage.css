@@ -21,6 +21,7 @@
 }
 
 canvas { position: absolute; inset: 0; width: 100%; height: 100%; }
+#plume { pointer-events: none; }
 
 .scoreboard {
   position: absolute;

@@ -86,12 +86,28 @@ pub view Stage() {
         <span>{@title}</span>
       </h2>
       <FieldSigns/>
-      if plume.wearer is some(who) { <NameTag who={who} is_plumed={true}/> }
+      if plume.wearer is some(who) {
+        <Plume who={who}/>
+        <NameTag who={who} is_plumed={true}/>
+      }
       if @hovered is some(who) and who != plume.wearer { <NameTag who={who} is_plumed={false}/> }
     </div>
     <PlumeCaption/>
     <SignKeys/>
   </div>
+}
+
+// It has a canvas of its own, in front of the signs, so that none of them can hide it.
+view Plume(who: Size) {
+  task paint_plume {
+    restart on @canvas_width, @moment, director.walk, who
+
+    await next_draw()
+    pen = shapes.fresh_pen(document.element("canvas#plume")) else return
+    spotlight.paint_plume(pen, band.figure_of(director.walk, who, director.elapsed))
+  }
+
+  <canvas id="plume" width={@canvas_width} height={@canvas_height} aria-hidden="true"></canvas>
 }
 
 view NameTag(who: Size, is_plumed: Bool) {
