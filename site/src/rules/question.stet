@@ -2,7 +2,7 @@
 import ./answer { Answer }
 import ./answer_order
 import ./ranges
-import ./regrouping { Regrouping }
+import ./regrouping { Name, Regrouping }
 
 // `answers` has each different answer once, in the order that a chart shows them. The other
 // lists have an item for each respondent: what they wrote, what that counts as, and which of
@@ -52,6 +52,23 @@ pub fn Question.new(title: Str, cells: [Text], regrouped: Regrouping = Regroupin
   }
 
   Question { title, regrouped, answers, cells, counted, picks }
+}
+
+// Sorts people by whether `name` is true of them. `sides` has none for someone who wrote nothing.
+pub fn Question.either(title: Str, name: Name, sides: [Bool?]) -> Question {
+  (yes, no) = (name, "Not {name}")
+  cells: List<Text> = sides.map(side => match side {
+    some(true) => yes
+    some(false) => no
+    none => ""
+  })
+
+  given = cells.map(cell => if cell.is_empty() { Answer.blank } else { Answer.given(cell) })
+  in_order: List<Answer> = [:given(yes), :given(no), :blank]
+  answers = in_order.filter(each => given.has(each))
+  picks: List<Size> = given.map(each => answers.find(each) else panic("it's one of the three"))
+  regrouped = Regrouping {}
+  Question { title, regrouped, answers, cells, counted: regrouped.counted(cells), picks }
 }
 
 // Adds the answer at the end, unless it's there already.
