@@ -1,6 +1,7 @@
 // The changes that a student can make to a question's regrouping.
 import unicode
 import ./answer { Answer }
+import ./choice
 import ./question { Question }
 import ./ranges
 import ./regrouping { Alias, Name, Regrouping }
@@ -9,6 +10,8 @@ import ./sheets
 // Each of these makes as many groups as the field has room for.
 const most_kept = 15
 const most_cuts = 15
+
+const most_choices = 16
 
 // `chosen` and `written` are answers as people wrote them, and other text is as the student typed
 // it. A move is between positions in the question's `labels()`.
@@ -19,6 +22,8 @@ pub type Change =
   | cut_at(numbers: Text)
   | move(from: Size, to: Size)
   | undo(written: Text)
+  | ask_about(Text)
+  | remove_choice(Name)
   | reset
 
 pub type Refusal =
@@ -33,6 +38,10 @@ pub type Refusal =
   | too_exact(Text)
   | not_rising
   | too_many_cuts
+  | no_choice
+  | not_ticked(Text)
+  | already_asked(Text)
+  | too_many_choices
 
 pub fn Refusal.reason(self) -> Text {
   match self {
@@ -47,6 +56,10 @@ pub fn Refusal.reason(self) -> Text {
     :too_exact(word) => "“{word}” has more than six decimal places."
     :not_rising => "Each number has to be larger than the one before."
     :too_many_cuts => "There's room for up to {most_cuts} cuts."
+    :no_choice => "Type one of the choices that people ticked."
+    :not_ticked(typed) => "Nobody ticked “{typed}”. Type the whole choice."
+    :already_asked(earlier) => "You've already asked about “{earlier}”."
+    :too_many_choices => "You can ask about up to {most_choices} choices of one question."
   }
 }
 
@@ -69,6 +82,14 @@ pub fn apply(change: Change, asked: Question) -> Regrouping {
       Regrouping { ..asked.regrouped, order }
     }
     :undo(written) => recount(asked, undo(asked, written))
+    :ask_about(typed) => Regrouping {
+      ..asked.regrouped,
+      choices: asked.regrouped.choices + [new_choice(asked, typed)],
+    }
+    :remove_choice(removed) => Regrouping {
+      ..asked.regrouped,
+      choices: asked.regrouped.choices.filter(it => it != removed),
+    }
     :reset => Regrouping {}
   }
 }
@@ -215,6 +236,18 @@ fn read_cuts(typed: Str) -> List<Int> {
 
   if cuts.size > most_cuts { fail Refusal.too_many_cuts }
   cuts
+}
+
+fn new_choice(asked: Question, typed: Str) -> Name {
+  name = Name.of(as_a_cell(typed)) else fail Refusal.no_choice
+  if answer.wording(name).is_empty() { fail Refusal.no_choice }
+  if asked.regrouped.choices.first_where(it => choice.are_same(it, name)) is some(earlier) {
+    fail Refusal.already_asked(earlier)
+  }
+
+  if not choice.is_ticked(name, asked.cells) { fail Refusal.not_ticked(name) }
+  if asked.regrouped.choices.size >= most_choices { fail Refusal.too_many_choices }
+  name
 }
 
 // What would be left of this text if it had been pasted.

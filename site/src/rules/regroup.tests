@@ -205,6 +205,41 @@ test "keeping the largest is refused with ranges, or without a number from 1 to 
   expect after(["1"], [:cut_at("5"), :keep_largest("2")]) fails Refusal.has_ranges
 }
 
+const clubs: List<Text> = ["Sports, Reading", "Esports;;Music", "Sports day", ""]
+
+fn choices_after(changes: [Change]) -> Text { after(clubs, changes).regrouped.choices.join("|") }
+
+test "choices are kept as they were typed, until they're removed or reset" {
+  asking: List<Change> = [:ask_about(" sPORTS "), :ask_about("Music"), :ask_about("Reading")]
+  expect choices_after(asking) == "sPORTS|Music|Reading"
+    and groups(clubs, asking) == groups(clubs, [])
+  expect choices_after(
+    asking + [:move(0, 1), :keep_largest("1"), :undo("Sports day"), :cut_at("5")]
+  ) == "sPORTS|Music|Reading"
+  expect choices_after(asking + [:remove_choice("Music")]) == "sPORTS|Reading"
+  expect choices_after(asking + [:reset]) == ""
+}
+
+test "a choice is refused if it's empty, unticked, already asked about or the seventeenth" {
+  for typed in ["", "  ", "\u{a0}\u{200b}", "\u{fe0f}"] {
+    expect after(clubs, [:ask_about(typed)]) fails Refusal.no_choice
+  }
+
+  for typed in ["Sport", "day", "(blank)", "Chess"] {
+    expect after(clubs, [
+      :count_as(["Sports day"], "Chess"),
+      :ask_about(typed),
+    ]) fails Refusal.not_ticked(_)
+  }
+
+  expect after(clubs, [:ask_about("Sports"), :ask_about(" SPORTS ")]) fails Refusal.already_asked(
+    "Sports"
+  )
+  asking = numbers(1, 17).map(it => Change.ask_about(it))
+  expect after(numbers(1, 20), asking[..16]).regrouped.choices.size == 16
+  expect after(numbers(1, 20), asking) fails Refusal.too_many_choices
+}
+
 table Word | text: Str | meant: Str {
   dog      | "Dog"     | "dog"
   loud_dog | "DOG"     | "dog"
