@@ -11,7 +11,13 @@ pub Alias is Json
 
 // `cuts` are in millionths, and `order` has the labels of the groups that have been placed by hand.
 // Each of `choices` is asked about in a question of its own. A fresh paste has the defaults.
-pub data Regrouping { aliases: List<Alias> = [], cuts: List<Int> = [], order: List<Text> = [], choices: List<Name> = [] }
+pub data Regrouping {
+  aliases: List<Alias> = [],
+  cuts: List<Int> = [],
+  order: List<Text> = [],
+  choices: List<Name> = [],
+}
+
 pub Regrouping is Json
 
 // The list may stop before the last columns, which then have no regrouping.

@@ -69,10 +69,13 @@ pub fn Show.regrouped(self, next: Survey) -> Show {
 }
 
 // Whether a chart shows the question that has this position among an edited survey's columns.
+// A chart of one of its choices doesn't count.
 pub fn Show.has_chart_for(self, position: Size, next: [columns.Column]) -> Bool {
   before = columns.questions_in(@asked.source)
-  Set.of(@acts.flat_map(act => act.chart.questions()))
-    .any(question => columns.follow(@asked.positions[question], before, next) == position)
+  Set.of(@acts.flat_map(act => act.chart.questions())).any(question => {
+    origin = @asked.origins[question]
+    origin.choice is none and columns.follow(origin.position, before, next) == position
+  })
 }
 
 pub fn Show.charts(self) -> List<Chart> { @acts.map(act => act.chart) }

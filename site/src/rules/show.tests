@@ -108,7 +108,8 @@ test "a question that comes to fit is charted last, and one that stops loses its
   before =
     Show(crowded(each("Food,Game,Hand", "Why,Why,Hand"), [false, true]), [:ring(1), :ring(0)])
   after = before.with_survey(crowded(before.asked.source.headings.join(","), [true, false]))
-  expect after.asked.positions == [0, 2] and after.charts() == [:ring(1), :bars(0), :crossed(0, 1)]
+  expect after.asked.origins.map(it => it.position) == [0, 2]
+    and after.charts() == [:ring(1), :bars(0), :crossed(0, 1)]
 }
 
 test "after regrouping, the show stays on the very same act if its chart remains" {
@@ -168,4 +169,34 @@ test "a namesake that only fits once it's regrouped is followed too, with its re
   offered = columns.questions_in(with_columns(kinds, 21).source)
   after = before.with_survey(with_columns(kinds, 21, Draft().regroupings(before.asked, offered)))
   expect sights(after)[0] == (:ring, ["Cause 0"]) and after.asked.questions.size == 2
+}
+
+fn asking(text: Str, choices: [List<regrouping.Name>]) -> Survey {
+  survey.read(text, choices.map(it => regrouping.Regrouping { choices: it }))
+}
+
+fn titles(running: Show) -> Text {
+  running.charts().map(it => it.title(running.asked)).join(", ")
+}
+
+test "a choice's charts go by its column and its text, and not by its title or who ticked it" {
+  text = "Clubs\tClubs: Art\nArt; Band\tArt\nGolf\tNot Art"
+  before = Show(asking(text, [["Art", "Band"]]), [:ring(1), :ring(2), :bars(3)])
+  expect before.with_survey(asking(text, [["BAND"]])).charts() == [:ring(1), :bars(2)]
+  expect titles(before.with_survey(asking("Teams\nArt; Band\nGolf", [["Band", "Art"]])))
+    == "Teams: Art, Teams: Band"
+}
+
+test "a choice stays charted when its question stops fitting, and when nobody ticks it" {
+  before = Show(asking("Clubs\nClub 1", [["Club 1"]]), [:bars(0), :ring(1)])
+  next = asking("Clubs\n" + List.filled_by(17, i => "Club {i + 2}").join("\n"), [["Club 1"]])
+  expect before.with_survey(next).charts() == [:ring(0)]
+    and next.questions[0].labels() == ["Not Club 1"]
+  offered = columns.questions_in(next.source)
+  expect before.has_chart_for(0, offered) and not before.with_survey(next).has_chart_for(0, offered)
+}
+
+test "stored choices are ignored where there's no question" {
+  next = asking("Name,ID,Empty,Pet\nAl,7,,Dog", [["Al"], ["7"], ["x"], ["Dog"], ["y"]])
+  expect next.questions.map(it => it.title) == ["Pet", "Pet: Dog"]
 }

@@ -1,21 +1,25 @@
 // A survey: its respondents, and the questions that the band can chart.
+import ./choice
 import ./columns
 import ./question { Question }
-import ./regrouping { Regrouping }
+import ./regrouping { Name, Regrouping }
 import ./sheets { Sheets }
 
 // More groups than this, not counting blanks, would leave no room on the field for their signs.
 pub const most_answers = 16
 
+// The column that a question comes from, and which of its choices it asks about, if it's just one.
+pub data Origin { position: Size, choice: Name? = none }
+
 // A respondent is known by their position in `names`, which is also their row in `source`. `notes`
 // says what was made of odd input. `regroupings` goes by column, so that it outlasts a question's
-// being left out, and `positions` has the column of each of `questions`.
+// being left out, and `origins` has an item for each of `questions`.
 pub type Survey {
   pub readonly source: Sheets,
   pub readonly regroupings: List<Regrouping>,
   pub readonly names: List<Text>,
   pub readonly questions: List<Question>,
-  pub readonly positions: List<Size>,
+  pub readonly origins: List<Origin>,
   pub readonly notes: List<Text>,
 }
   claim @names.size > 0 and @questions.size > 0
@@ -25,14 +29,16 @@ pub type Survey {
   claim every sheet, name in @names { is_name_for(name, written_names(@source)[sheet], sheet) }
   // A question has one column's heading, what each person wrote in that same column, and that
   // column's regrouping. Its groups come from nothing else.
-  claim @positions.size == @questions.size
+  claim @origins.size == @questions.size
   claim every i in 0..@questions.size {
-    is_from_column(@questions[i], @source, @positions[i])
-      and @questions[i] == Question(
-        @questions[i].title,
-        @questions[i].cells,
-        regrouping.at(@regroupings, @positions[i]),
-      )
+    if @origins[i].choice is none {
+      is_from_column(@questions[i], @source, @origins[i].position)
+        and @questions[i] == Question(
+          @questions[i].title,
+          @questions[i].cells,
+          regrouping.at(@regroupings, @origins[i].position),
+        )
+    }
   }
 
 pub fn read(text: Str, regroupings: [Regrouping] = []) -> Survey {
@@ -78,13 +84,26 @@ pub fn Survey.find_questions(self, next: Survey) -> List<Size?> {
   claim every i, place in result {
     if place is some(found) {
       found < next.questions.size
-        and (next.questions[found].title == @questions[i].title
+        and (@origins[i].choice is not none
+          or next.questions[found].title == @questions[i].title
           or next.questions[found].cells == @questions[i].cells)
     }
   }
 
   (before, after) = (columns.questions_in(@source), columns.questions_in(next.source))
-  @positions.map(position => next.positions.find(try columns.follow(position, before, after)))
+  @origins.map(origin => {
+    position = try columns.follow(origin.position, before, after)
+    next.origins.find_where(it => it.position == position and it.has_choice_of(origin))
+  })
+}
+
+// They ask about the same choice, however it's spelled, or neither asks about one.
+fn Origin.has_choice_of(self, other: Origin) -> Bool {
+  match (@choice, other.choice) {
+    (some(one), some(another)) => choice.are_same(one, another)
+    (none, none) => true
+    else => false
+  }
 }
 
 pub fn from_sheets(take pasted: Sheets, regroupings: [Regrouping]) -> Survey {
@@ -93,7 +112,7 @@ pub fn from_sheets(take pasted: Sheets, regroupings: [Regrouping]) -> Survey {
   }
 
   name_column = find_name_column(pasted)
-  var questions = List<Question>(), positions = List<Size>(), notes = List<Text>()
+  var questions = List<Question>(), origins = List<Origin>(), notes = List<Text>()
   for column, heading in pasted.headings {
     if column == name_column { continue }
     question = Question(heading, pasted.column(column), regrouping.at(regroupings, column))
@@ -101,9 +120,17 @@ pub fn from_sheets(take pasted: Sheets, regroupings: [Regrouping]) -> Survey {
       some(reason) => notes.push("“{heading}” is left out, since {reason}.")
       none => {
         questions.push(question)
-        positions.push(column)
+        origins.push(Origin { position: column })
       }
     }
+  }
+
+  // The choices come last, so that asking about one doesn't renumber the pasted questions.
+  has_choices = regroupings.any(it => not it.choices.is_empty())
+  for column in if has_choices { columns.questions_in(pasted) } else { [] } {
+    choices = regrouping.at(regroupings, column.position).choices
+    questions.extend(choice.questions(column.title, column.cells, choices))
+    origins.extend(choices.map(name => Origin { position: column.position, choice: name }))
   }
 
   if questions.is_empty() { fail sheets.Problem.no_questions(notes) }
@@ -122,7 +149,7 @@ pub fn from_sheets(take pasted: Sheets, regroupings: [Regrouping]) -> Survey {
   }
 
   names = tell_apart(written_names(pasted))
-  Survey { regroupings, names, questions, positions, notes, source: pasted }
+  Survey { regroupings, names, questions, origins, notes, source: pasted }
 }
 
 // An anonymous form has a Name column with nothing in it.

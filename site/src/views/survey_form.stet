@@ -9,7 +9,7 @@ import ../rules/draft { Draft }
 import ../rules/question { Question }
 import ../rules/regrouping
 import ../rules/sheets { Sheets }
-import ../rules/survey { Survey }
+import ../rules/survey { Origin, Survey }
 
 const hint =
   "Name, Favorite fruit, Left or right handed?\nAda, Mango, Left\nBo, Apple, Right\nCy, , Right"
@@ -83,11 +83,13 @@ action open_file(file: File) {
   replace_text(found else return)
 }
 
-// Opens Regroup for one of the questions on the field. The draft may have been edited since.
+// Opens Regroup for one of the questions on the field, or for the one that it's a choice of. The
+// draft may have been edited since.
 pub fn regroup(question: Size) {
   asked = director.asked
   @is_open = true
-  @opened = columns.follow(asked.positions[question], columns.questions_in(asked.source), @offered)
+  @opened =
+    columns.follow(asked.origins[question].position, columns.questions_in(asked.source), @offered)
   if @opened is none {
     @notice = "“{asked.questions[question].title}” can't be found in the text as you've edited it."
   }
@@ -208,7 +210,7 @@ view Regrouper(column: Column) {
 
 view LostCharts(column: Column) {
   if @reading is :ready(found)
-      and not found.positions.has(column.position)
+      and not found.origins.has(Origin { position: column.position })
       and director.running.has_chart_for(column.position, @offered) {
     <p class="warning">"“{column.title}” will lose its charts, but keeps any regrouping."</p>
   }
@@ -248,7 +250,8 @@ view Preview() {
 }
 
 fn answers_in(column: Column) -> Text {
-  if @reading is :ready(found) and found.positions.find(column.position) is some(i) {
+  if @reading is :ready(found)
+      and found.origins.find(Origin { position: column.position }) is some(i) {
     found.questions[i].answers.map(answer => answer.label()).join(" · ")
   } else {
     "Too many answers to chart"
