@@ -16,6 +16,15 @@ pub fn signs(tab: BrowserTab) -> Text {
   tab.texts(css(".sign:not(.cell)")).join(", ").replace(" : ", ": ")
 }
 
+pub fn tallies(tab: BrowserTab) -> Text {
+  counts = tab.texts(css(".sign .figures b"))
+  keyed = tab.texts(css(".key .words"))
+  letters = tab.texts(css(".key .letter"))
+  labels = tab.texts(css(".sign :is(.words, .letter)"))
+    .map(shown => if letters.find(shown) is some(i) { keyed[i] } else { shown })
+  List.filled_by(labels.size, i => "{labels[i]} {counts[i]}").join(", ")
+}
+
 pub fn cells(tab: BrowserTab) -> Text { tab.texts(css(".cell b")).join(" ") }
 pub fn acts(tab: BrowserTab) -> List<Text> { tab.texts(css(".act .go")) }
 

@@ -3,19 +3,10 @@ import json
 import test_tabs { BrowserTab, css, wait }
 import ./helpers {
   acts, beside_hand, choose_act, count_as, foods, fruit_survey, hand, named_survey, open_page,
-  paste_survey, scoreboard, tidy_foods, use_tool,
+  paste_survey, scoreboard, tallies, tidy_foods, use_tool,
 }
 
 with test_tabs
-
-fn tallies(tab: BrowserTab) -> Text {
-  counts = tab.texts(css(".sign .figures b"))
-  keyed = tab.texts(css(".key .words"))
-  letters = tab.texts(css(".key .letter"))
-  labels = tab.texts(css(".sign :is(.words, .letter)"))
-    .map(shown => if letters.find(shown) is some(i) { keyed[i] } else { shown })
-  List.filled_by(labels.size, i => "{labels[i]} {counts[i]}").join(", ")
-}
 
 fn warnings(tab: BrowserTab) -> List<Text> { tab.texts(css(".preview .warning")) }
 

@@ -23,14 +23,26 @@
 .group { display: flex; flex: 1; flex-wrap: wrap; gap: 0.25rem; min-width: 0; overflow-wrap: anywhere; }
 .group label { display: flex; align-items: center; gap: 0.45rem; min-width: 0; font-weight: 400; }
 .heading { flex-basis: 100%; min-height: 2rem; }
-.heading .badge, .written button { flex: none; }
+.heading .badge, .written button, .choices button { flex: none; }
 .blanks { margin: 0; padding: 0.4rem 0.4rem 0.4rem 3.8rem; }
 
-.written {
+.choices {
+  display: flex;
+  flex-wrap: wrap;
+  gap: 0.25rem;
+  max-height: 30%;
+  margin: 0;
+  padding: 0.2rem 0;
+  overflow-y: auto;
+  overflow-wrap: anywhere;
+}
+
+.written, .choices li {
   display: flex;
   align-items: center;
   gap: 0.5rem;
   min-width: 0;
+  margin: 0;
   padding: 0.15rem 0.5rem;
   border-radius: 6px;
   background: var(--muted);

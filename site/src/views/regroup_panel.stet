@@ -4,7 +4,7 @@ import ../rules/answer { Answer }
 import ../rules/question { Question, Written }
 import ../rules/ranges
 import ../rules/regroup { Change }
-import ../rules/regrouping { Regrouping }
+import ../rules/regrouping { Name, Regrouping }
 
 data Group { label: Text, count: Size, written: List<Written> }
 
@@ -16,11 +16,12 @@ fn groups_of(asked: Question) -> List<Group> {
   groups
 }
 
-table Tool     | label: Str         | hint: Str                                         | verb: Str {
-  count_as     | "Count as"         | "Tick answers or groups, to join or rename them." | "Count them"
-  drop_unit    | "Drop a unit"      | "Such as cm or $."                                | "Drop it"
-  keep_largest | "Keep the largest" | "From 1 to 15 groups. The rest count as Other."   | "Keep them"
-  own_ranges   | "Own ranges"       | "Such as 150 160. Leave it empty for automatic."  | "Cut there"
+table Tool     | label: Str           | hint: Str                                         | verb: Str {
+  count_as     | "Count as"           | "Tick answers or groups, to join or rename them." | "Count them"
+  drop_unit    | "Drop a unit"        | "Such as cm or $."                                | "Drop it"
+  keep_largest | "Keep the largest"   | "From 1 to 15 groups. The rest count as Other."   | "Keep them"
+  own_ranges   | "Own ranges"         | "Such as 150 160. Leave it empty for automatic."  | "Cut there"
+  ask_about    | "Ask about a choice" | "Such as Sports, to chart who ticked it."         | "Ask"
 }
 
 pub view RegroupPanel(asked: Question, on.regroup: Regrouping) {
@@ -45,6 +46,7 @@ pub view RegroupPanel(asked: Question, on.regroup: Regrouping) {
       :drop_unit => :drop_unit(typed)
       :keep_largest => :keep_largest(typed)
       :own_ranges => :cut_at(typed)
+      :ask_about => :ask_about(typed)
     }
 
     next = regroup.apply(change, asked) catch why {
@@ -68,6 +70,11 @@ pub view RegroupPanel(asked: Question, on.regroup: Regrouping) {
     Window.focus("written-{one.id}")
   }
 
+  fn remove(choice: Name) {
+    make(:remove_choice(choice))
+    Window.focus("tool-ask_about")
+  }
+
   fn reset() {
     make(:reset)
     @chosen = Set()
@@ -88,6 +95,9 @@ pub view RegroupPanel(asked: Question, on.regroup: Regrouping) {
       <button class="reset" on.click={reset()}>"Reset the question"</button>
     </div>
     <div class="listing">
+      if not asked.regrouped.choices.is_empty() {
+        <ChoiceList choices={asked.regrouped.choices} on.remove={remove(value)}/>
+      }
       <small class="muted">
         "Drag a group by its handle, or press Space there and use the arrow keys. "
         "Enter on a tick box goes to Count as."
@@ -113,6 +123,22 @@ pub view RegroupPanel(asked: Question, on.regroup: Regrouping) {
       </div>
     </div>
   </div>
+}
+
+view ChoiceList(choices: [Name], on.remove: Name) {
+  <small class="muted">
+    "Each of these choices is a question too. Removing one loses its charts."
+  </small>
+  <ul class="choices" aria-label="Choices asked about">
+    for i, choice in choices key i {
+      <li>
+        <b>{choice}</b>
+        <button class="link" aria-label="Remove {choice}" on.click={on.remove(choice)}>
+          "Remove"
+        </button>
+      </li>
+    }
+  </ul>
 }
 
 view ToolForm(tool: Tool, edit typed: Text, ticked: Size, refusal: Text?, on.use) {

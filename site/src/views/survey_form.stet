@@ -244,6 +244,13 @@ view Preview() {
             "Regroup"
           </button>
         </li>
+        for i, asked in choices_in(column) key i {
+          <li class="choice">
+            <span class="question">
+              "{asked.title} " <span class="muted">{groups_in(asked)}</span>
+            </span>
+          </li>
+        }
       }
     </ul>
   </div>
@@ -252,8 +259,20 @@ view Preview() {
 fn answers_in(column: Column) -> Text {
   if @reading is :ready(found)
       and found.origins.find(Origin { position: column.position }) is some(i) {
-    found.questions[i].answers.map(answer => answer.label()).join(" · ")
+    groups_in(found.questions[i])
   } else {
     "Too many answers to chart"
   }
+}
+
+fn groups_in(asked: Question) -> Text { asked.answers.map(answer => answer.label()).join(" · ") }
+
+fn choices_in(column: Column) -> List<Question> {
+  :ready(found) = @reading else return []
+  List
+    .filled_by(found.origins.size, i => i)
+    .filter(
+      i => found.origins[i].position == column.position and found.origins[i].choice is not none
+    )
+    .map(i => found.questions[i])
 }
