@@ -68,14 +68,14 @@ pub fn Show.regrouped(self, next: Survey) -> Show {
   after
 }
 
-// Whether a chart shows the question that has this position among an edited survey's columns.
-// A chart of one of its choices doesn't count.
-pub fn Show.has_chart_for(self, position: Size, next: [columns.Column]) -> Bool {
+// The positions that the charted questions have among an edited survey's columns. A chart of one
+// choice doesn't count.
+pub fn Show.charted_among(self, next: [columns.Column]) -> List<Size> {
   before = columns.questions_in(@asked.source)
-  Set.of(@acts.flat_map(act => act.chart.questions())).any(question => {
-    origin = @asked.origins[question]
-    origin.choice is none and columns.follow(origin.position, before, next) == position
-  })
+  Set.of(@acts.flat_map(act => act.chart.questions()))
+    .keys()
+    .filter(question => @asked.origins[question].choice is none)
+    .filter_map(question => columns.follow(@asked.origins[question].position, before, next))
 }
 
 pub fn Show.charts(self) -> List<Chart> { @acts.map(act => act.chart) }

@@ -193,7 +193,8 @@ test "a choice stays charted when its question stops fitting, and when nobody ti
   expect before.with_survey(next).charts() == [:ring(0)]
     and next.questions[0].labels() == ["Not Club 1"]
   offered = columns.questions_in(next.source)
-  expect before.has_chart_for(0, offered) and not before.with_survey(next).has_chart_for(0, offered)
+  expect before.charted_among(offered) == [0]
+    and before.with_survey(next).charted_among(offered) == []
 }
 
 test "stored choices are ignored where there's no question" {

@@ -38,6 +38,7 @@ live offered: List<Column> = if @source is :ready(pasted) {
 }
 
 live regroupings = @choices.regroupings(director.asked, @offered)
+live charted = director.running.charted_among(@offered)
 
 live reading: Reading<Survey> = match @source {
   :nothing => :nothing
@@ -211,7 +212,7 @@ view Regrouper(column: Column) {
 view LostCharts(column: Column) {
   if @reading is :ready(found)
       and not found.origins.has(Origin { position: column.position })
-      and director.running.has_chart_for(column.position, @offered) {
+      and @charted.has(column.position) {
     <p class="warning">"“{column.title}” will lose its charts, but keeps any regrouping."</p>
   }
 }
