@@ -56,6 +56,23 @@ pub fn Question.new(title: Str, cells: [Text], regrouped: Regrouping = Regroupin
 
 // Sorts people by whether `name` is true of them. `sides` has none for someone who wrote nothing.
 pub fn Question.either(title: Str, name: Name, sides: [Bool?]) -> Question {
+  claim result.title == title and result.picks.size == sides.size
+  claim every who in 0..sides.size {
+    match result.answers[result.picks[who]] {
+      :given(label) => if sides[who] == true {
+        label == name
+      } else {
+        sides[who] == false and label == "Not {name}"
+      }
+      :blank => sides[who] is none
+    }
+  }
+
+  // No group is empty, and the one for `name` is first.
+  claim every group in 0..result.answers.size {
+    result.picks.has(group) and (group == 0 or result.answers[group] != :given(name))
+  }
+
   (yes, no) = (name, "Not {name}")
   cells: List<Text> = sides.map(side => match side {
     some(true) => yes
@@ -63,12 +80,14 @@ pub fn Question.either(title: Str, name: Name, sides: [Bool?]) -> Question {
     none => ""
   })
 
+  proof ranges.two_need_none(cells, yes, no)
   given = cells.map(cell => if cell.is_empty() { Answer.blank } else { Answer.given(cell) })
   in_order: List<Answer> = [:given(yes), :given(no), :blank]
   answers = in_order.filter(each => given.has(each))
   picks: List<Size> = given.map(each => answers.find(each) else panic("it's one of the three"))
   regrouped = Regrouping {}
-  Question { title, regrouped, answers, cells, counted: regrouped.counted(cells), picks }
+  counted = regrouped.counted(cells)
+  Question { title, regrouped, answers, cells, counted, picks }
 }
 
 // Adds the answer at the end, unless it's there already.

@@ -70,6 +70,21 @@ pub fn apply(change: Change, asked: Question) -> Regrouping {
     result.aliases == asked.regrouped.aliases
   }
 
+  // Asking about a choice or removing one changes nothing else, and only Reset touches the others.
+  claim if succeeds {
+    match change {
+      :ask_about(typed) => result.choices == asked.regrouped.choices + [as_a_cell(typed)]
+      :remove_choice(removed) =>
+        result.choices == asked.regrouped.choices.filter(it => it != removed)
+      :reset => result.choices.is_empty()
+      else => result.choices == asked.regrouped.choices
+    }
+  }
+
+  claim if change is :ask_about(_) | :remove_choice(_) and succeeds {
+    result == Regrouping { ..asked.regrouped, choices: result.choices }
+  }
+
   match change {
     :count_as(chosen, name) => recount(asked, count_as(asked, chosen, name))
     :drop_unit(unit) => with_aliases(asked, as_numbers(asked, as_a_cell(unit)))
@@ -101,7 +116,9 @@ fn with_aliases(asked: Question, newer: [Alias]) -> Regrouping {
 // Brings the order up to date with `next`, which has other aliases. A new group takes the place of
 // the first that went into it whole, though Other is only a renaming if just one did.
 fn recount(before: Question, next: Regrouping) -> Regrouping {
-  claim result.aliases == next.aliases and result.cuts == next.cuts
+  claim result.aliases == next.aliases
+    and result.cuts == next.cuts
+    and result.choices == next.choices
 
   if next.order.is_empty() { return next }
   after = Question(before.title, before.cells, next)
@@ -239,6 +256,16 @@ fn read_cuts(typed: Str) -> List<Int> {
 }
 
 fn new_choice(asked: Question, typed: Str) -> Name {
+  claim if succeeds { result == as_a_cell(typed) }
+  claim fails
+    == (as_a_cell(typed).is_empty()
+      or answer.wording(as_a_cell(typed)).is_empty()
+      or (every cell in asked.cells { not choice.has_choice(cell, as_a_cell(typed)) })
+      or (any earlier in asked.regrouped.choices {
+        answer.wording(earlier) == answer.wording(as_a_cell(typed))
+      })
+      or asked.regrouped.choices.size >= 16)
+
   name = Name.of(as_a_cell(typed)) else fail Refusal.no_choice
   if answer.wording(name).is_empty() { fail Refusal.no_choice }
   if asked.regrouped.choices.first_where(it => choice.are_same(it, name)) is some(earlier) {
