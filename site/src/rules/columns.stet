@@ -15,6 +15,11 @@ pub fn questions_in(pasted: Sheets) -> List<Column> {
   claim every found in result {
     pasted.headings.get(found.position) == found.title
       and pasted.is_column(found.cells, found.position)
+      and is_question_at(pasted, found.position)
+  }
+
+  claim every position in 0..pasted.headings.size {
+    if is_question_at(pasted, position) { result.any(it => it.position == position) }
   }
 
   List
@@ -39,6 +44,9 @@ pub fn follow(position: Size, before: [Column], after: [Column]) -> Size? {
     }
   }
 
+  // With no edit, it stays where it is.
+  claim if after == before and before.any(it => it.position == position) { result == position }
+
   nth = try before.find_where(it => it.position == position)
   after[try find_nth(nth, before, after)].position
 }
@@ -48,6 +56,8 @@ fn find_nth(nth: Size, before: [Column], after: [Column]) -> Size? {
     found < after.size
       and (after[found].title == before[nth].title or after[found].cells == before[nth].cells)
   }
+
+  claim if after == before { result == nth }
 
   sought = before[nth]
   if after.get(nth) is some(same) and same.title == sought.title and same.cells == sought.cells {
@@ -141,4 +151,12 @@ fn is_timestamp(cell: Str) -> Bool {
   time.has(':')
     and date.bytes.count(byte => byte is '/' | '-' | '.') == 2
     and date.bytes.all(byte => byte is '0'..='9' | '/' | '-' | '.' | ',')
+}
+
+// What follows is the wording of the rules, and never runs.
+
+pub spec fn is_question_at(pasted: Sheets, position: Size) -> Bool {
+  position < pasted.headings.size
+    and kind_of(pasted.headings[position], pasted.column(position)) == :question
+    and any cell in pasted.column(position) { not cell.is_empty() }
 }

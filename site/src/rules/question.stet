@@ -138,3 +138,21 @@ pub fn Question.written(self) -> List<Written> {
 
   found.values()
 }
+
+// What follows is the wording of the rules, and never runs.
+
+// Asking about a question's choices never moves anyone to another of its own groups.
+pub proof fn choices_leave_groups(
+  title: Str,
+  cells: [Text],
+  regrouped: Regrouping,
+  choices: List<Name>,
+) {
+  claim if Question(title, cells, regrouped) returns before
+      and Question(title, cells, Regrouping { ..regrouped, choices }) returns after
+      and answer.read_all(before.counted, regrouped.cuts) returns _ {
+    every who in 0..cells.size {
+      after.answers[after.picks[who]] == before.answers[before.picks[who]]
+    }
+  }
+}

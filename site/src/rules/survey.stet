@@ -1,4 +1,5 @@
 // A survey: its respondents, and the questions that the band can chart.
+import ./answer
 import ./choice
 import ./columns
 import ./question { Question }
@@ -38,6 +39,15 @@ pub type Survey {
           @questions[i].cells,
           regrouping.at(@regroupings, @origins[i].position),
         )
+    }
+  }
+  claim every origin in @origins { columns.is_question_at(@source, origin.position) }
+  // A choice's question goes by what was written in its column, and is only there while it's asked
+  // about.
+  claim every i in 0..@questions.size {
+    if @origins[i].choice is some(name) {
+      is_from_choice(@questions[i], @source, @origins[i].position, name)
+        and regrouping.at(@regroupings, @origins[i].position).choices.has(name)
     }
   }
 
@@ -90,6 +100,27 @@ pub fn Survey.find_questions(self, next: Survey) -> List<Size?> {
     }
   }
 
+  // Nor is a choice taken for another, or for one of a column that has neither.
+  claim every i, place in result {
+    if place is some(found) and @origins[i].choice is some(name) {
+      (was, now) = (@origins[i].position, next.origins[found].position)
+      next.origins[found].choice is some(other)
+        and answer.wording(other) == answer.wording(name)
+        and is_same_column(@source, was, next.source, now)
+    }
+  }
+
+  // With the same sheets, a question that's still there is found, whatever choices came or went.
+  claim if next.source == @source {
+    every i, place in result {
+      if next.origins.has(@origins[i]) {
+        place is some(found)
+          and next.origins[found].position == @origins[i].position
+          and (next.origins[found].choice is none) == (@origins[i].choice is none)
+      }
+    }
+  }
+
   (before, after) = (columns.questions_in(@source), columns.questions_in(next.source))
   @origins.map(origin => {
     position = try columns.follow(origin.position, before, after)
@@ -111,9 +142,21 @@ pub fn from_sheets(take pasted: Sheets, regroupings: [Regrouping]) -> Survey {
     result.source == old pasted and result.regroupings == regroupings
   }
 
+  // Each choice is a question, however many answers its column has.
+  claim if succeeds and columns.questions_in(result.source) returns offered {
+    every column in offered {
+      every name in regrouping.at(regroupings, column.position).choices {
+        result.origins.has(Origin { position: column.position, choice: name })
+      }
+    }
+  }
+
   name_column = find_name_column(pasted)
   var questions = List<Question>(), origins = List<Origin>(), notes = List<Text>()
   for column, heading in pasted.headings {
+    invariant every origin in origins { columns.is_question_at(pasted, origin.position) }
+    invariant every asked in questions { asked.picks.size == pasted.rows.size }
+
     if column == name_column { continue }
     question = Question(heading, pasted.column(column), regrouping.at(regroupings, column))
     match reason_to_leave_out(question) {
@@ -128,6 +171,9 @@ pub fn from_sheets(take pasted: Sheets, regroupings: [Regrouping]) -> Survey {
   // The choices come last, so that asking about one doesn't renumber the pasted questions.
   has_choices = regroupings.any(it => not it.choices.is_empty())
   for column in if has_choices { columns.questions_in(pasted) } else { [] } {
+    invariant every origin in origins { columns.is_question_at(pasted, origin.position) }
+    invariant every asked in questions { asked.picks.size == pasted.rows.size }
+
     choices = regrouping.at(regroupings, column.position).choices
     questions.extend(choice.questions(column.title, column.cells, choices))
     origins.extend(choices.map(name => Origin { position: column.position, choice: name }))
@@ -178,7 +224,7 @@ fn written_names(pasted: Sheets) -> List<Text> {
 fn reason_to_leave_out(question: Question) -> Text? {
   different = question.answers.count(given => given != :blank)
   if columns.kind_of(question.title, question.cells) != :question { return "it isn't a question" }
-  if different == 0 { return "nobody answered it" }
+  if question.cells.all(cell => cell.is_empty()) { return "nobody answered it" }
   if different > most_answers {
     return "it has {different} different answers, and the field has room for {most_answers}"
   }
@@ -201,6 +247,16 @@ fn tell_apart(names: [Text]) -> List<Text> {
 
 spec fn is_from_column(asked: Question, pasted: Sheets, column: Size) -> Bool {
   pasted.headings.get(column) == asked.title and pasted.is_column(asked.cells, column)
+}
+
+spec fn is_from_choice(asked: Question, pasted: Sheets, column: Size, name: Name) -> Bool {
+  column < pasted.headings.size
+    and choice.asks_about(asked, pasted.headings[column], pasted.column(column), name)
+}
+
+spec fn is_same_column(before: Sheets, was: Size, after: Sheets, now: Size) -> Bool {
+  before.headings.get(was) == after.headings.get(now)
+    or any cells: List<Text> { before.is_column(cells, was) and after.is_column(cells, now) }
 }
 
 spec fn is_name_for(shown: Str, written: Str, sheet: Int) -> Bool {
