@@ -74,8 +74,9 @@ The table follows a person from the pasted text to the canvas. Its files are in 
 | Files | Proved | Where the proof stops, and it's only tested |
 |-|-|-|
 | sheets | Each CSV record below the headings is exactly one sheet, in order, with its own cells. Only an empty line among several columns is skipped. | Turning the pasted text into strict CSV first: its line endings and invisible characters, guessing its separator and mending its quotes. |
-| survey | Each sheet is exactly one respondent, who has the name from that row, or else its number. A question has one column's heading and that column's cells, and its groups come from those and that column's regrouping alone. | Choosing the Name column, which columns to leave out, and saying so in the preview. |
+| survey | Each sheet is exactly one respondent, who has the name from that row, or else its number. A pasted question has one column's heading and that column's cells, and its groups come from those and that column's regrouping alone. Each choice that's asked about is a question too, however many answers its column has, and no other choice is. | Choosing the Name column, which columns to leave out, and saying so in the preview. |
 | regroup, regrouping | Count as reaches everyone who wrote alike to a chosen answer, and nobody else, so it never chains. It's refused just when nothing is chosen, or the text is empty or "(blank)". Undo puts back just those who wrote that answer. Cutting and moving change nobody's Count as. Reset leaves the regrouping of a fresh paste. Accepted cuts are at most 15, and rise. | That each control asks for the right change, of the right question. Which answers Drop a unit and Keep the largest fill in (against a model). Reading the cuts. The order of the groups, with the blanks last. |
+| choice, regroup, question | A choice's group has just those who wrote it whole between commas, semicolons or the answer's ends, whatever else they wrote and whatever that counts as. It's first, and named as it was asked. Those who wrote nothing are blanks, the rest are in its Not group, and no group is empty. Asking is refused just when the text is empty, nobody ticked it, it's already asked about, or 16 are. Asking or removing changes only that question's list of choices, and moves nobody between its own groups. No other tool but Reset changes that list. | Trimming what was typed, and ignoring case, spacing and style. That the blanks stand last. Listing the choices. |
 | answer, question | However a question is regrouped, the blanks are everyone whose cell was empty, and nobody else. People who wrote alike have the same answer, and it's alike to what their cell counts as. Only a range joins people who count as different things. | What makes two cells alike: reading a number, and ignoring case, spacing and style. Choosing the commonest spelling, and the order of the answers. |
 | ranges, far_off | In a column with ranges, a number's answer is instead a range that holds it, which may be open at one end. No other of the column's ranges holds it. With your own cuts, two numbers share a range just when no cut parts them. | Writing a range's name. Choosing when to have ranges, which numbers are far off, and how wide the ranges are. |
 | scene | Each respondent is exactly one marcher, who's sent to a spot in the group for their answer, or for both answers in a crossed table. People with the same answer are never split up. No two share a final spot, though they may pass through each other on the way. | That a group's sign has its answer and its count. |
@@ -84,8 +85,8 @@ The table follows a person from the pasted text to the canvas. Its files are in 
 | march | After at most 4 seconds of the march's clock, each marcher is exactly on their planned spot, and stays there. The next march starts from the inch that each had reached, even if it interrupts. | The straight, steady walk in between. Running the clock, and passing its time to the march. |
 | performance | After any use of the controls, the scene on the field is the current chart, of the current survey. | That each button and key asks for the right change, and that the survey which was pasted or saved is the one that takes the field. |
 | performance, show | When the same sheets are regrouped, the plume stays on the same person, and the band sets off from where it stands. The same chart stays on the field if its questions are found. | Telling that the text is unchanged. Which of several equal charts the show is on. |
-| performance, survey | Going to, adding, changing, removing or moving a chart leaves the plume on the same person. In an edited survey it stays only on someone with the wearer's own name, or with the same row in the same place. | That a click or the roster picks the person who was meant, and that the plume, tag and trail are drawn on them. That what they wrote is hidden while presenting. |
-| performance, saved, show, columns | A control only takes a chart out of the show if it's the one that's removed or changed. A saved survey that can be read comes back with its regrouping, and each saved chart that suits it. In an edited survey, a chart is kept if its questions are found, and are still different questions. A question is only found as one with its title or its answers. | The order of the charts. That a question which is still there is found, and that its regrouping goes with it. Writing to storage, and erasing it. |
+| performance, survey | Going to, adding, changing, removing or moving a chart leaves the plume on the same person. In an edited survey it stays only on someone with the wearer's own name, or with the same row in the same place. | That a click or the roster picks the person who was meant, and that the plume, tag and trail are drawn on them, with the plume in front of the signs. That what they wrote is hidden while presenting. |
+| performance, saved, show, columns | A control only takes a chart out of the show if it's the one that's removed or changed. A saved survey that can be read comes back with its regrouping, and each saved chart that suits it. In an edited survey, a chart is kept if its questions are found, and are still different questions. A pasted question is only found as one with its title or its answers, and a choice as the same choice of such a column. With the same sheets, each question that's still there is found in its own column, whatever choices came or went. | The order of the charts. That a question which is still there after an edit is found, even among others of its title, and that its regrouping goes with it. Writing to storage, and erasing it. |
 | lettering | Of a chart's signs, just those whose answers were found too long get a letter. No two get the same one, and no letter reads like one of the chart's answers. | Finding which are too long, which the browser measures. Showing each letter on its sign and in the key. That all of it fits, and covers nothing. |
 | band | There's one figure for each marcher, with its feet at the camera's view of that marcher's place. | The camera, and painting each figure in its group's color. |
 
@@ -99,4 +100,4 @@ No test hears the drums, looks at the confetti, or leaves full screen by the bro
 
 In site/src, rules/ reads the survey and plans the marches, formations/ has the geometry, drawing/ paints the canvas, and views/ has the markup. director.stet holds the state, most of it in one `Performance`. To check a change, run `stet prove --thorough` and `stet test --thorough --scripts`, which needs Chromium.
 
-The page uses Stet's look, icons, dialog, tooltips, shortcuts, uploads, extra/sortable and extra/data_table. It leaves these parts that might have fitted. The roster's table already finds a name, and Regroup's answers are ticked where they're listed, so there's no combobox. Regroup's list is extra/sortable and not a data table or extra/tree_view, since its groups are put in order by hand and its answers can't be. Its Undo is for any one answer and not the last step, so it isn't extra/undo. extra/zoomable takes the arrow keys, which run the show, and its double click would put the plume on and off. The crossed table isn't a data table, since it's made of marchers.
+The page uses Stet's look, icons, dialog, tooltips, shortcuts, uploads, extra/sortable and extra/data_table. It leaves these parts that might have fitted. The roster's table already finds a name, and Regroup's answers are ticked where they're listed, so there's no combobox. Nor is there one for a choice, which may have commas in it, and so can't be picked from a list of an answer's parts. Regroup's list is extra/sortable and not a data table or extra/tree_view, since its groups are put in order by hand and its answers can't be. Its Undo is for any one answer and not the last step, so it isn't extra/undo. extra/zoomable takes the arrow keys, which run the show, and its double click would put the plume on and off. The crossed table isn't a data table, since it's made of marchers.
