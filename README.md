@@ -100,4 +100,4 @@ No test hears the drums, looks at the confetti, or leaves full screen by the bro
 
 In site/src, rules/ reads the survey and plans the marches, formations/ has the geometry, drawing/ paints the canvas, and views/ has the markup. director.stet holds the state, most of it in one `Performance`. To check a change, run `stet prove --thorough` and `stet test --thorough --scripts`, which needs Chromium.
 
-The page uses Stet's look, icons, dialog, tooltips, shortcuts, uploads, extra/sortable and extra/data_table. It leaves these parts that might have fitted. The roster's table already finds a name, and Regroup's answers are ticked where they're listed, so there's no combobox. Nor is there one for a choice, which may have commas in it, and so can't be picked from a list of an answer's parts. Regroup's list is extra/sortable and not a data table or extra/tree_view, since its groups are put in order by hand and its answers can't be. Its Undo is for any one answer and not the last step, so it isn't extra/undo. extra/zoomable takes the arrow keys, which run the show, and its double click would put the plume on and off. The crossed table isn't a data table, since it's made of marchers.
+The page uses Stet's look, icons, dialog, tooltips, shortcuts, uploads, extra/sortable and extra/data_table. It leaves these parts that might have fitted. The roster's table already finds a name, and Regroup's answers are ticked where they're listed, so there's no combobox. Nor does one suggest choices, since a choice may have commas in it, and the page would have to guess where each one ends. Regroup's list is extra/sortable and not a data table or extra/tree_view, since its groups are put in order by hand and its answers can't be. Its Undo is for any one answer and not the last step, so it isn't extra/undo. extra/zoomable takes the arrow keys, which run the show, and its double click would put the plume on and off. The crossed table isn't a data table, since it's made of marchers.
