@@ -71,28 +71,35 @@ Typing Sports under "Clubs" adds the question "Clubs: Sports", spelled as typed,
 
 The table follows a person from the pasted text to the canvas. Its files are in site/src/rules, apart from drawing/band.stet.
 
-| Files | Proved | Where the proof stops, and it's only tested |
+These are **only tested**, in every row:
+
+- **The controls:** that each button, key and click makes the change that was meant, to the right question, chart or person. That includes keeping a draft, and handing it over at Take the field.
+- **Which answers are alike:** reading a number, trimming, and ignoring case, spacing and style.
+- **The order** of the groups, with the blanks last, and of the charts.
+- **All that's drawn, shown or stored,** apart from what the table says.
+- **Finishing:** that reading a survey and planning a move end without an error. The proofs are about work that does finish.
+
+| Files | Proved | Only tested |
 |-|-|-|
-| sheets | Each CSV record below the headings is exactly one sheet, in order, with its own cells. Only an empty line among several columns is skipped. | Turning the pasted text into strict CSV first: its line endings and invisible characters, guessing its separator and mending its quotes. |
-| survey | Each sheet is exactly one respondent, who has the name from that row, or else its number. A pasted question has one column's heading and that column's cells, and its groups come from those and that column's regrouping alone. Each choice that's asked about is a question too, however many answers its column has, and no other choice is. | Choosing the Name column, which columns to leave out, and saying so in the preview. |
-| regroup, regrouping | Count as reaches everyone who wrote alike to a chosen answer, and nobody else, so it never chains. It's refused just when nothing is chosen, or the text is empty or "(blank)". Undo puts back just those who wrote that answer. Cutting and moving change nobody's Count as. Reset leaves the regrouping of a fresh paste. Accepted cuts are at most 15, and rise. | That each control asks for the right change, of the right question. Which answers Drop a unit and Keep the largest fill in (against a model). Reading the cuts. The order of the groups, with the blanks last. |
-| choice, regroup, question | A choice's group has just those who wrote it whole between commas, semicolons or the answer's ends, whatever else they wrote and whatever that counts as. It's first, and named as it was asked. Those who wrote nothing are blanks, the rest are in its Not group, and no group is empty. Asking is refused just when the text is empty, nobody ticked it, it's already asked about, or 16 are. Asking or removing changes only that question's list of choices, and moves nobody between its own groups. No other tool but Reset changes that list. | Trimming what was typed, and ignoring case, spacing and style. That the blanks stand last. Listing the choices. |
-| answer, question | However a question is regrouped, the blanks are everyone whose cell was empty, and nobody else. People who wrote alike have the same answer, and it's alike to what their cell counts as. Only a range joins people who count as different things. | What makes two cells alike: reading a number, and ignoring case, spacing and style. Choosing the commonest spelling, and the order of the answers. |
-| ranges, far_off | In a column with ranges, a number's answer is instead a range that holds it, which may be open at one end. No other of the column's ranges holds it. With your own cuts, two numbers share a range just when no cut parts them. | Writing a range's name. Choosing when to have ranges, which numbers are far off, and how wide the ranges are. |
-| scene | Each respondent is exactly one marcher, who's sent to a spot in the group for their answer, or for both answers in a crossed table. People with the same answer are never split up. No two share a final spot, though they may pass through each other on the way. | That a group's sign has its answer and its count. |
-| routes | Swapping two destinations within a group never shortens the total march. Each route is a straight line, rounded down to a thousandth of an inch, so by exact lengths a swap may save under two thousandths. | That the total is the shortest possible, which is compared with every seating of a small band. |
-| floor | Each group's spots are exactly where the chart's formation put them, provided that it asks for no spot twice. | That no formation does ask twice. That spots have elbow room and lie on their own paint, by their own sign. That a ring's lines start at their own slices, and cross no paint and no other line. That a bar's or a slice's area on the grass is true to its count, though perspective makes the far side look smaller. |
-| march | After at most 4 seconds of the march's clock, each marcher is exactly on their planned spot, and stays there. The next march starts from the inch that each had reached, even if it interrupts. | The straight, steady walk in between. Running the clock, and passing its time to the march. |
-| performance | After any use of the controls, the scene on the field is the current chart, of the current survey. | That each button and key asks for the right change, and that the survey which was pasted or saved is the one that takes the field. |
-| performance, show | When the same sheets are regrouped, the plume stays on the same person, and the band sets off from where it stands. The same chart stays on the field if its questions are found. | Telling that the text is unchanged. Which of several equal charts the show is on. |
-| performance, survey | Going to, adding, changing, removing or moving a chart leaves the plume on the same person. In an edited survey it stays only on someone with the wearer's own name, or with the same row in the same place. | That a click or the roster picks the person who was meant, and that the plume, tag and trail are drawn on them, with the plume in front of the signs. That what they wrote is hidden while presenting. |
-| performance, saved, show, columns | A control only takes a chart out of the show if it's the one that's removed or changed. A saved survey that can be read comes back with its regrouping, and each saved chart that suits it. In an edited survey, a chart is kept if its questions are found, and are still different questions. A pasted question is only found as one with its title or its answers, and a choice as the same choice of such a column. With the same sheets, each question that's still there is found in its own column, whatever choices came or went. | The order of the charts. That a question which is still there after an edit is found, even among others of its title, and that its regrouping goes with it. Writing to storage, and erasing it. |
-| lettering | Of a chart's signs, just those whose answers were found too long get a letter. No two get the same one, and no letter reads like one of the chart's answers. | Finding which are too long, which the browser measures. Showing each letter on its sign and in the key. That all of it fits, and covers nothing. |
-| band | There's one figure for each marcher, with its feet at the camera's view of that marcher's place. | The camera, and painting each figure in its group's color. |
+| sheets | Each CSV row below the headings is exactly one person's sheet, in order, with its own cells. Only an empty line among several columns is skipped. | Turning the pasted text into CSV first: its line endings and invisible characters, guessing its separator and mending its quotes. Stet's CSV reader is taken at its word. |
+| survey | Each sheet is exactly one person, who has the name on it, or else its number. A pasted question's groups come from its own column and regrouping alone. Just the choices that are asked about become questions too, even if their column has too many answers, so long as somebody answered it. | Choosing the Name column, and which columns to leave out. |
+| regroup, regrouping | Count as reaches everyone who wrote alike to a chosen answer, and nobody else, so it never chains. It's refused just when nothing is chosen, or the text is empty or "(blank)". Undo puts back just those who wrote that answer. Cutting and moving change nobody's Count as. Reset leaves no regrouping. Accepted cuts are at most 15, and rise. | That the result of Count as, Undo or Own ranges is then kept. Which answers Drop a unit and Keep the largest reach. That the cuts are the numbers that were typed. |
+| choice, regroup, question | A choice's group has just those who wrote it whole between commas, semicolons or the answer's ends, whatever their answer counts as. It comes first, spelled as typed. Those who wrote nothing are blanks, the rest are in its Not group, and no group is empty. Asking is refused just when the text is empty, nobody ticked it, it's already asked about, or 16 choices are. Asking or removing a choice moves nobody between the question's own groups. Of the other tools, only Reset changes the choices. | |
+| answer, question | However a question is regrouped, the blanks are just those whose cell was empty. People who wrote alike are in the same group, which is named for what they count as, or for its range. Only a range joins people who count as different things. | Choosing the commonest spelling. |
+| ranges, far_off | In a column with ranges, each number is in a range that holds it, and no other range does. With your own cuts, two numbers share a range just when no cut parts them. | Writing a range's name. Choosing when to have ranges, which numbers are far off, and how wide the ranges are. |
+| scene | Each person is exactly one marcher, who's sent to a spot in the group for their answer, or for both answers in a crossed table. People with the same answer are never split up. No two share a final spot, though they may pass through each other on the way. | That a group's sign has its answer and its count. |
+| routes | Swapping two destinations within a group never shortens the total march. Each route is measured straight, and rounded down to a thousandth of an inch, so by exact lengths a swap may save under two thousandths. | That the total is the shortest possible, for a small band. |
+| floor | Each group's spots are exactly where the chart's formation put them, unless it asks for a spot twice. | That no formation asks twice. That spots have elbow room and lie on their own paint, by their own sign. That a ring's lines start at their own slices, and cross no paint and no other line. That a bar's or a slice's area on the grass is true to its count, though perspective makes the far side look smaller. |
+| march | After at most 4 seconds of the march's clock, each marcher is exactly on their planned spot, and stays there. The march to another chart starts from those spots, or from wherever an unfinished march has put them. | The straight, steady walk in between, and rounding an unfinished one to the nearest inch. Running the clock. |
+| performance | The band is always sent to the current chart, of the current survey. Going to, adding, changing, removing or moving a chart loses no other chart, and leaves the plume on the same person. | |
+| performance, show, survey | When you regroup without editing the text, the plume stays on the same person, and the band sets off from where it stands. A chart whose questions are still in the survey is kept, and stays on the field if it was there. | Telling that the text is unchanged. Which of several equal charts the show is on. Carrying a chart over with its shape and questions, here and after an edit. |
+| performance, survey | After an edit, the plume can only be on someone with the wearer's own name, or with the same row in the same place. | That it does stay on. That what they wrote is hidden while presenting. |
+| show, survey, columns | After an edit, a question is only matched to one with the same title or the same answers, and a choice to the same choice of such a question. A chart is kept if its questions are matched, and a table's two are still different. | That a question which is still there is matched at all, and that its regrouping and choices go with it. **Questions that share a title can be lost or taken for each other,** as REVIEWS.md shows. |
+| saved | A saved survey that can be read comes back with its regrouping, and with each saved chart whose questions it has. | Writing it to the browser's storage, fetching it and erasing it. |
+| lettering | Just the signs whose answers were found too long get a letter. No two in a chart get the same one, and no letter reads like one of its answers. | Finding which are too long, which the browser measures. That the signs and the key fit, and cover nothing. |
+| band | There's one figure for each marcher, with its feet at the camera's view of that marcher's place. | The camera, and each figure's color. That the plume, tag and trail are on the wearer, with the plume in front of the signs. |
 
-The compiler also checks that `put_plume_on` is only reached by choosing a wearer or reading a survey (app.stet).
-
-The proofs are about calls that return, and take Stet's CSV reader at its word. That reading a survey and planning a move finish without an error is **only tested**, as is all else that's drawn, shown or saved. An index or a `require` that isn't proved, such as that a chosen wearer is in the band, is **checked at run time**.
+The compiler also checks that nothing moves the plume but choosing a wearer, taking it off or reading a survey (app.stet). An index or a `require` that isn't proved, such as that a chosen wearer is in the band, is **checked at run time**.
 
 No test hears the drums, looks at the confetti, or leaves full screen by the browser's own means.
 
