@@ -40,3 +40,49 @@ These may be deliberate, and README.md allows most of them, but each could hurt 
 - 600 people with 16 choices, and a question with 600 different answers. The slowest move took 1.2 seconds to plan, and a reload took 2.5.
 - Form exports, stray quotes, cells with several lines, text that's cut short or pasted twice, huge numbers, and answers such as `(blank)` and `<b>x</b>`.
 - The show's keys and Escape inside Regroup, a very long title, and Forget it with two tabs open.
+
+## 2027-01-08, at 1481f00
+
+A second review of the same code, which looked where the first didn't. It found four more bugs, and the three above are still open. Each was seen in Chromium. The surveys are copied cells, with a Name column first (P1, P2 and so on), except in bug 5.
+
+### Bugs, worst first
+
+**4. Inserting a column moves a choice to another question, if their headings are empty.**
+- Input: the two columns after Name have no headings. The first has Dog, Dgo and Cat, and the second has Bus, Car and Bus. Count Dgo as Dog in the first, ask about Bus in the second, and take the field. Then insert Hand (Left, Right, Left) after Name, and take the field.
+- Right: the pets still have Dog 2 and Cat 1, and the choice still has Bus 2 and Not Bus 1. Neither question's heading or answers changed, and README.md says that charts and regrouping follow their questions.
+- Seen: the choice has only Not Bus 3, and is saved under the pets. The ring of Bus and Car has become a ring of the pets. Their Count as is erased, so they have Dog 1, Dgo 1 and Cat 1. There's no warning.
+
+**5. A lone column is cut in two at a number in its heading, if even one answer has a comma.**
+- Input: the one column `Would you rather have $1,000 or a puppy?`, over Puppy, Puppy, `$1,000`, Puppy, Puppy and Puppy.
+- Right: one question, with Puppy 5 and "$1,000" 1. README.md says that a lone column is taken for two if at least half of its answers have a comma, and here one in six does.
+- Seen: two questions, "Would you rather have $1" and "000 or a puppy?". The first has Puppy 5 and "$1" 1. The preview lists both, with no warning. `Do you walk 10,000 steps a day?` is cut too, by one `No, never` among eight answers. With those same answers, `Do you walk a lot, or not?` stays whole.
+
+**6. Rewording two questions with the same answers gives the first the second's regrouping and charts.**
+- Input: `Q1` and `Q2` both have Yes, No, Yes and Yes. Count Yes as "Has a bike" in Q1 and as "Can swim" in Q2, and take the field. Then change just the headings, to `Bike?` and `Swim?`, and take the field.
+- Right: "Bike?" has Has a bike 3, "Swim?" has Can swim 3, and the show has its three charts. No answer changed and no column moved. README.md says that a reworded question is known by its answers, and that regrouping never changes another question's groups.
+- Seen: "Bike?" has Can swim 3, in both its bars and Q2's ring. "Has a bike" is erased, and "Swim?" has Yes 3 in newly suggested charts. There's no warning.
+
+**7. Mending a heading erases its regrouping, choices and charts, if it then matches another heading.**
+- Input: `Why?` has Fun, Easy and Fun, and `Wyh?` has Near, Naer and Cheap. In the second, count Naer as Near and ask about Cheap. Take the field, and make its chart bars. Then change just `Wyh?` to `Why?`, and take the field.
+- Right: the second keeps its bars, with Near 2 and Cheap 1, and its choice. Only its title changed, and README.md says that it's then known by its answers. Unlike in bugs 1 to 3, no cell, row or column changed.
+- Seen: a suggested ring, with Near 1, Naer 1 and Cheap 1. The choice and its charts are gone, and the saved regroupings are empty. There's no warning, and putting the typo back brings nothing back.
+
+### For the owner to decide
+
+- **Should ranges stay in order once any group has been moved?** With heights from 140 to 174, drag "No idea" to the front, and add someone who wrote 138. "135 to 139" stands last, after "170 to 174". Own ranges can likewise put "145 to 149" before "Under 145". README.md does say that new groups follow the placed ones.
+- **Should renaming one range undo the others?** With 14 different heights, count "140 to 144", which has two, as Short. The other seven ranges turn into 12 separate numbers, and Short goes from first to after them. That follows from "as though they had written your text", but README.md also says that a group that's renamed whole keeps its place.
+- **Should the example's show carry into a real survey?** Remove the example's charts, and paste a survey that also asks `How do you get to school?`. That question gets no chart of its own, though the others do. With the example untouched, its chart comes first, wherever its column is.
+- **Should the arrow keys change a chart?** While the Question list has the focus, the right arrow swaps the chart's question and doesn't step the show. That's the browser's way, but there's no undo.
+- **Should mending an unreadable saved survey bring its show back?** The text waits, but once it's mended, its charts and regrouping are replaced by a fresh paste's. I could only get there by changing the storage by hand.
+- **Should a table with nine or more columns have counts in its cells?** Eight answers and the blanks are enough to lose them, and README.md doesn't say so.
+
+### Also tried, with nothing wrong found
+
+- 1,540 random steps in 110 surveys, against a separate model written from README.md. They mixed Count as, Drop a unit, Keep the largest, Own ranges, moving, Undo, Reset, added rows and reloads, with negative, decimal and far-off numbers. The groups, ranges and counts agreed.
+- 2,449 random surveys with commas, semicolons, bars, quotes and line breaks in their cells. Every CSV or TSV text of several columns was read exactly. Copied cells with stray quotes were sometimes refused or joined, but always with a warning. Nine lone columns were split without one, at a comma or a semicolon, much as the first review found.
+- Files with a byte-order mark, CRLF or CR, an empty file, and the same file opened twice. UTF-16 with its mark and Windows-1252 are refused with advice.
+- 336 layouts in eight windows from 1024 by 768 to 3440 by 1440, presenting or not, with up to 17 by 17 groups. No sign left the stage or covered another, and no key had to scroll.
+- Playing a whole show with a plume, the remote's keys from a disabled or hidden button, finding people by name, and clicking them on a stage that has shrunk for its key.
+- Full storage, which gets a notice, and going Back to a page whose survey another tab has forgotten, which stays forgotten.
+- Answers that only look alike, such as the flags of England and Scotland, or 2⁴ and 24, which stay apart.
+- 600 people with 100 questions, 600 essays, and 20,000 rows, which are refused. The slowest step took about 3 seconds.
