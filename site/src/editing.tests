@@ -19,6 +19,8 @@ fn regroup_column(tab: BrowserTab, position: Size) { tab.click(css("#regroup-{po
 
 fn ask(tab: BrowserTab, choice: Str) { use_tool(tab, "Ask about a choice", choice) }
 
+fn warnings(tab: BrowserTab) -> List<Text> { tab.texts(css("dialog .warning")) }
+
 // A chart's shape, title and counts.
 fn chart(tab: BrowserTab, number: Int) -> Text {
   choose_act(tab, number)
@@ -85,4 +87,48 @@ test "two questions with the same answers keep their own work when both are rewo
   expect acts(tab) == ["Bike?", "Swim?", "Bike? × Swim?"]
   expect chart(tab, 1) == "Bars of Bike? = Has a bike 3, No 1"
   expect chart(tab, 2) == "Ring of Swim? = Can swim 3, No 1"
+}
+
+test "a late row that's the first to answer one question leaves the others their work" {
+  set_time_limit(2m)
+  headings = "Why?\tWhy?\tComments"
+  rows: List<Text> = ["Fun\tNear\t", "Funn\tCheap\t", "Fun, Easy\tNear\t"]
+  tab = open_page()
+  edit_to(tab, named_survey(headings, rows))
+  regroup_column(tab, 1)
+  count_as(tab, ["Group Funn"], "Fun")
+  ask(tab, "Easy")
+  for button in ["Take the field", "Ring"] { tab.click(button) }
+
+  edit_to(tab, named_survey(headings, rows + ["Fun\tNear\tThanks"]))
+  expect warnings(tab) == []
+  tab.click("Take the field")
+  expect chart(tab, 1) == "Ring of Why? = Fun 3, Fun, Easy 1"
+  expect chart(tab, 3) == "Bars of Why?: Easy = Easy 1, Not Easy 3"
+}
+
+test "a question keeps its work when its mended heading matches another, and a row is added" {
+  set_time_limit(2m)
+  rows: List<Text> = ["Fun\tNear", "Easy\tNaer", "Fun\tCheap"]
+  tab = open_page()
+  edit_to(tab, named_survey("Why?\tWyh?", rows))
+  regroup_column(tab, 2)
+  count_as(tab, ["Group Naer"], "Near")
+  ask(tab, "Cheap")
+  tab.click("Take the field")
+  choose_act(tab, 2)
+  tab.click("Bars")
+
+  paste_survey(tab, named_survey("Why?\tWhy?", rows + ["Fun\tNaer"]))
+  expect chart(tab, 2) == "Bars of Why? = Near 3, Cheap 1"
+  expect chart(tab, 3) == "Bars of Why?: Cheap = Cheap 1, Not Cheap 3"
+}
+
+test "namesakes keep their order when a row is deleted" {
+  set_time_limit(2m)
+  tab = asking_about_fun()
+  edit_to(tab, "Name\tWhy?\tWhy?\nP2\tEasy\tCheap\nP3\tFun\tNear")
+  expect warnings(tab) == []
+  tab.click("Take the field")
+  expect chart(tab, 4) == "Bars of Why?: Fun = Fun 1, Not Fun 1"
 }
