@@ -1,0 +1,135 @@
+import ./chart { Chart }
+import ./draft { Draft }
+import ./regrouping { Regrouping }
+import ./show { Show }
+import ./survey { Origin }
+
+// The page also shows "Column 3" for an empty heading in the third column.
+table Heading | text: Str {
+  empty       | ""
+  why         | "Why?"
+  pet         | "Pet"
+  numbered    | "Column 3"
+}
+
+table Reply | text: Str {
+  yes       | "Yes"
+  no        | "No"
+  nothing   | ""
+}
+
+data Drawn { heading: Heading, replies: (Reply, Reply, Reply) }
+type Drawing = List<Drawn> where it.size <= 6
+type People = Size where 1 <= it <= 3
+
+// One column of a spreadsheet.
+data Pasted { heading: Text, cells: List<Text> }
+
+fn pasted_from(drawing: [Drawn], people: Size) -> List<Pasted> {
+  drawing.map(it => Pasted {
+    heading: it.heading.text,
+    cells: [it.replies.0, it.replies.1, it.replies.2][..people].map(reply => "{reply.text}"),
+  })
+}
+
+fn Pasted.is_answered(self) -> Bool { @cells.any(cell => cell != "") }
+
+// The names come first, so the column at `i` has position `i + 1`.
+fn text_of(all: [Pasted]) -> Text {
+  rows = List.filled_by(all[0].cells.size, who => all.map(it => it.cells[who]).join("\t"))
+  "Name\t{all.map(it => it.heading).join("\t")}\n" + rows.map(row => "Al\t{row}").join("\n")
+}
+
+// Gives each answered column a ring and a choice of its own, and makes the edit as the form does.
+// Returns where each column's work is afterward, having checked that it all went together.
+fn work_after(before: [Pasted], after: [Pasted]) -> List<Size?> {
+  marks = List.filled_by(before.size + 1, position => Regrouping { choices: ["Mark {position}"] })
+  asked = survey.read(text_of(before), marks)
+  offered = questions_in(sheets.read(text_of(after)))
+  next = survey.read(text_of(after), Draft().regroupings(asked, offered))
+
+  List.filled_by(before.size, i => {
+    question = try asked.origins.find(Origin { position: i + 1 })
+    mark = marks[i + 1]
+    choice = try asked.origins.find(Origin { position: i + 1, choice: mark.choices[0] })
+    kept = Show(asked, [:crossed(question, choice)])
+      .with_survey(next)
+      .charts()
+      .first()
+      .map(it => it.questions().map(place => next.origins[place]))
+
+    now = next.regroupings.find(mark) else {
+      expect asked.find_questions(next)[question] is none
+      return none
+    }
+
+    expect next.regroupings.count(it => it == mark) == 1
+    expect kept
+      == some([Origin { position: now }, Origin { position: now, choice: mark.choices[0] }])
+    some(now - 1)
+  })
+}
+
+// The four steps, from the ticket's words.
+fn modeled(before: [Pasted], after: [Pasted]) -> List<Size?> {
+  var olds = List.filled_by(before.size, i => i).filter(i => before[i].is_answered())
+  var news = List.filled_by(after.size, i => i).filter(i => after[i].is_answered())
+  var pairs: List<Size?> = List.filled(before.size, none)
+  for step in 1..=4 {
+    for i in copy olds {
+      (heading, cells) = (before[i].heading, before[i].cells)
+      is_alone = heading != ""
+        and before.count(it => it.is_answered() and it.heading == heading) == 1
+        and after.count(it => it.is_answered() and it.heading == heading) == 1
+      are_as_many = olds.count(it => before[it].heading == heading)
+        == news.count(it => after[it].heading == heading)
+      found = news.first_where(j => {
+        has_heading = after[j].heading == heading
+        has_answers = after[j].cells.size >= cells.size and after[j].cells[..cells.size] == cells
+        match step {
+          1 => has_heading and has_answers
+          2 => has_heading and is_alone
+          3 => has_answers
+          else => has_heading and are_as_many
+        }
+      }) else continue
+
+      pairs[i] = found
+      olds.retain(it => it != i)
+      news.retain(it => it != found)
+    }
+  }
+
+  pairs
+}
+
+test "charts, regrouping and choices all go where the four steps pair their question" (
+  earlier: Drawing,
+  later: Drawing,
+  people: (People, People),
+) {
+  (before, after) = (pasted_from(earlier, people.0), pasted_from(later, people.1))
+  if not (before.any(it => it.is_answered()) and after.any(it => it.is_answered())) { return }
+  expect work_after(before, after) == modeled(before, after)
+}
+
+test "an untouched question keeps its own work, whatever happens to the others and to late rows" (
+  untouched: Drawn,
+  earlier: (Drawing, Drawing),
+  later: (Drawing, Drawing),
+  late: List<Reply>,
+) {
+  own = pasted_from([untouched], 3)[0]
+  if not own.is_answered() { return }
+
+  // Nothing could tell it from an exact twin.
+  (left, right) = (others_than(own, earlier.0), others_than(own, earlier.1))
+  (new_left, new_right) = (others_than(own, later.0), others_than(own, later.1))
+  var after = new_left + [own] + new_right
+  for edit column in after { column.cells.extend(late.map(it => "{it.text}")) }
+  expect work_after(left + [own] + right, after)[left.size] == new_left.size
+}
+
+fn others_than(own: Pasted, drawing: [Drawn]) -> List<Pasted> {
+  pasted_from(drawing, 3).filter(it => it != own)
+}
