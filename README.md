@@ -13,7 +13,7 @@ Paste a class survey, and each person who answered becomes a marcher in a band, 
 4. **Click a marcher,** or find one by name, to put a plume on them and follow them through the show.
 5. **Present** it on the whole screen. The arrow keys or a presenter's remote step through the charts, P plays them all, D turns on the drums, and F fills the screen.
 
-If you edit the survey, your charts and regrouping follow their questions, and a new question gets a chart at the end. A question is known by its title, or else by its answers, so don't change both at once. If it shares its title with one that has too many answers, they're told apart by the answers that they still have, and then by which has too many. The plume follows its wearer's name. If they have no name, or share one, it stays on only while their row is unchanged and in the same place. It comes off when you leave the example or go back to it.
+If you edit the survey, your charts, regrouping and choices follow their questions, as told under "Editing the survey", and a new question gets a chart at the end. The plume follows its wearer's name. If they have no name, or share one, it stays on only while their row is unchanged and in the same place. It comes off when you leave the example or go back to it.
 
 A draft isn't stored. After **Take the field**, the survey, its regrouping and its charts are kept in this browser until you choose **Forget it**, and are sent nowhere. A change in a second tab stops the show, and sends it back to its first chart. If a saved survey can no longer be read, the example shows, and the text waits under **Paste your survey**. Anyone who's watching can see a named person's answers, so leave out the Name column if they're private.
 
@@ -31,6 +31,24 @@ A draft isn't stored. After **Take the field**, the survey, its regrouping and i
 - If every line has the same number of tabs, as copied cells do, and any of them is outside quotes, a ditto mark or another stray quote can't join two cells. Otherwise lines between quotation marks are one cell. The preview warns of those, in case they're really several people.
 - A row of empty cells is a person who left everything blank. An empty line is skipped, unless there's only one column.
 - The field has room for 600 people, and for 16 groups in a question, plus its blanks. A question with more is left out until it's regrouped, and the preview says so. With hundreds in one group, planning a move can take a second or two.
+
+## Editing the survey
+
+The text can't always settle which question is which. So the questions on the field are paired with those in the text, one to one, by these steps. Each goes left to right, among those not yet paired.
+
+1. They have the same heading and the same answers.
+2. They have the same heading, which isn't empty, and no other question has it before or after.
+3. They have the same answers.
+4. They have the same heading, and equally many old and new questions are left with it.
+
+Answers are the same here if they agree row for row, apart from rows added at the end. Empty headings are all the same heading, whatever number the page shows. A question with too many answers is paired like any other, but a column that nobody answered is no question. Charts, regrouping, choices and the Regroup button all follow this pairing.
+
+It has limits:
+
+- Headings and answers are compared letter for letter, apart from the space around them. Mending a cell's case changes its column's answers, and so does deleting, inserting or moving a row.
+- A question whose heading and answers both change isn't found. Take the field between the two edits.
+- Questions that nothing tells apart are paired in order, so their work changes places if they do. That goes for those with the same heading and answers, for reworded ones with the same answers, and for those with one heading whose answers all changed. In the last case, none is paired if one has come or gone.
+- A new question takes over a deleted one's work if it has the same answers, or has the same heading and is the only one left with it.
 
 ## Regrouping
 

@@ -3,17 +3,18 @@
 import email { Email }
 import ./answer
 import ./sheets { Sheets }
-import ./survey
 
 pub type Kind = name | personal | question
 
-// A question as it was pasted, however many answers it has.
-pub data Column { key position: Size, title: Text, cells: List<Text> }
+// A question as it was pasted, however many answers it has. `title` is what the page calls it, even
+// if its heading is empty.
+pub data Column { key position: Size, heading: Text, title: Text, cells: List<Text> }
 
 // The questions that somebody answered.
 pub fn questions_in(pasted: Sheets) -> List<Column> {
   claim every found in result {
-    pasted.headings.get(found.position) == found.title
+    pasted.headings.get(found.position) == found.heading
+      and pasted.title(found.position) == found.title
       and pasted.is_column(found.cells, found.position)
       and is_question_at(pasted, found.position)
   }
@@ -25,7 +26,8 @@ pub fn questions_in(pasted: Sheets) -> List<Column> {
   List
     .filled_by(pasted.headings.size, position => Column {
       position,
-      title: pasted.headings[position],
+      heading: pasted.headings[position],
+      title: pasted.title(position),
       cells: pasted.column(position),
     })
     .filter(
@@ -33,89 +35,47 @@ pub fn questions_in(pasted: Sheets) -> List<Column> {
     )
 }
 
-// The position that the question at `position` has after an edit, if it's still there.
-pub fn follow(position: Size, before: [Column], after: [Column]) -> Size? {
-  // A question is never taken for one that has neither its title nor its answers.
-  claim if result is some(found) {
-    any one in before {
-      one.position == position and any other in after {
-        other.position == found and (other.title == one.title or other.cells == one.cells)
+// From a question's position before an edit to its position afterward, if it's still there.
+pub type Pairs = Map<Size, Size>
+
+type Step = heading_and_answers | unshared_heading | answers | heading_in_order
+
+// Pairs the old questions with the new, one to one. All that follows a question goes by this.
+pub fn pair(before: [Column], after: [Column]) -> Pairs {
+  var pairs = Pairs()
+  for step in Step.all { step.add_pairs(edit pairs, before, after) }
+  pairs
+}
+
+// Goes left to right, among those that aren't paired yet.
+fn Step.add_pairs(self, edit pairs: Pairs, before: [Column], after: [Column]) {
+  var taken = Set.of(pairs.values())
+  for one in before {
+    if pairs.has(one.position) { continue }
+    (had, has) = (positions_under(one.heading, before), positions_under(one.heading, after))
+    is_unshared = not one.heading.is_empty() and had.size == 1 and has.size == 1
+    are_as_many = had.count(it => not pairs.has(it)) == has.count(it => not taken.has(it))
+    other = after.first_where(
+      it => not taken.has(it.position) and match self {
+        :heading_and_answers => it.heading == one.heading and it.has_answers_of(one)
+        :unshared_heading => it.heading == one.heading and is_unshared
+        :answers => it.has_answers_of(one)
+        :heading_in_order => it.heading == one.heading and are_as_many
       }
-    }
+    ) else continue
+
+    pairs[one.position] = other.position
+    _ = taken.add(other.position)
   }
-
-  // With no edit, it stays where it is.
-  claim if after == before and before.any(it => it.position == position) { result == position }
-
-  nth = try before.find_where(it => it.position == position)
-  after[try find_nth(nth, before, after)].position
 }
 
-fn find_nth(nth: Size, before: [Column], after: [Column]) -> Size? {
-  claim if result is some(found) {
-    found < after.size
-      and (after[found].title == before[nth].title or after[found].cells == before[nth].cells)
-  }
-
-  claim if after == before { result == nth }
-
-  sought = before[nth]
-  if after.get(nth) is some(same) and same.title == sought.title and same.cells == sought.cells {
-    return nth
-  }
-
-  (had, has) = (before.map(it => it.title), after.map(it => it.title))
-  if had.count(it => it == sought.title) == 1 and has.count(it => it == sought.title) == 1 {
-    return has.find(sought.title)
-  }
-
-  // One that's been reworded, or shares its title, is known by what everyone wrote.
-  by_cells = after.find_where(
-    it => it.cells == sought.cells and (it.title == sought.title or not had.has(it.title))
-  )
-  if by_cells is not none { return by_cells }
-  if among_namesakes(nth, before, after) is some(found) { return found }
-  if had == has { nth } else { none }
+fn positions_under(heading: Str, among: [Column]) -> List<Size> {
+  among.filter_map(it => if it.heading == heading { some(it.position) } else { none })
 }
 
-// One of several questions that share a title, with the different things that people wrote.
-data Namesake { nth: Size, written: Set<Text>, has_too_many: Bool }
-
-// Tells apart questions that share a title, if any of them has too many answers as it was pasted.
-// Those that are equally likely keep their order, unless one has come or gone.
-fn among_namesakes(nth: Size, before: [Column], after: [Column]) -> Size? {
-  claim if result is some(found) {
-    found < after.size and after[found].title == before[nth].title
-  }
-
-  (had, has) = (namesakes(before[nth].title, before), namesakes(before[nth].title, after))
-  if not (had.any(it => it.has_too_many) or has.any(it => it.has_too_many)) { return none }
-  sought = try had.first_where(it => it.nth == nth)
-  best = try has.map(it => likeness(sought, it)).max()
-  if best == 0 { return none }
-
-  likeliest = has.filter(it => likeness(sought, it) == best)
-  rivals = had.filter(it => likeness(it, likeliest[0]) >= best)
-  if rivals.size != likeliest.size { return none }
-  likeliest[try rivals.find_where(it => it.nth == nth)].nth
-}
-
-fn namesakes(title: Str, among: [Column]) -> List<Namesake> {
-  List.filled_by(among.size, nth => nth).filter(nth => among[nth].title == title).map(nth => {
-    written = Set.of(among[nth].cells.filter(cell => not cell.is_empty()))
-    Namesake {
-      nth,
-      written,
-      has_too_many: Set.of(answer.read_all(written.keys())).size > survey.most_answers,
-    }
-  })
-}
-
-// Having most of their answers in common counts for more than both having too many, or neither.
-fn likeness(one: Namesake, other: Namesake) -> Int {
-  shared = one.written.count(text => other.written.has(text))
-  by_answers = if 2 * shared > min(one.written.size, other.written.size) { 2 } else { 0 }
-  by_answers + (if one.has_too_many == other.has_too_many { 1 } else { 0 })
+// They agree row for row, apart from rows added at the end.
+fn Column.has_answers_of(self, earlier: Column) -> Bool {
+  @cells.size >= earlier.cells.size and @cells[..earlier.cells.size] == earlier.cells
 }
 
 pub fn kind_of(heading: Str, cells: [Text]) -> Kind {
@@ -157,6 +117,6 @@ fn is_timestamp(cell: Str) -> Bool {
 
 pub spec fn is_question_at(pasted: Sheets, position: Size) -> Bool {
   position < pasted.headings.size
-    and kind_of(pasted.headings[position], pasted.column(position)) == :question
+    and kind_of(pasted.title(position), pasted.column(position)) == :question
     and any cell in pasted.column(position) { not cell.is_empty() }
 }

@@ -36,8 +36,9 @@ fn version_of(asked: Survey) -> Version {
 }
 
 fn Version.carry_into(self, edit found: List<Regrouping>, next: [Column]) {
+  pairs = columns.pair(@among, next)
   for position, regrouped in @chosen {
-    now = columns.follow(position, @among, next) else continue
+    now = pairs.get(position) else continue
     while found.size <= now { found.push(Regrouping {}) }
     found[now] = regrouped
   }

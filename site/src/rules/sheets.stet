@@ -35,6 +35,11 @@ pub type Sheets {
 }
   claim @rows.size > 0
 
+// What the page calls a column, whose heading may be empty.
+pub fn Sheets.title(self, position: Size) -> Text {
+  if @headings[position].is_empty() { "Column {position + 1}" } else { @headings[position] }
+}
+
 // A row that stops short has left its last questions blank.
 pub fn Sheets.column(self, position: Size) -> List<Text> {
   claim @is_column(result, position)
@@ -202,7 +207,7 @@ fn from_records(records: [Record]) -> Sheets {
 
   top = records.find_where(record => record.cells.any(cell => not cell.is_empty()))
     else fail Problem.no_sheets
-  headings = with_titles(records[top].cells)
+  headings = records[top].cells
 
   // An empty line is somebody's blank only if there's a single question.
   people = records[top + 1..].filter(record => headings.size == 1 or record.cells != [""])
@@ -262,14 +267,6 @@ fn with_plain_start(text: Str) -> Text {
   "Heading{rest}"
 }
 
-fn with_titles(headings: [Text]) -> List<Text> {
-  List.filled_by(headings.size, i => if headings[i].is_empty() {
-    "Column {i + 1}"
-  } else {
-    headings[i]
-  })
-}
-
 // What follows is the wording of the rules, and never runs.
 
 // There's a cell for each sheet, which is what that sheet has at this position.
@@ -308,9 +305,5 @@ spec fn people_below(records: [Record], top: Int) -> [Record] {
 // Each person is exactly one sheet, and each heading is over its own column.
 spec fn Sheets.are_all_of(self, records: [Record]) -> Bool {
   top = heading_position(records) else return false
-  @rows == people_below(records, top).map(person => person.cells)
-    and @headings.size == records[top].cells.size
-    and every column, heading in records[top].cells {
-      heading.is_empty() or @headings[column] == heading
-    }
+  @rows == people_below(records, top).map(person => person.cells) and @headings == records[top].cells
 }

@@ -71,11 +71,11 @@ pub fn Show.regrouped(self, next: Survey) -> Show {
 // The positions that the charted questions have among an edited survey's columns. A chart of one
 // choice doesn't count.
 pub fn Show.charted_among(self, next: [columns.Column]) -> List<Size> {
-  before = columns.questions_in(@asked.source)
+  pairs = columns.pair(columns.questions_in(@asked.source), next)
   Set.of(@acts.flat_map(act => act.chart.questions()))
     .keys()
     .filter(question => @asked.origins[question].choice is none)
-    .filter_map(question => columns.follow(@asked.origins[question].position, before, next))
+    .filter_map(question => pairs.get(@asked.origins[question].position))
 }
 
 pub fn Show.charts(self) -> List<Chart> { @acts.map(act => act.chart) }

@@ -153,12 +153,13 @@ test ring_after {
   [:few], [:many, :few]                       => "Fun 0"
   [:few, :grown], [:grown, :few]              => "Fun 0"
   [:many, :few, :new_many], [:few, :new_many] => "Fun 0"
-  [:few, :many], [:new_many, :new_few]        => "Near 0"
+  [:few, :many], [:new_many, :new_few]        => none
+  [:few, :many], [:new_few, :new_many]        => "Near 0"
   [:few, :new_few, :many], [:new_few, :few]   => "Fun 0"
   [:few, :many], [:many, :hand]               => none
   [:few, :many], [:shrunk, :hand]             => none
   [:few, :many], [:grown, :shrunk]            => none
-  [:few, :new_few], [:few, :new_few, :hand]   => none
+  [:few, :new_few], [:few, :new_few, :hand]   => "Fun 0"
 }
 
 test "a namesake that only fits once it's regrouped is followed too, with its regrouping" {

@@ -90,23 +90,18 @@ pub fn Survey.find_again(self, who: Size, next: Survey) -> Size? {
 pub fn Survey.find_questions(self, next: Survey) -> List<Size?> {
   claim result.size == @questions.size
 
-  // A question is never taken for one that has neither its title nor its answers.
+  // A question is never taken for one that has neither its heading nor its answers.
   claim every i, place in result {
     if place is some(found) {
       found < next.questions.size
-        and (@origins[i].choice is not none
-          or next.questions[found].title == @questions[i].title
-          or next.questions[found].cells == @questions[i].cells)
+        and is_same_column(@source, @origins[i].position, next.source, next.origins[found].position)
     }
   }
 
-  // Nor is a choice taken for another, or for one of a column that has neither.
+  // Nor is a choice taken for another.
   claim every i, place in result {
     if place is some(found) and @origins[i].choice is some(name) {
-      (was, now) = (@origins[i].position, next.origins[found].position)
-      next.origins[found].choice is some(other)
-        and answer.wording(other) == answer.wording(name)
-        and is_same_column(@source, was, next.source, now)
+      next.origins[found].choice is some(other) and answer.wording(other) == answer.wording(name)
     }
   }
 
@@ -121,9 +116,9 @@ pub fn Survey.find_questions(self, next: Survey) -> List<Size?> {
     }
   }
 
-  (before, after) = (columns.questions_in(@source), columns.questions_in(next.source))
+  pairs = columns.pair(columns.questions_in(@source), columns.questions_in(next.source))
   @origins.map(origin => {
-    position = try columns.follow(origin.position, before, after)
+    position = try pairs.get(origin.position)
     next.origins.find_where(it => it.position == position and it.has_choice_of(origin))
   })
 }
@@ -153,14 +148,15 @@ pub fn from_sheets(take pasted: Sheets, regroupings: [Regrouping]) -> Survey {
 
   name_column = find_name_column(pasted)
   var questions = List<Question>(), origins = List<Origin>(), notes = List<Text>()
-  for column, heading in pasted.headings {
+  for column in 0..pasted.headings.size {
     invariant every origin in origins { columns.is_question_at(pasted, origin.position) }
     invariant every asked in questions { asked.picks.size == pasted.rows.size }
 
     if column == name_column { continue }
-    question = Question(heading, pasted.column(column), regrouping.at(regroupings, column))
+    title = pasted.title(column)
+    question = Question(title, pasted.column(column), regrouping.at(regroupings, column))
     match reason_to_leave_out(question) {
-      some(reason) => notes.push("“{heading}” is left out, since {reason}.")
+      some(reason) => notes.push("“{title}” is left out, since {reason}.")
       none => {
         questions.push(question)
         origins.push(Origin { position: column })
@@ -246,17 +242,21 @@ fn tell_apart(names: [Text]) -> List<Text> {
 // What follows is the wording of the rules, and never runs.
 
 spec fn is_from_column(asked: Question, pasted: Sheets, column: Size) -> Bool {
-  pasted.headings.get(column) == asked.title and pasted.is_column(asked.cells, column)
+  column < pasted.headings.size
+    and pasted.title(column) == asked.title
+    and pasted.is_column(asked.cells, column)
 }
 
 spec fn is_from_choice(asked: Question, pasted: Sheets, column: Size, name: Name) -> Bool {
   column < pasted.headings.size
-    and choice.asks_about(asked, pasted.headings[column], pasted.column(column), name)
+    and choice.asks_about(asked, pasted.title(column), pasted.column(column), name)
 }
 
 spec fn is_same_column(before: Sheets, was: Size, after: Sheets, now: Size) -> Bool {
   before.headings.get(was) == after.headings.get(now)
-    or any cells: List<Text> { before.is_column(cells, was) and after.is_column(cells, now) }
+    or (before.rows.size <= after.rows.size and every sheet in 0..before.rows.size {
+      before.column(was)[sheet] == after.column(now)[sheet]
+    })
 }
 
 spec fn is_name_for(shown: Str, written: Str, sheet: Int) -> Bool {

@@ -89,8 +89,8 @@ action open_file(file: File) {
 pub fn regroup(question: Size) {
   asked = director.asked
   @is_open = true
-  @opened =
-    columns.follow(asked.origins[question].position, columns.questions_in(asked.source), @offered)
+  pairs = columns.pair(columns.questions_in(asked.source), @offered)
+  @opened = pairs.get(asked.origins[question].position)
   if @opened is none {
     @notice = "“{asked.questions[question].title}” can't be found in the text as you've edited it."
   }
