@@ -51,3 +51,19 @@ test "questions that share a title keep their own regroupings when rows are adde
   on_field = survey.read(text, [Regrouping {}, renaming("fun", "Joy")])
   expect Draft().groups(on_field, "{text}\nfun,fun") == "Why: fun, Why: Joy"
 }
+
+test "a regrouping that was drafted for one question isn't given to another's charts" {
+  on_field = survey.read("Q1,Q2\nYes,Yes", [renaming("Yes", "Has a bike")])
+  var draft = Draft()
+  draft.choose(questions("Q2\nYes"), 0, renaming("Yes", "Can swim"))
+
+  // Q1 is paired with this, being further left.
+  expect draft.groups(on_field, "Sport\nYes") == "Sport: Has a bike"
+}
+
+test "regrouping a question that had been lost doesn't erase what it has once the text is back" {
+  var draft = Draft()
+  draft.choose(questions("Animal\nDog"), 0, renaming("Dog", "Pup"))
+  expect draft.groups(with_hounds(), pasted) == "Pet: Hound Cat, Wish: Dog Fish"
+  expect draft.groups(survey.read(pasted), pasted) == "Pet: Pup Cat, Wish: Dog Fish"
+}
