@@ -67,3 +67,46 @@ test "regrouping a question that had been lost doesn't erase what it has once th
   expect draft.groups(with_hounds(), pasted) == "Pet: Hound Cat, Wish: Dog Fish"
   expect draft.groups(survey.read(pasted), pasted) == "Pet: Pup Cat, Wish: Dog Fish"
 }
+
+table Heading | text: Str {
+  empty       | ""
+  why         | "Why?"
+  pet         | "Pet"
+}
+
+type Reply = yes | no
+
+// A survey of one or two people.
+data Sketch { asked: List<(Heading, Reply, Reply)>, has_two: Bool } where 1 <= asked.size <= 3
+type Edits = List<(Sketch, u8)> where it.size <= 4
+
+fn Sketch.text(self) -> Text {
+  headings = @asked.map(it => "{it.0.text}").join("\t")
+  (first, second) = (@asked.map(it => it.1.name).join("\t"), @asked.map(it => it.2.name).join("\t"))
+  "Name\t{headings}\nAl\t{first}" + if @has_two { "\nBo\t{second}" } else { "" }
+}
+
+fn with_choice(regrouped: Regrouping, choice: regrouping.Name) -> Regrouping {
+  Regrouping { ..regrouped, choices: regrouped.choices + [choice] }
+}
+
+test "whatever is drafted between edits, a paired question still has its own choice" (
+  fielded: Sketch,
+  edits: Edits,
+) {
+  marks = List.filled_by(4, position => with_choice(Regrouping {}, "Field {position}"))
+  on_field = survey.read(fielded.text(), marks)
+  var draft = Draft()
+  for turn, (sketch, pick) in edits {
+    offered = questions(sketch.text())
+    found = draft.regroupings(on_field, offered)
+    for was, now in columns.pair(questions(fielded.text()), offered) {
+      expect found[now].choices[0] == "Field {was}"
+    }
+
+    position = offered[pick % offered.size].position
+    regrouped = with_choice(regrouping.at(found, position), "Draft {turn}")
+    draft.choose(offered, position, regrouped)
+    expect draft.regroupings(on_field, offered)[position] == regrouped
+  }
+}
