@@ -41,7 +41,7 @@ The text can't always settle which question is which. So the questions on the fi
 3. They have the same answers.
 4. They have the same heading, and equally many old and new questions are left with it.
 
-Answers are the same here if they agree row for row, apart from rows added at the end. Empty headings are all the same heading, whatever number the page shows. A question with too many answers is paired like any other, but a column that nobody answered is no question. Charts, regrouping, choices and the Regroup button all follow this pairing.
+Answers are the same here if they agree row for row, apart from rows added at the end. Empty headings are all the same heading, whatever number the page shows. A question with too many answers is paired like any other, but a column that nobody answered is no question. Charts, regrouping, choices and the Regroup button all follow this pairing. A draft's regrouping of a question that isn't paired follows it, by the same steps, from the text that it was done in. It never replaces the regrouping of a question on the field that way.
 
 It has limits:
 

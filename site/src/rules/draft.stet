@@ -3,43 +3,79 @@ import ./columns { Column }
 import ./regrouping { Regrouping }
 import ./survey { Survey }
 
-// `chosen` goes by the positions of the columns in `among`.
-data Version { among: List<Column>, chosen: Map<Size, Regrouping> }
+// From a column's position to the position of its regrouping in a draft's `chosen`.
+type Places = Map<Size, Size>
 
-// Each regrouping is kept with the version of the text that it was chosen for, and follows its
-// question from there. So nothing is lost while the text is half edited.
-pub type Draft { versions: List<Version> }
+// A text that some regrouping was done in.
+data Version { among: List<Column>, places: Places }
 
-pub fn Draft.new() -> Draft { Draft { versions: [] } }
+// `chosen` has the latest regrouping of each question that's been worked on. Each follows its
+// question from the versions that it was chosen in, so it outlasts a half-edited text.
+pub type Draft { chosen: List<Regrouping>, versions: List<Version> }
 
-pub fn Draft.choose(edit self, among: [Column], position: Size, regrouped: Regrouping) {
-  if @versions.last()?.among != among { @versions.push(Version { among, chosen: Map() }) }
-  @versions[@versions.size - 1].chosen[position] = regrouped
+pub fn Draft.new() -> Draft { Draft { chosen: [], versions: [] } }
+
+pub fn Draft.choose(
+  edit self,
+  on_field: Survey,
+  among: [Column],
+  position: Size,
+  regrouped: Regrouping,
+) {
+  nth = @places_in(on_field, among).get(position) else @chosen.size
+  if nth == @chosen.size { @chosen.push(regrouped) } else { @chosen[nth] = regrouped }
+  if @versions.last()?.among != among { @versions.push(Version { among, places: Places() }) }
+  @versions[@versions.size - 1].places[position] = nth
 }
 
 // The regrouping of each column, for a text with these questions. One that hasn't been chosen here
 // comes from the survey that's on the field.
 pub fn Draft.regroupings(self, on_field: Survey, next: [Column]) -> List<Regrouping> {
   var found = List<Regrouping>()
-  version_of(on_field).carry_into(edit found, next)
-  for version in @versions { version.carry_into(edit found, next) }
+  fielded = if on_field.regroupings.is_empty() { [] } else { columns.questions_in(on_field.source) }
+  for was, now in columns.pair(fielded, next) {
+    if on_field.is_regrouped(was) { put(edit found, now, on_field.regroupings[was]) }
+  }
+
+  for now, nth in @places_in(on_field, next) { put(edit found, now, @chosen[nth]) }
   found
 }
 
-fn version_of(asked: Survey) -> Version {
-  var chosen = Map<Size, Regrouping>()
-  for position, regrouped in asked.regroupings {
-    if regrouped != (Regrouping {}) { chosen[position] = regrouped }
-  }
-
-  Version { among: if chosen.is_empty() { [] } else { columns.questions_in(asked.source) }, chosen }
+fn put(edit by_column: List<Regrouping>, position: Size, regrouped: Regrouping) {
+  while by_column.size <= position { by_column.push(Regrouping {}) }
+  by_column[position] = regrouped
 }
 
-fn Version.carry_into(self, edit found: List<Regrouping>, next: [Column]) {
-  pairs = columns.pair(@among, next)
-  for position, regrouped in @chosen {
-    now = pairs.get(position) else continue
-    while found.size <= now { found.push(Regrouping {}) }
-    found[now] = regrouped
+fn Draft.places_in(self, on_field: Survey, next: [Column]) -> Places {
+  if @versions.is_empty() { return Places() }
+  fielded = columns.questions_in(on_field.source)
+  pairs = columns.pair(fielded, next)
+  var places = Places(), of_the_field = Set<Size>()
+
+  // What was chosen for a question on the field goes where its charts do.
+  for version in reverse @versions {
+    for was, then in columns.pair(fielded, version.among) {
+      nth = version.places.get(then) else continue
+      _ = of_the_field.add(nth)
+      if pairs.get(was) is some(now) { offer(edit places, now, nth) }
+    }
   }
+
+  // The rest goes by its own version, but never joins two of the field's questions, or replaces the
+  // regrouping of one.
+  for version in reverse @versions {
+    for then, now in columns.pair(version.among, next) {
+      nth = version.places.get(then) else continue
+      is_taken =
+        pairs.any((was, it) => it == now and (of_the_field.has(nth) or on_field.is_regrouped(was)))
+      if not is_taken { offer(edit places, now, nth) }
+    }
+  }
+
+  places
+}
+
+// A column has just one regrouping, and a regrouping has just one column.
+fn offer(edit places: Places, position: Size, nth: Size) {
+  if not places.any((placed, it) => placed == position or it == nth) { places[position] = nth }
 }

@@ -64,6 +64,11 @@ pub fn Survey.summary(self) -> Text {
   "{marchers}, {@questions.size.with_noun("question", "questions")}"
 }
 
+// Whether the column at this position has any regrouping or choices.
+pub fn Survey.is_regrouped(self, position: Size) -> Bool {
+  regrouping.at(@regroupings, position) != Regrouping {}
+}
+
 // Where a respondent is in a survey that replaces this one. "Marcher 3" and "Sam (sheet 3)" only
 // say where a row is, so someone with no name of their own is known by their whole sheet.
 pub fn Survey.find_again(self, who: Size, next: Survey) -> Size? {

@@ -205,7 +205,7 @@ view Regrouper(column: Column) {
       </p>
       <LostCharts column={column}/>
     </div>
-    <RegroupPanel asked={@asked} on.regroup={@choices.choose(@offered, column.position, value)}/>
+    <RegroupPanel asked={@asked} on.regroup={@choices.choose(director.asked, @offered, column.position, value)}/>
   </div>
 }
 
