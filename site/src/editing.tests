@@ -132,3 +132,37 @@ test "namesakes keep their order when a row is deleted" {
   tab.click("Take the field")
   expect chart(tab, 4) == "Bars of Why?: Fun = Fun 1, Not Fun 1"
 }
+
+fn loss_of(names: Str) -> Text {
+  "The charts, regrouping and choices of {names} will be lost if the band takes the field. "
+    + "To keep them, put the text back."
+}
+
+test "the preview names the questions whose work would be lost, until the text is put back" {
+  set_time_limit(2m)
+  pets = named_survey("Pet\tHand", ["Dog\tLeft", "Dgo\tRight", "Cat\tLeft"])
+  tab = open_page()
+  edit_to(tab, pets)
+  expect warnings(tab) == []
+  tab.click("Regroup Pet")
+  count_as(tab, ["Group Dgo"], "Dog")
+  tab.click("Take the field")
+
+  edit_to(tab, named_survey("Age", ["11", "12", "11"]))
+  expect warnings(tab) == [loss_of("“Pet” and “Hand”")] and not tab.is_disabled("Take the field")
+  tab.type("Survey results", named_survey("Pet\tHand", ["\tLeft", "\tRight", "\tLeft"]))
+  expect warnings(tab) == [loss_of("“Pet”"), "“Pet” is left out, since nobody answered it."]
+  tab.type("Survey results", pets)
+  expect warnings(tab) == []
+  tab.click("Take the field")
+  expect chart(tab, 1) == "Bars of Pet = Dog 2, Cat 1"
+}
+
+test "namesakes that can't be told apart are both warned of, and neither's work is kept" {
+  set_time_limit(2m)
+  tab = asking_about_fun()
+  edit_to(tab, "Name\tWhy?\nP2\tEasy\nP3\tFun")
+  expect warnings(tab) == [loss_of("“Why?” and “Why?”")]
+  tab.click("Take the field")
+  expect acts(tab) == ["Why?"] and chart(tab, 1) == "Bars of Why? = Easy 1, Fun 1"
+}
