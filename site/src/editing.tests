@@ -1,7 +1,9 @@
 // What an edit of the survey does to its charts, regrouping and choices.
+import json
 import test_tabs { BrowserTab, css }
 import ./helpers {
-  acts, choose_act, count_as, named_survey, open_page, paste_survey, scoreboard, tallies, use_tool,
+  acts, beside_hand, choose_act, count_as, foods, named_survey, open_page, paste_survey, scoreboard,
+  tallies, use_tool,
 }
 
 with test_tabs
@@ -165,4 +167,80 @@ test "namesakes that can't be told apart are both warned of, and neither's work 
   expect warnings(tab) == [loss_of("“Why?” and “Why?”")]
   tab.click("Take the field")
   expect acts(tab) == ["Why?"] and chart(tab, 1) == "Bars of Why? = Easy 1, Fun 1"
+}
+
+// Each of these has just the kind of work that it's named for.
+const workers: List<Text> = ["Charted", "Joined", "Cut", "Ordered", "Asked", "Drafted", "Idle"]
+
+type Fate = deleted | emptied | rewritten
+
+// Hand is always there, and nobody's answers are another question's.
+fn workers_survey(fate: Fate, victims: [Text]) -> Text {
+  left = workers.filter(it => fate != :deleted or not victims.has(it))
+  headings = left.map(it => if fate == :rewritten and victims.has(it) { "New" } else { it })
+  rows = List.filled_by(2, who => left.map(it => {
+    if not victims.has(it) { "{it} {who}" } else if fate == :emptied { "" } else { "New {who}" }
+  }))
+
+  named_survey((["Hand"] + headings).join("\t"), rows.map(row => (["Left"] + row).join("\t")))
+}
+
+fn with_every_kind_of_work() -> BrowserTab {
+  regroupings = `[{},{},{},{"aliases":[{"written":"Joined 0","counts_as":"Joined 1"}]},`
+    + `{"cuts":[5000000]},{"order":["Ordered 1"]},{"choices":["Asked 0"]}]`
+  pasted = json.encode(workers_survey(:deleted, []))
+  tab = open_page()
+  tab.store(
+    :local,
+    "show",
+    `{"pasted":` + pasted + `,"charts":[{"crossed":[0,1]}],"regroupings":` + regroupings + "}",
+  )
+  tab.reload()
+  for button in ["Edit your survey", "Regroup Drafted"] { tab.click(button) }
+  count_as(tab, ["Group Drafted 0"], "Drafted 1")
+  tab.click("Back to the survey")
+  tab
+}
+
+fn warned_of(tab: BrowserTab) -> List<Text> {
+  losses = warnings(tab).filter(it => it.contains("will be lost"))
+  expect losses.size <= 1
+  workers.filter(name => losses.any(it => it.contains("“{name}”")))
+}
+
+test "however a question with any work goes, it's named wherever the band can take the field" {
+  set_time_limit(3m)
+  fate = each(Fate.all)
+  tab = with_every_kind_of_work()
+  for victims in workers.map(it => List.filled(1, it)) + [workers, []] {
+    tab.type("Survey results", workers_survey(fate, victims))
+    expect warned_of(tab) == victims.filter(it => it != "Idle")
+    tab.click("Regroup Hand")
+    expect warned_of(tab) == victims.filter(it => it != "Idle")
+    tab.click("Back to the survey")
+  }
+}
+
+fn crowded(people: Size) -> Text {
+  named_survey("Food\tGame", List.filled_by(people, i => "Food {i}\tGame {i}"))
+}
+
+test "charts that stop fitting are warned of in another question's Regroup" {
+  set_time_limit(2m)
+  tab = open_page()
+  paste_survey(tab, crowded(16))
+
+  // The preview has nothing to chart until Game fits.
+  edit_to(tab, crowded(17))
+  tab.click("Regroup Game")
+  use_tool(tab, "Keep the largest", "2")
+  expect warnings(tab) == ["“Food” will lose its charts, but keeps any regrouping."]
+}
+
+test "nothing is said of the example's charts, even for a question that it shares" {
+  tab = open_page()
+  edit_to(tab, beside_hand("Which pet is the best?", foods()))
+  expect warnings(tab) == [
+    "“Which pet is the best?” is left out, since it has 19 different answers, and the field has room for 16.",
+  ]
 }
