@@ -43,7 +43,9 @@ The text can't always settle which question is which. So the questions on the fi
 
 Answers are the same here if they agree row for row, apart from rows added at the end. Empty headings are all the same heading, whatever number the page shows. A question with too many answers is paired like any other, but a column that nobody answered is no question. Charts, regrouping, choices and the Regroup button all follow this pairing. A draft's regrouping of a question that isn't paired follows it, by the same steps, from the text that it was done in. It never replaces the regrouping of a question on the field that way.
 
-It has limits:
+One warning names each question on the field that has charts, regrouping or choices and isn't paired, and says that those will be lost. It also names any whose drafted regrouping would be. It's in the preview and in Regroup, whenever the band can take the field, and doesn't stop it. Putting the text back first loses nothing. Nothing is said of the example's questions.
+
+The pairing has limits:
 
 - Headings and answers are compared letter for letter, apart from the space around them. Mending a cell's case changes its column's answers, and so does deleting, inserting or moving a row.
 - A question whose heading and answers both change isn't found. Take the field between the two edits.

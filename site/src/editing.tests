@@ -136,7 +136,7 @@ test "namesakes keep their order when a row is deleted" {
 }
 
 fn loss_of(names: Str) -> Text {
-  "The charts, regrouping and choices of {names} will be lost if the band takes the field. "
+  "Charts, regrouping and choices will be lost for {names} if the band takes the field. "
     + "To keep them, put the text back."
 }
 

@@ -177,7 +177,11 @@ test "the chart's button finds its question in an edited draft, and the example 
   tab.click("Back to the survey")
   tab.type("Survey results", "Age\n7")
   for button in ["Close", "Regroup the answers to Fruit"] { tab.click(button) }
-  expect warnings(tab) == ["“Fruit” can't be found in the text as you've edited it."]
+  expect warnings(tab) == [
+    "“Fruit” can't be found in the text as you've edited it.",
+    "Charts, regrouping and choices will be lost for “Fruit” and “Hand” if the band takes the field. "
+      + "To keep them, put the text back.",
+  ]
   expect tab.value("Survey results") == "Age\n7"
 }
 

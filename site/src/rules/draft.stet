@@ -41,6 +41,20 @@ pub fn Draft.regroupings(self, on_field: Survey, next: [Column]) -> List<Regroup
   found
 }
 
+// The titles of the questions whose drafted regrouping has no place in a text with these questions.
+pub fn Draft.lost_among(self, on_field: Survey, next: [Column]) -> List<Text> {
+  var told = Set.of(@places_in(on_field, next).values()), titles = List<Text>()
+  for version in reverse @versions {
+    for column in version.among {
+      nth = version.places.get(column.position) else continue
+      if @chosen[nth] != (Regrouping {}) and not told.has(nth) { titles.push(column.title) }
+      _ = told.add(nth)
+    }
+  }
+
+  titles
+}
+
 fn put(edit by_column: List<Regrouping>, position: Size, regrouped: Regrouping) {
   while by_column.size <= position { by_column.push(Regrouping {}) }
   by_column[position] = regrouped

@@ -78,6 +78,16 @@ pub fn Show.charted_among(self, next: [columns.Column]) -> List<Size> {
     .filter_map(question => pairs.get(@asked.origins[question].position))
 }
 
+// The questions that have charts, regrouping or choices, and aren't paired with any of `next`.
+pub fn Show.lost_among(self, next: [columns.Column]) -> List<columns.Column> {
+  before = columns.questions_in(@asked.source)
+  pairs = columns.pair(before, next)
+  charted = @acts.flat_map(act => act.chart.questions()).map(it => @asked.origins[it].position)
+  before.filter(
+    it => not pairs.has(it.position) and (charted.has(it.position) or @asked.is_regrouped(it.position))
+  )
+}
+
 pub fn Show.charts(self) -> List<Chart> { @acts.map(act => act.chart) }
 pub fn Show.last_cue(self) -> Int { @acts.size + 1 }
 

@@ -38,7 +38,15 @@ live offered: List<Column> = if @source is :ready(pasted) {
 }
 
 live regroupings = @choices.regroupings(director.asked, @offered)
-live charted = director.running.charted_among(@offered)
+
+// The example's charts aren't the student's work, so nothing is said of losing them.
+live charted = if director.is_example { [] } else { director.running.charted_among(@offered) }
+
+live lost: List<Text> = {
+  fielded = if director.is_example { [] } else { director.running.lost_among(@offered) }
+  titles = fielded.map(it => it.title)
+  titles + @choices.lost_among(director.asked, @offered).filter(it => not titles.has(it))
+}
 
 live reading: Reading<Survey> = match @source {
   :nothing => :nothing
@@ -203,17 +211,32 @@ view Regrouper(column: Column) {
       <p class.warning={count > survey.most_answers}>
         "It has {count.with_noun("group", "groups")}, and the field has room for {survey.most_answers}."
       </p>
-      <LostCharts column={column}/>
+      if @reading is :ready(found) { <LostWork/> <LostCharts found={found}/> }
     </div>
     <RegroupPanel asked={@asked} on.regroup={@choices.choose(director.asked, @offered, column.position, value)}/>
   </div>
 }
 
-view LostCharts(column: Column) {
-  if @reading is :ready(found)
-      and not found.origins.has(Origin { position: column.position })
-      and @charted.has(column.position) {
-    <p class="warning">"“{column.title}” will lose its charts, but keeps any regrouping."</p>
+view LostWork() {
+  if @lost.is_empty() { return }
+  <p class="warning">
+    "Charts, regrouping and choices will be lost for {in_words(@lost)} if the band takes the field. "
+    "To keep them, put the text back."
+  </p>
+}
+
+// Such as “Pet”, “Hand” and “Age”.
+fn in_words(titles: [Text]) -> Text {
+  quoted = titles.map(title => "“{title}”")
+  last = quoted.size - 1
+  if last == 0 { quoted[0] } else { "{quoted[..last].join(", ")} and {quoted[last]}" }
+}
+
+view LostCharts(found: Survey) {
+  for column in @offered {
+    if @charted.has(column.position) and not found.origins.has(Origin { position: column.position }) {
+      <p class="warning">"“{column.title}” will lose its charts, but keeps any regrouping."</p>
+    }
   }
 }
 
@@ -225,8 +248,9 @@ view Preview() {
       :problem(advice) => <p class="warning">{advice}</p>
       :ready(found) => {
         <strong>{found.summary()}</strong>
+        <LostWork/>
         for i, note in found.notes key i { <p class="warning">{note}</p> }
-        for column in @offered { <LostCharts column={column}/> }
+        <LostCharts found={found}/>
       }
     }
     <ul>
