@@ -146,6 +146,43 @@ test "new groups follow the placed ones, in the automatic order" {
     == "D=3, b=3, c=1, a=1, f=2, e=1, Other=3, (blank)=1"
 }
 
+// The question once more people have answered, and there have been more changes.
+fn later(asked: Question, late: [Text], changes: [Change] = []) -> Question {
+  var next = Question("Any", asked.cells + late, asked.regrouped)
+  for change in changes { next = Question("Any", next.cells, apply(change, next)) }
+  next
+}
+
+const heights: List<Text> = [
+  "140", "142", "146", "148", "151", "153", "156", "158", "161", "163", "166", "168", "171", "174",
+  "No idea",
+]
+
+test "new ranges stand in order among the placed ones" {
+  dragged = after(heights, [:move(7, 0)])
+  fives = List.filled_by(7, i => "{140 + 5 * i} to {144 + 5 * i}=2").join(", ")
+  expect tally(later(dragged, ["138"])) == "No idea=1, 135 to 139=1, {fives}"
+  expect tally(later(dragged, ["138"], [:cut_at("145 150 160")]))
+    == "No idea=1, Under 145=3, 145 to 149=2, 150 to 159=4, 160 or more=6"
+}
+
+fn with_late_numbers(moved_first: Size) -> Text {
+  later(after(["1", "2", "4", "No idea"], [:move(moved_first, 0)]), ["5", "3", "0"])
+    .labels()
+    .join(", ")
+}
+
+test with_late_numbers {
+  3 => "No idea, 0, 1, 2, 3, 4, 5"
+  2 => "4, 1, 2, No idea, 0, 3, 5"
+}
+
+test "new groups stand before Other if it's the last that's placed" {
+  trips: List<Text> = ["Bus", "Bus", "Car", "Other"]
+  expect tally(later(after(trips, [:move(0, 1)]), ["Bike"])) == "Car=1, Bus=2, Bike=1, Other=1"
+  expect tally(later(after(trips, [:move(2, 1)]), ["Bike"])) == "Bus=2, Other=1, Car=1, Bike=1"
+}
+
 test "a renamed group has no place to keep until one has been moved" {
   expect groups(["1", "2", "3"], [:count_as(["1"], "9")]) == "2=1, 3=1, 9=1"
 }
