@@ -1,4 +1,3 @@
-import ./chart { Chart }
 import ./draft { Draft }
 import ./regrouping { Regrouping }
 import ./show { Show }

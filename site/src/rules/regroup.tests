@@ -358,3 +358,105 @@ test "after any changes, everyone is in the group for what the model counts them
     if step is :reset { expect asked == Question("Any", cells) }
   }
 }
+
+// They're in the order that they'd have if one person wrote each.
+table Mark | text: Str     | value: Int? {
+  minus    | "-1.00000002" | -2
+  nearly   | "-1.00000001" | -1
+  zero     | "0"           | 0
+  two      | "2"           | 2
+  ten      | "10"          | 10
+  lots     | "11 or so"    | none
+  other    | "Other"       | none
+}
+
+fn texts(marks: [Mark]) -> List<Text> { marks.map(it => "{it.text}") }
+
+// `placed` is in the order that it was dragged into, and `fresh` in the automatic one.
+fn modeled_order(placed: [Mark], fresh: [Mark]) -> List<Mark> {
+  values = placed.filter_map(it => it.value)
+  do_rise = not values.is_empty() and values == values.sorted()
+  var order: List<Mark> = placed
+  for mark in fresh {
+    at = if do_rise and mark.value is some(value) {
+      order.find_where(it => (it.value else value) > value)
+        else (order.find_last_where(it => it.value is not none) else 0) + 1
+    } else if placed.last() == :other {
+      order.size - 1
+    } else {
+      order.size
+    }
+
+    order.insert(at, mark)
+  }
+
+  order
+}
+
+test "late groups stand among the placed ones as the model says" (
+  dragged: List<Mark>,
+  gone: List<Mark>,
+  late: List<Mark>,
+) {
+  order = Set.of(dragged).keys()
+  if order.is_empty() { return }
+  placed = order.filter(it => not gone.has(it))
+  fresh = Mark.all.filter(it => late.has(it) and not order.has(it))
+  asked = Question("Any", texts(fresh + placed) + [""], Regrouping { order: texts(order) })
+  expect asked.labels() == texts(modeled_order(placed, fresh)) and asked.answers.last() == :blank
+}
+
+fn rises(asked: Question) -> Bool {
+  groups_by_number = List
+    .filled_by(asked.cells.size, who => (asked.cells[who].to_int(), asked.picks[who]))
+    .filter_map(((number, group)) => some((try number, group)))
+    .sorted()
+    .map(it => it.1)
+  groups_by_number == groups_by_number.sorted()
+}
+
+test "dragging a word never puts numbers or ranges out of order, whoever answers later" (
+  early: List<u8>,
+  late: List<i16>,
+  to: u8,
+  cut: u8?,
+) {
+  fresh = after(["100", "No idea"] + early.map(it => "{it}"), [])
+  last = fresh.labels().size - 1
+  dragged = later(fresh, [], [:move(last, to % (last + 1))])
+  grown = later(dragged, late.map(it => "{it}"), [:cut_at(cut.map(it => "{it}") else "")])
+  expect rises(grown)
+}
+
+test "a group that's renamed whole keeps its place, even one that came after the dragging" (
+  dragged: List<Mark>,
+  late: List<Mark>,
+  pick: u8,
+  has_number: Bool,
+) {
+  order = texts(Set.of(dragged).keys())
+  if order.is_empty() { return }
+  asked = Question("Any", order + texts(late), Regrouping { order })
+  var expected = asked.labels()
+  group = pick % expected.size
+
+  // A late word that's counted as a number is a new number, which the next test has.
+  is_late_word = not order.has(expected[group]) and expected[group].to_float() is none
+  name = if has_number and not is_late_word { "7" } else { "Seven" }
+  renamed = later(asked, [], [:count_as([expected[group]], name)])
+  expected[group] = name
+  expect renamed.labels() == expected
+}
+
+test "a late word that's counted as a number stands where a new number would" {
+  expect later(after(heights, [:move(7, 0)]), ["138 cm"], [:drop_unit("cm")]).labels()[..3]
+    == ["No idea", "135 to 139", "140 to 144"]
+  expect later(after(["1", "4", "No idea"], [:move(2, 0)]), ["two"], [:count_as(["two"], "2")])
+      .labels()
+    == ["No idea", "1", "2", "4"]
+}
+
+test "a renaming that moves nothing leaves the new groups in their automatic order" {
+  renamed = later(after(["Bus", "Car"], [:move(0, 1)]), ["Bike"], [:count_as(["Car"], "Cab")])
+  expect later(renamed, ["Walk", "Walk"]).labels() == ["Cab", "Bus", "Walk", "Bike"]
+}

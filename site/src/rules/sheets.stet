@@ -305,5 +305,6 @@ spec fn people_below(records: [Record], top: Int) -> [Record] {
 // Each person is exactly one sheet, and each heading is over its own column.
 spec fn Sheets.are_all_of(self, records: [Record]) -> Bool {
   top = heading_position(records) else return false
-  @rows == people_below(records, top).map(person => person.cells) and @headings == records[top].cells
+  @rows == people_below(records, top).map(person => person.cells)
+    and @headings == records[top].cells
 }

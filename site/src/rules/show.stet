@@ -84,7 +84,8 @@ pub fn Show.lost_among(self, next: [columns.Column]) -> List<columns.Column> {
   pairs = columns.pair(before, next)
   charted = @acts.flat_map(act => act.chart.questions()).map(it => @asked.origins[it].position)
   before.filter(
-    it => not pairs.has(it.position) and (charted.has(it.position) or @asked.is_regrouped(it.position))
+    it => not pairs.has(it.position)
+      and (charted.has(it.position) or @asked.is_regrouped(it.position))
   )
 }
 

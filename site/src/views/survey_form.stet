@@ -213,7 +213,10 @@ view Regrouper(column: Column) {
       </p>
       if @reading is :ready(found) { <LostWork/> <LostCharts found={found}/> }
     </div>
-    <RegroupPanel asked={@asked} on.regroup={@choices.choose(director.asked, @offered, column.position, value)}/>
+    <RegroupPanel
+      asked={@asked}
+      on.regroup={@choices.choose(director.asked, @offered, column.position, value)}
+    />
   </div>
 }
 
@@ -234,7 +237,8 @@ fn in_words(titles: [Text]) -> Text {
 
 view LostCharts(found: Survey) {
   for column in @offered {
-    if @charted.has(column.position) and not found.origins.has(Origin { position: column.position }) {
+    if @charted.has(column.position)
+        and not found.origins.has(Origin { position: column.position }) {
       <p class="warning">"“{column.title}” will lose its charts, but keeps any regrouping."</p>
     }
   }
