@@ -60,13 +60,21 @@ Regrouping never changes the pasted text, another question's groups, or who wear
 - **Drop a unit** counts each answer that now counts as a number with that unit before or after it as the number. Case and spaces don't matter, except that a space can't be inside the number. It's refused if no answer has the unit.
 - **Keep the largest** keeps 1 to 15 groups of a question without ranges, besides Other and the blanks, and counts the rest as "Other". Ties go to the group that's listed earlier. This and Drop a unit only fill in Count as, so they don't cover new answers that arrive later.
 - **Own ranges** takes up to 15 rising numbers, separated by spaces, which cut the column's numbers however few they are. `150 160` makes "Under 150", "150 to 159" and "160 or more". The middle one is "150 to under 160" unless all the numbers and cuts are whole. Like the automatic ranges, a cut goes to six decimal places. No cuts means automatic again.
-- **Order** is by dragging, or by Space and the arrow keys on a group's handle, and every shape follows it. A group that's renamed whole keeps its place, and new groups follow the placed ones. Whole groups that are joined under a new name take the first one's place, unless that name is Other.
+- **Order** is by dragging, or by Space and the arrow keys on a group's handle, and every shape follows it. A move places all the groups that there are, and later ones stand as told below. A group that's renamed whole keeps its place. Whole groups that are joined under a new name take the first one's place, unless that name is Other.
 - **Ask about a choice** adds a question, as told below.
 - **Undo** takes back one answer's Count as. **Reset** gives exactly the groups of a fresh paste, and removes the choices.
 
 Regrouping belongs to the draft until **Take the field**, and waits there if you close the form. The button by a chart opens that same draft. If the text is unchanged, the show then stays on its chart, or goes to its first if that one is gone, and the band marches from where it stands. A question that comes to fit is charted at the show's end. One that stops fitting loses its charts, which the preview warns of, but keeps its regrouping.
 
 The page says which group the plumed person is in. If their answer is counted as something else, it also says what they wrote, but never while presenting.
+
+### Where new groups stand
+
+Once a group has been moved, new ones go by the placed groups that somebody is still in.
+
+- If the placed ranges or numbers still rise, a new one stands just before the next higher of them, or else just after the highest. Several new ones rise too. An answer that only starts with a number, such as 168cm, isn't one.
+- If they don't rise, or none is there, it follows the placed groups, as other new groups do. But if Other is the last placed group, new groups stand before it.
+- A new group that's renamed whole keeps its place too. If that or another renaming would have moved a new group, it places them all, as a move does. The exception is a new word that comes to count as a number, as by Drop a unit, which stands where a new number would.
 
 ### Asking about a choice
 

@@ -1,6 +1,9 @@
 // The tools of Regroup, as the student uses them.
 import test_tabs { BrowserTab, css }
-import ./helpers { beside_hand, cells, count_as, foods, named_survey, open_page, signs, use_tool }
+import ./helpers {
+  beside_hand, cells, count_as, foods, named_survey, open_page, paste_survey, signs, tallies,
+  use_tool,
+}
 
 with test_tabs
 
@@ -161,4 +164,14 @@ test "six hundred different answers can be regrouped in a window of 1280 by 800"
 
   use_tool(tab, "Keep the largest", "15")
   expect groups(tab) == "{words[..15].map(word => "{word} 1").join(", ")}, Other 585"
+}
+
+test "a late number stands in order on the field, though a word was dragged in front" {
+  set_time_limit(2m)
+  answers: List<Text> = ["1", "2", "4", "No idea"]
+  tab = open_column("Pets", answers)
+  move_by_keys(tab, "No idea", ["up", "up", "up"])
+  tab.click("Take the field")
+  paste_survey(tab, named_survey("Pets", answers + ["5", "3", "0"]))
+  expect tallies(tab) == "No idea 1, 0 1, 1 1, 2 1, 3 1, 4 1, 5 1"
 }

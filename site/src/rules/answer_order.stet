@@ -1,5 +1,6 @@
 // The order in which a chart shows a question's answers.
 import ./answer { Answer }
+import ./far_off { Exact }
 import ./ranges { Range }
 
 const scales: List<List<Text>> = [
@@ -48,28 +49,75 @@ pub fn arrange(given: [Answer], in_range: [Range?]) -> List<Answer> {
   })
 
   var arranged = labels.map(label => Answer.given(label))
-  place_open_ends(edit arranged, given, in_range)
+  place_open_ends(edit arranged, ranges_of(given, in_range))
   if given.has(:blank) { arranged.push(:blank) }
   arranged
 }
 
-// The groups that were placed by hand come first, and the others keep their order after them.
-pub fn with_placed_first(arranged: [Answer], order: [Text]) -> List<Answer> {
+// Puts the groups that were placed by hand in their order. The new ones follow in theirs, though
+// before a last Other, and new ranges or numbers go among the placed ones if those still rise.
+pub fn around_placed(
+  arranged: [Answer],
+  order: [Text],
+  given: [Answer],
+  in_range: [Range?],
+) -> List<Answer> {
   if order.is_empty() { return arranged }
   places = Map.of(List.filled_by(order.size, i => i), i => (answer.meaning(order[i]), i))
-  arranged.sorted_by(each => match each {
-    :given(label) => places.get(answer.meaning(label)) else order.size
-    :blank => order.size
-  })
+  var placed = List<(Size, Answer)>(), fresh = List<Answer>()
+  for each in arranged {
+    :given(label) = each else continue
+    if places.get(answer.meaning(label)) is some(place) {
+      placed.push((place, each))
+    } else {
+      fresh.push(each)
+    }
+  }
+
+  var groups = placed.sorted_by(it => it.0).map(it => it.1)
+  amounts = amounts_of(arranged, ranges_of(given, in_range))
+  placed_amounts = groups.filter_map(each => amounts.get(each))
+  do_rise = not placed_amounts.is_empty() and placed_amounts == placed_amounts.sorted()
+  is_other_last = groups.last() is some(last) and answer.is_other(last.label())
+  for each in fresh {
+    if do_rise and amounts.get(each) is some(amount) {
+      higher = groups.find_where(it => amounts.get(it) is some(other) and other > amount)
+      highest = groups.find_last_where(it => amounts.has(it)) else panic("one was placed")
+      groups.insert(higher else (highest + 1), each)
+    } else {
+      groups.insert(if is_other_last { groups.size - 1 } else { groups.size }, each)
+    }
+  }
+
+  if arranged.has(:blank) { groups.push(:blank) }
+  groups
 }
 
-// The open ends stand right beside the other ranges, even if somebody wrote "168cm".
-fn place_open_ends(edit arranged: List<Answer>, given: [Answer], in_range: [Range?]) {
+// Where each group that's a range or a number starts. An empty list sorts below any other.
+fn amounts_of(groups: [Answer], range_of: Map<Answer, Range>) -> Map<Answer, Exact> {
+  var amounts = Map<Answer, Exact>()
+  for each in groups {
+    amounts[each] = match range_of.get(each) {
+      some(:below(_)) => []
+      some(:whole(low, _) | :up_to(low, _) | :at_least(low)) => [low]
+      none => far_off.exactly(ranges.number_in(each.label()) else continue)
+    }
+  }
+
+  amounts
+}
+
+fn ranges_of(given: [Answer], in_range: [Range?]) -> Map<Answer, Range> {
   var range_of = Map<Answer, Range>()
   for i, found in in_range {
     if found is some(range) { range_of[given[i]] = range }
   }
 
+  range_of
+}
+
+// The open ends stand right beside the other ranges, even if somebody wrote "168cm".
+fn place_open_ends(edit arranged: List<Answer>, range_of: Map<Answer, Range>) {
   arranged.retain(each => range_of.get(each) is not some(:below(_) | :at_least(_)))
   for end, range in range_of {
     // A student's own cuts may leave no other range to stand by.

@@ -12,9 +12,9 @@ pub fn ends_without(numbers: [Number]) -> (Int, Int) {
 
 // A number's units, and then the digits of the fraction of a unit that it has on top of them. These
 // lists sort as their numbers do.
-type Exact = List<Int>
+pub type Exact = List<Int>
 
-fn exactly(number: Number) -> Exact {
+pub fn exactly(number: Number) -> Exact {
   var places: Exact = [number.units]
   for byte in number.further_digits.bytes {
     places.push(if number.units >= 0 { byte - '0' } else { '9' - byte })

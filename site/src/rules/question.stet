@@ -39,8 +39,9 @@ pub fn Question.new(title: Str, cells: [Text], regrouped: Regrouping = Regroupin
   counted = regrouped.counted(cells)
   given = answer.read_all(counted, regrouped.cuts)
   var answers = List<Answer>(), picks = List<Size>()
-  automatic = answer_order.arrange(given, ranges.for_cells(counted, regrouped.cuts))
-  for each in answer_order.with_placed_first(automatic, regrouped.order) {
+  in_range = ranges.for_cells(counted, regrouped.cuts)
+  automatic = answer_order.arrange(given, in_range)
+  for each in answer_order.around_placed(automatic, regrouped.order, given, in_range) {
     _ = position_in(edit answers, each)
   }
 

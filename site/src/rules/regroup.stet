@@ -113,8 +113,7 @@ fn with_aliases(asked: Question, newer: [Alias]) -> Regrouping {
   recount(asked, asked.regrouped.with_aliases(newer))
 }
 
-// Brings the order up to date with `next`, which has other aliases. A new group takes the place of
-// the first that went into it whole, though Other is only a renaming if just one did.
+// Brings the order up to date with `next`, which has other aliases.
 fn recount(before: Question, next: Regrouping) -> Regrouping {
   claim result.aliases == next.aliases
     and result.cuts == next.cuts
@@ -122,7 +121,38 @@ fn recount(before: Question, next: Regrouping) -> Regrouping {
 
   if next.order.is_empty() { return next }
   after = Question(before.title, before.cells, next)
-  (placed, earlier, later) = (meanings(next.order), before.labels(), after.labels())
+  kept = Regrouping { ..next, order: carried_over(next.order, before, after) }
+
+  // Groups that came after the dragging stand by the placed ones, so a renaming could move them. If
+  // it would, they're placed too.
+  pinned = Regrouping {
+    ..next,
+    order: carried_over(next.order + staying(before, after), before, after),
+  }
+
+  were_there = meanings(before.labels())
+  if pinned.order.all(label => were_there.has(answer.meaning(label))) { return kept }
+  would_move = Question(before.title, before.cells, kept).answers
+    != Question(before.title, before.cells, pinned).answers
+  if would_move { pinned } else { kept }
+}
+
+// The groups' labels, without those of words that now count as numbers, and so are new numbers.
+fn staying(before: Question, after: Question) -> List<Text> {
+  var leaving = Set<Text>()
+  for who, counted in before.counted {
+    if ranges.number_in(counted) is none and ranges.number_in(after.counted[who]) is not none {
+      _ = leaving.add(before.answer_of(who).label())
+    }
+  }
+
+  before.labels().filter(label => not leaving.has(label))
+}
+
+// What has become of the groups with these labels, in the order that they had. A new group takes
+// the place of the first that went into it whole, though Other is only a renaming if just one did.
+fn carried_over(labels: [Text], before: Question, after: Question) -> List<Text> {
+  (placed, earlier, later) = (meanings(labels), before.labels(), after.labels())
   (were_there, are_there) = (meanings(earlier), meanings(later))
   successors = List.filled_by(earlier.size, group => successor_of(group, before, after))
 
@@ -141,7 +171,7 @@ fn recount(before: Question, next: Regrouping) -> Regrouping {
     }
   }
 
-  Regrouping { ..next, order }
+  order
 }
 
 fn meanings(labels: [Text]) -> Set<answer.Meaning> { Set.of(labels.map(it => answer.meaning(it))) }
