@@ -34,6 +34,23 @@ test "one answer with a comma doesn't cut a lone question in two" {
   expect first_cells(text) == ["Cats", "Dogs", "", "Cats, I think"]
 }
 
+test "nor does it when the heading's comma is inside a number" {
+  puppy =
+    read("Would you rather have $1,000 or a puppy?\nPuppy\nPuppy\n$1,000\nPuppy\nPuppy\nPuppy")
+  expect puppy.questions.map(it => it.title) == ["Would you rather have $1,000 or a puppy?"]
+  expect puppy.questions[0].labels() == ["Puppy", "$1,000"]
+    and puppy.questions[0].counts() == [5, 1]
+  expect titles("Do you walk 10,000 steps a day?\nYes\nNo\nYes\nNo, never")
+    == ["Do you walk 10,000 steps a day?"]
+}
+
+test "typed rows may stop short, even if most do" {
+  survey = read("Name,Pet\nAda,Dog\nBo\nCy")
+  expect survey.names == ["Ada", "Bo", "Cy"] and survey.questions.map(it => it.title) == ["Pet"]
+  expect survey.questions[0].answers == [:given("Dog"), :blank]
+  expect survey.questions[0].counts() == [1, 2]
+}
+
 test "ticked choices don't hide the semicolons between cells" {
   expect first_cells("Name;Cats, dogs, or fish?\nAl;Cats, Dogs\nBo;Dogs, Fish")
     == ["Cats, Dogs", "Dogs, Fish"]
