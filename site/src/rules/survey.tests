@@ -223,6 +223,35 @@ test "a lone column in which most answers are plain is one question, with everyo
   }
 }
 
+table Beside | text: Str {
+  letter     | "a"
+  zero       | "0"
+  nine       | "9"
+  space      | " "
+}
+
+type Answers = Size where it <= 6
+
+test "a heading's mark parts two columns just when enough of the answers have one" (
+  left: Beside,
+  right: Beside,
+  marked: Answers,
+  plain: Answers,
+  is_semicolon: Bool,
+) {
+  mark = if is_semicolon { ";" } else { "," }
+  heading = "Is {left.text}{mark}{right.text} it?"
+  rows = List.filled(marked, "No{mark} never") + List.filled(plain, "Yes") + ["", "Yes"]
+  is_in_number = mark == "," and left is :zero | :nine and right is :zero | :nine
+  is_split = marked > 0 and (marked >= plain + 1 or not (right == :space or is_in_number))
+
+  found = sheets.read("{heading}\n{rows.join("\n")}")
+  expect found.headings.size == if is_split { 2 } else { 1 }
+  if not is_split {
+    expect found.headings == [heading] and found.column(0) == rows
+  }
+}
+
 type Ticks = Int where 1 <= it <= 4
 
 test "the separator is the mark that every row has equally many of" (
