@@ -15,7 +15,7 @@ Paste a class survey, and each person who answered becomes a marcher in a band, 
 
 If you edit the survey, your charts, regrouping and choices follow their questions, as told under "Editing the survey", and a new question gets a chart at the end. The plume follows its wearer's name. If they have no name, or share one, it stays on only while their row is unchanged and in the same place. It comes off when you leave the example or go back to it.
 
-A draft isn't stored. After **Take the field**, the survey, its regrouping and its charts are kept in this browser until you choose **Forget it**, and are sent nowhere. A change in a second tab stops the show, and sends it back to its first chart. If a saved survey can no longer be read, the example shows, and the text waits under **Paste your survey**. Anyone who's watching can see a named person's answers, so leave out the Name column if they're private.
+A draft isn't stored. After **Take the field**, the survey, its regrouping and its charts are kept in this browser until you choose **Forget it**, and are sent nowhere. A change in a second tab stops the show, and sends it back to its first chart. If a saved survey can no longer be read, the example shows, and the text waits under **Paste your survey**. An older show whose heading was cut at a comma between two digits opens as it was, with `sep=,` above its text. Delete that line to make it one question. Anyone who's watching can see a named person's answers, so leave out the Name column if they're private.
 
 ## How a survey is read
 
@@ -27,7 +27,7 @@ A draft isn't stored. After **Take the field**, the survey, its regrouping and i
 - Answers that start with a time, such as 7:15, go by hour and then by minute. The page doesn't guess at a.m., p.m. or midnight, so 0:30 and 1:00 pm both come before 11:00 am.
 - A group called Other comes last before the blanks, unless you move it.
 - A first line of just `sep=;` or `sep=,` gives the separator. Otherwise the page guesses how the text is split, and the form doesn't ask. A tab inside a quoted CSV heading is part of the heading. A title above the questions is taken for them.
-- A lone column is taken for two if its heading and at least half of its answers have a comma. Put the heading in quotation marks to keep it whole.
+- A lone column is taken for two if its heading and any of its answers have a comma. But if the heading has a comma before a space or between two digits, as in $1,000, at least half of the answers must have one. Empty lines aren't counted, and nor are commas in a quoted cell, so put the heading in quotation marks to keep it whole. A semicolon or a bar can split it likewise, but only a space after one counts, and not digits around it.
 - If every line has the same number of tabs, as copied cells do, and any of them is outside quotes, a ditto mark or another stray quote can't join two cells. Otherwise lines between quotation marks are one cell. The preview warns of those, in case they're really several people.
 - A row of empty cells is a person who left everything blank. An empty line is skipped, unless there's only one column.
 - The field has room for 600 people, and for 16 groups in a question, plus its blanks. A question with more is left out until it's regrouped, and the preview says so. With hundreds in one group, planning a move can take a second or two.

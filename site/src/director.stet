@@ -63,12 +63,15 @@ pub fn forget_survey() {
   restore()
 }
 
-fn restore() { take_the_field(@slot.value.pasted, @slot.value.restore()) }
+fn restore() {
+  found = @slot.value.updated()
+  take_the_field(found.pasted, found.restore())
+}
 
 fn save() {
   // A survey that can't be read waits, with its charts, to be mended or forgotten.
   if @is_example and not @pasted.is_empty() { return }
-  @slot.set(Saved { pasted: @pasted, charts: @running.charts(), regroupings: @asked.regroupings })
+  @slot.set(Saved { pasted: @pasted, charts: @running.charts(), regroupings: @asked.regroupings, spares_numbers: true })
 }
 
 fn take_the_field(text: Str, next: Show?) {

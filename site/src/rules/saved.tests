@@ -15,3 +15,18 @@ test "storage that counts someone as nothing isn't read" {
   expect json.try_decode<Saved>(stored) is not none
   expect json.try_decode<Saved>(stored.replace("Cat", "")) is none
 }
+
+fn updated_headings(pasted: Str) -> Text? {
+  updated = Saved { pasted }.updated()
+  expect updated.updated() == updated and updated.pasted.ends_with(pasted)
+  (try updated.restore()).asked.source.headings.join("|")
+}
+
+test updated_headings {
+  "Test 1,2nd try\n5,6\n7\n8"                   => "Test 1|2nd try"
+  "\u{feff}\r\nTest 1,2nd try\r\n5,6\r\n7\r\n8" => "Test 1|2nd try"
+  "Test 1,2nd try\n5,6\n7,8"                    => "Test 1|2nd try"
+  "Over 1,000?\nYes\nNo"                        => "Over 1,000?"
+  "Over 1,000, or not?\nYes\nNo\nNo, never"     => "Over 1,000, or not?"
+  "Pet\tOver 1,000?\nDog\tNo, never\nCat\nRat"  => "Pet|Over 1,000?"
+}

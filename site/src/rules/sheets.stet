@@ -67,7 +67,7 @@ fn records_in(pasted: Str) -> List<Record> {
 }
 
 // Evens out the line endings, finds the separator and mends stray quotes. This is only tested.
-fn as_strict_csv(pasted: Str) -> (Text, csv.Separator) {
+fn as_strict_csv(pasted: Str, spares_numbers: Bool = true) -> (Text, csv.Separator) {
   text = without_unseen(with_each_line_ended(pasted))
   if with_separator_named(text) is some((rest, named)) {
     return (csv.repair(rest, named, leniency), named)
@@ -76,8 +76,13 @@ fn as_strict_csv(pasted: Str) -> (Text, csv.Separator) {
   plain = without_quoted_separators(text)
   is_copied = is_grid(text) and plain.has('\t')
   if is_copied and has_stray_quotes(text) { return (with_each_cell_quoted(text), '\t') }
-  separator = separator_of(if is_copied { text } else { plain })
+  separator = separator_of(if is_copied { text } else { plain }, spares_numbers)
   (csv.repair(text, separator, leniency), separator)
+}
+
+// Whether it's one column only because its heading has a comma between two digits.
+pub fn is_spared_by_a_number(pasted: Str) -> Bool {
+  as_strict_csv(pasted).1 != as_strict_csv(pasted, spares_numbers: false).1
 }
 
 fn with_each_line_ended(pasted: Str) -> Text {
@@ -236,7 +241,7 @@ fn name_run_on(above: [Record], people: [Record]) -> List<Text> {
 
 // Cells that are copied from a spreadsheet have tabs between them. A single column is read that way
 // too, so that "Cats, dogs or fish?" stays in one piece.
-fn separator_of(text: Str) -> csv.Separator {
+fn separator_of(text: Str, spares_numbers: Bool) -> csv.Separator {
   lines = with_plain_start(text).lines().filter(line => not line.is_blank())
   first = lines.first() else return '\t'
   if first.has('\t') { return '\t' }
@@ -248,8 +253,18 @@ fn separator_of(text: Str) -> csv.Separator {
   // Rows that are typed may stop short. But if the headings read like a sentence, a few answers
   // with commas are no sign of a second column.
   split_rows = lines[1..].count(line => line.has(guess))
-  is_sentence = first.contains("{Char(guess)} ") and 2 * split_rows < lines.size - 1
+  has_prose_mark = first.contains("{Char(guess)} ")
+    or (spares_numbers and guess == ',' and has_comma_in_number(first))
+  is_sentence = has_prose_mark and 2 * split_rows < lines.size - 1
   if first.has(guess) and split_rows > 0 and not is_sentence { guess } else { '\t' }
+}
+
+fn has_comma_in_number(line: [u8]) -> Bool {
+  for at in 1..line.size - 1 {
+    if line[at] == ',' and line[at - 1].is_digit() and line[at + 1].is_digit() { return true }
+  }
+
+  false
 }
 
 // A spreadsheet writes the same number of cells in every row.
