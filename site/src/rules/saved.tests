@@ -3,7 +3,8 @@ import ./regrouping { Alias }
 test "a survey comes back regrouped, even where that isn't enough for a question to fit" {
   rows = List.filled_by(18, i => "P{i},food {i},{i % 2}")
   joined = Regrouping { aliases: [Alias { written: "food 0", counts_as: "food 1" }] }
-  regroupings = [Regrouping {}, joined, Regrouping { cuts: [1_000_000], order: ["1 or more"] }]
+  turned = Regrouping { cuts: [1_000_000], order: ["1 or more", "Under 1"] }
+  regroupings = [Regrouping {}, joined, turned]
   text = json.encode(Saved { pasted: "Name,Food,Pets\n{rows.join("\n")}", regroupings })
   found = json.decode<Saved>(text).restore() else panic("it can be read")
   expect found.asked.questions.map(it => it.labels().join(", ")) == ["1 or more, Under 1"]
