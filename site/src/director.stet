@@ -71,7 +71,12 @@ fn restore() {
 fn save() {
   // A survey that can't be read waits, with its charts, to be mended or forgotten.
   if @is_example and not @pasted.is_empty() { return }
-  @slot.set(Saved { pasted: @pasted, charts: @running.charts(), regroupings: @asked.regroupings, spares_numbers: true })
+  @slot.set(Saved {
+    pasted: @pasted,
+    charts: @running.charts(),
+    regroupings: @asked.regroupings,
+    spares_numbers: true,
+  })
 }
 
 fn take_the_field(text: Str, next: Show?) {

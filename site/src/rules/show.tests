@@ -1,5 +1,4 @@
 import ./draft { Draft }
-import ./regrouping
 
 fn three_questions() -> Survey { survey.read("A,B,C\nx,x,x\ny,y,y\nz,y,y") }
 

@@ -258,10 +258,13 @@ spec fn is_from_choice(asked: Question, pasted: Sheets, column: Size, name: Name
 }
 
 spec fn is_same_column(before: Sheets, was: Size, after: Sheets, now: Size) -> Bool {
-  before.headings.get(was) == after.headings.get(now)
-    or (before.rows.size <= after.rows.size and every sheet in 0..before.rows.size {
-      before.column(was)[sheet] == after.column(now)[sheet]
-    })
+  before.headings.get(was) == after.headings.get(now) or any earlier: List<Text> {
+    any later: List<Text> {
+      before.is_column(earlier, was)
+        and after.is_column(later, now)
+        and columns.goes_on_from(later, earlier)
+    }
+  }
 }
 
 spec fn is_name_for(shown: Str, written: Str, sheet: Int) -> Bool {
