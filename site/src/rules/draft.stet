@@ -31,9 +31,28 @@ pub fn Draft.choose(
 // The regrouping of each column, for a text with these questions. One that hasn't been chosen here
 // comes from the survey that's on the field.
 pub fn Draft.regroupings(self, on_field: Survey, next: [Column]) -> List<Regrouping> {
+  // With nothing drafted, each paired question has just the regrouping and choices that it had.
+  claim if @versions.is_empty()
+      and columns.questions_in(on_field.source) returns before
+      and columns.pair(before, next) returns pairs {
+    every was, now in pairs {
+      regrouping.at(result, now) == regrouping.at(on_field.regroupings, was)
+    }
+  }
+
   var found = List<Regrouping>()
   fielded = if on_field.regroupings.is_empty() { [] } else { columns.questions_in(on_field.source) }
-  for was, now in columns.pair(fielded, next) {
+  pairs = columns.pair(fielded, next)
+  for was, now in pairs {
+    invariant every earlier, place in pairs {
+      regrouping.at(found, place)
+        == if _rest.has(earlier) {
+          Regrouping {}
+        } else {
+          regrouping.at(on_field.regroupings, earlier)
+        }
+    }
+
     if on_field.is_regrouped(was) { put(edit found, now, on_field.regroupings[was]) }
   }
 
@@ -56,7 +75,12 @@ pub fn Draft.lost_among(self, on_field: Survey, next: [Column]) -> List<Text> {
 }
 
 fn put(edit by_column: List<Regrouping>, position: Size, regrouped: Regrouping) {
-  while by_column.size <= position { by_column.push(Regrouping {}) }
+  claim every other: Size {
+    regrouping.at(by_column, other)
+      == if other == position { regrouped } else { regrouping.at(old by_column, other) }
+  }
+
+  by_column.grow_by(max(0, position + 1 - by_column.size), Regrouping {})
   by_column[position] = regrouped
 }
 

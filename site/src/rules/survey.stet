@@ -110,6 +110,19 @@ pub fn Survey.find_questions(self, next: Survey) -> List<Size?> {
     }
   }
 
+  // Each goes to the column that its own is paired with, and is found if it's a question there.
+  claim if columns.questions_in(@source) returns before
+      and columns.questions_in(next.source) returns after
+      and columns.pair(before, after) returns pairs {
+    every i, place in result {
+      now = pairs.get(@origins[i].position)
+      match place {
+        some(found) => now == next.origins[found].position
+        none => not (now is some(position) and next.origins.has(Origin { ..@origins[i], position }))
+      }
+    }
+  }
+
   // With the same sheets, a question that's still there is found, whatever choices came or went.
   claim if next.source == @source {
     every i, place in result {
