@@ -122,8 +122,9 @@ These are **only tested**, in every row:
 | performance | The band is always sent to the current chart, of the current survey. Going to, adding, changing, removing or moving a chart loses no other chart, and leaves the plume on the same person. | |
 | performance, show, survey | When you regroup without editing the text, the plume stays on the same person, and the band sets off from where it stands. A chart whose questions are still in the survey is kept, and stays on the field if it was there. | Telling that the text is unchanged. Which of several equal charts the show is on. Carrying a chart over with its shape and questions, here and after an edit. |
 | performance, survey | After an edit, the plume can only be on someone with the wearer's own name, or with the same row in the same place. | That it does stay on. That what they wrote is hidden while presenting. |
-| show, survey, columns | After an edit, a question is only matched to one with the same title or the same answers, and a choice to the same choice of such a question. A chart is kept if its questions are matched, and a table's two are still different. | That a question which is still there is matched at all, and that its regrouping and choices go with it. **Questions that share a title can be lost or taken for each other,** as REVIEWS.md shows. |
-| saved | A saved survey that can be read comes back with its regrouping, and with each saved chart whose questions it has. | Writing it to the browser's storage, fetching it and erasing it. |
+| columns | After an edit, two questions are never paired with one, and a question is only paired with one that has its heading or its answers. One whose heading and earlier answers are unchanged is paired with itself, unless another has that heading and those answers too. | The four steps themselves, against a plain model. |
+| show, survey, draft | A charted question is only looked for in the column that its own is paired with, and is found if it fits there. A choice is only taken for the same choice. A chart is kept if its questions are found, and a table's two are still different. With nothing drafted, a paired question has just the regrouping and choices that it had. Each question with charts, regrouping or choices is either paired or listed as lost, and none is both. | Where a drafted regrouping goes, and listing it if it's lost. That the warning shows the list, and leaves out the example. The warning for a question that stops fitting. |
+| saved | A saved survey that can be read comes back with its regrouping, and with each saved chart whose questions it has. | Writing it to the browser's storage, fetching it and erasing it. That an older show's text is split as it was. |
 | lettering | Just the signs whose answers were found too long get a letter. No two in a chart get the same one, and no letter reads like one of its answers. | Finding which are too long, which the browser measures. That the signs and the key fit, and cover nothing. |
 | band | There's one figure for each marcher, with its feet at the camera's view of that marcher's place. | The camera, and each figure's color. That the plume, tag and trail are on the wearer, with the plume in front of the signs. |
 

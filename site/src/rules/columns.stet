@@ -57,7 +57,6 @@ fn add_pairs(edit pairs: Pairs, step: Step, before: [Column], after: [Column]) {
   proved require are_sound(pairs, before, after)
   claim are_sound(pairs, before, after)
   claim every was, now in old pairs { pairs.get(was) == now }
-
   claim if step == :heading_and_answers and (old pairs).is_empty() {
     has_the_unchanged(pairs, before, after)
   }
@@ -71,6 +70,7 @@ fn add_pairs(edit pairs: Pairs, step: Step, before: [Column], after: [Column]) {
       taken.has(now) == any _, it in pairs { it == now }
     }
 
+    // The first step only pairs what's unchanged, so nothing takes an unchanged question's match.
     invariant if is_first {
       every was, now in pairs {
         any i in 0..done {

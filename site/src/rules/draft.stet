@@ -84,7 +84,10 @@ fn put(edit by_column: List<Regrouping>, position: Size, regrouped: Regrouping) 
   by_column[position] = regrouped
 }
 
+// Where each of `chosen` goes in a text with these questions, if it has a place there.
 fn Draft.places_in(self, on_field: Survey, next: [Column]) -> Places {
+  claim if @versions.is_empty() { result.is_empty() }
+
   if @versions.is_empty() { return Places() }
   fielded = columns.questions_in(on_field.source)
   pairs = columns.pair(fielded, next)

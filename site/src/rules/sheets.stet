@@ -37,6 +37,8 @@ pub type Sheets {
 
 // What the page calls a column, whose heading may be empty.
 pub fn Sheets.title(self, position: Size) -> Text {
+  claim @headings[position].is_empty() or result == @headings[position]
+
   if @headings[position].is_empty() { "Column {position + 1}" } else { @headings[position] }
 }
 

@@ -99,6 +99,7 @@ pub fn Survey.find_questions(self, next: Survey) -> List<Size?> {
   claim every i, place in result {
     if place is some(found) {
       found < next.questions.size
+        and (next.origins[found].choice is none) == (@origins[i].choice is none)
         and is_same_column(@source, @origins[i].position, next.source, next.origins[found].position)
     }
   }
