@@ -24,6 +24,7 @@ A draft isn't stored. After **Take the field**, the survey, its regrouping and i
 - 7.5, 7.50 and 7,5 are the same number, and so are 1,000 and 1000. **1,625 is always 1625,** even among heights in meters, and 1.000 is one. 7E1, 0,625 and 1234,567 are read as words, and so is a billion or more.
 - More than 12 different numbers are gathered into up to eight equally wide ranges. They're ranges of whole numbers if all of the column's numbers are whole. A range of one whole number is named "3". A range that nobody is in isn't drawn.
 - Far-off numbers don't widen the ranges. With n people's numbers, and k as n/4 rounded up, take the kth smallest and the kth largest. A number is far off if it's beyond them by more than three times their difference, unless they're equal. The ranges cover the other numbers, and what's outside them goes in a group such as "Under 140" just before them, or "170 or more" just after.
+- If more than half of the different answers are on a familiar scale, they stand first, in its order. The scales are yes to don't know, strongly disagree to strongly agree, never to always, the days, the seasons and the months. Otherwise the answers that start with a number stand first, from lowest to highest. The rest go from most to least popular, and a tie goes to the one that was written first.
 - Answers that start with a time, such as 7:15, go by hour and then by minute. The page doesn't guess at a.m., p.m. or midnight, so 0:30 and 1:00 pm both come before 11:00 am.
 - A group called Other comes last before the blanks, unless you move it.
 - A first line of just `sep=;` or `sep=,` gives the separator. Otherwise the page guesses how the text is split, and the form doesn't ask. A tab inside a quoted CSV heading is part of the heading. A title above the questions is taken for them.
@@ -90,6 +91,7 @@ Typing Sports under "Clubs" adds the question "Clubs: Sports", spelled as typed,
 ## The signs
 
 - A sign has its answer, and then its count and share on a dark panel.
+- A crossed table has a count in each cell, unless it has nine or more columns. The blanks are a column too.
 - In a ring, a line in each sign's color ties it to its slice. Signs that are pushed away from their slices stand a little further out, to leave room for the lines.
 - The plume is drawn in front of the signs, so none can hide it. Like its name tag, it may cover a little of one.
 - No answer is cut short. If one doesn't fit, its sign has a letter instead, and a key under the field gives the whole answer beside that letter, in the sign's color. Letters are given afresh for each chart.
