@@ -2,8 +2,8 @@
 import json
 import test_tabs { BrowserTab, css }
 import ./helpers {
-  acts, beside_hand, cells, choose_act, count_as, hand, named_survey, open_page, paste_survey,
-  scoreboard, tallies, use_tool,
+  acts, ask, beside_hand, cells, choose_act, count_as, hand, named_survey, open_column, open_page,
+  paste_survey, refusal, scoreboard, tallies, use_tool,
 }
 
 with test_tabs
@@ -13,9 +13,7 @@ const clubs: List<Text> = [
   "Sports, Sports", "Sports day", "Reading", "Music",
 ]
 
-fn ask(tab: BrowserTab, choice: Str) { use_tool(tab, "Ask about a choice", choice) }
 fn listed(tab: BrowserTab) -> List<Text> { tab.texts(css(".choices b")) }
-fn refusal(tab: BrowserTab) -> Text { tab.texts(css(".tool [role=alert]")).join("") }
 
 fn go_to(tab: BrowserTab, title: Str) {
   choose_act(tab, (acts(tab).find(title) else panic("no chart has that title")) + 1)
@@ -123,17 +121,9 @@ test "choices outlast a reload and edits of the survey, until it's forgotten" {
   expect acts(tab) == own_charts
 }
 
-fn regrouping_clubs(written: [Text]) -> BrowserTab {
-  tab = open_page()
-  tab.click("Paste your survey")
-  tab.paste("Survey results", named_survey("Clubs", written))
-  tab.click("Regroup Clubs")
-  tab
-}
-
 test "a choice takes the field even if its question has too many answers, and isn't saved before" {
   names = ["Art", "Band", "Chess", "Drama", "Golf"]
-  tab = regrouping_clubs(List.filled_by(20, row => {
+  tab = open_column("Clubs", List.filled_by(20, row => {
     List.filled_by(5, i => i).filter(i => ((row + 1) >> i) % 2 == 1).map(i => names[i]).join(", ")
   }))
 
@@ -149,7 +139,7 @@ test "a choice takes the field even if its question has too many answers, and is
 test "sixteen choices are listed in a window of 1280 by 800, and a seventeenth is refused" {
   set_time_limit(2m)
   written = List.filled_by(20, i => "Club {i + 1}")
-  tab = regrouping_clubs(written)
+  tab = open_column("Clubs", written)
   for choice in written[..17] { ask(tab, choice) }
   expect listed(tab) == written[..16]
   expect refusal(tab) == "You can ask about up to 16 choices of one question."

@@ -2,26 +2,14 @@
 import json
 import test_tabs { BrowserTab, css }
 import ./helpers {
-  acts, beside_hand, choose_act, count_as, foods, named_survey, open_page, paste_survey, scoreboard,
-  tallies, use_tool,
+  acts, ask, beside_hand, choose_act, count_as, edit_to, foods, named_survey, open_page,
+  paste_survey, scoreboard, tallies, use_tool, warnings,
 }
 
 with test_tabs
 
-// Leaves the form open, with this text in it.
-fn edit_to(tab: BrowserTab, text: Str) {
-  tab.click(
-    if tab.is_visible("Edit your survey") { "Edit your survey" } else { "Paste your survey" }
-  )
-  tab.type("Survey results", text)
-}
-
 // A title may be shared, so this goes by position. Name is at 0.
 fn regroup_column(tab: BrowserTab, position: Size) { tab.click(css("#regroup-{position}")) }
-
-fn ask(tab: BrowserTab, choice: Str) { use_tool(tab, "Ask about a choice", choice) }
-
-fn warnings(tab: BrowserTab) -> List<Text> { tab.texts(css("dialog .warning")) }
 
 // A chart's shape, title and counts.
 fn chart(tab: BrowserTab, number: Int) -> Text {

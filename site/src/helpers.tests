@@ -1,4 +1,4 @@
-// Ways to read the page that its tests share.
+// Ways to use and read the page that its tests share.
 import test_tabs { BrowserTab, TestColor, css, open_blank_tab }
 
 // Drawing few frames keeps the tests quick.
@@ -41,14 +41,30 @@ pub fn paint_at(tab: BrowserTab, x: F64, y: F64) -> TestColor {
 pub const fruit_survey =
   "Name\tFruit\tHand\nAda\tMango\tLeft\nBo\tApple\tRight\nCy\t\tRight\nDi\t mango\tRight\n"
 
-pub fn paste_survey(tab: BrowserTab, text: Str) {
+// Opens the form and leaves it open, with this text in it.
+pub fn edit_to(tab: BrowserTab, text: Str) {
   tab.click(
     if tab.is_visible("Edit your survey") { "Edit your survey" } else { "Paste your survey" }
   )
   tab.type("Survey results", "")
   tab.paste("Survey results", text)
+}
+
+pub fn paste_survey(tab: BrowserTab, text: Str) {
+  edit_to(tab, text)
   tab.click("Take the field")
 }
+
+// A fresh page, with Regroup open for a survey's only question.
+pub fn open_column(heading: Str, answers: [Text]) -> BrowserTab {
+  tab = open_page()
+  edit_to(tab, named_survey(heading, answers))
+  tab.click("Regroup {heading}")
+  tab
+}
+
+// The form's warnings, whether it shows the preview or Regroup.
+pub fn warnings(tab: BrowserTab) -> List<Text> { tab.texts(css("dialog .warning")) }
 
 pub fn point_at_field(tab: BrowserTab, x: F64, y: F64) {
   scale = tab.bounding_box(css("#band")).width / 1600.0
@@ -94,6 +110,9 @@ pub fn use_tool(tab: BrowserTab, tool: Str, typed: Str) {
   tab.type(tool, typed)
   tab.press_in(tool, "enter")
 }
+
+pub fn ask(tab: BrowserTab, choice: Str) { use_tool(tab, "Ask about a choice", choice) }
+pub fn refusal(tab: BrowserTab) -> Text { tab.texts(css(".tool [role=alert]")).join("") }
 
 // Each of `boxes` is the label of a tick box, such as "Group Dog" or "Answer dog".
 pub fn count_as(tab: BrowserTab, boxes: [Str], name: Str) {

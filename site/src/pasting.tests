@@ -1,6 +1,6 @@
 import test_tabs { css }
 import ./helpers {
-  acts, cells, choose_act, fruit_survey, open_page, paste_survey, scoreboard, signs,
+  acts, cells, choose_act, fruit_survey, open_page, paste_survey, scoreboard, signs, warnings,
 }
 
 with test_tabs
@@ -100,8 +100,7 @@ test "a file can be opened if it's text, and a lone question can't be crossed" {
   tab.drop_files("Survey results", ["class.xlsx"])
   expect tab.has_text(css(".preview"), "That file isn't plain text.")
   tab.drop_files("Survey results", ["class.csv"])
-  expect tab.texts(css(".preview .warning"))
-    == ["“Timestamp” is left out, since it isn't a question."]
+  expect warnings(tab) == ["“Timestamp” is left out, since it isn't a question."]
   tab.click("Take the field")
   expect signs(tab) == "Fig: 1 · 100%" and tab.is_disabled("Crossed table")
 }

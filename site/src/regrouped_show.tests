@@ -3,12 +3,10 @@ import json
 import test_tabs { BrowserTab, css, wait }
 import ./helpers {
   acts, beside_hand, choose_act, count_as, foods, fruit_survey, hand, named_survey, open_page,
-  paste_survey, scoreboard, tallies, tidy_foods, use_tool,
+  paste_survey, scoreboard, tallies, tidy_foods, use_tool, warnings,
 }
 
 with test_tabs
-
-fn warnings(tab: BrowserTab) -> List<Text> { tab.texts(css(".preview .warning")) }
 
 // Only Hand is charted at first, and P4 has the plume.
 fn with_tidy_foods() -> BrowserTab {

@@ -1,27 +1,13 @@
 // The tools of Regroup, as the student uses them.
 import test_tabs { BrowserTab, css }
 import ./helpers {
-  beside_hand, cells, count_as, foods, named_survey, open_page, paste_survey, signs, tallies,
-  use_tool,
+  beside_hand, cells, count_as, edit_to, foods, named_survey, open_column, open_page, paste_survey,
+  refusal, signs, tallies, use_tool,
 }
 
 with test_tabs
 
-fn open_draft(text: Str) -> BrowserTab {
-  tab = open_page()
-  tab.click("Paste your survey")
-  tab.paste("Survey results", text)
-  tab
-}
-
-fn open_column(heading: Str, answers: [Text]) -> BrowserTab {
-  tab = open_draft(named_survey(heading, answers))
-  tab.click("Regroup {heading}")
-  tab
-}
-
 fn groups(tab: BrowserTab) -> Text { tab.texts(css(".groups .heading")).join(", ") }
-fn refusal(tab: BrowserTab) -> Text { tab.texts(css(".tool [role=alert]")).join("") }
 
 const pets: List<Text> = ["Dog", "dog", "Dog", "Cat", "Fish", ""]
 
@@ -108,7 +94,8 @@ test "groups are ordered and renamed by keyboard alone, and every shape follows 
     "1-2 hours", "1-2 hours", "30-60 minutes", "30-60 minutes", "30-60 minutes",
     "Less than 30 minutes", "More than 2 hours", "",
   ]
-  tab = open_draft(beside_hand("Homework", times))
+  tab = open_page()
+  edit_to(tab, beside_hand("Homework", times))
   tab_to(tab, "Regroup Homework")
   tab.press("enter")
   move_by_keys(tab, "1-2 hours", ["down"])

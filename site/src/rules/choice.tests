@@ -1,8 +1,6 @@
-fn groups(choice: Name, cells: [Text]) -> Text {
-  asked = questions("Clubs", cells, [choice])[0]
-  counts = asked.counts()
-  List.filled_by(counts.size, i => "{asked.answers[i].label()}={counts[i]}").join(" | ")
-}
+import ./tallies { tally }
+
+fn about(choice: Name, cells: [Text]) -> Question { questions("Clubs", cells, [choice])[0] }
 
 fn is_in(choice: Str, cell: Text) -> Bool { is_ticked(choice, [cell]) }
 
@@ -32,14 +30,14 @@ test "a choice may have commas in it, and a group that nobody is in is left out"
   snacks: List<Text> = [
     "Fish, chips, Salad", "Salad, Fish, chips", "Fish", "chips, Fish", "Fish; Salad",
   ]
-  expect groups("Fish, chips", snacks) == "Fish, chips=2 | Not Fish, chips=3"
-  expect groups("Fish", snacks) == "Fish=5" and groups("Peas", snacks) == "Not Peas=5"
+  expect tally(about("Fish, chips", snacks)) == "Fish, chips=2, Not Fish, chips=3"
+  expect tally(about("Fish", snacks)) == "Fish=5" and tally(about("Peas", snacks)) == "Not Peas=5"
 }
 
 test "the choice comes first as it was typed, whatever it is, and the blanks stand apart" {
   choice: Name = each("oTHER", "No", "7", "(blank)", "Not 7")
-  expect groups(choice, ["", "x", "y", "x, {choice.upper_ascii()}; {choice}"])
-    == "{choice}=1 | Not {choice}=2 | (blank)=1"
+  expect tally(about(choice, ["", "x", "y", "x, {choice.upper_ascii()}; {choice}"]))
+    == "{choice}=1, Not {choice}=2, (blank)=1"
 }
 
 table Club | text: Str {
@@ -68,7 +66,7 @@ test "a choice's count is how many people ticked it, whatever else they ticked" 
       .join("")
   )
   choice = Name.of(sought.text) else panic("no club's name is empty")
-  asked = questions("Clubs", cells, [choice])[0]
+  asked = about(choice, cells)
   for who, ticks in people {
     did_tick = ticks.any(tick => tick.1.text.lower_ascii() == choice.lower_ascii())
     expect asked.answer_of(who).label()

@@ -69,7 +69,7 @@ fn work_after(before: [Pasted], after: [Pasted]) -> List<Size?> {
   })
 }
 
-// The four steps, from the ticket's words.
+// The four steps, as README.md gives them under "Editing the survey".
 fn modeled(before: [Pasted], after: [Pasted]) -> List<Size?> {
   var olds = List.filled_by(before.size, i => i).filter(i => before[i].is_answered())
   var news = List.filled_by(after.size, i => i).filter(i => after[i].is_answered())

@@ -1,26 +1,25 @@
-fn tally(cells: [Text]) -> Text {
-  question = Question("Any", cells)
-  counts = question.counts()
-  List.filled_by(counts.size, i => "{question.answers[i].label()}={counts[i]}").join(" ")
-}
+import ./tallies { tally }
+
+fn groups(cells: [Text]) -> Text { tally(Question("Any", cells)) }
 
 test "the most popular answer is first, a tie keeps its order, and blanks are last" {
-  expect tally(["", "", "", "Fish", "Cat", "Dog", "dog"]) == "Dog=2 Fish=1 Cat=1 (blank)=3"
+  expect groups(["", "", "", "Fish", "Cat", "Dog", "dog"]) == "Dog=2, Fish=1, Cat=1, (blank)=3"
 }
 
 test "Other comes last before the blanks, however popular it is" {
-  expect tally(["Other", "Other", "Other", "Bus", "Bus", "Car"]) == "Bus=2 Car=1 Other=3"
-  expect tally(["", "OTHER", "OTHER", "Others", "Yes", "No", "Maybe"])
-    == "Yes=1 Maybe=1 No=1 Others=1 OTHER=2 (blank)=1"
+  expect groups(["Other", "Other", "Other", "Bus", "Bus", "Car"]) == "Bus=2, Car=1, Other=3"
+  expect groups(["", "OTHER", "OTHER", "Others", "Yes", "No", "Maybe"])
+    == "Yes=1, Maybe=1, No=1, Others=1, OTHER=2, (blank)=1"
 }
 
 test "a familiar scale keeps its own order, with stray answers after it" {
-  expect tally(["Huh", "Always", "Always", "never", "Often"]) == "never=1 Often=1 Always=2 Huh=1"
-  expect tally(["May", "Tom", "Tom", "Ann"]) == "Tom=2 May=1 Ann=1"
+  expect groups(["Huh", "Always", "Always", "never", "Often"])
+    == "never=1, Often=1, Always=2, Huh=1"
+  expect groups(["May", "Tom", "Tom", "Ann"]) == "Tom=2, May=1, Ann=1"
 }
 
 test "numbers go by their value and not their spelling" {
-  expect tally(["10+", "lots", "3-4", "3-4", "-2", "9"]) == "-2=1 3-4=2 9=1 10+=1 lots=1"
+  expect groups(["10+", "lots", "3-4", "3-4", "-2", "9"]) == "-2=1, 3-4=2, 9=1, 10+=1, lots=1"
 }
 
 test "each respondent keeps their own answer" (cells: List<Text>) {
@@ -30,35 +29,36 @@ test "each respondent keeps their own answer" (cells: List<Text>) {
 }
 
 test "1,000 is a thousand" {
-  expect tally(["12,500", "1,000", "500", "1000", "1,000", "7,5"]) == "7,5=1 500=1 1,000=3 12,500=1"
+  expect groups(["12,500", "1,000", "500", "1000", "1,000", "7,5"])
+    == "7,5=1, 500=1, 1,000=3, 12,500=1"
   steps = List.filled_by(20, i => "{3 + i / 2},{(i % 2 * 500).zero_pad(3)}")
-  expect tally(steps)
-    == "2000 to 3999=2 4000 to 5999=4 6000 to 7999=4 8000 to 9999=4 10000 to 11999=4 12000 to 13999=2"
-  expect tally(["1,000-2,000", "1,000-2,000", "500-999"]) == "500-999=1 1,000-2,000=2"
+  expect groups(steps)
+    == "2000 to 3999=2, 4000 to 5999=4, 6000 to 7999=4, 8000 to 9999=4, 10000 to 11999=4, 12000 to 13999=2"
+  expect groups(["1,000-2,000", "1,000-2,000", "500-999"]) == "500-999=1, 1,000-2,000=2"
 }
 
-fn heights_and(others: [Text]) -> Text { tally(List.filled_by(28, i => "{140 + i}") + others) }
+fn heights_and(others: [Text]) -> Text { groups(List.filled_by(28, i => "{140 + i}") + others) }
 
-const fives = "140 to 144=5 145 to 149=5 150 to 154=5 155 to 159=5 160 to 164=5 165 to 169=3"
+const fives = "140 to 144=5, 145 to 149=5, 150 to 154=5, 155 to 159=5, 160 to 164=5, 165 to 169=3"
 
 test "a far-off height doesn't widen the ranges" {
-  expect heights_and(["9999"]) == "{fives} 170 or more=1"
-  expect heights_and(["204"]) == "{fives} 170 or more=1"
-  expect heights_and(["203"]) == "140 to 149=10 150 to 159=10 160 to 169=8 200 to 209=1"
+  expect heights_and(["9999"]) == "{fives}, 170 or more=1"
+  expect heights_and(["204"]) == "{fives}, 170 or more=1"
+  expect heights_and(["203"]) == "140 to 149=10, 150 to 159=10, 160 to 169=8, 200 to 209=1"
 }
 
 test "a far-off fraction still makes the ranges fractional" {
-  full = List.filled_by(5, i => "{140 + 5 * i} to under {145 + 5 * i}=5").join(" ")
-  expect heights_and(["9999", "1.52"]) == "Under 140=1 {full} 165 to under 170=3 170 or more=1"
+  full = List.filled_by(5, i => "{140 + 5 * i} to under {145 + 5 * i}=5").join(", ")
+  expect heights_and(["9999", "1.52"]) == "Under 140=1, {full}, 165 to under 170=3, 170 or more=1"
 }
 
 test "a range of one whole number is named by that number" {
   far = List.filled_by(11, i => "{100 + i}")
-  expect tally(List.filled(20, "3") + List.filled(20, "4") + far) == "3=20 4=20 5 or more=11"
+  expect groups(List.filled(20, "3") + List.filled(20, "4") + far) == "3=20, 4=20, 5 or more=11"
 }
 
 // The groups for whole numbers, worked out the slow way from README.md.
-fn modeled_tally(numbers: [Int]) -> Text {
+fn modeled_groups(numbers: [Int]) -> Text {
   k = (numbers.size + 3) / 4
   (first, second) = (numbers.sorted()[k - 1], numbers.sorted().reversed()[k - 1])
   reach = 3 * (second - first)
@@ -70,16 +70,16 @@ fn modeled_tally(numbers: [Int]) -> Text {
     else panic("too wide")
   (bottom, top) = (lowest - lowest.floor_mod(width), highest - highest.floor_mod(width) + width)
 
-  var groups = Map<Text, Int>()
+  var sizes = Map<Text, Int>()
   for number in numbers.sorted() {
     start = number - number.floor_mod(width)
     var name = if width == 1 { "{start}" } else { "{start} to {start + width - 1}" }
     if number < bottom { name = "Under {bottom}" }
     if number >= top { name = "{top} or more" }
-    groups.get_or_insert(name, 0) += 1
+    sizes.get_or_insert(name, 0) += 1
   }
 
-  groups.map((name, count) => "{name}={count}").join(" ")
+  sizes.map((name, count) => "{name}={count}").join(", ")
 }
 
 test "numbers are grouped and ordered as the model says" (
@@ -91,14 +91,14 @@ test "numbers are grouped and ordered as the model says" (
     + near.map(it => Int(it))
     + List.filled_by(13, i => i)
     + List.filled(sevens % 40, 7)
-  expect tally(numbers.map(number => "{number}")) == modeled_tally(numbers)
+  expect groups(numbers.map(number => "{number}")) == modeled_groups(numbers)
 }
 
 test "so are those at each distance from a class of each size" {
   for size in 13..=20 {
     for stray in -50..=70 {
       numbers = [stray] + List.filled_by(size, i => i)
-      expect tally(numbers.map(number => "{number}")) == modeled_tally(numbers)
+      expect groups(numbers.map(number => "{number}")) == modeled_groups(numbers)
     }
   }
 }
@@ -111,24 +111,25 @@ test "every decimal place counts toward being far off" {
   for sign in ["", "-"] {
     cells = List.filled_by(13, i => if i == 10 { "{sign}10.9999999" } else { "{sign}{i}" })
     open_end = if sign == "" { "or more" } else { "Under" }
-    expect not tally(cells + ["{sign}34.9999996"]).contains(open_end)
-    expect tally(cells + ["{sign}34.99999961"]).contains(open_end)
+    expect not groups(cells + ["{sign}34.9999996"]).contains(open_end)
+    expect groups(cells + ["{sign}34.99999961"]).contains(open_end)
   }
 }
 
 test "no other answer comes between the ranges and the groups at their ends" {
   expect heights_and(["tall", "tall", "168cm", "170cm", "170cm", "9999", "3", "130cm", ""])
-    == "130cm=1 Under 140=1 {fives} 170 or more=1 168cm=1 170cm=2 tall=2 (blank)=1"
+    == "130cm=1, Under 140=1, {fives}, 170 or more=1, 168cm=1, 170cm=2, tall=2, (blank)=1"
 }
 
 test "someone who writes a group's name joins it, and elsewhere those are only words" {
-  expect heights_and(["under 140", "under 140", "3"]) == "under 140=3 {fives}"
-  expect tally(["Under 5", "5 or more", "3", "4 or so"]) == "3=1 4 or so=1 5 or more=1 Under 5=1"
+  expect heights_and(["under 140", "under 140", "3"]) == "under 140=3, {fives}"
+  expect groups(["Under 5", "5 or more", "3", "4 or so"])
+    == "3=1, 4 or so=1, 5 or more=1, Under 5=1"
 }
 
 test "times go by the clock" {
-  expect tally(["7:30", "7:30", "7:30", "10:05", "7:15", "7:15", "7:00", "6:45"])
-    == "6:45=1 7:00=1 7:15=2 7:30=3 10:05=1"
+  expect groups(["7:30", "7:30", "7:30", "10:05", "7:15", "7:15", "7:00", "6:45"])
+    == "6:45=1, 7:00=1, 7:15=2, 7:30=3, 10:05=1"
 }
 
 table Hour | written: Str | value: Int {

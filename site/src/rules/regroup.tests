@@ -1,12 +1,9 @@
+import ./tallies { tally }
+
 fn after(cells: [Text], changes: [Change]) -> Question {
   var asked = Question("Any", cells)
   for change in changes { asked = Question("Any", cells, apply(change, asked)) }
   asked
-}
-
-fn tally(asked: Question) -> Text {
-  counts = asked.counts()
-  List.filled_by(counts.size, i => "{asked.answers[i].label()}={counts[i]}").join(", ")
 }
 
 fn groups(cells: [Text], changes: [Change]) -> Text { tally(after(cells, changes)) }
@@ -79,7 +76,7 @@ type Halves = Int where -8 <= it <= 8
 
 fn in_halves(halves: Int) -> Text { (F64(halves) / 2.0).to_fixed(1).trim_suffix(".0") }
 
-// The name of a number's range, worked out from the ticket's words.
+// The name of a number's range, worked out from the rule for Own ranges in README.md.
 fn modeled_range(halves: Int, cuts: [Int], are_whole: Bool) -> Text {
   reached = cuts.count(cut => cut <= halves)
   if reached == 0 { return "Under {in_halves(cuts[0])}" }
