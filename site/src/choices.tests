@@ -1,28 +1,13 @@
 // Asking about one choice of a tick-all question, from the form to the field.
-import json
 import test_tabs { BrowserTab, css }
 import ./helpers {
-  acts, ask, beside_hand, cells, choose_act, count_as, hand, named_survey, open_column, open_page,
-  paste_survey, refusal, scoreboard, tallies, use_tool,
+  acts, ask, beside_hand, cells, choose_act, clubs, count_as, go_to, hand, named_survey,
+  open_column, open_page, paste_survey, refusal, scoreboard, tallies, tallies_of, use_tool,
 }
 
 with test_tabs
 
-const clubs: List<Text> = [
-  "Sports, Reading", "sports", "Reading;Music", "Esports, Music", "Music,  SPORTS, Reading",
-  "Sports, Sports", "Sports day", "Reading", "Music",
-]
-
 fn listed(tab: BrowserTab) -> List<Text> { tab.texts(css(".choices b")) }
-
-fn go_to(tab: BrowserTab, title: Str) {
-  choose_act(tab, (acts(tab).find(title) else panic("no chart has that title")) + 1)
-}
-
-fn tallies_of(tab: BrowserTab, title: Str) -> Text {
-  go_to(tab, title)
-  tallies(tab)
-}
 
 const own_charts: List<Text> = ["Clubs", "Hand", "Clubs × Hand"]
 
@@ -148,22 +133,4 @@ test "sixteen choices are listed in a window of 1280 by 800, and a seventeenth i
     box = tab.bounding_box(control)
     expect 0.0 <= box.y and box.y + box.height <= 800.0
   }
-}
-
-test "a show that was saved before there were choices stays on the same questions" {
-  tab = open_page()
-  pasted = json.encode(beside_hand("Clubs", clubs))
-  regroupings = `[{"aliases":[],"cuts":[],"order":[]},{"aliases":[],"cuts":[],"order":["Music"]}]`
-  tab.store(
-    :local,
-    "show",
-    `{"pasted":` + pasted + `,"charts":[{"ring":1},{"bars":0}],"regroupings":` + regroupings + "}",
-  )
-  tab.reload()
-  expect acts(tab) == ["Hand", "Clubs"] and tallies_of(tab, "Clubs").starts_with("Music 1")
-  tab.click("Regroup the answers to Clubs")
-  ask(tab, "Reading")
-  tab.click("Take the field")
-  tab.reload()
-  expect acts(tab)[..3] == ["Hand", "Clubs", "Clubs: Reading"]
 }

@@ -1,9 +1,10 @@
 // The page at its limits: the most marchers, the most answers and the smallest screen.
-import json
 import test_tabs { BrowserTab, css, wait }
 import ./drawing/camera
 import ./formations/ring
-import ./helpers { cells, choose_act, expect_clear_signs, open_page, paint_at, paste_survey }
+import ./helpers {
+  cells, choose_act, expect_clear_signs, open_page, paint_at, paste_survey, store_show,
+}
 
 with test_tabs
 
@@ -15,7 +16,7 @@ fn open_survey(people: Int, answers: Int) -> BrowserTab {
     i => "Answer {if i < answers { i } else { 0 }} goes on for rather a long time,Club {i % answers}",
   )
   tab = open_page()
-  tab.store(:local, "show", `{"pasted":` + json.encode("Lopsided,Even\n{rows.join("\n")}\n,") + "}")
+  store_show(tab, "Lopsided,Even\n{rows.join("\n")}\n,")
   tab
 }
 

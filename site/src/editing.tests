@@ -1,10 +1,10 @@
 // What an edit of the survey does to its charts, regrouping and choices.
-import json
 import test_tabs { BrowserTab, css }
 import ./helpers {
   acts, ask, beside_hand, choose_act, count_as, edit_to, foods, named_survey, open_page,
-  paste_survey, scoreboard, tallies, use_tool, warnings,
+  paste_survey, scoreboard, store_show, tallies, use_tool, warnings,
 }
+import ./rules/regrouping { Alias, Regrouping }
 
 with test_tabs
 
@@ -174,15 +174,15 @@ fn workers_survey(fate: Fate, victims: [Text]) -> Text {
 }
 
 fn with_every_kind_of_work() -> BrowserTab {
-  regroupings = `[{},{},{},{"aliases":[{"written":"Joined 0","counts_as":"Joined 1"}]},`
-    + `{"cuts":[5000000]},{"order":["Ordered 1"]},{"choices":["Asked 0"]}]`
-  pasted = json.encode(workers_survey(:deleted, []))
+  // Name, Hand and Charted come first.
+  regroupings = List.filled(3, Regrouping {}) + [
+    Regrouping { aliases: [Alias { written: "Joined 0", counts_as: "Joined 1" }] },
+    Regrouping { cuts: [5_000_000] },
+    Regrouping { order: ["Ordered 1"] },
+    Regrouping { choices: ["Asked 0"] },
+  ]
   tab = open_page()
-  tab.store(
-    :local,
-    "show",
-    `{"pasted":` + pasted + `,"charts":[{"crossed":[0,1]}],"regroupings":` + regroupings + "}",
-  )
+  store_show(tab, workers_survey(:deleted, []), charts: [:crossed(0, 1)], regroupings: regroupings)
   tab.reload()
   for button in ["Edit your survey", "Regroup Drafted"] { tab.click(button) }
   count_as(tab, ["Group Drafted 0"], "Drafted 1")

@@ -1,5 +1,8 @@
 // Ways to use and read the page that its tests share.
+import json { Json }
 import test_tabs { BrowserTab, TestColor, css, open_blank_tab }
+import ./rules/chart { Chart }
+import ./rules/regrouping { Regrouping }
 
 // Drawing few frames keeps the tests quick.
 pub fn open_page() -> BrowserTab {
@@ -30,6 +33,15 @@ pub fn acts(tab: BrowserTab) -> List<Text> { tab.texts(css(".act .go")) }
 
 pub fn choose_act(tab: BrowserTab, number: Int) {
   tab.click(css(".acts li:nth-of-type({number}) .go"))
+}
+
+pub fn go_to(tab: BrowserTab, title: Str) {
+  choose_act(tab, (acts(tab).find(title) else panic("no chart has that title")) + 1)
+}
+
+pub fn tallies_of(tab: BrowserTab, title: Str) -> Text {
+  go_to(tab, title)
+  tallies(tab)
 }
 
 // The color of the band's canvas at a point of the camera's picture, which is 1600 by 900.
@@ -66,6 +78,19 @@ pub fn open_column(heading: Str, answers: [Text]) -> BrowserTab {
 // The form's warnings, whether it shows the preview or Regroup.
 pub fn warnings(tab: BrowserTab) -> List<Text> { tab.texts(css("dialog .warning")) }
 
+data Stored { pasted: Text, charts: List<Chart>?, regroupings: List<Regrouping> }
+Stored is Json
+
+// Saves a show as another tab would, which is quicker than making it with the controls.
+pub fn store_show(
+  tab: BrowserTab,
+  pasted: Str,
+  charts: List<Chart>? = none,
+  regroupings: [Regrouping] = [],
+) {
+  tab.store(:local, "show", json.encode(Stored { pasted, charts, regroupings }))
+}
+
 pub fn point_at_field(tab: BrowserTab, x: F64, y: F64) {
   scale = tab.bounding_box(css("#band")).width / 1600.0
   tab.point_at(css("#band"), x * scale, y * scale)
@@ -101,6 +126,11 @@ pub fn foods() -> List<Text> {
     + "Ramen,Curry,Fries,Steak,Dumplings,Mango,Salad,Nachos,Pho,Pizza,Sushi,Tacos,Pasta,Pizza,"
   text.split(',').list().map(food => "{food}")
 }
+
+pub const clubs: List<Text> = [
+  "Sports, Reading", "sports", "Reading;Music", "Esports, Music", "Music,  SPORTS, Reading",
+  "Sports, Sports", "Sports day", "Reading", "Music",
+]
 
 pub fn beside_hand(heading: Str, cells: [Text]) -> Text {
   named_survey("{heading}\tHand", List.filled_by(cells.size, i => "{cells[i]}\t{hand(i)}"))

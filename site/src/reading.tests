@@ -1,12 +1,10 @@
 // What the audience can read of the answers, on the signs or in a key.
-import json
 import test_tabs { BoundingBox, BrowserTab, css }
 import unicode
 import ./drawing/camera
 import ./formations/layout { Place }
-import ./helpers { expect_clear_signs, open_page, paste_survey }
+import ./helpers { expect_clear_signs, open_page, paste_survey, store_show }
 import ./rules/chart { Chart }
-import ./rules/saved { Saved }
 import ./rules/survey { Survey }
 
 with test_tabs
@@ -88,7 +86,7 @@ fn survey_of(lengths: [Int], filler: Str, has_blank: Bool, people: Int = 60) -> 
 
 // Steps through the charts, first on the page and then presenting.
 fn look_at_each(tab: BrowserTab, pasted: Str, look: fn(Survey, Chart)) {
-  tab.store(:local, "show", json.encode(Saved { pasted, charts }))
+  store_show(tab, pasted, charts: charts)
   for _ in 0..2 {
     for shown in charts {
       look(survey.read(pasted), shown)

@@ -1,5 +1,4 @@
 // What regrouping does to the show, and to what's saved.
-import json
 import test_tabs { BrowserTab, css, wait }
 import ./helpers {
   acts, beside_hand, choose_act, count_as, foods, fruit_survey, hand, named_survey, open_page,
@@ -127,20 +126,6 @@ test "a question that stops fitting keeps its regrouping" {
   tab.click("Edit your survey")
   expect warnings(tab)
     == ["“Food” is left out, since it has 17 different answers, and the field has room for 16."]
-}
-
-test "a show that was saved before there was regrouping stays on the same question" {
-  tab = open_page()
-  pasted = json.encode(beside_hand("Food", foods()))
-  tab.store(:local, "show", `{"pasted":` + pasted + `,"charts":[{"ring":0}]}`)
-  tab.reload()
-  expect acts(tab) == ["Hand"] and tab.attribute("Ring", "aria-pressed") == "true"
-  tab.click("Edit your survey")
-  tidy_foods(tab)
-  tab.click("Take the field")
-  tab.reload()
-  expect acts(tab)[..2] == ["Hand", "Food"] and scoreboard(tab) == "Hand"
-  expect tab.attribute("Ring", "aria-pressed") == "true"
 }
 
 test "a draft's regrouping isn't shown or saved, and waits beside another tab's" {

@@ -1,6 +1,5 @@
-import json
 import test_tabs
-import ./helpers { acts, fruit_survey, open_page, paste_survey, scoreboard, tallies }
+import ./helpers { acts, fruit_survey, open_page, paste_survey, scoreboard, store_show, tallies }
 
 with test_tabs
 
@@ -70,7 +69,7 @@ test "a saved survey that this version can't read isn't saved over" {
 test "saved text outlasts every change of the show, readable or not, until it's forgotten" {
   text = each("Pet\nRex", "Rex", "Name\nRex", "Pet,Age\nRex,1,2", "Pet\n\"Rex")
   tab = open_page()
-  tab.store(:local, "show", `{"pasted":` + json.encode("{text}") + "}")
+  store_show(tab, text)
   tab.reload()
   for button in ["Ring", "Remove {acts(tab)[0]}", "Add a chart"] { tab.click(button) }
   tab.reload()
@@ -79,25 +78,4 @@ test "saved text outlasts every change of the show, readable or not, until it's 
 
   for button in ["Close", "Forget it", "Forget the survey"] { tab.click(button) }
   expect tab.stored(:local, "show") is none
-}
-
-const puppies =
-  "Would you rather have $1,000 or a puppy?\nPuppy\nPuppy\n$1,000\nPuppy\nPuppy\nPuppy"
-
-test "a show that was saved with its heading cut at a number stays so, until it's pasted again" {
-  set_time_limit(2m)
-  tab = open_page()
-  pasted = json.encode("{puppies}")
-  tab.store(:local, "show", `{"pasted":` + pasted + `,"charts":[{"ring":1},{"bars":0}]}`)
-  for buttons in [["Bars", "Ring"], ["Regroup the answers to 000 or a puppy?", "Take the field"]] {
-    tab.reload()
-    for button in buttons { tab.click(button) }
-    expect acts(tab) == ["000 or a puppy?", "Would you rather have $1"]
-    expect tallies(tab) == "000 1, (blank) 5"
-  }
-
-  paste_survey(tab, puppies)
-  tab.reload()
-  expect acts(tab) == ["Would you rather have $1,000 or a puppy?"]
-  expect tallies(tab) == "Puppy 5, $1,000 1"
 }

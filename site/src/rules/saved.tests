@@ -31,3 +31,10 @@ test updated_headings {
   "Over 1,000, or not?\nYes\nNo\nNo, never"     => "Over 1,000, or not?"
   "Pet\tOver 1,000?\nDog\tNo, never\nCat\nRat"  => "Pet|Over 1,000?"
 }
+
+test "each part of a saved show keeps its name in storage" {
+  stored = `{"pasted":"A,B\n1,x","charts":[{"bars":0},{"ring":1},{"crossed":[0,1]}],"regroupings":`
+    + `[{"aliases":[{"written":"1","counts_as":"2"}],"cuts":[5000000],"order":["Under 5"],`
+    + `"choices":["1"]}],"spares_numbers":true}`
+  expect json.encode(json.decode<Saved>(stored)) == stored
+}
