@@ -1,8 +1,9 @@
 // What an edit of the survey does to its charts, regrouping and choices.
 import test_tabs { BrowserTab, css }
 import ./helpers {
-  acts, ask, beside_hand, choose_act, count_as, edit_to, foods, named_survey, open_page,
-  paste_survey, scoreboard, store_show, tallies, use_tool, warnings,
+  acts, ask, beside_hand, choose_act, count_as, edit_to, foods, four_foods, fruit_survey, hand,
+  named_survey, open_page, paste_survey, scoreboard, signs, store_show, tallies, use_tool, warnings,
+  with_four_foods, with_tidy_foods,
 }
 import ./rules/regrouping { Alias, Regrouping }
 
@@ -18,6 +19,63 @@ fn chart(tab: BrowserTab, number: Int) -> Text {
   "{shape} of {scoreboard(tab)} = {tallies(tab)}"
 }
 
+test "correcting an answer keeps the charts that were chosen" {
+  tab = open_page()
+  paste_survey(tab, fruit_survey)
+  tab.click("Remove Hand")
+  paste_survey(tab, fruit_survey.replace("Apple", "Mango"))
+  expect acts(tab) == ["Fruit", "Fruit × Hand"]
+  expect signs(tab) == "Mango: 3 · 75%, (blank): 1 · 25%"
+}
+
+test "so does correcting a question's wording" {
+  tab = open_page()
+  paste_survey(tab, fruit_survey)
+  tab.click("Remove Hand")
+  paste_survey(tab, fruit_survey.replace("Fruit", "Fruit?"))
+  expect acts(tab) == ["Fruit?", "Fruit? × Hand"]
+}
+
+// The columns change places, and there are two more people.
+fn late_survey() -> Text {
+  late = foods() + ["PIZA", "Kebab"]
+  named_survey("Hand\tFood", List.filled_by(late.size, i => "{hand(i)}\t{late[i]}"))
+}
+
+test "regrouping outlasts a reload and covers late sheets, until it's reset" {
+  set_time_limit(2m)
+  tab = with_four_foods()
+  tab.click("Take the field")
+  tab.reload()
+  choose_act(tab, 2)
+  expect acts(tab) == ["Hand", "Food", "Food × Hand"] and tallies(tab) == four_foods
+  paste_survey(tab, late_survey())
+  choose_act(tab, 2)
+  expect tallies(tab) == "Pizza 8, Sushi 3, Tacos 3, Pasta 2, Kebab 1, Other 12, (blank) 1"
+
+  for button in ["Regroup the answers to Food", "Reset the question", "Back to the survey"] {
+    tab.click(button)
+  }
+
+  expect warnings(tab) == [
+    "“Food” is left out, since it has 20 different answers, and the field has room for 16.",
+    "“Food” will lose its charts, but keeps any regrouping.",
+  ]
+  tab.click("Take the field")
+  expect acts(tab) == ["Hand"] and scoreboard(tab) == "Hand"
+}
+
+test "a question that stops fitting keeps its regrouping" {
+  set_time_limit(2m)
+  tab = with_tidy_foods()
+  paste_survey(tab, late_survey())
+  tab.reload()
+  expect acts(tab) == ["Hand"]
+  tab.click("Edit your survey")
+  expect warnings(tab)
+    == ["“Food” is left out, since it has 17 different answers, and the field has room for 16."]
+}
+
 test "questions with no headings keep their own work when a column is put before them" {
   set_time_limit(2m)
   rows: List<Text> = ["Dog\tBus", "Dgo\tCar", "Cat\tBus"]
@@ -30,10 +88,7 @@ test "questions with no headings keep their own work when a column is put before
   ask(tab, "Bus")
   tab.click("Take the field")
 
-  paste_survey(
-    tab,
-    named_survey("Hand\t\t", List.filled_by(3, i => "{helpers.hand(i)}\t{rows[i]}")),
-  )
+  paste_survey(tab, named_survey("Hand\t\t", List.filled_by(3, i => "{hand(i)}\t{rows[i]}")))
   expect chart(tab, 1) == "Bars of Column 3 = Dog 2, Cat 1"
   expect chart(tab, 2) == "Ring of Column 4 = Bus 2, Car 1"
   expect chart(tab, 3) == "Bars of Column 4: Bus = Bus 2, Not Bus 1"
@@ -123,6 +178,16 @@ test "namesakes keep their order when a row is deleted" {
   expect chart(tab, 4) == "Bars of Why?: Fun = Fun 1, Not Fun 1"
 }
 
+test "a question keeps its chart when its namesake has too many answers, and rows and columns change" {
+  rows = List.filled_by(21, i => "{if i % 2 == 0 { "Fun" } else { "Easy" }}\tReason {i + 1}")
+  tab = open_page()
+  paste_survey(tab, named_survey("Why?\tWhy?", rows[..20]))
+  tab.click("Ring")
+  paste_survey(tab, beside_hand("Why?\tWhy?", rows))
+  expect acts(tab) == ["Why?", "Hand", "Why? × Hand"] and scoreboard(tab) == "Why?"
+  expect tab.attribute("Ring", "aria-pressed") == "true" and tallies(tab) == "Fun 11, Easy 10"
+}
+
 fn loss_of(names: Str) -> Text {
   "Charts, regrouping and choices will be lost for {names} if the band takes the field. "
     + "To keep them, put the text back."
@@ -155,6 +220,24 @@ test "namesakes that can't be told apart are both warned of, and neither's work 
   expect warnings(tab) == [loss_of("“Why?” and “Why?”")]
   tab.click("Take the field")
   expect acts(tab) == ["Why?"] and chart(tab, 1) == "Bars of Why? = Easy 1, Fun 1"
+}
+
+test "the chart's button finds its question in an edited draft, and the example has none" {
+  tab = open_page()
+  expect tab.count(css("aside button", text: "Regroup")) == 0
+  paste_survey(tab, fruit_survey)
+  expect tab.count(css("aside button", text: "Regroup")) == 1
+  tab.click("Edit your survey")
+  tab.type("Survey results", "Age\tPet\tFruit\n7\tDog\tFig")
+  for button in ["Close", "Regroup the answers to Fruit"] { tab.click(button) }
+  expect tab.texts(css(".groups .heading")) == ["Fig 1"]
+
+  tab.click("Back to the survey")
+  tab.type("Survey results", "Age\n7")
+  for button in ["Close", "Regroup the answers to Fruit"] { tab.click(button) }
+  expect warnings(tab)
+    == ["“Fruit” can't be found in the text as you've edited it.", loss_of("“Fruit” and “Hand”")]
+  expect tab.value("Survey results") == "Age\n7"
 }
 
 // Each of these has just the kind of work that it's named for.

@@ -1,6 +1,6 @@
 // Ways to use and read the page that its tests share.
 import json { Json }
-import test_tabs { BrowserTab, TestColor, css, open_blank_tab }
+import test_tabs { BrowserTab, TestColor, css, open_blank_tab, wait }
 import ./rules/chart { Chart }
 import ./rules/regrouping { Regrouping }
 
@@ -156,3 +156,27 @@ pub fn tidy_foods(tab: BrowserTab) {
   count_as(tab, ["Group piza", "Group Pizza!"], "Pizza")
   count_as(tab, ["Group taco"], "Tacos")
 }
+
+// Only Hand is charted at first, and P4 has the plume.
+pub fn with_tidy_foods() -> BrowserTab {
+  tab = open_page()
+  paste_survey(tab, beside_hand("Food", foods()))
+  expect acts(tab) == ["Hand"]
+  for button in ["Find by name", "P4", "Edit your survey"] { tab.click(button) }
+  tidy_foods(tab)
+  tab.click("Take the field")
+  tab
+}
+
+// This leaves Regroup open, over Food's bars.
+pub fn with_four_foods() -> BrowserTab {
+  tab = with_tidy_foods()
+  choose_act(tab, 2)
+  wait(4s)
+  tab.click("Regroup the answers to Food")
+  count_as(tab, ["Group icecream"], "Ice cream")
+  use_tool(tab, "Keep the largest", "4")
+  tab
+}
+
+pub const four_foods = "Pizza 7, Sushi 3, Tacos 3, Pasta 2, Other 12, (blank) 1"

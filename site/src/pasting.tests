@@ -1,3 +1,4 @@
+// Getting a survey into the form, and from there onto the field.
 import test_tabs { css }
 import ./helpers {
   acts, cells, choose_act, fruit_survey, open_page, paste_survey, scoreboard, signs, warnings,
@@ -73,23 +74,6 @@ test "the box has what was typed until the survey is forgotten, and otherwise th
 
     expect tab.value("Survey results") == (typed else saved)
   }
-}
-
-test "correcting an answer keeps the charts that were chosen" {
-  tab = open_page()
-  paste_survey(tab, fruit_survey)
-  tab.click("Remove Hand")
-  paste_survey(tab, fruit_survey.replace("Apple", "Mango"))
-  expect acts(tab) == ["Fruit", "Fruit × Hand"]
-  expect signs(tab) == "Mango: 3 · 75%, (blank): 1 · 25%"
-}
-
-test "so does correcting a question's wording" {
-  tab = open_page()
-  paste_survey(tab, fruit_survey)
-  tab.click("Remove Hand")
-  paste_survey(tab, fruit_survey.replace("Fruit", "Fruit?"))
-  expect acts(tab) == ["Fruit?", "Fruit? × Hand"]
 }
 
 test "a file can be opened if it's text, and a lone question can't be crossed" {
