@@ -1,7 +1,7 @@
 // Asking about one choice of a tick-all question, from the form to the field.
 import test_tabs { BrowserTab, css }
 import ./helpers {
-  acts, ask, beside_hand, cells, choose_act, clubs, count_as, go_to, hand, named_survey,
+  acts, ask, beside_hand, cells, chart_at, choose_act, clubs, count_as, go_to, hand, named_survey,
   open_column, open_page, paste_survey, refusal, scoreboard, tallies, tallies_of, use_tool,
 }
 
@@ -80,6 +80,19 @@ test "a choice's chart opens its question, where choices are refused, removed an
   }
 
   expect acts(tab) == own_charts and tab.is_visible("Following P4")
+}
+
+test "a choice that's removed and asked about again keeps its chart, under its new spelling" {
+  set_time_limit(2m)
+  tab = open_column("Clubs", ["Art, Golf", "Golf", "Chess"])
+  ask(tab, "Golf")
+  tab.click("Take the field")
+  go_to(tab, "Clubs: Golf")
+  expect tab.attribute("Ring", "aria-pressed") == "true"
+  for button in ["Bars", "Regroup the answers to Clubs: Golf", "Remove Golf"] { tab.click(button) }
+  ask(tab, "GOLF")
+  tab.click("Take the field")
+  expect acts(tab).size == 3 and chart_at(tab, 2) == "Bars of Clubs: GOLF = GOLF 2, Not GOLF 1"
 }
 
 test "choices outlast a reload and edits of the survey, until it's forgotten" {

@@ -1,9 +1,9 @@
 // What an edit of the survey does to its charts, regrouping and choices.
 import test_tabs { BrowserTab, css }
 import ./helpers {
-  acts, ask, beside_hand, choose_act, count_as, edit_to, foods, four_foods, fruit_survey, hand,
-  named_survey, open_page, paste_survey, scoreboard, signs, store_show, tallies, use_tool, warnings,
-  with_four_foods, with_tidy_foods,
+  acts, ask, beside_hand, chart_at, choose_act, count_as, edit_to, foods, four_foods, fruit_survey,
+  hand, loss_of, named_survey, open_column, open_page, paste_survey, scoreboard, signs, store_show,
+  tallies, tallies_of, use_tool, warnings, with_four_foods, with_tidy_foods,
 }
 import ./rules/regrouping { Alias, Regrouping }
 
@@ -11,13 +11,6 @@ with test_tabs
 
 // A title may be shared, so this goes by position. Name is at 0.
 fn regroup_column(tab: BrowserTab, position: Size) { tab.click(css("#regroup-{position}")) }
-
-// A chart's shape, title and counts.
-fn chart(tab: BrowserTab, number: Int) -> Text {
-  choose_act(tab, number)
-  shape = tab.texts(css(".segmented [aria-pressed=true]")).join("")
-  "{shape} of {scoreboard(tab)} = {tallies(tab)}"
-}
 
 test "correcting an answer keeps the charts that were chosen" {
   tab = open_page()
@@ -89,9 +82,9 @@ test "questions with no headings keep their own work when a column is put before
   tab.click("Take the field")
 
   paste_survey(tab, named_survey("Hand\t\t", List.filled_by(3, i => "{hand(i)}\t{rows[i]}")))
-  expect chart(tab, 1) == "Bars of Column 3 = Dog 2, Cat 1"
-  expect chart(tab, 2) == "Ring of Column 4 = Bus 2, Car 1"
-  expect chart(tab, 3) == "Bars of Column 4: Bus = Bus 2, Not Bus 1"
+  expect chart_at(tab, 1) == "Bars of Column 3 = Dog 2, Cat 1"
+  expect chart_at(tab, 2) == "Ring of Column 4 = Bus 2, Car 1"
+  expect chart_at(tab, 3) == "Bars of Column 4: Bus = Bus 2, Not Bus 1"
   expect acts(tab)[3..] == ["Column 4 × Column 4: Bus", "Hand"]
   tab.click("Regroup the answers to Column 4: Bus")
   expect tab.is_visible("Regroup “Column 4”")
@@ -112,8 +105,8 @@ test "a choice stays with its own question when namesakes change places and a ro
   paste_survey(tab, named_survey("Why?\tWhy?", [
     "Near\tFun", "Cheap\tEasy", "Near\tFun", "Near\tFun",
   ]))
-  expect chart(tab, 1) == "Bars of Why? = Fun 3, Easy 1"
-  expect chart(tab, 4) == "Bars of Why?: Fun = Fun 3, Not Fun 1"
+  expect chart_at(tab, 1) == "Bars of Why? = Fun 3, Easy 1"
+  expect chart_at(tab, 4) == "Bars of Why?: Fun = Fun 3, Not Fun 1"
 }
 
 test "two questions with the same answers keep their own work when both are reworded" {
@@ -130,8 +123,8 @@ test "two questions with the same answers keep their own work when both are rewo
   tab.click("Take the field")
   paste_survey(tab, named_survey("Bike?\tSwim?", rows))
   expect acts(tab) == ["Bike?", "Swim?", "Bike? × Swim?"]
-  expect chart(tab, 1) == "Bars of Bike? = Has a bike 3, No 1"
-  expect chart(tab, 2) == "Ring of Swim? = Can swim 3, No 1"
+  expect chart_at(tab, 1) == "Bars of Bike? = Has a bike 3, No 1"
+  expect chart_at(tab, 2) == "Ring of Swim? = Can swim 3, No 1"
 }
 
 test "a late row that's the first to answer one question leaves the others their work" {
@@ -148,8 +141,8 @@ test "a late row that's the first to answer one question leaves the others their
   edit_to(tab, named_survey(headings, rows + ["Fun\tNear\tThanks"]))
   expect warnings(tab) == []
   tab.click("Take the field")
-  expect chart(tab, 1) == "Ring of Why? = Fun 3, Fun, Easy 1"
-  expect chart(tab, 3) == "Bars of Why?: Easy = Easy 1, Not Easy 3"
+  expect chart_at(tab, 1) == "Ring of Why? = Fun 3, Fun, Easy 1"
+  expect chart_at(tab, 3) == "Bars of Why?: Easy = Easy 1, Not Easy 3"
 }
 
 test "a question keeps its work when its mended heading matches another, and a row is added" {
@@ -165,8 +158,8 @@ test "a question keeps its work when its mended heading matches another, and a r
   tab.click("Bars")
 
   paste_survey(tab, named_survey("Why?\tWhy?", rows + ["Fun\tNaer"]))
-  expect chart(tab, 2) == "Bars of Why? = Near 3, Cheap 1"
-  expect chart(tab, 3) == "Bars of Why?: Cheap = Cheap 1, Not Cheap 3"
+  expect chart_at(tab, 2) == "Bars of Why? = Near 3, Cheap 1"
+  expect chart_at(tab, 3) == "Bars of Why?: Cheap = Cheap 1, Not Cheap 3"
 }
 
 test "namesakes keep their order when a row is deleted" {
@@ -175,7 +168,7 @@ test "namesakes keep their order when a row is deleted" {
   edit_to(tab, "Name\tWhy?\tWhy?\nP2\tEasy\tCheap\nP3\tFun\tNear")
   expect warnings(tab) == []
   tab.click("Take the field")
-  expect chart(tab, 4) == "Bars of Why?: Fun = Fun 1, Not Fun 1"
+  expect chart_at(tab, 4) == "Bars of Why?: Fun = Fun 1, Not Fun 1"
 }
 
 test "a question keeps its chart when its namesake has too many answers, and rows and columns change" {
@@ -186,11 +179,6 @@ test "a question keeps its chart when its namesake has too many answers, and row
   paste_survey(tab, beside_hand("Why?\tWhy?", rows))
   expect acts(tab) == ["Why?", "Hand", "Why? × Hand"] and scoreboard(tab) == "Why?"
   expect tab.attribute("Ring", "aria-pressed") == "true" and tallies(tab) == "Fun 11, Easy 10"
-}
-
-fn loss_of(names: Str) -> Text {
-  "Charts, regrouping and choices will be lost for {names} if the band takes the field. "
-    + "To keep them, put the text back."
 }
 
 test "the preview names the questions whose work would be lost, until the text is put back" {
@@ -210,7 +198,47 @@ test "the preview names the questions whose work would be lost, until the text i
   tab.type("Survey results", pets)
   expect warnings(tab) == []
   tab.click("Take the field")
-  expect chart(tab, 1) == "Bars of Pet = Dog 2, Cat 1"
+  expect chart_at(tab, 1) == "Bars of Pet = Dog 2, Cat 1"
+}
+
+test "one warning names all the lost questions, in the preview and in Regroup" {
+  set_time_limit(2m)
+  tab = open_page()
+  paste_survey(tab, named_survey("Pet\tHand\tAge", ["Dog\tLeft\t11", "Cat\tRight\t12"]))
+  edit_to(tab, named_survey("Lunch", ["Soup", "Pie"]))
+  expect warnings(tab) == [loss_of("“Pet”, “Hand” and “Age”")]
+  tab.click("Regroup Lunch")
+  expect warnings(tab) == [loss_of("“Pet”, “Hand” and “Age”")]
+}
+
+test "a heading and its answers can both change if the band takes the field in between" {
+  set_time_limit(2m)
+  tab = open_column("Pte", ["Dog", "Dgo", "Cat"])
+  count_as(tab, ["Group Dgo"], "Dog")
+  tab.click("Take the field")
+  edit_to(tab, named_survey("Pet", ["Dog", "Dgo", "Fish"]))
+  expect warnings(tab) == [loss_of("“Pte”")]
+  tab.type("Survey results", named_survey("Pet", ["Dog", "Dgo", "Cat"]))
+  expect warnings(tab) == []
+  tab.click("Take the field")
+
+  edit_to(tab, named_survey("Pet", ["Dog", "Dgo", "Fish"]))
+  expect warnings(tab) == []
+  tab.click("Take the field")
+  expect tallies_of(tab, "Pet") == "Dog 2, Fish 1"
+}
+
+test "a drafted regrouping is warned of over the example too, and comes back with its question" {
+  set_time_limit(2m)
+  tab = open_column("Pet", ["Dog", "Dgo", "Cat"])
+  count_as(tab, ["Group Dgo"], "Dog")
+  tab.click("Back to the survey")
+  tab.type("Survey results", named_survey("Hand", ["Left", "Right"]))
+  expect warnings(tab) == [loss_of("“Pet”")]
+  tab.type("Survey results", named_survey("Hand\tPet", ["Left\tDog", "Right\tDgo", "Left\tCat"]))
+  expect warnings(tab) == []
+  tab.click("Take the field")
+  expect tallies_of(tab, "Pet") == "Dog 2, Cat 1"
 }
 
 test "namesakes that can't be told apart are both warned of, and neither's work is kept" {
@@ -219,7 +247,7 @@ test "namesakes that can't be told apart are both warned of, and neither's work 
   edit_to(tab, "Name\tWhy?\nP2\tEasy\nP3\tFun")
   expect warnings(tab) == [loss_of("“Why?” and “Why?”")]
   tab.click("Take the field")
-  expect acts(tab) == ["Why?"] and chart(tab, 1) == "Bars of Why? = Easy 1, Fun 1"
+  expect acts(tab) == ["Why?"] and chart_at(tab, 1) == "Bars of Why? = Easy 1, Fun 1"
 }
 
 test "the chart's button finds its question in an edited draft, and the example has none" {

@@ -44,6 +44,13 @@ pub fn tallies_of(tab: BrowserTab, title: Str) -> Text {
   tallies(tab)
 }
 
+// A chart's shape, title and counts.
+pub fn chart_at(tab: BrowserTab, number: Int) -> Text {
+  choose_act(tab, number)
+  shape = tab.texts(css(".segmented [aria-pressed=true]")).join("")
+  "{shape} of {scoreboard(tab)} = {tallies(tab)}"
+}
+
 // The color of the band's canvas at a point of the camera's picture, which is 1600 by 900.
 pub fn paint_at(tab: BrowserTab, x: F64, y: F64) -> TestColor {
   scale = tab.bounding_box(css("#band")).width / 1600.0
@@ -77,6 +84,11 @@ pub fn open_column(heading: Str, answers: [Text]) -> BrowserTab {
 
 // The form's warnings, whether it shows the preview or Regroup.
 pub fn warnings(tab: BrowserTab) -> List<Text> { tab.texts(css("dialog .warning")) }
+
+pub fn loss_of(names: Str) -> Text {
+  "Charts, regrouping and choices will be lost for {names} if the band takes the field. "
+    + "To keep them, put the text back."
+}
 
 data Stored { pasted: Text, charts: List<Chart>?, regroupings: List<Regrouping> }
 Stored is Json

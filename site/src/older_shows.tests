@@ -3,8 +3,8 @@
 import json
 import test_tabs { BrowserTab }
 import ./helpers {
-  acts, ask, beside_hand, clubs, foods, open_page, paste_survey, scoreboard, tallies, tallies_of,
-  tidy_foods,
+  acts, ask, beside_hand, clubs, foods, loss_of, open_page, paste_survey, scoreboard, tallies,
+  tallies_of, tidy_foods, warnings,
 }
 
 with test_tabs
@@ -61,4 +61,18 @@ test "a show that was saved with its heading cut at a number stays so, until it'
   tab.reload()
   expect acts(tab) == ["Would you rather have $1,000 or a puppy?"]
   expect tallies(tab) == "Puppy 5, $1,000 1"
+}
+
+test "deleting the line that names its separator makes it one question, with a warning" {
+  set_time_limit(2m)
+  pasted: Text = "Over $1,000?\nYes\nNo\nNo, never\nYes"
+  tab = open_saved(json.fill(`{"pasted": ?, "charts": [{"bars": 0}]}`, pasted))
+  expect scoreboard(tab) == "Over $1" and tallies(tab) == "Yes 2, No 2"
+  tab.click("Edit your survey")
+  expect tab.value("Survey results") == "sep=,\n{pasted}"
+  tab.type("Survey results", pasted)
+  expect warnings(tab) == [loss_of("“Over $1”")]
+  tab.click("Take the field")
+  tab.reload()
+  expect acts(tab) == ["Over $1,000?"] and tallies(tab) == "Yes 2, No 1, No, never 1"
 }

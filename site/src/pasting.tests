@@ -1,7 +1,8 @@
 // Getting a survey into the form, and from there onto the field.
 import test_tabs { css }
 import ./helpers {
-  acts, cells, choose_act, fruit_survey, open_page, paste_survey, scoreboard, signs, warnings,
+  acts, cells, choose_act, fruit_survey, named_survey, open_page, paste_survey, scoreboard, signs,
+  tallies_of, warnings,
 }
 
 with test_tabs
@@ -20,6 +21,19 @@ test "a pasted survey is previewed, and then takes the field" {
   expect signs(tab) == "Mango: 2 · 50%, Apple: 1 · 25%, (blank): 1 · 25%"
   choose_act(tab, 3)
   expect cells(tab) == "1 1 1 0 1 0"
+}
+
+test "days and degrees of agreement take the field in their own order" {
+  tab = open_page()
+  paste_survey(tab, named_survey("Day\tMood", [
+    "Friday\tAgree",
+    "Monday\tStrongly disagree",
+    "Friday\tAgree",
+    "Wednesday\tNeutral",
+    "Any day\tAgree",
+  ]))
+  expect tallies_of(tab, "Day") == "Monday 1, Wednesday 1, Friday 2, Any day 1"
+  expect tallies_of(tab, "Mood") == "Strongly disagree 1, Neutral 1, Agree 3"
 }
 
 test "a mistake is explained, and closing keeps both the show and the draft" {

@@ -1,9 +1,9 @@
 // What regrouping does to the show, and to what's saved.
 import test_tabs { BrowserTab, css, wait }
 import ./helpers {
-  acts, beside_hand, choose_act, count_as, foods, four_foods, fruit_survey, hand, named_survey,
-  open_page, paste_survey, scoreboard, tallies, tidy_foods, use_tool, warnings, with_four_foods,
-  with_tidy_foods,
+  acts, beside_hand, choose_act, count_as, edit_to, foods, four_foods, fruit_survey, go_to, hand,
+  named_survey, open_page, paste_survey, scoreboard, tallies, tidy_foods, use_tool, warnings,
+  with_four_foods, with_tidy_foods,
 }
 
 with test_tabs
@@ -37,6 +37,23 @@ test "the page says what the plumed person wrote, but the audience only sees the
   expect whereabouts(tab) == "P4 is in Pizza + Right, and wrote “piza”."
   for button in ["Find by name", "P2"] { tab.click(button) }
   expect whereabouts(tab) == "P2 is in Pizza + Right."
+}
+
+test "in a table, it says what they wrote for both questions" {
+  set_time_limit(2m)
+  tab = open_page()
+  edit_to(tab, named_survey("Pet\tHand", ["Dog\tLeft", "Dgo\tLfet", "Cat\tRight"]))
+  for (title, typo, name) in [("Pet", "Dgo", "Dog"), ("Hand", "Lfet", "Left")] {
+    tab.click("Regroup {title}")
+    count_as(tab, ["Group {typo}"], name)
+    tab.click("Back to the survey")
+  }
+
+  for button in ["Take the field", "Find by name", "P2"] { tab.click(button) }
+  go_to(tab, "Pet × Hand")
+  expect whereabouts(tab) == "P2 is in Dog + Left, and wrote “Dgo” and “Lfet”."
+  tab.click("Present")
+  expect whereabouts(tab) == "P2 is in Dog + Left"
 }
 
 test "after regrouping, the same chart shows and the band sets off from where it stood" {

@@ -3,7 +3,10 @@ import test_tabs { BoundingBox, BrowserTab, css }
 import unicode
 import ./drawing/camera
 import ./formations/layout { Place }
-import ./helpers { expect_clear_signs, open_page, paste_survey, store_show }
+import ./helpers {
+  cells, expect_clear_signs, go_to, hand, named_survey, open_page, paste_survey, store_show,
+  tallies_of,
+}
 import ./rules/chart { Chart }
 import ./rules/survey { Survey }
 
@@ -244,4 +247,18 @@ test "a count doesn't run on from an answer that ends in a number" {
   paste_survey(tab, "Score\n0 to under 50\n")
   tab.click("Ring")
   expect helpers.signs(tab) == "0 to under 50: 1 · 100%"
+}
+
+test "a table with nine columns has no counts in its cells, but its signs have theirs" {
+  set_time_limit(2m)
+  rows = List.filled_by(8, i => "{hand(i)}\t{"ABCDEFGH"[i..=i]}")
+  tab = open_page()
+  paste_survey(tab, named_survey("Hand\tClub", rows))
+  go_to(tab, "Hand × Club")
+  expect cells(tab) == "1 0 1 0 1 0 1 0 0 1 0 1 0 1 0 1"
+
+  paste_survey(tab, named_survey("Hand\tClub", rows + ["Left\t"]))
+  expect tallies_of(tab, "Hand × Club")
+    == "Left 5, Right 4, A 1, B 1, C 1, D 1, E 1, F 1, G 1, H 1, (blank) 1"
+  expect cells(tab) == ""
 }
