@@ -1,5 +1,6 @@
 // The regrouping that's been done in the form, until it takes the field.
 import ./columns { Column }
+import ./pairing
 import ./regrouping { Regrouping }
 import ./survey { Survey }
 
@@ -34,7 +35,7 @@ pub fn Draft.regroupings(self, on_field: Survey, next: [Column]) -> List<Regroup
   // With nothing drafted, each paired question has just the regrouping and choices that it had.
   claim if @versions.is_empty()
       and columns.questions_in(on_field.source) returns before
-      and columns.pair(before, next) returns pairs {
+      and pairing.pair(before, next) returns pairs {
     every was, now in pairs {
       regrouping.at(result, now) == regrouping.at(on_field.regroupings, was)
     }
@@ -42,7 +43,7 @@ pub fn Draft.regroupings(self, on_field: Survey, next: [Column]) -> List<Regroup
 
   var found = List<Regrouping>()
   fielded = if on_field.regroupings.is_empty() { [] } else { columns.questions_in(on_field.source) }
-  pairs = columns.pair(fielded, next)
+  pairs = pairing.pair(fielded, next)
   for was, now in pairs {
     invariant every earlier, place in pairs {
       regrouping.at(found, place)
@@ -90,12 +91,12 @@ fn Draft.places_in(self, on_field: Survey, next: [Column]) -> Places {
 
   if @versions.is_empty() { return Places() }
   fielded = columns.questions_in(on_field.source)
-  pairs = columns.pair(fielded, next)
+  pairs = pairing.pair(fielded, next)
   var places = Places(), of_the_field = Set<Size>()
 
   // What was chosen for a question on the field goes where its charts do.
   for version in reverse @versions {
-    for was, then in columns.pair(fielded, version.among) {
+    for was, then in pairing.pair(fielded, version.among) {
       nth = version.places.get(then) else continue
       _ = of_the_field.add(nth)
       if pairs.get(was) is some(now) { offer(edit places, now, nth) }
@@ -105,7 +106,7 @@ fn Draft.places_in(self, on_field: Survey, next: [Column]) -> Places {
   // The rest goes by its own version, but never joins two of the field's questions, or replaces the
   // regrouping of one.
   for version in reverse @versions {
-    for then, now in columns.pair(version.among, next) {
+    for then, now in pairing.pair(version.among, next) {
       nth = version.places.get(then) else continue
       is_taken =
         pairs.any((was, it) => it == now and (of_the_field.has(nth) or on_field.is_regrouped(was)))

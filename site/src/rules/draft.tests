@@ -100,7 +100,7 @@ test "whatever is drafted between edits, a paired question still has its own cho
   for turn, (sketch, pick) in edits {
     offered = questions(sketch.text())
     found = draft.regroupings(on_field, offered)
-    for was, now in columns.pair(questions(fielded.text()), offered) {
+    for was, now in pairing.pair(questions(fielded.text()), offered) {
       expect found[now].choices[0] == "Field {was}"
     }
 

@@ -1,6 +1,7 @@
 // The running order of a survey's charts, and how far the band has got.
 import ./chart { Chart }
 import ./columns
+import ./pairing
 import ./regrouping { Regrouping }
 import ./survey { Survey }
 
@@ -72,7 +73,7 @@ pub fn Show.regrouped(self, next: Survey) -> Show {
 // The positions that the charted questions have among an edited survey's columns. A chart of one
 // choice doesn't count.
 pub fn Show.charted_among(self, next: [columns.Column]) -> List<Size> {
-  pairs = columns.pair(columns.questions_in(@asked.source), next)
+  pairs = pairing.pair(columns.questions_in(@asked.source), next)
   Set.of(@acts.flat_map(act => act.chart.questions()))
     .keys()
     .filter(question => @asked.origins[question].choice is none)
@@ -83,7 +84,7 @@ pub fn Show.charted_among(self, next: [columns.Column]) -> List<Size> {
 pub fn Show.lost_among(self, next: [columns.Column]) -> List<columns.Column> {
   // Whatever is charted or regrouped is either paired or listed.
   claim if columns.questions_in(@asked.source) returns before
-      and columns.pair(before, next) returns pairs {
+      and pairing.pair(before, next) returns pairs {
     (every act in @acts {
       every question in act.chart.questions() {
         position = @asked.origins[question].position
@@ -99,12 +100,12 @@ pub fn Show.lost_among(self, next: [columns.Column]) -> List<columns.Column> {
 
   // And nothing that's paired is.
   claim if columns.questions_in(@asked.source) returns before
-      and columns.pair(before, next) returns pairs {
+      and pairing.pair(before, next) returns pairs {
     every column in result { before.has(column) and not pairs.has(column.position) }
   }
 
   before = columns.questions_in(@asked.source)
-  pairs = columns.pair(before, next)
+  pairs = pairing.pair(before, next)
   before.filter(it => not pairs.has(it.position) and @has_work_at(it.position))
 }
 

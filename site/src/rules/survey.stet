@@ -2,6 +2,7 @@
 import ./answer
 import ./choice
 import ./columns
+import ./pairing
 import ./question { Question }
 import ./regrouping { Name, Regrouping }
 import ./sheets { Sheets }
@@ -114,7 +115,7 @@ pub fn Survey.find_questions(self, next: Survey) -> List<Size?> {
   // Each goes to the column that its own is paired with, and is found if it's a question there.
   claim if columns.questions_in(@source) returns before
       and columns.questions_in(next.source) returns after
-      and columns.pair(before, after) returns pairs {
+      and pairing.pair(before, after) returns pairs {
     every i, place in result {
       now = pairs.get(@origins[i].position)
       match place {
@@ -135,7 +136,7 @@ pub fn Survey.find_questions(self, next: Survey) -> List<Size?> {
     }
   }
 
-  pairs = columns.pair(columns.questions_in(@source), columns.questions_in(next.source))
+  pairs = pairing.pair(columns.questions_in(@source), columns.questions_in(next.source))
   @origins.map(origin => {
     position = try pairs.get(origin.position)
     next.origins.find_where(it => it.position == position and it.has_choice_of(origin))
@@ -276,7 +277,7 @@ spec fn is_same_column(before: Sheets, was: Size, after: Sheets, now: Size) -> B
     any later: List<Text> {
       before.is_column(earlier, was)
         and after.is_column(later, now)
-        and columns.goes_on_from(later, earlier)
+        and pairing.goes_on_from(later, earlier)
     }
   }
 }

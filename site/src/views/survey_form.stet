@@ -6,6 +6,7 @@ import ./regroup_panel { RegroupPanel }
 import ../director
 import ../rules/columns { Column }
 import ../rules/draft { Draft }
+import ../rules/pairing
 import ../rules/question { Question }
 import ../rules/regrouping
 import ../rules/sheets { Sheets }
@@ -97,7 +98,7 @@ action open_file(file: File) {
 pub fn regroup(question: Size) {
   asked = director.asked
   @is_open = true
-  pairs = columns.pair(columns.questions_in(asked.source), @offered)
+  pairs = pairing.pair(columns.questions_in(asked.source), @offered)
   @opened = pairs.get(asked.origins[question].position)
   if @opened is none {
     @notice = "“{asked.questions[question].title}” can't be found in the text as you've edited it."

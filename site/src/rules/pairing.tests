@@ -1,5 +1,6 @@
 import ./draft { Draft }
 import ./regrouping { Regrouping }
+import ./sheets
 import ./show { Show }
 import ./survey { Origin }
 
@@ -44,7 +45,7 @@ fn text_of(all: [Pasted]) -> Text {
 fn work_after(before: [Pasted], after: [Pasted]) -> List<Size?> {
   marks = List.filled_by(before.size + 1, position => Regrouping { choices: ["Mark {position}"] })
   asked = survey.read(text_of(before), marks)
-  offered = questions_in(sheets.read(text_of(after)))
+  offered = columns.questions_in(sheets.read(text_of(after)))
   next = survey.read(text_of(after), Draft().regroupings(asked, offered))
 
   List.filled_by(before.size, i => {
