@@ -1,51 +1,48 @@
 // The regrouping that's been done in the form, until it takes the field.
 import ./columns { Column }
-import ./pairing
+import ./pairing { Pairing }
 import ./regrouping { Regrouping }
-import ./survey { Survey }
 
-// From a column's position to the position of its regrouping in a draft's `chosen`.
-type Places = Map<Size, Size>
+// A position in a draft's `entries`.
+type Entry = Size
+
+// From a column's position to its entry.
+type Places = Map<Size, Entry>
 
 // A text that some regrouping was done in.
-data Version { among: List<Column>, places: Places }
+data Version { questions: List<Column>, places: Places }
 
-// `chosen` has the latest regrouping of each question that's been worked on. Each follows its
-// question from the versions that it was chosen in, so it outlasts a half-edited text.
-pub type Draft { chosen: List<Regrouping>, versions: List<Version> }
+// `entries` has the latest regrouping of each question that's been worked on. Each follows its
+// question from the versions that it was done in, so it outlasts a half-edited text.
+pub type Draft { entries: List<Regrouping>, versions: List<Version> }
 
-pub fn Draft.new() -> Draft { Draft { chosen: [], versions: [] } }
+pub fn Draft.new() -> Draft { Draft { entries: [], versions: [] } }
 
-pub fn Draft.choose(
-  edit self,
-  on_field: Survey,
-  among: [Column],
-  position: Size,
-  regrouped: Regrouping,
-) {
-  nth = @places_in(on_field, among).get(position) else @chosen.size
-  if nth == @chosen.size { @chosen.push(regrouped) } else { @chosen[nth] = regrouped }
-  if @versions.last()?.among != among { @versions.push(Version { among, places: Places() }) }
-  @versions[@versions.size - 1].places[position] = nth
+// Regroups the column at this position in the edited text.
+pub fn Draft.regroup(edit self, paired: Pairing, position: Size, regrouped: Regrouping) {
+  entry = @places(paired).get(position) else @entries.size
+  if entry == @entries.size { @entries.push(regrouped) } else { @entries[entry] = regrouped }
+  if @versions.last()?.questions != paired.after {
+    @versions.push(Version { questions: paired.after, places: Places() })
+  }
+
+  @versions[@versions.size - 1].places[position] = entry
 }
 
-// The regrouping of each column, for a text with these questions. One that hasn't been chosen here
-// comes from the survey that's on the field.
-pub fn Draft.regroupings(self, on_field: Survey, next: [Column]) -> List<Regrouping> {
+// The regrouping of each of the edited text's columns. One that has none in the draft has the one
+// that its question has on the field.
+pub fn Draft.regroupings(self, paired: Pairing) -> List<Regrouping> {
   // With nothing drafted, each paired question has just the regrouping and choices that it had.
-  claim if @versions.is_empty()
-      and columns.questions_in(on_field.source) returns before
-      and pairing.pair(before, next) returns pairs {
-    every was, now in pairs {
-      regrouping.at(result, now) == regrouping.at(on_field.regroupings, was)
+  claim if @versions.is_empty() {
+    every before, after in paired.pairs {
+      regrouping.at(result, after) == regrouping.at(paired.on_field.regroupings, before)
     }
   }
 
+  on_field = paired.on_field
   var found = List<Regrouping>()
-  fielded = if on_field.regroupings.is_empty() { [] } else { columns.questions_in(on_field.source) }
-  pairs = pairing.pair(fielded, next)
-  for was, now in pairs {
-    invariant every earlier, place in pairs {
+  for before, after in paired.pairs {
+    invariant every earlier, place in paired.pairs {
       regrouping.at(found, place)
         == if _rest.has(earlier) {
           Regrouping {}
@@ -54,21 +51,21 @@ pub fn Draft.regroupings(self, on_field: Survey, next: [Column]) -> List<Regroup
         }
     }
 
-    if on_field.is_regrouped(was) { put(edit found, now, on_field.regroupings[was]) }
+    if on_field.is_regrouped(before) { put(edit found, after, on_field.regroupings[before]) }
   }
 
-  for now, nth in @places_in(on_field, next) { put(edit found, now, @chosen[nth]) }
+  for position, entry in @places(paired) { put(edit found, position, @entries[entry]) }
   found
 }
 
-// The titles of the questions whose drafted regrouping has no place in a text with these questions.
-pub fn Draft.lost_among(self, on_field: Survey, next: [Column]) -> List<Text> {
-  var told = Set.of(@places_in(on_field, next).values()), titles = List<Text>()
+// The titles of the questions whose drafted regrouping has no place in the edited text.
+pub fn Draft.lost(self, paired: Pairing) -> List<Text> {
+  var told = Set.of(@places(paired).values()), titles = List<Text>()
   for version in reverse @versions {
-    for column in version.among {
-      nth = version.places.get(column.position) else continue
-      if @chosen[nth] != (Regrouping {}) and not told.has(nth) { titles.push(column.title) }
-      _ = told.add(nth)
+    for column in version.questions {
+      entry = version.places.get(column.position) else continue
+      if @entries[entry] != (Regrouping {}) and not told.has(entry) { titles.push(column.title) }
+      _ = told.add(entry)
     }
   }
 
@@ -85,39 +82,38 @@ fn put(edit by_column: List<Regrouping>, position: Size, regrouped: Regrouping) 
   by_column[position] = regrouped
 }
 
-// Where each of `chosen` goes in a text with these questions, if it has a place there.
-fn Draft.places_in(self, on_field: Survey, next: [Column]) -> Places {
+// Where each entry goes in the edited text, if it has a place there. The latest version has the
+// first say.
+fn Draft.places(self, paired: Pairing) -> Places {
   claim if @versions.is_empty() { result.is_empty() }
 
   if @versions.is_empty() { return Places() }
-  fielded = columns.questions_in(on_field.source)
-  pairs = pairing.pair(fielded, next)
-  var places = Places(), of_the_field = Set<Size>()
+  var places = Places(), for_the_field = Set<Entry>()
 
-  // What was chosen for a question on the field goes where its charts do.
+  // What was drafted for a question on the field goes where its charts do.
   for version in reverse @versions {
-    for was, then in pairing.pair(fielded, version.among) {
-      nth = version.places.get(then) else continue
-      _ = of_the_field.add(nth)
-      if pairs.get(was) is some(now) { offer(edit places, now, nth) }
+    for on_field, in_version in pairing.pair(paired.before, version.questions) {
+      entry = version.places.get(in_version) else continue
+      _ = for_the_field.add(entry)
+      if paired.pairs.get(on_field) is some(in_text) { offer(edit places, in_text, entry) }
     }
   }
 
   // The rest goes by its own version, but never joins two of the field's questions, or replaces the
   // regrouping of one.
   for version in reverse @versions {
-    for then, now in pairing.pair(version.among, next) {
-      nth = version.places.get(then) else continue
-      is_taken =
-        pairs.any((was, it) => it == now and (of_the_field.has(nth) or on_field.is_regrouped(was)))
-      if not is_taken { offer(edit places, now, nth) }
+    for in_version, in_text in pairing.pair(version.questions, paired.after) {
+      entry = version.places.get(in_version) else continue
+      is_taken = paired.position_before(in_text) is some(on_field)
+        and (for_the_field.has(entry) or paired.on_field.is_regrouped(on_field))
+      if not is_taken { offer(edit places, in_text, entry) }
     }
   }
 
   places
 }
 
-// A column has just one regrouping, and a regrouping has just one column.
-fn offer(edit places: Places, position: Size, nth: Size) {
-  if not places.any((placed, it) => placed == position or it == nth) { places[position] = nth }
+// A column has just one entry, and an entry has just one column.
+fn offer(edit places: Places, position: Size, entry: Entry) {
+  if not places.any((placed, it) => placed == position or it == entry) { places[position] = entry }
 }

@@ -1,5 +1,6 @@
 import ./regrouping { Alias }
 import ./sheets
+import ./survey { Survey }
 
 fn questions(text: Str) -> List<Column> { columns.questions_in(sheets.read(text)) }
 
@@ -9,7 +10,7 @@ fn renaming(written: Str, counts_as: regrouping.Name) -> Regrouping {
 
 // The groups of each question, if this text took the field.
 fn Draft.groups(self, on_field: Survey, text: Str) -> Text {
-  next = survey.read(text, @regroupings(on_field, questions(text)))
+  next = survey.read(text, @regroupings(Pairing(on_field, questions(text))))
   next.questions.map(it => "{it.title}: {it.labels().join(" ")}").join(", ")
 }
 
@@ -23,7 +24,7 @@ test "a regrouping follows its own question through edits, from the field or fro
   var draft = Draft(), on_field = with_hounds()
   if each(true, false) {
     on_field = survey.read("Age\n7")
-    draft.choose(on_field, questions(pasted), 1, renaming("Dog", "Hound"))
+    draft.regroup(Pairing(on_field, questions(pasted)), 1, renaming("Dog", "Hound"))
   }
 
   expect draft.groups(on_field, pasted) == "Pet: Hound Cat, Wish: Dog Fish"
@@ -34,15 +35,15 @@ test "a regrouping follows its own question through edits, from the field or fro
 
 test "regrouping one question while another is out of the text loses neither's" {
   var draft = Draft()
-  draft.choose(with_hounds(), questions("Wish\nFish"), 0, renaming("Fish", "Carp"))
+  draft.regroup(Pairing(with_hounds(), questions("Wish\nFish")), 0, renaming("Fish", "Carp"))
   expect draft.groups(with_hounds(), pasted) == "Pet: Hound Cat, Wish: Dog Carp"
 }
 
-test "the latest choice wins, even if it's to reset" {
+test "the latest regrouping wins, even if it's to reset" {
   var draft = Draft()
-  draft.choose(with_hounds(), questions(pasted), 1, renaming("Cat", "Lion"))
+  draft.regroup(Pairing(with_hounds(), questions(pasted)), 1, renaming("Cat", "Lion"))
   expect draft.groups(with_hounds(), pasted) == "Pet: Dog Lion, Wish: Dog Fish"
-  draft.choose(with_hounds(), questions("Pet\nCat"), 0, Regrouping {})
+  draft.regroup(Pairing(with_hounds(), questions("Pet\nCat")), 0, Regrouping {})
   expect draft.groups(with_hounds(), pasted) == "Pet: Dog Cat, Wish: Dog Fish"
 }
 
@@ -55,7 +56,7 @@ test "questions that share a title keep their own regroupings when rows are adde
 test "a regrouping that was drafted for one question isn't given to another's charts" {
   on_field = survey.read("Q1,Q2\nYes,Yes", [renaming("Yes", "Has a bike")])
   var draft = Draft()
-  draft.choose(on_field, questions("Q2\nYes"), 0, renaming("Yes", "Can swim"))
+  draft.regroup(Pairing(on_field, questions("Q2\nYes")), 0, renaming("Yes", "Can swim"))
 
   // Q1 is paired with this, being further left.
   expect draft.groups(on_field, "Sport\nYes") == "Sport: Has a bike"
@@ -63,7 +64,7 @@ test "a regrouping that was drafted for one question isn't given to another's ch
 
 test "regrouping a question that had been lost doesn't erase what it has once the text is back" {
   var draft = Draft()
-  draft.choose(with_hounds(), questions("Animal\nDog"), 0, renaming("Dog", "Pup"))
+  draft.regroup(Pairing(with_hounds(), questions("Animal\nDog")), 0, renaming("Dog", "Pup"))
   expect draft.groups(with_hounds(), pasted) == "Pet: Hound Cat, Wish: Dog Fish"
   expect draft.groups(survey.read(pasted), pasted) == "Pet: Pup Cat, Wish: Dog Fish"
 }
@@ -99,23 +100,23 @@ test "whatever is drafted between edits, a paired question still has its own cho
   var draft = Draft()
   for turn, (sketch, pick) in edits {
     offered = questions(sketch.text())
-    found = draft.regroupings(on_field, offered)
+    found = draft.regroupings(Pairing(on_field, offered))
     for was, now in pairing.pair(questions(fielded.text()), offered) {
       expect found[now].choices[0] == "Field {was}"
     }
 
     position = offered[pick % offered.size].position
     regrouped = with_choice(regrouping.at(found, position), "Draft {turn}")
-    draft.choose(on_field, offered, position, regrouped)
-    expect draft.regroupings(on_field, offered)[position] == regrouped
+    draft.regroup(Pairing(on_field, offered), position, regrouped)
+    expect draft.regroupings(Pairing(on_field, offered))[position] == regrouped
   }
 }
 
 test "a question that's reworded, regrouped and then edited keeps what was drafted for it" {
   var draft = Draft()
   (reworded, edited) = ("Pet?\nDog\nCat", "Pet?\nDog\nRat")
-  draft.choose(with_hounds(), questions(reworded), 0, renaming("Dog", "Pup"))
+  draft.regroup(Pairing(with_hounds(), questions(reworded)), 0, renaming("Dog", "Pup"))
   expect draft.groups(with_hounds(), edited) == "Pet?: Pup Rat"
-  draft.choose(with_hounds(), questions(edited), 0, renaming("Dog", "Mutt"))
+  draft.regroup(Pairing(with_hounds(), questions(edited)), 0, renaming("Dog", "Mutt"))
   expect draft.groups(with_hounds(), pasted) == "Pet: Mutt Cat, Wish: Dog Fish"
 }

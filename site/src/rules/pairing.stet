@@ -1,12 +1,98 @@
-// Follows a survey's questions through an edit of its text.
+// Follows a survey's questions through an edit of its text. Charts, regrouping, choices, the
+// warnings and the Regroup button all go by the pairing that's made here.
+import ./answer
+import ./choice
 import ./columns { Column }
+import ./regrouping { Name }
+import ./survey { Origin, Survey }
 
 // From a question's position before an edit to its position afterward, if it's still there.
 pub type Pairs = Map<Size, Size>
 
+// `before` has the questions of the survey that's on the field, and `after` those of a text that
+// may replace it.
+pub type Pairing {
+  pub readonly on_field: read Survey,
+  pub readonly before: List<Column>,
+  pub readonly after: [Column],
+  pub readonly pairs: Pairs,
+}
+  claim @before == columns.questions_in(@on_field.source) and @pairs == pair(@before, @after)
+  claim are_sound(@pairs, @before, @after)
+
+pub fn Pairing.new(on_field: Survey, after: [Column]) -> Pairing {
+  claim result.on_field == on_field and result.after == after
+
+  before = columns.questions_in(on_field.source)
+  Pairing { on_field, after, pairs: pair(before, after), before }
+}
+
+// Where the column of one of the field's questions has gone. A choice is in its question's column.
+pub fn Pairing.column_of(self, question: Size) -> Size? {
+  @pairs.get(@on_field.origins[question].position)
+}
+
+// Where one of the edited text's columns was on the field, if it's paired.
+pub fn Pairing.position_before(self, position: Size) -> Size? {
+  for before, after in @pairs {
+    if after == position { return before }
+  }
+
+  none
+}
+
+// Where each of a survey's questions is among those of the one that replaces it.
+pub fn find_questions(on_field: Survey, next: Survey) -> List<Size?> {
+  claim result.size == on_field.questions.size
+
+  // Each goes to the column that its own is paired with, and is found if it's a question there. A
+  // choice is only taken for the same choice.
+  claim if columns.questions_in(on_field.source) returns before
+      and columns.questions_in(next.source) returns after
+      and pair(before, after) returns pairs {
+    every question, place in result {
+      origin = on_field.origins[question]
+      match place {
+        some(found) => found < next.questions.size
+          and pairs.get(origin.position) == next.origins[found].position
+          and is_worded_alike(next.origins[found].choice, origin.choice)
+        none => not (pairs.get(origin.position) is some(position)
+          and next.origins.has(Origin { ..origin, position }))
+      }
+    }
+  }
+
+  // With the same sheets, a question that's still there is found, whatever choices came or went.
+  claim if next.source == on_field.source {
+    every question, origin in on_field.origins {
+      if next.origins.has(origin) {
+        result[question] is some(found) and next.origins[found].position == origin.position
+      }
+    }
+  }
+
+  offered = columns.questions_in(next.source)
+  paired = Pairing(on_field, offered)
+  on_field.origins.map(origin => {
+    position = try paired.pairs.get(origin.position)
+    next.origins.find_where(
+      it => it.position == position and is_same_choice(it.choice, origin.choice)
+    )
+  })
+}
+
+// A question that isn't about a choice has none.
+fn is_same_choice(one: Name?, other: Name?) -> Bool {
+  match (one, other) {
+    (some(name), some(other_name)) => choice.are_same(name, other_name)
+    (none, none) => true
+    else => false
+  }
+}
+
 type Step = heading_and_answers | unshared_heading | answers | heading_in_order
 
-// Pairs the old questions with the new, one to one. All that follows a question goes by this.
+// Pairs the old questions with the new, one to one.
 pub fn pair(before: [Column], after: [Column]) -> Pairs {
   claim are_sound(result, before, after) and has_the_unchanged(result, before, after)
 
@@ -115,8 +201,16 @@ spec fn has_the_unchanged(pairs: Pairs, before: [Column], after: [Column]) -> Bo
   }
 }
 
-pub spec fn goes_on_from(later: [Text], earlier: [Text]) -> Bool {
+spec fn goes_on_from(later: [Text], earlier: [Text]) -> Bool {
   earlier.size <= later.size and every who, cell in earlier { later[who] == cell }
+}
+
+spec fn is_worded_alike(one: Name?, other: Name?) -> Bool {
+  if one is some(name) {
+    other is some(other_name) and answer.wording(name) == answer.wording(other_name)
+  } else {
+    other is none
+  }
 }
 
 spec fn is_unchanged(one: Column, other: Column) -> Bool {

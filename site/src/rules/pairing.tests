@@ -46,7 +46,7 @@ fn work_after(before: [Pasted], after: [Pasted]) -> List<Size?> {
   marks = List.filled_by(before.size + 1, position => Regrouping { choices: ["Mark {position}"] })
   asked = survey.read(text_of(before), marks)
   offered = columns.questions_in(sheets.read(text_of(after)))
-  next = survey.read(text_of(after), Draft().regroupings(asked, offered))
+  next = survey.read(text_of(after), Draft().regroupings(Pairing(asked, offered)))
 
   List.filled_by(before.size, i => {
     question = try asked.origins.find(Origin { position: i + 1 })
@@ -59,7 +59,7 @@ fn work_after(before: [Pasted], after: [Pasted]) -> List<Size?> {
       .map(it => it.questions().map(place => next.origins[place]))
 
     now = next.regroupings.find(mark) else {
-      expect asked.find_questions(next)[question] is none
+      expect find_questions(asked, next)[question] is none
       return none
     }
 

@@ -35,12 +35,17 @@ pub fn Show.with_survey(self, next: Survey) -> Show {
 
   // No chart is lost if the new survey has its questions.
   claim every act in @acts {
-    if act.chart.renumbered(@asked.find_questions(next)) is some(kept) and kept.suits(next) {
+    if act.chart.renumbered(pairing.find_questions(@asked, next)) is some(kept)
+        and kept.suits(next) {
       result.charts().has(kept)
     }
   }
 
-  places = @asked.find_questions(next)
+  @carried_to(next, pairing.find_questions(@asked, next))
+}
+
+// `places` has each question's position in `next`, if it's there.
+fn Show.carried_to(self, next: Survey, places: [Size?]) -> Show {
   kept = @acts.filter_map(act => act.chart.renumbered(places))
   added = suggest(next).filter(it => it.questions().any(question => not places.has(question)))
   Show(next, kept + added)
@@ -50,13 +55,13 @@ pub fn Show.with_survey(self, next: Survey) -> Show {
 // current one is gone.
 pub fn Show.regrouped(self, next: Survey) -> Show {
   claim result.asked == next and result.acts == @with_survey(next).acts
-  claim if @current_chart().renumbered(@asked.find_questions(next)) is some(kept)
+  claim if @current_chart().renumbered(pairing.find_questions(@asked, next)) is some(kept)
       and (@current_act() is none or kept.suits(next)) {
     result.current_chart() == kept
   }
 
-  var after = @with_survey(next)
-  places = @asked.find_questions(next)
+  places = pairing.find_questions(@asked, next)
+  var after = @carried_to(next, places)
   if @current_act() is none {
     after.go_to(if @cue == 0 { 0 } else { after.last_cue() })
   } else if @current_chart().renumbered(places) is some(kept) and kept.suits(next) {

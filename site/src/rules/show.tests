@@ -141,7 +141,7 @@ fn with_columns(kinds: [Kind], people: Int, regroupings: [regrouping.Regrouping]
 fn ring_after(before: [Kind], after: [Kind]) -> Text? {
   running = Show(with_columns(before, 20), [:ring(0)])
   next = with_columns(after, 21)
-  next.questions[try running.asked.find_questions(next)[0]].cells[0]
+  next.questions[try pairing.find_questions(running.asked, next)[0]].cells[0]
 }
 
 test ring_after {
@@ -167,7 +167,9 @@ test "a namesake that only fits once it's regrouped is followed too, with its re
     Show(with_columns([:new_many, :many], 20, [regrouping.Regrouping { aliases }]), [:ring(0)])
   kinds: List<Kind> = each([:new_many, :many, :hand], [:many, :hand, :new_many], [:hand, :new_many])
   offered = columns.questions_in(with_columns(kinds, 21).source)
-  after = before.with_survey(with_columns(kinds, 21, Draft().regroupings(before.asked, offered)))
+  after = before.with_survey(
+    with_columns(kinds, 21, Draft().regroupings(pairing.Pairing(before.asked, offered)))
+  )
   expect sights(after)[0] == (:ring, ["Cause 0"]) and after.asked.questions.size == 2
 }
 

@@ -1,8 +1,6 @@
 // A survey: its respondents, and the questions that the band can chart.
-import ./answer
 import ./choice
 import ./columns
-import ./pairing
 import ./question { Question }
 import ./regrouping { Name, Regrouping }
 import ./sheets { Sheets }
@@ -90,66 +88,6 @@ pub fn Survey.find_again(self, who: Size, next: Survey) -> Size? {
   }
 
   if next.source.rows.get(who) == @source.rows[who] { who } else { none }
-}
-
-// Where each question is in a survey that replaces this one.
-pub fn Survey.find_questions(self, next: Survey) -> List<Size?> {
-  claim result.size == @questions.size
-
-  // A question is never taken for one that has neither its heading nor its answers.
-  claim every i, place in result {
-    if place is some(found) {
-      found < next.questions.size
-        and (next.origins[found].choice is none) == (@origins[i].choice is none)
-        and is_same_column(@source, @origins[i].position, next.source, next.origins[found].position)
-    }
-  }
-
-  // Nor is a choice taken for another.
-  claim every i, place in result {
-    if place is some(found) and @origins[i].choice is some(name) {
-      next.origins[found].choice is some(other) and answer.wording(other) == answer.wording(name)
-    }
-  }
-
-  // Each goes to the column that its own is paired with, and is found if it's a question there.
-  claim if columns.questions_in(@source) returns before
-      and columns.questions_in(next.source) returns after
-      and pairing.pair(before, after) returns pairs {
-    every i, place in result {
-      now = pairs.get(@origins[i].position)
-      match place {
-        some(found) => now == next.origins[found].position
-        none => not (now is some(position) and next.origins.has(Origin { ..@origins[i], position }))
-      }
-    }
-  }
-
-  // With the same sheets, a question that's still there is found, whatever choices came or went.
-  claim if next.source == @source {
-    every i, place in result {
-      if next.origins.has(@origins[i]) {
-        place is some(found)
-          and next.origins[found].position == @origins[i].position
-          and (next.origins[found].choice is none) == (@origins[i].choice is none)
-      }
-    }
-  }
-
-  pairs = pairing.pair(columns.questions_in(@source), columns.questions_in(next.source))
-  @origins.map(origin => {
-    position = try pairs.get(origin.position)
-    next.origins.find_where(it => it.position == position and it.has_choice_of(origin))
-  })
-}
-
-// They ask about the same choice, however it's spelled, or neither asks about one.
-fn Origin.has_choice_of(self, other: Origin) -> Bool {
-  match (@choice, other.choice) {
-    (some(one), some(another)) => choice.are_same(one, another)
-    (none, none) => true
-    else => false
-  }
 }
 
 pub fn from_sheets(take pasted: Sheets, regroupings: [Regrouping]) -> Survey {
@@ -270,16 +208,6 @@ spec fn is_from_column(asked: Question, pasted: Sheets, column: Size) -> Bool {
 spec fn is_from_choice(asked: Question, pasted: Sheets, column: Size, name: Name) -> Bool {
   column < pasted.headings.size
     and choice.asks_about(asked, pasted.title(column), pasted.column(column), name)
-}
-
-spec fn is_same_column(before: Sheets, was: Size, after: Sheets, now: Size) -> Bool {
-  before.headings.get(was) == after.headings.get(now) or any earlier: List<Text> {
-    any later: List<Text> {
-      before.is_column(earlier, was)
-        and after.is_column(later, now)
-        and pairing.goes_on_from(later, earlier)
-    }
-  }
 }
 
 spec fn is_name_for(shown: Str, written: Str, sheet: Int) -> Bool {

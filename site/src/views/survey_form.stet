@@ -6,7 +6,7 @@ import ./regroup_panel { RegroupPanel }
 import ../director
 import ../rules/columns { Column }
 import ../rules/draft { Draft }
-import ../rules/pairing
+import ../rules/pairing { Pairing }
 import ../rules/question { Question }
 import ../rules/regrouping
 import ../rules/sheets { Sheets }
@@ -21,7 +21,7 @@ var is_open = false
 
 // These outlast the dialog, so that a stray click outside doesn't lose what's been typed.
 var text = ""
-var choices = Draft()
+var drafted = Draft()
 var unedited = ""
 
 // Why a file or a question couldn't be opened.
@@ -38,7 +38,8 @@ live offered: List<Column> = if @source is :ready(pasted) {
   []
 }
 
-live regroupings = @choices.regroupings(director.asked, @offered)
+live paired = Pairing(director.asked, @offered)
+live regroupings = @drafted.regroupings(@paired)
 
 // The example's charts aren't the student's work, so nothing is said of losing them.
 live charted = if director.is_example { [] } else { director.running.charted_among(@offered) }
@@ -46,7 +47,7 @@ live charted = if director.is_example { [] } else { director.running.charted_amo
 live lost: List<Text> = {
   fielded = if director.is_example { [] } else { director.running.lost_among(@offered) }
   titles = fielded.map(it => it.title)
-  titles + @choices.lost_among(director.asked, @offered).filter(it => not titles.has(it))
+  titles + @drafted.lost(@paired).filter(it => not titles.has(it))
 }
 
 live reading: Reading<Survey> = match @source {
@@ -59,7 +60,7 @@ live reading: Reading<Survey> = match @source {
 task follow_the_survey {
   restart on director.pasted
 
-  if director.pasted.is_empty() { @choices = Draft() }
+  if director.pasted.is_empty() { @drafted = Draft() }
   if @text == @unedited or director.pasted.is_empty() { replace_text(director.pasted) }
   @unedited = director.pasted
 }
@@ -96,12 +97,11 @@ action open_file(file: File) {
 // Opens Regroup for one of the questions on the field, or for the one that it's a choice of. The
 // draft may have been edited since.
 pub fn regroup(question: Size) {
-  asked = director.asked
   @is_open = true
-  pairs = pairing.pair(columns.questions_in(asked.source), @offered)
-  @opened = pairs.get(asked.origins[question].position)
+  @opened = @paired.column_of(question)
   if @opened is none {
-    @notice = "“{asked.questions[question].title}” can't be found in the text as you've edited it."
+    @notice =
+      "“{director.asked.questions[question].title}” can't be found in the text as you've edited it."
   }
 }
 
@@ -120,7 +120,7 @@ fn go_back() {
 fn submit() {
   if @reading is not :ready(_) { return }
   director.load(@text, @regroupings) catch _ { panic("it has just been read") }
-  @choices = Draft()
+  @drafted = Draft()
   close()
 }
 
@@ -214,10 +214,7 @@ view Regrouper(column: Column) {
       </p>
       if @reading is :ready(found) { <LostWork/> <LostCharts found={found}/> }
     </div>
-    <RegroupPanel
-      asked={@asked}
-      on.regroup={@choices.choose(director.asked, @offered, column.position, value)}
-    />
+    <RegroupPanel asked={@asked} on.regroup={@drafted.regroup(@paired, column.position, value)}/>
   </div>
 }
 
