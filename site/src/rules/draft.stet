@@ -58,18 +58,18 @@ pub fn Draft.regroupings(self, paired: Pairing) -> List<Regrouping> {
   found
 }
 
-// The titles of the questions whose drafted regrouping has no place in the edited text.
-pub fn Draft.lost(self, paired: Pairing) -> List<Text> {
-  var told = Set.of(@places(paired).values()), titles = List<Text>()
+// The questions whose drafted regrouping has no place in the edited text.
+pub fn Draft.lost(self, paired: Pairing) -> List<Column> {
+  var told = Set.of(@places(paired).values()), found = List<Column>()
   for version in reverse @versions {
     for column in version.questions {
       entry = version.places.get(column.position) else continue
-      if @entries[entry] != (Regrouping {}) and not told.has(entry) { titles.push(column.title) }
+      if @entries[entry] != (Regrouping {}) and not told.has(entry) { found.push(column) }
       _ = told.add(entry)
     }
   }
 
-  titles
+  found
 }
 
 fn put(edit by_column: List<Regrouping>, position: Size, regrouped: Regrouping) {

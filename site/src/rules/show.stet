@@ -1,8 +1,6 @@
 // The running order of a survey's charts, and how far the band has got.
 import ./chart { Chart }
-import ./columns
 import ./pairing
-import ./regrouping { Regrouping }
 import ./survey { Survey }
 
 // An act keeps its id while it's changed or moved.
@@ -73,50 +71,6 @@ pub fn Show.regrouped(self, next: Survey) -> Show {
   }
 
   after
-}
-
-// The positions that the charted questions have among an edited survey's columns. A chart of one
-// choice doesn't count.
-pub fn Show.charted_among(self, next: [columns.Column]) -> List<Size> {
-  pairs = pairing.pair(columns.questions_in(@asked.source), next)
-  Set.of(@acts.flat_map(act => act.chart.questions()))
-    .keys()
-    .filter(question => @asked.origins[question].choice is none)
-    .filter_map(question => pairs.get(@asked.origins[question].position))
-}
-
-// The questions that have charts, regrouping or choices, and aren't paired with any of `next`.
-pub fn Show.lost_among(self, next: [columns.Column]) -> List<columns.Column> {
-  // Whatever is charted or regrouped is either paired or listed.
-  claim if columns.questions_in(@asked.source) returns before
-      and pairing.pair(before, next) returns pairs {
-    (every act in @acts {
-      every question in act.chart.questions() {
-        position = @asked.origins[question].position
-        pairs.has(position) or result.any(it => it.position == position)
-      }
-    })
-      and every column in before {
-        if regrouping.at(@asked.regroupings, column.position) != (Regrouping {}) {
-          pairs.has(column.position) or result.has(column)
-        }
-      }
-  }
-
-  // And nothing that's paired is.
-  claim if columns.questions_in(@asked.source) returns before
-      and pairing.pair(before, next) returns pairs {
-    every column in result { before.has(column) and not pairs.has(column.position) }
-  }
-
-  before = columns.questions_in(@asked.source)
-  pairs = pairing.pair(before, next)
-  before.filter(it => not pairs.has(it.position) and @has_work_at(it.position))
-}
-
-fn Show.has_work_at(self, position: Size) -> Bool {
-  @asked.is_regrouped(position)
-    or @acts.any(act => act.chart.questions().any(it => @asked.origins[it].position == position))
 }
 
 pub fn Show.charts(self) -> List<Chart> { @acts.map(act => act.chart) }

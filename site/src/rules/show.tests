@@ -1,4 +1,6 @@
+import ./columns
 import ./draft { Draft }
+import ./regrouping
 
 fn three_questions() -> Survey { survey.read("A,B,C\nx,x,x\ny,y,y\nz,y,y") }
 
@@ -194,9 +196,6 @@ test "a choice stays charted when its question stops fitting, and when nobody ti
   next = asking("Clubs\n" + List.filled_by(17, i => "Club {i + 2}").join("\n"), [["Club 1"]])
   expect before.with_survey(next).charts() == [:ring(0)]
     and next.questions[0].labels() == ["Not Club 1"]
-  offered = columns.questions_in(next.source)
-  expect before.charted_among(offered) == [0]
-    and before.with_survey(next).charted_among(offered) == []
 }
 
 test "stored choices are ignored where there's no question" {

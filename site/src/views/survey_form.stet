@@ -6,6 +6,7 @@ import ./regroup_panel { RegroupPanel }
 import ../director
 import ../rules/columns { Column }
 import ../rules/draft { Draft }
+import ../rules/losses { Losses }
 import ../rules/pairing { Pairing }
 import ../rules/question { Question }
 import ../rules/regrouping
@@ -41,19 +42,16 @@ live offered: List<Column> = if @source is :ready(pasted) {
 live paired = Pairing(director.asked, @offered)
 live regroupings = @drafted.regroupings(@paired)
 
-// The example's charts aren't the student's work, so nothing is said of losing them.
-live charted = if director.is_example { [] } else { director.running.charted_among(@offered) }
-
-live lost: List<Text> = {
-  fielded = if director.is_example { [] } else { director.running.lost_among(@offered) }
-  titles = fielded.map(it => it.title)
-  titles + @drafted.lost(@paired).filter(it => not titles.has(it))
-}
-
 live reading: Reading<Survey> = match @source {
   :nothing => :nothing
   :problem(advice) => :problem(advice)
   :ready(pasted) => read(pasted, @regroupings)
+}
+
+live at_stake = if @reading is :ready(next) {
+  losses.find(@paired, director.running.charts(), @drafted, next, director.is_example)
+} else {
+  Losses {}
 }
 
 // Another tab's survey doesn't replace what's been typed here, but forgetting one erases that too.
@@ -212,34 +210,10 @@ view Regrouper(column: Column) {
       <p class.warning={count > survey.most_answers}>
         "It has {count.with_noun("group", "groups")}, and the field has room for {survey.most_answers}."
       </p>
-      if @reading is :ready(found) { <LostWork/> <LostCharts found={found}/> }
+      for i, warning in @at_stake.warnings() key i { <p class="warning">{warning}</p> }
     </div>
     <RegroupPanel asked={@asked} on.regroup={@drafted.regroup(@paired, column.position, value)}/>
   </div>
-}
-
-view LostWork() {
-  if @lost.is_empty() { return }
-  <p class="warning">
-    "Charts, regrouping and choices will be lost for {in_words(@lost)} if the band takes the field. "
-    "To keep them, put the text back."
-  </p>
-}
-
-// Such as “Pet”, “Hand” and “Age”.
-fn in_words(titles: [Text]) -> Text {
-  quoted = titles.map(title => "“{title}”")
-  last = quoted.size - 1
-  if last == 0 { quoted[0] } else { "{quoted[..last].join(", ")} and {quoted[last]}" }
-}
-
-view LostCharts(found: Survey) {
-  for column in @offered {
-    if @charted.has(column.position)
-        and not found.origins.has(Origin { position: column.position }) {
-      <p class="warning">"“{column.title}” will lose its charts, but keeps any regrouping."</p>
-    }
-  }
 }
 
 view Preview() {
@@ -250,9 +224,9 @@ view Preview() {
       :problem(advice) => <p class="warning">{advice}</p>
       :ready(found) => {
         <strong>{found.summary()}</strong>
-        <LostWork/>
-        for i, note in found.notes key i { <p class="warning">{note}</p> }
-        <LostCharts found={found}/>
+        for i, warning in @at_stake.warnings(notes: found.notes) key i {
+          <p class="warning">{warning}</p>
+        }
       }
     }
     <ul>
