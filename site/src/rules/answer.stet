@@ -1,5 +1,6 @@
 // Turns what people wrote under one question into the answers that they're grouped by.
 import unicode
+import ./numbers { Number, number_in }
 import ./ranges
 
 // A blank is a case of its own, so nothing that someone writes can be mistaken for one.
@@ -71,10 +72,10 @@ pub fn with_one_spelling(cells: [Text]) -> List<Text> {
 }
 
 // Two cells have the same meaning just when they're alike.
-pub type Meaning = number(ranges.Number) | words(Text)
+pub type Meaning = number(Number) | words(Text)
 
 pub fn meaning(cell: Str) -> Meaning {
-  if ranges.number_in(cell) is some(number) { return :number(number) }
+  if number_in(cell) is some(number) { return :number(number) }
   :words(wording(cell))
 }
 
@@ -92,12 +93,12 @@ pub proof fn same_meaning_is_alike(one: Str, other: Str) {
 
 // They're the same number, or have the same wording.
 pub spec fn are_alike(one: Str, other: Str) -> Bool {
-  ranges.number_in(one) == ranges.number_in(other)
-    and (ranges.number_in(one) is not none or wording(one) == wording(other))
+  number_in(one) == number_in(other)
+    and (number_in(one) is not none or wording(one) == wording(other))
 }
 
 pub spec fn stands_for(label: Str, cell: Str, has_ranges: Bool) -> Bool {
-  if has_ranges and ranges.number_in(cell) is not none {
+  if has_ranges and number_in(cell) is not none {
     any range: ranges.Range { range.holds_cell(cell) and are_alike(label, range.name()) }
   } else {
     are_alike(label, cell)

@@ -1,6 +1,6 @@
 // The order in which a chart shows a question's answers.
 import ./answer { Answer }
-import ./far_off { Exact }
+import ./numbers { Number, number_in }
 import ./ranges { Range }
 
 const scales: List<List<Text>> = [
@@ -93,14 +93,20 @@ pub fn around_placed(
   groups
 }
 
-// Where each group that's a range or a number starts. An empty list sorts below any other.
-fn amounts_of(groups: [Answer], range_of: Map<Answer, Range>) -> Map<Answer, Exact> {
-  var amounts = Map<Answer, Exact>()
+// Where a range or a number stands on the number line. A range such as "Under 5" has no lowest
+// number, so it goes by its top, and stands before a group that starts there.
+data Amount { number: Number, starts_there: Bool = true }
+Amount is Ordered
+
+fn amounts_of(groups: [Answer], range_of: Map<Answer, Range>) -> Map<Answer, Amount> {
+  var amounts = Map<Answer, Amount>()
   for each in groups {
     amounts[each] = match range_of.get(each) {
-      some(:below(_)) => []
-      some(:whole(low, _) | :up_to(low, _) | :at_least(low)) => [low]
-      none => far_off.exactly(ranges.number_in(each.label()) else continue)
+      some(:below(under)) => Amount { number: Number { units: under }, starts_there: false }
+      some(:whole(low, _) | :up_to(low, _) | :at_least(low)) => Amount {
+        number: Number { units: low },
+      }
+      none => Amount { number: number_in(each.label()) else continue }
     }
   }
 
@@ -150,7 +156,7 @@ fn leading_time(label: Str) -> (Int, Int)? {
 // The 3 of "3-4 hours", in a Number's units.
 fn leading_number(label: Str) -> Int? {
   for size in reverse 1..=min(label.bytes.skip(0, number_bytes), 20) {
-    if ranges.number_in(label.first_bytes(size)) is some(number) { return number.units }
+    if number_in(label.first_bytes(size)) is some(number) { return number.units }
   }
 
   none

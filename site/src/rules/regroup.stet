@@ -2,6 +2,7 @@
 import unicode
 import ./answer { Answer }
 import ./choice
+import ./numbers { Number, number_in }
 import ./question { Question }
 import ./ranges
 import ./regrouping { Alias, Name, Regrouping }
@@ -141,7 +142,7 @@ fn recount(before: Question, next: Regrouping) -> Regrouping {
 fn staying(before: Question, after: Question) -> List<Text> {
   var leaving = Set<Text>()
   for who, counted in before.counted {
-    if ranges.number_in(counted) is none and ranges.number_in(after.counted[who]) is not none {
+    if number_in(counted) is none and number_in(after.counted[who]) is not none {
       _ = leaving.add(before.answer_of(who).label())
     }
   }
@@ -237,13 +238,13 @@ fn as_numbers(asked: Question, unit: Str) -> List<Alias> {
 
 // The 150 of "150 CM". The number itself can't have a space in it, so "5 6 cm" isn't 56.
 fn without_unit(text: Str, unit: Str) -> Name? {
-  claim if result is some(number) { ranges.number_in(number) is not none }
+  claim if result is some(number) { number_in(number) is not none }
 
-  if ranges.number_in(text) is not none { return none }
+  if number_in(text) is not none { return none }
   spaced = answer.wording(text)
   (joined, sought) = (spaced.replace(" ", ""), answer.wording(unit).replace(" ", ""))
   for side in [joined.strip_suffix(sought), joined.strip_prefix(sought)] {
-    if side is some(rest) and ranges.number_in(rest) is not none and spaced.contains(rest) {
+    if side is some(rest) and number_in(rest) is not none and spaced.contains(rest) {
       return Name.of(rest)
     }
   }
@@ -275,7 +276,7 @@ fn read_cuts(typed: Str) -> List<Int> {
 
   var cuts = List<Int>()
   for word in unicode.words(as_a_cell(typed)) {
-    number = ranges.number_in(word) else fail Refusal.not_a_number(word)
+    number = number_in(word) else fail Refusal.not_a_number(word)
     if not number.further_digits.is_empty() { fail Refusal.too_exact(word) }
     if cuts.last() is some(last) and last >= number.units { fail Refusal.not_rising }
     cuts.push(number.units)

@@ -1,8 +1,8 @@
 // One question's groups, and the tools that change them.
 import extra/sortable { Sortable }
 import ../rules/answer { Answer }
+import ../rules/numbers
 import ../rules/question { Question, Written }
-import ../rules/ranges
 import ../rules/regroup { Change }
 import ../rules/regrouping { Name, Regrouping }
 
@@ -27,7 +27,7 @@ table Tool     | label: Str           | hint: Str                               
 pub view RegroupPanel(asked: Question, on.regroup: Regrouping) {
   live groups = groups_of(asked)
   live blanks = asked.cells.count(cell => cell.is_empty())
-  live cuts = asked.regrouped.cuts.map(cut => ranges.plain(cut)).join(" ")
+  live cuts = asked.regrouped.cuts.map(cut => numbers.plain(cut)).join(" ")
 
   var chosen = Set<Text>()
   var refusal: (Tool, Text)? = none
