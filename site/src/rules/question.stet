@@ -1,6 +1,7 @@
 // One question of a survey, and who gave which answer to it.
 import ./answer { Answer }
-import ./answer_order
+import ./answer_order { Group }
+import ./placed_order
 import ./ranges
 import ./regrouping { Name, Regrouping }
 
@@ -39,12 +40,12 @@ pub fn Question.new(title: Str, cells: [Text], regrouped: Regrouping = Regroupin
   counted = regrouped.counted(cells)
   given = answer.read_all(counted, regrouped.cuts)
   var answers = List<Answer>(), picks = List<Size>()
-  in_range = ranges.for_cells(counted, regrouped.cuts)
-  automatic = answer_order.arrange(given, in_range)
-  for each in answer_order.around_placed(automatic, regrouped.order, given, in_range) {
-    _ = position_in(edit answers, each)
+  automatic = answer_order.arrange(given, ranges.for_cells(counted, regrouped.cuts))
+  for label in placed_order.arrange(automatic, regrouped.order) {
+    _ = position_in(edit answers, :given(label))
   }
 
+  // Only the blanks have no place yet, so they come last.
   for done, each in given {
     invariant picks.size == done
       and every i in 0..done { picks[i] < answers.size and answers[picks[i]] == given[i] }
@@ -114,6 +115,12 @@ pub fn Question.overruled(self, respondent: Size) -> Text? {
 // The groups' labels in order, without the blanks'.
 pub fn Question.labels(self) -> List<Text> {
   @answers.filter(each => each != :blank).map(each => each.label())
+}
+
+// The groups as they'd stand if none had been moved.
+pub fn Question.automatic_order(self) -> List<Group> {
+  given = @picks.map(pick => @answers[pick])
+  answer_order.arrange(given, ranges.for_cells(@counted, @regrouped.cuts))
 }
 
 // How many respondents gave each of `answers`.

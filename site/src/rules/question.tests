@@ -1,6 +1,4 @@
-import ./tallies { tally }
-
-fn groups(cells: [Text]) -> Text { tally(Question("Any", cells)) }
+import ./tallies { groups }
 
 test "the most popular answer is first, a tie keeps its order, and blanks are last" {
   expect groups(["", "", "", "Fish", "Cat", "Dog", "dog"]) == "Dog=2, Fish=1, Cat=1, (blank)=3"

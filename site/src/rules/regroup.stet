@@ -3,6 +3,7 @@ import unicode
 import ./answer { Answer }
 import ./choice
 import ./numbers { Number, number_in }
+import ./placed_order
 import ./question { Question }
 import ./ranges
 import ./regrouping { Alias, Name, Regrouping }
@@ -87,7 +88,7 @@ pub fn apply(change: Change, asked: Question) -> Regrouping {
   }
 
   match change {
-    :count_as(chosen, name) => recount(asked, count_as(asked, chosen, name))
+    :count_as(chosen, name) => placed_order.keep_places(asked, count_as(asked, chosen, name))
     :drop_unit(unit) => with_aliases(asked, as_numbers(asked, as_a_cell(unit)))
     :keep_largest(number) => with_aliases(asked, as_other(asked, as_a_cell(number)))
     :cut_at(numbers) => Regrouping { ..asked.regrouped, cuts: read_cuts(numbers) }
@@ -97,7 +98,7 @@ pub fn apply(change: Change, asked: Question) -> Regrouping {
       order.insert(to, moved)
       Regrouping { ..asked.regrouped, order }
     }
-    :undo(written) => recount(asked, undo(asked, written))
+    :undo(written) => placed_order.keep_places(asked, undo(asked, written))
     :ask_about(typed) => Regrouping {
       ..asked.regrouped,
       choices: asked.regrouped.choices + [new_choice(asked, typed)],
@@ -111,82 +112,7 @@ pub fn apply(change: Change, asked: Question) -> Regrouping {
 }
 
 fn with_aliases(asked: Question, newer: [Alias]) -> Regrouping {
-  recount(asked, asked.regrouped.with_aliases(newer))
-}
-
-// Brings the order up to date with `next`, which has other aliases.
-fn recount(before: Question, next: Regrouping) -> Regrouping {
-  claim result.aliases == next.aliases
-    and result.cuts == next.cuts
-    and result.choices == next.choices
-
-  if next.order.is_empty() { return next }
-  after = Question(before.title, before.cells, next)
-  kept = Regrouping { ..next, order: carried_over(next.order, before, after) }
-
-  // Groups that came after the dragging stand by the placed ones, so a renaming could move them. If
-  // it would, they're placed too.
-  pinned = Regrouping {
-    ..next,
-    order: carried_over(next.order + staying(before, after), before, after),
-  }
-
-  were_there = meanings(before.labels())
-  if pinned.order.all(label => were_there.has(answer.meaning(label))) { return kept }
-  would_move = Question(before.title, before.cells, kept).answers
-    != Question(before.title, before.cells, pinned).answers
-  if would_move { pinned } else { kept }
-}
-
-// The groups' labels, without those of words that now count as numbers, and so are new numbers.
-fn staying(before: Question, after: Question) -> List<Text> {
-  var leaving = Set<Text>()
-  for who, counted in before.counted {
-    if number_in(counted) is none and number_in(after.counted[who]) is not none {
-      _ = leaving.add(before.answer_of(who).label())
-    }
-  }
-
-  before.labels().filter(label => not leaving.has(label))
-}
-
-// What has become of the groups with these labels, in the order that they had. A new group takes
-// the place of the first that went into it whole, though Other is only a renaming if just one did.
-fn carried_over(labels: [Text], before: Question, after: Question) -> List<Text> {
-  (placed, earlier, later) = (meanings(labels), before.labels(), after.labels())
-  (were_there, are_there) = (meanings(earlier), meanings(later))
-  successors = List.filled_by(earlier.size, group => successor_of(group, before, after))
-
-  var order = List<Text>()
-  for group, label in earlier {
-    if not placed.has(answer.meaning(label)) { continue }
-    if are_there.has(answer.meaning(label)) {
-      order.push(label)
-      continue
-    }
-
-    name = later[successors[group] else continue]
-    is_catch_all = answer.is_other(name) and successors.count(it => it == successors[group]) > 1
-    if not (were_there.has(answer.meaning(name)) or order.has(name) or is_catch_all) {
-      order.push(name)
-    }
-  }
-
-  order
-}
-
-fn meanings(labels: [Text]) -> Set<answer.Meaning> { Set.of(labels.map(it => answer.meaning(it))) }
-
-// The group that all of a group's members are in afterward, unless they've been split up.
-fn successor_of(group: Size, before: Question, after: Question) -> Size? {
-  var found: Size? = none
-  for who, pick in before.picks {
-    if pick != group { continue }
-    if found is not none and found != after.picks[who] { return none }
-    found = after.picks[who]
-  }
-
-  found
+  placed_order.keep_places(asked, asked.regrouped.with_aliases(newer))
 }
 
 fn count_as(asked: Question, chosen: [Text], typed: Str) -> Regrouping {
