@@ -7,7 +7,7 @@ import ./placed_order
 import ./question { Question }
 import ./ranges
 import ./regrouping { Alias, Name, Regrouping }
-import ./sheets
+import ./splitting
 
 // Each of these makes as many groups as the field has room for.
 const most_kept = 15
@@ -235,7 +235,7 @@ fn new_choice(asked: Question, typed: Str) -> Name {
 }
 
 // What would be left of this text if it had been pasted.
-fn as_a_cell(typed: Str) -> Text { unicode.trim(sheets.without_unseen(typed)) }
+fn as_a_cell(typed: Str) -> Text { unicode.trim(splitting.without_unseen(typed)) }
 
 // What follows is the wording of the rules, and never runs.
 

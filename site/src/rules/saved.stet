@@ -2,8 +2,8 @@
 import json { Json }
 import ./chart { Chart }
 import ./regrouping { Regrouping }
-import ./sheets
 import ./show { Show }
+import ./splitting
 import ./survey
 
 const example: Str = embed "example.csv"
@@ -23,7 +23,7 @@ pub Saved is Json
 // A show opens on the questions that it was saved with. So text that was split then, and wouldn't
 // be now, gets a first line that names its separator.
 pub fn Saved.updated(self) -> Saved {
-  needs_separator = not @spares_numbers and sheets.is_spared_by_a_number(@pasted)
+  needs_separator = not @spares_numbers and splitting.is_spared_by_a_number(@pasted)
   pasted = if needs_separator { "sep=,\n{@pasted}" } else { @pasted }
   Saved { ..self, pasted, spares_numbers: true }
 }
