@@ -11,7 +11,7 @@ import ./rules/survey
 const seconds_to_hold = 4.0
 
 const slot_key = "show"
-live slot = storage.slot(slot_key, Saved {}, on.outside_change: restore())
+live slot = storage.slot(slot_key, Saved.nothing(), on.outside_change: restore())
 
 // The example shows if there's no pasted text, or if what was saved can no longer be read.
 pub var pasted = ""
@@ -53,7 +53,7 @@ pub fn load(text: Str, regroupings: [Regrouping]) {
 }
 
 pub fn forget_survey() {
-  @slot.set(Saved {})
+  @slot.set(Saved.nothing())
 
   // That may have been refused, and a slot keeps what it couldn't read under keys of its own.
   for key in Storage.keys(:local) {
@@ -64,19 +64,14 @@ pub fn forget_survey() {
 }
 
 fn restore() {
-  found = @slot.value.updated()
-  take_the_field(found.pasted, found.restore())
+  found = @slot.value.restore()
+  take_the_field(found.pasted, found.running)
 }
 
 fn save() {
   // A survey that can't be read waits, with its charts, to be mended or forgotten.
   if @is_example and not @pasted.is_empty() { return }
-  @slot.set(Saved {
-    pasted: @pasted,
-    charts: @running.charts(),
-    regroupings: @asked.regroupings,
-    spares_numbers: true,
-  })
+  @slot.set(Saved(@pasted, @running))
 }
 
 fn take_the_field(text: Str, next: Show?) {

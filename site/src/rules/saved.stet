@@ -10,43 +10,67 @@ const example: Str = embed "example.csv"
 
 // With no `pasted` text, the survey is the example. With no `charts`, some are suggested. The
 // charts number the questions that fit, but `regroupings` goes by the text's columns.
-// `spares_numbers` is false if it was saved when a heading was cut at a comma between two digits.
-pub data Saved {
+//
+// An older page cut a lone heading such as "Over $1,000?" at its comma. What it saved lacks the
+// last field, which is how it's known.
+pub type Saved {
   pasted: Text = "",
   charts: List<Chart>? = none,
   regroupings: List<Regrouping> = [],
-  spares_numbers: Bool = false,
+  is_from_newer_page: Bool = false,
 }
 
-pub Saved is Json
+pub Saved is Json { is_from_newer_page as "spares_numbers" }
 
-// A show opens on the questions that it was saved with. So text that was split then, and wouldn't
-// be now, gets a first line that names its separator.
-pub fn Saved.updated(self) -> Saved {
-  needs_separator = not @spares_numbers and splitting.is_spared_by_a_number(@pasted)
-  pasted = if needs_separator { "sep=,\n{@pasted}" } else { @pasted }
-  Saved { ..self, pasted, spares_numbers: true }
+pub fn Saved.nothing() -> Saved { Saved {} }
+
+// `pasted` is the text that the show's survey was read from.
+pub fn Saved.new(pasted: Str, running: Show) -> Saved {
+  claim result.pasted == pasted and result.is_from_newer_page
+  claim result.charts == running.charts() and result.regroupings == running.asked.regroupings
+
+  Saved {
+    pasted,
+    charts: running.charts(),
+    regroupings: running.asked.regroupings,
+    is_from_newer_page: true,
+  }
 }
 
-// It's none if the text can't be read, as when it's been changed outside the page.
-pub fn Saved.restore(self) -> Show? {
-  claim if result is some(found) and not @pasted.is_empty() {
-    found.asked == survey.read(@pasted, @regroupings)
+// `running` is none if the text can't be read, as when it's been changed outside the page.
+pub data Restored { pasted: Text, running: Show? }
+
+pub fn Saved.restore(self) -> Restored {
+  // The text comes back as it was, though an older page's may have a line put above it.
+  claim result.pasted == @pasted
+    or (not @is_from_newer_page and result.pasted == "sep=,\n{@pasted}")
+
+  claim if result.running is some(found) and not result.pasted.is_empty() {
+    found.asked == survey.read(result.pasted, @regroupings)
   }
 
-  claim if not @pasted.is_empty() and survey.read(@pasted, @regroupings) returns _ {
-    result is not none
+  claim if not result.pasted.is_empty() and survey.read(result.pasted, @regroupings) returns _ {
+    result.running is not none
   }
 
-  claim if result is some(found) and @charts is some(chosen) {
+  claim if result.running is some(found) and @charts is some(chosen) {
     every wanted in chosen {
       if wanted.suits(found.asked) { found.charts().has(wanted) }
     }
   }
 
-  text = if @pasted.is_empty() { example } else { @pasted }
-  asked = survey.read(text, @regroupings) catch _ { return none }
-  Show(asked, @charts else show.suggest(asked))
+  pasted = if @is_from_newer_page { @pasted } else { split_as_it_was(@pasted) }
+  text = if pasted.is_empty() { example } else { pasted }
+  asked = survey.read(text, @regroupings) catch _ { return Restored { pasted, running: none } }
+  Restored { pasted, running: Show(asked, @charts else show.suggest(asked)) }
 }
 
-pub fn example_show() -> Show { Saved {}.restore() else panic("the example can be read") }
+// A show opens on the questions that it was saved with. So text that an older page split, and this
+// one wouldn't, gets a first line that names its separator.
+fn split_as_it_was(pasted: Str) -> Text {
+  if splitting.form_of(pasted) is :lone_column_by_a_number { "sep=,\n{pasted}" } else { pasted }
+}
+
+pub fn example_show() -> Show {
+  Saved.nothing().restore().running else panic("the example can be read")
+}

@@ -6,7 +6,7 @@ test "a survey comes back regrouped, even where that isn't enough for a question
   turned = Regrouping { cuts: [1_000_000], order: ["1 or more", "Under 1"] }
   regroupings = [Regrouping {}, joined, turned]
   text = json.encode(Saved { pasted: "Name,Food,Pets\n{rows.join("\n")}", regroupings })
-  found = json.decode<Saved>(text).restore() else panic("it can be read")
+  found = json.decode<Saved>(text).restore().running else panic("it can be read")
   expect found.asked.questions.map(it => it.labels().join(", ")) == ["1 or more, Under 1"]
   expect found.asked.regroupings == regroupings
 }
@@ -17,13 +17,15 @@ test "storage that counts someone as nothing isn't read" {
   expect json.try_decode<Saved>(stored.replace("Cat", "")) is none
 }
 
-fn updated_headings(pasted: Str) -> Text? {
-  updated = Saved { pasted }.updated()
-  expect updated.updated() == updated and updated.pasted.ends_with(pasted)
-  (try updated.restore()).asked.source.headings.join("|")
+// The headings that an older page's text opens with, which saving it again doesn't change.
+fn older_headings(pasted: Str) -> Text? {
+  restored = Saved { pasted }.restore()
+  running = try restored.running
+  expect Saved(restored.pasted, running).restore() == restored and restored.pasted.ends_with(pasted)
+  running.asked.source.headings.join("|")
 }
 
-test updated_headings {
+test older_headings {
   "Test 1,2nd try\n5,6\n7\n8"                   => "Test 1|2nd try"
   "\u{feff}\r\nTest 1,2nd try\r\n5,6\r\n7\r\n8" => "Test 1|2nd try"
   "Test 1,2nd try\n5,6\n7,8"                    => "Test 1|2nd try"

@@ -7,23 +7,36 @@ const leniency = csv.Leniency { quotes: :allow_stray, trim_around_quotes: true }
 // Any of these may end a cell, until the separator is known.
 const cell_ends = ascii_set(",;|\t\n")
 
-// Evens out the line endings, finds the separator and mends stray quotes.
-pub fn as_strict_csv(pasted: Str, spares_numbers: Bool = true) -> (Text, csv.Separator) {
-  text = without_unseen(with_each_line_ended(pasted))
-  if with_separator_named(text) is some((rest, named)) {
-    return (csv.repair(rest, named, leniency), named)
-  }
+// What a text is taken for.
+pub type Form =
+  | named(separator: csv.Separator, rest: Text)
+  | cells_with_stray_quotes
+  | separated(csv.Separator)
+  | lone_column
+  // It would be two, but for its heading's comma being in a number, as in $1,000.
+  | lone_column_by_a_number
 
-  plain = without_quoted_separators(text)
-  is_copied = is_grid(text) and plain.has('\t')
-  if is_copied and has_stray_quotes(text) { return (with_each_cell_quoted(text), '\t') }
-  separator = separator_of(if is_copied { text } else { plain }, spares_numbers)
-  (csv.repair(text, separator, leniency), separator)
+pub fn form_of(pasted: Str) -> Form { guess_form(tidied(pasted)) }
+
+// A lone column is read as if it had tabs, so that "Cats, dogs or fish?" stays in one piece.
+pub fn as_strict_csv(pasted: Str) -> (Text, csv.Separator) {
+  text = tidied(pasted)
+  match guess_form(text) {
+    :named(separator, rest) => (csv.repair(rest, separator, leniency), separator)
+    :cells_with_stray_quotes => (with_each_cell_quoted(text), '\t')
+    :separated(separator) => (csv.repair(text, separator, leniency), separator)
+    :lone_column | :lone_column_by_a_number => (csv.repair(text, '\t', leniency), '\t')
+  }
 }
 
-// Whether it's one column only because its heading has a comma between two digits.
-pub fn is_spared_by_a_number(pasted: Str) -> Bool {
-  as_strict_csv(pasted).1 != as_strict_csv(pasted, spares_numbers: false).1
+fn tidied(pasted: Str) -> Text { without_unseen(with_each_line_ended(pasted)) }
+
+fn guess_form(text: Str) -> Form {
+  if with_separator_named(text) is some((rest, separator)) { return :named(separator, rest) }
+  plain = without_quoted_separators(text)
+  is_copied = is_grid(text) and plain.has('\t')
+  if is_copied and has_stray_quotes(text) { return :cells_with_stray_quotes }
+  guess_separator(if is_copied { text } else { plain })
 }
 
 fn with_each_line_ended(pasted: Str) -> Text {
@@ -121,24 +134,27 @@ fn as_quoted(cell: Str) -> Text {
   "\"{cell.replace("\"", "\"\"")}\""
 }
 
-// Cells that are copied from a spreadsheet have tabs between them. A single column is read that way
-// too, so that "Cats, dogs or fish?" stays in one piece.
-fn separator_of(text: Str, spares_numbers: Bool) -> csv.Separator {
+// Cells that are copied from a spreadsheet have tabs between them.
+fn guess_separator(text: Str) -> Form {
   lines = with_plain_start(text).lines().filter(line => not line.is_blank())
-  first = lines.first() else return '\t'
-  if first.has('\t') { return '\t' }
+  first = lines.first() else return :lone_column
+  if first.has('\t') { return :separated('\t') }
   guess = csv.guess_separator(text)
   for separator in [guess, ';', ','] {
-    if first.has(separator) and splits_evenly(text, separator) { return separator }
+    if first.has(separator) and splits_evenly(text, separator) { return :separated(separator) }
   }
+
+  split_rows = lines[1..].count(line => line.has(guess))
+  if not first.has(guess) or split_rows == 0 { return :lone_column }
 
   // Rows that are typed may stop short. But if the headings read like a sentence, a few answers
   // with commas are no sign of a second column.
-  split_rows = lines[1..].count(line => line.has(guess))
-  has_prose_mark = first.contains("{Char(guess)} ")
-    or (spares_numbers and guess == ',' and has_comma_in_number(first))
-  is_sentence = has_prose_mark and 2 * split_rows < lines.size - 1
-  if first.has(guess) and split_rows > 0 and not is_sentence { guess } else { '\t' }
+  if 2 * split_rows < lines.size - 1 {
+    if first.contains("{Char(guess)} ") { return :lone_column }
+    if guess == ',' and has_comma_in_number(first) { return :lone_column_by_a_number }
+  }
+
+  :separated(guess)
 }
 
 fn has_comma_in_number(line: [u8]) -> Bool {
