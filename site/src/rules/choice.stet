@@ -12,11 +12,8 @@ pub fn questions(heading: Str, cells: [Text], choices: [Name]) -> List<Question>
   worded = cells.map(cell => wording(cell))
   choices.map(choice => {
     sought = wording(choice)
-    sides = List.filled_by(cells.size, who => {
-      if cells[who].is_empty() { none } else { some(stands_whole(sought, worded[who])) }
-    })
-
-    Question.either("{heading}: {choice}", choice, sides)
+    ticked = worded.map(written => stands_whole(sought, written))
+    Question.about(choice, "{heading}: {choice}", cells, ticked)
   })
 }
 
@@ -55,6 +52,8 @@ fn is_break(beside: u8?) -> Bool { beside is none | some(',') | some(';') }
 // are in the group for not ticking it.
 pub spec fn asks_about(asked: Question, heading: Str, cells: [Text], choice: Text) -> Bool {
   asked.title == "{heading}: {choice}"
+    and asked.choice == choice
+    and asked.cells == cells
     and asked.picks.size == cells.size
     and every who in 0..cells.size {
       match asked.answers[asked.picks[who]] {

@@ -73,5 +73,5 @@ test "a choice's count is how many people ticked it, whatever else they ticked" 
       == if ticks.is_empty() { "(blank)" } else if did_tick { choice } else { "Not {choice}" }
   }
 
-  expect asked.title == "Clubs: {choice}" and not asked.counts().has(0)
+  expect asked.title == "Clubs: {choice}" and asked.cells == cells and not asked.counts().has(0)
 }

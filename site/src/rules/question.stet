@@ -7,9 +7,10 @@ import ./regrouping { Name, Regrouping }
 
 // `answers` has each different answer once, in the order that a chart shows them. The other
 // lists have an item for each respondent: what they wrote, what that counts as, and which of
-// `answers` that is.
+// `answers` that is. A question about one `choice` of a tick-all column has that column's cells.
 pub type Question {
   pub readonly title: Text,
+  pub readonly choice: Name? = none,
   pub readonly regrouped: Regrouping,
   pub readonly answers: List<Answer>,
   pub readonly cells: List<Text>,
@@ -24,15 +25,21 @@ pub type Question {
   }
   // The blank answer is for everyone who wrote nothing, and for nobody else.
   claim every i in 0..@picks.size { (@answers[@picks[i]] is :blank) == @cells[i].is_empty() }
-  // Any other answer stands for what that person's cell counts as.
+  // Any other answer stands for what that person's cell counts as, or is for or against the choice.
   claim every i in 0..@picks.size {
     if @answers[@picks[i]] is :given(label) {
-      answer.stands_for(label, @counted[i], ranges.are_needed(@counted, @regrouped.cuts))
+      match @choice {
+        none => answer.stands_for(label, @counted[i], ranges.are_needed(@counted, @regrouped.cuts))
+        some(name) => label == name or label == "Not {name}"
+      }
     }
   }
+  // A choice goes by what was written, whatever that counts as in its column's own question.
+  claim if @choice is not none { @regrouped == Regrouping {} }
 
 pub fn Question.new(title: Str, cells: [Text], regrouped: Regrouping = Regrouping {}) -> Question {
   claim result.title == title and result.cells == cells and result.regrouped == regrouped
+  claim result.choice is none
   claim every i in 0..cells.size {
     result.answers[result.picks[i]] == answer.read_all(result.counted, regrouped.cuts)[i]
   }
@@ -56,40 +63,31 @@ pub fn Question.new(title: Str, cells: [Text], regrouped: Regrouping = Regroupin
   Question { title, regrouped, answers, cells, counted, picks }
 }
 
-// Sorts people by whether `name` is true of them. `sides` has none for someone who wrote nothing.
-pub fn Question.either(title: Str, name: Name, sides: [Bool?]) -> Question {
-  claim result.title == title and result.picks.size == sides.size
-  claim every who in 0..sides.size {
-    match result.answers[result.picks[who]] {
-      :given(label) => if sides[who] == true {
-        label == name
-      } else {
-        sides[who] == false and label == "Not {name}"
-      }
-      :blank => sides[who] is none
+// Sorts those who wrote something by whether they ticked one choice. `ticked` has an item for each
+// of `cells`.
+pub fn Question.about(choice: Name, title: Str, cells: [Text], ticked: [Bool]) -> Question {
+  require ticked.size == cells.size
+  claim result.title == title and result.cells == cells and result.choice == choice
+  claim every who in 0..cells.size {
+    if result.answers[result.picks[who]] is :given(label) {
+      label == if ticked[who] { choice } else { "Not {choice}" }
     }
   }
 
-  // No group is empty, and the one for `name` is first.
+  // No group is empty, and the choice's own is first.
   claim every group in 0..result.answers.size {
-    result.picks.has(group) and (group == 0 or result.answers[group] != :given(name))
+    result.picks.has(group) and (group == 0 or result.answers[group] != :given(choice))
   }
 
-  (yes, no) = (name, "Not {name}")
-  cells: List<Text> = sides.map(side => match side {
-    some(true) => yes
-    some(false) => no
-    none => ""
+  (yes, no) = (Answer.given(choice), Answer.given("Not {choice}"))
+  given = List.filled_by(cells.size, who => {
+    if cells[who].is_empty() { Answer.blank } else if ticked[who] { yes } else { no }
   })
 
-  proof ranges.two_need_none(cells, yes, no)
-  given = cells.map(cell => if cell.is_empty() { Answer.blank } else { Answer.given(cell) })
-  in_order: List<Answer> = [:given(yes), :given(no), :blank]
-  answers = in_order.filter(each => given.has(each))
+  answers = [yes, no, Answer.blank].filter(each => given.has(each))
   picks: List<Size> = given.map(each => answers.find(each) else panic("it's one of the three"))
   regrouped = Regrouping {}
-  counted = regrouped.counted(cells)
-  Question { title, regrouped, answers, cells, counted, picks }
+  Question { title, choice, regrouped, answers, cells, counted: regrouped.counted(cells), picks }
 }
 
 // Adds the answer at the end, unless it's there already.
@@ -107,6 +105,9 @@ pub fn Question.overruled(self, respondent: Size) -> Text? {
     some(wrote) => wrote == @cells[respondent] and not answer.are_alike(wrote, @counted[respondent])
     none => answer.are_alike(@cells[respondent], @counted[respondent])
   }
+
+  // So a choice's chart never gives away what else somebody ticked.
+  claim if @choice is not none { result is none }
 
   wrote = @cells[respondent]
   if answer.meaning(wrote) == answer.meaning(@counted[respondent]) { none } else { wrote }

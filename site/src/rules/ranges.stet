@@ -47,15 +47,6 @@ pub fn are_needed(cells: [Text], cuts: [Int]) -> Bool {
   different > (if cuts.is_empty() { most_separate_numbers } else { 0 })
 }
 
-// A column with only two answers has no automatic ranges.
-pub proof fn two_need_none(cells: [Text], one: Str, other: Str) {
-  require every cell in cells { cell == one or cell == other or cell == "" }
-  claim not are_needed(cells, [])
-
-  possible = [number_in(one)?.units, number_in(other)?.units, number_in("")?.units]
-  pigeonhole(Set.of(numbers_in(cells)).keys(), units => some(units), possible)
-}
-
 // Puts the name of its range in place of each number, if the column needs ranges.
 pub fn gather(cells: [Text], cuts: [Int] = []) -> List<Text> {
   claim result.size == cells.size

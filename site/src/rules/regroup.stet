@@ -5,7 +5,6 @@ import ./choice
 import ./numbers { Number, number_in }
 import ./placed_order
 import ./question { Question }
-import ./ranges
 import ./regrouping { Alias, Name, Regrouping }
 import ./splitting
 
