@@ -4,6 +4,36 @@ import ./sheets
 import ./show { Show }
 import ./survey { Origin }
 
+// "Why=ab" is a column headed Why, in which one person wrote a and the next wrote b.
+fn sketched(text: Str) -> List<Column> {
+  words = text.words().list()
+  List.filled_by(words.size, position => {
+    (heading, some(letters)) = words[position].cut('=') else panic("it has no answers")
+    Column { position, heading, title: heading, cells: letters.bytes.map(it => "{Char(it)}") }
+  })
+}
+
+// The new position of each old column, or a dash.
+fn positions_after(before: Str, after: Str) -> Text {
+  pairs = pair(sketched(before), sketched(after))
+  sketched(before).map(it => pairs.get(it.position).map(found => "{found}") else "-").join(" ")
+}
+
+test positions_after {
+  "Why=ab Why=rs", "Why=aba Why=rst Hand=lrl" => "0 1"
+  "Why=ab Why=rs", "Hand=lrl Why=rst Why=aba" => "2 1"
+  "Why=ab Why=rs", "Why=rst Why=aba"          => "1 0"
+  "Why=ab Why=rs", "Why=aba"                  => "0 -"
+  "Why=ab", "Why=rst Why=aba"                 => "1"
+  "Why=ab Why=ax", "Why=axy Why=aba"          => "1 0"
+  "Why=rs Why=ab Why=cd", "Why=aba Why=cde"   => "- 0 1"
+  "Why=ab Why=no Why=rs", "Why=non Why=aba"   => "1 0 -"
+  "Why=ab Why=rs", "Why=rst Hand=lrl"         => "- 0"
+  "Why=ab Why=rs", "Why=rxy Hand=lrl"         => "- -"
+  "Why=ab Why=rs", "Why=cde Why=non"          => "0 1"
+  "Why=ab Why=rs", "Why=axy Why=rxy"          => "0 1"
+}
+
 // The page also shows "Column 3" for an empty heading in the third column.
 table Heading | text: Str {
   empty       | ""
@@ -132,4 +162,32 @@ test "an untouched question keeps its own work, whatever happens to the others a
 
 fn others_than(own: Pasted, drawing: [Drawn]) -> List<Pasted> {
   pasted_from(drawing, 3).filter(it => it != own)
+}
+
+// Each is a column from a drawing, and whether it has too many answers.
+type Picks = List<(u8, Bool)> where 1 <= it.size <= 3
+
+// After the first three people, a crowded column has a different answer from each.
+fn picked(drawing: [Drawn], picks: Picks, people: Size) -> List<Pasted> {
+  picks.map(((pick, is_crowded)) => {
+    start = pasted_from(drawing, 3)[pick % drawing.size]
+    rest = List.filled_by(people - 3, who => if is_crowded { "Reason {who}" } else { "Yes" })
+    Pasted { ..start, cells: start.cells + rest }
+  })
+}
+
+test "a question with too many answers is paired like any other, but its charts aren't found" (
+  drawing: Drawing,
+  earlier: Picks,
+  later: Picks,
+) {
+  if drawing.is_empty() or earlier.all(it => it.1) or later.all(it => it.1) { return }
+  (before, after) = (picked(drawing, earlier, 20), picked(drawing, later, 21))
+  (on_field, next) = (survey.read(text_of(before)), survey.read(text_of(after)))
+  expected = modeled(before, after)
+  for question, place in find_questions(on_field, next) {
+    paired = expected[on_field.origins[question].position - 1]
+    expect place.map(found => next.origins[found].position - 1)
+      == if paired is some(i) and not later[i].1 { some(i) } else { none }
+  }
 }

@@ -1,6 +1,7 @@
 import ./columns
 import ./draft { Draft }
 import ./regrouping
+import ./sheets
 
 fn three_questions() -> Survey { survey.read("A,B,C\nx,x,x\ny,y,y\nz,y,y") }
 
@@ -123,55 +124,23 @@ test "after regrouping, the show stays on the very same act if its chart remains
   expect after.cue == expected
 }
 
-// A column whose answers go round "Fun 0" and "Fun 1", or the like.
-table Kind | title: Str | word: Str | different: Int {
-  few      | "Why?"     | "Fun"     | 2
-  new_few  | "Why?"     | "Near"    | 3
-  grown    | "Why?"     | "Fun"     | 99
-  many     | "Why?"     | "Reason"  | 99
-  new_many | "Why?"     | "Cause"   | 99
-  shrunk   | "Why?"     | "Reason"  | 5
-  hand     | "Hand"     | "Hand"    | 2
-}
-
-fn with_columns(kinds: [Kind], people: Int, regroupings: [regrouping.Regrouping] = []) -> Survey {
-  rows = List.filled_by(people, i => kinds.map(it => "{it.word} {i % it.different}").join("\t"))
-  survey.read("{kinds.map(it => it.title).join("\t")}\n{rows.join("\n")}", regroupings)
-}
-
-// The first answer under the ring that was the whole show, once there's a 21st person.
-fn ring_after(before: [Kind], after: [Kind]) -> Text? {
-  running = Show(with_columns(before, 20), [:ring(0)])
-  next = with_columns(after, 21)
-  next.questions[try pairing.find_questions(running.asked, next)[0]].cells[0]
-}
-
-test ring_after {
-  [:few, :many], [:few, :many, :hand]         => "Fun 0"
-  [:few, :many], [:hand, :many, :few]         => "Fun 0"
-  [:few, :many], [:many, :few]                => "Fun 0"
-  [:few, :many], [:few]                       => "Fun 0"
-  [:few], [:many, :few]                       => "Fun 0"
-  [:few, :grown], [:grown, :few]              => "Fun 0"
-  [:many, :few, :new_many], [:few, :new_many] => "Fun 0"
-  [:few, :many], [:new_many, :new_few]        => none
-  [:few, :many], [:new_few, :new_many]        => "Near 0"
-  [:few, :new_few, :many], [:new_few, :few]   => "Fun 0"
-  [:few, :many], [:many, :hand]               => none
-  [:few, :many], [:shrunk, :hand]             => none
-  [:few, :many], [:grown, :shrunk]            => none
-  [:few, :new_few], [:few, :new_few, :hand]   => "Fun 0"
+// Each # in `row` is the person's number.
+fn numbered(headings: Str, row: Str, people: Int) -> Text {
+  "{headings}\n" + List.filled_by(people, who => row.replace("#", "{who}")).join("\n")
 }
 
 test "a namesake that only fits once it's regrouped is followed too, with its regrouping" {
   aliases = List.filled_by(9, i => regrouping.Alias { written: "Cause {i}", counts_as: "Other" })
-  before =
-    Show(with_columns([:new_many, :many], 20, [regrouping.Regrouping { aliases }]), [:ring(0)])
-  kinds: List<Kind> = each([:new_many, :many, :hand], [:many, :hand, :new_many], [:hand, :new_many])
-  offered = columns.questions_in(with_columns(kinds, 21).source)
-  after = before.with_survey(
-    with_columns(kinds, 21, Draft().regroupings(pairing.Pairing(before.asked, offered)))
+  on_field =
+    survey.read(numbered("Why?,Why?", "Cause #,Reason #", 20), [regrouping.Regrouping { aliases }])
+  text = each(
+    numbered("Why?,Why?,Hand", "Cause #,Reason #,Left", 21),
+    numbered("Why?,Hand,Why?", "Reason #,Left,Cause #", 21),
+    numbered("Hand,Why?", "Left,Cause #", 21),
   )
+  offered = columns.questions_in(sheets.read(text))
+  next = survey.read(text, Draft().regroupings(pairing.Pairing(on_field, offered)))
+  after = Show(on_field, [:ring(0)]).with_survey(next)
   expect sights(after)[0] == (:ring, ["Cause 0"]) and after.asked.questions.size == 2
 }
 
