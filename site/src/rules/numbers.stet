@@ -31,7 +31,7 @@ fn taken_from_one(fraction: Str) -> Text {
   var rest = ""
   for place, digit in fraction.bytes {
     whole = if place == fraction.size - 1 { 10 } else { 9 }
-    rest.add("{whole - (digit - '0')}")
+    rest.add("{whole - (Int(digit) - '0')}")
   }
 
   rest

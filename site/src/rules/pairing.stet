@@ -19,6 +19,7 @@ pub type Pairing {
 }
   claim @before == columns.questions_in(@on_field.source) and @pairs == pair(@before, @after)
   claim are_sound(@pairs, @before, @after)
+  claim every origin in @on_field.origins { @before.any(it => it.position == origin.position) }
 
 pub fn Pairing.new(on_field: Survey, after: [Column]) -> Pairing {
   claim result.on_field == on_field and result.after == after
