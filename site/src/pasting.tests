@@ -1,8 +1,8 @@
 // Getting a survey into the form, and from there onto the field.
 import test_tabs { css }
 import ./helpers {
-  acts, cells, choose_act, fruit_survey, named_survey, open_page, paste_survey, scoreboard, signs,
-  tallies_of, warnings,
+  acts, cells, chart_at, choose_act, fruit_survey, named_survey, open_page, paste_survey,
+  scoreboard, signs, tallies, tallies_of, warnings,
 }
 
 with test_tabs
@@ -21,6 +21,26 @@ test "a pasted survey is previewed, and then takes the field" {
   expect signs(tab) == "Mango: 2 · 50%, Apple: 1 · 25%, (blank): 1 · 25%"
   choose_act(tab, 3)
   expect cells(tab) == "1 1 1 0 1 0"
+}
+
+test "the example in README.md gives the charts and counts that it says" {
+  set_time_limit(2m)
+  tab = open_page()
+  paste_survey(
+    tab,
+    "Name,Pet,Hand\nAda,Dog,Left\nBo,Cat,Right\nCy,dog,Right\nDi,Dgo,Right\nEve,,Left\nFlo,Cat,Right\n",
+  )
+  pets = "Dog 2, Cat 2, Dgo 1, (blank) 1"
+  expect acts(tab).size == 3 and chart_at(tab, 1) == "Bars of Pet = {pets}"
+  expect chart_at(tab, 2) == "Ring of Hand = Right 4, Left 2"
+  expect chart_at(tab, 3) == "Crossed table of Pet × Hand = {pets}, Right 4, Left 2"
+  expect cells(tab) == "1 1 2 0 1 0 0 1"
+
+  choose_act(tab, 1)
+  for control in ["Regroup the answers to Pet", "Group Dgo"] { tab.click(control) }
+  tab.type("Count as", "Dog")
+  for button in ["Count them", "Take the field"] { tab.click(button) }
+  expect tallies(tab) == "Dog 3, Cat 2, (blank) 1"
 }
 
 test "days and degrees of agreement take the field in their own order" {
